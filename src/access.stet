@@ -1,0 +1,60 @@
+// Who is calling, and which rows they may reach. A statement takes each table from one of these
+// functions, so a handler can't reach more than its caller may.
+
+import error
+import json { Json }
+import keys
+import sql { Everyone, Row, Writable }
+import server/auth
+import server/http { SignedIn, Staff }
+import server/tables
+import server/verbs { NoDatabase }
+
+// ## Callers
+
+// In order of rank, since the library knows a role by its number. The last two are its `Staff`.
+pub type Role = student | department | adviser | registrar
+pub Role is Json
+pub Role is Row
+
+// The first migration adds this account, which is a registrar.
+const admin_id: Str = "1"
+
+data TokenOwner is Row { id: Int, role: Role }
+
+// The admin's token is a setting. Every other is stored, as its hash.
+pub fn sign_in(request: http.SignInRequest, admin_token: keys.Key) -> auth.SignIn<Text> {
+  proof = auth.verify_key("ADMIN_TOKEN", request.bearer(), admin_token) catch e {
+    return auth.key_unavailable(e)
+  }
+
+  if proof is not none {
+    return auth.by_proof_lookup(proof, _ => :found(copy admin_id, Int(Role.registrar)))
+  }
+
+  auth.by_hash(request.bearer(), hash => {
+    owner = Accounts.whole().find_by_token<TokenOwner>("token_hash", hash) else return :unknown
+    :found("{owner.id}", Int(owner.role))
+  })
+}
+
+pub check Registrar {}
+
+pub Registrar is verbs.Caller<Text> {
+  checks = ["registrar"]
+  fn admit(take by: Staff<Text>, _given: (), edit _tx: NoDatabase) -> Registrar {
+    if by.role != Int(Role.registrar) { fail error.forbidden() }
+    Registrar {}
+  }
+}
+
+// ## Accounts
+
+pub type Accounts {}
+
+Accounts is tables.Shared {
+  name = "account"
+  fixed = ["role", "department"]
+}
+
+pub fn accounts(_: Registrar) -> Writable<Accounts, Everyone> { Accounts.rows() }
