@@ -4,7 +4,7 @@
 import error
 import json { Json }
 import keys
-import sql { Everyone, Row, Writable }
+import sql { Everyone, Row, Rows, Writable }
 import server/auth
 import server/http { SignedIn, Staff }
 import server/tables
@@ -58,3 +58,12 @@ Accounts is tables.Shared {
 }
 
 pub fn accounts(_: Registrar) -> Writable<Accounts, Everyone> { Accounts.rows() }
+
+// ## The calendar, which every caller may read
+
+pub type Calendar {}
+Calendar is tables.Shared { name = "calendar" }
+
+pub fn calendar() -> Rows<Calendar> { Calendar.rows().read_only() }
+
+pub fn calendar_to_set(_: Registrar) -> Writable<Calendar, Everyone> { Calendar.rows() }

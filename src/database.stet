@@ -25,5 +25,13 @@ pub Migrations is db.Schema {
         insert into account (name, role) values ('admin', 'registrar')
         """,
     ),
+    db.step(
+      "create_calendar",
+      """
+        create table calendar (
+          is_the_row boolean primary key default true check (is_the_row),
+          current_term bigint not null)
+        """,
+    ),
   ]
 }

@@ -1,0 +1,31 @@
+// The registrar says which term is under way. Plans begin with the one after it.
+import error
+import json { Json }
+import server/db { Tx }
+import server/http { SignedIn }
+import server/verbs { Verbs }
+import ./access { Registrar }
+import ./planning/terms { Term, TermName }
+
+pub fn add_routes(edit router: http.Router<Text>) {
+  router.query("GET /calendar", show)
+  router.change("PUT /calendar", set)
+}
+
+pub fn current_term(edit tx: Tx) -> Term {
+  tx.one<Int>("select current_term from {access.calendar()}")
+    else fail error.conflict("the registrar hasn't set the current term", code: "no_current_term")
+}
+
+data Calendar is Json { current_term: TermName }
+
+fn show(_: SignedIn<Text>, edit tx: Tx) -> Calendar {
+  Calendar { current_term: terms.name(current_term(edit tx)) }
+}
+
+fn set(registrar: Registrar, edit tx: Tx, new: Calendar) {
+  tx.execute("""
+    insert into {access.calendar_to_set(registrar)} (current_term) values ({new.current_term.term})
+    on conflict (is_the_row) do update set current_term = excluded.current_term
+    """)
+}
