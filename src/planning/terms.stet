@@ -13,6 +13,8 @@ pub const per_year = 4
 pub type Term = Int
 
 pub fn season_of(term: Term) -> Season {
+  claim Int(result) == term.floor_mod(4)
+
   match term.floor_mod(per_year) {
     0 => :winter
     1 => :spring

@@ -1,0 +1,32 @@
+// What planning starts from: the courses, and how far a student has come.
+import ./terms { Season, Term }
+
+// A course's code, such as "CS101".
+pub type Code = Text
+
+// A course's prerequisites are a list of choices, and any one of a choice's courses meets it.
+pub type Choice = List<Code>
+
+pub data Course {
+  seasons: List<Season>,
+  canceled: Set<Term> = Set(),
+  prerequisites: List<Choice> = [],
+  together: List<Code> = [],  // The other courses of its group, each of which lists this one.
+}
+
+// It has every course that one of its courses names.
+pub type Catalog = Map<Code, Course>
+
+pub fn find(catalog: Catalog, code: Str) -> read Course {
+  catalog.get(code) else panic("a catalog has every course that it's asked about")
+}
+
+pub fn Course.runs_in(self, term: Term) -> Bool {
+  @seasons.has(terms.season_of(term)) and not @canceled.has(term)
+}
+
+// What a student will have passed when the first term that can still be planned begins.
+pub data Standing { passed: Set<Code>, next_term: Term }
+
+// The term in which each of some courses is taken.
+pub type Schedule = Map<Code, Term>

@@ -1,0 +1,103 @@
+// The rules of a plan, first in the spec's words, and then as checks that are proved to agree.
+// Nothing here knows how a plan is found.
+import ./courses { Catalog, Code, Course, Schedule, Standing }
+import ./terms { Term }
+
+// ## The rules
+
+// Term 0 is a winter, and there are four to a year.
+pub spec fn is_offered(course: Course, term: Term) -> Bool {
+  (any season in course.seasons { Int(season) == term.floor_mod(4) })
+    and not course.canceled.has(term)
+}
+
+pub spec fn is_done_before(standing: Standing, schedule: Schedule, code: Code, term: Term) -> Bool {
+  standing.passed.has(code) or (schedule.get(code) is some(taken) and taken < term)
+}
+
+pub spec fn prerequisites_met(
+  standing: Standing,
+  schedule: Schedule,
+  course: Course,
+  term: Term,
+) -> Bool {
+  every choice in course.prerequisites {
+    any code in choice { is_done_before(standing, schedule, code, term) }
+  }
+}
+
+pub spec fn shares_term(
+  standing: Standing,
+  schedule: Schedule,
+  course: Course,
+  term: Term,
+) -> Bool {
+  every partner in course.together {
+    standing.passed.has(partner) or schedule.get(partner) == term
+  }
+}
+
+// Whether a student with no course limit could follow this schedule.
+pub spec fn is_possible(catalog: Catalog, standing: Standing, schedule: Schedule) -> Bool {
+  every code, term in schedule {
+    catalog.get(code) is some(course)
+      and term >= standing.next_term
+      and not standing.passed.has(code)
+      and is_offered(course, term)
+      and prerequisites_met(standing, schedule, course, term)
+      and shares_term(standing, schedule, course, term)
+  }
+}
+
+pub spec fn reaches(standing: Standing, schedule: Schedule, targets: [Code]) -> Bool {
+  every target in targets { standing.passed.has(target) or schedule.has(target) }
+}
+
+pub spec fn is_within_limit(schedule: Schedule, limit: Int) -> Bool {
+  every _, term in schedule { schedule.values().count(each => each == term) <= limit }
+}
+
+// ## The checks
+
+pub fn check_possible(catalog: Catalog, standing: Standing, schedule: Schedule) -> Bool {
+  claim result == is_possible(catalog, standing, schedule)
+
+  schedule.all((code, term) => {
+    course = catalog.get(code) else return false
+    term >= standing.next_term
+      and not standing.passed.has(code)
+      and course.runs_in(term)
+      and check_prerequisites(standing, schedule, course, term)
+      and course.together.all(other => standing.passed.has(other) or schedule.get(other) == term)
+  })
+}
+
+fn check_prerequisites(standing: Standing, schedule: Schedule, course: Course, term: Term) -> Bool {
+  claim result == prerequisites_met(standing, schedule, course, term)
+
+  course.prerequisites.all(choice => choice.any(code => {
+    standing.passed.has(code) or (schedule.get(code) is some(taken) and taken < term)
+  }))
+}
+
+pub fn check_reaches(standing: Standing, schedule: Schedule, targets: [Code]) -> Bool {
+  claim result == reaches(standing, schedule, targets)
+
+  targets.all(target => standing.passed.has(target) or schedule.has(target))
+}
+
+pub fn check_limit(schedule: Schedule, limit: Int) -> Bool {
+  claim result == is_within_limit(schedule, limit)
+
+  taken = schedule.values()
+  var loads = Map<Term, Int>()
+  for at, term in taken {
+    invariant every other: Term {
+      (loads.get(other) else 0) == taken[..at].count(each => each == other)
+    }
+
+    loads.increment(term)
+  }
+
+  taken.all(term => (loads.get(term) else 0) <= limit)
+}

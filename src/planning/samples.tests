@@ -1,0 +1,27 @@
+// A small catalog for the tests of planning.
+import ./courses { Catalog, Code, Course, Standing }
+import ./terms { Term }
+
+// The fall of 2027, and the terms after it.
+pub const fall_1: Term = 2027 * 4 + 3
+pub const spring_1: Term = fall_1 + 2
+pub const fall_2: Term = fall_1 + 4
+pub const spring_2: Term = fall_1 + 6
+
+pub fn sciences() -> Catalog {
+  Map.of_pairs([
+    ("ALGEBRA", Course { seasons: [:fall, :spring] }),
+    ("CALCULUS", Course { seasons: [:fall], prerequisites: [["ALGEBRA"]] }),
+    ("STATS", Course { seasons: [:spring], prerequisites: [["ALGEBRA"]] }),
+    ("CHEM", Course { seasons: [:fall, :spring], together: ["LAB"] }),
+    ("LAB", Course { seasons: [:spring], together: ["CHEM"] }),
+    (
+      "THESIS",
+      Course { seasons: [:fall, :spring], prerequisites: [["CALCULUS", "STATS"], ["CHEM"]] },
+    ),
+  ])
+}
+
+pub fn having_passed(codes: [Code]) -> Standing {
+  Standing { passed: Set.of(codes), next_term: fall_1 }
+}
