@@ -1,0 +1,24 @@
+// The earliest term in which a student could take a course, if they had no course limit.
+import ./courses { Catalog, Code, Schedule, Standing }
+import ./graph { Graph }
+import ./rules
+
+pub data Unreachable { codes: List<Code> }
+
+// Returns the earliest term for each target that hasn't been passed, and for each course that could
+// lead to one. Fails if any of those can never be taken.
+pub fn schedule(catalog: Catalog, standing: Standing, targets: [Code]) -> Schedule {
+  claim if succeeds {
+    rules.is_possible(catalog, standing, result) and rules.reaches(standing, result, targets)
+  }
+
+  paths = Graph(catalog, standing, targets)
+  found = paths.schedule(paths.soonest(paths.nothing_taken(), standing.next_term))
+  stranded = paths.units.flat_map(unit => unit.codes.filter(code => not found.has(code)))
+  if not stranded.is_empty() { fail Unreachable { codes: stranded.sorted() } }
+
+  is_right =
+    rules.check_possible(catalog, standing, found) and rules.check_reaches(standing, found, targets)
+  if not is_right { panic("the search for the earliest terms broke a rule") }
+  found
+}

@@ -1,0 +1,131 @@
+// The part of a catalog that stands between one student and their targets, numbered for searching.
+import ./courses { Catalog, Code, Schedule, Standing }
+import ./terms { Season, Term }
+
+// What's taken in one go: a course, or those of a group that the student hasn't passed.
+pub data Unit {
+  codes: List<Code>,
+  seasons: List<Season>,  // Those in which all of its courses run.
+  canceled: Set<Term>,
+  needs: List<Size> = [],  // Its own choices, as positions in `Graph.needs`.
+  meets: List<Size> = [],  // The choices that it's an option for.
+}
+
+// A choice that nothing the student has passed meets. These are positions in `Graph.units`.
+pub data Need { unit: Size, options: List<Size> }
+
+pub data Graph { units: List<Unit> = [], needs: List<Need> = [], targets: List<Size> = [] }
+
+// A term for each unit of a graph that has one.
+pub type Timing = List<Term?>
+
+pub fn Unit.runs_in(self, term: Term) -> Bool {
+  @seasons.has(terms.season_of(term)) and not @canceled.has(term)
+}
+
+// The first term from `from` on in which it runs.
+pub fn Unit.next_run(self, from: Term) -> Term? {
+  if @seasons.is_empty() { return none }
+  var term = from
+  while not @runs_in(term) { term += 1 }
+  term
+}
+
+// ## Building
+
+type Builder { graph: Graph = Graph {}, unit_of: Map<Code, Size> = Map() }
+
+// Returns the unit that has this course, which is added if it's new.
+fn Builder.unit_for(edit self, catalog: Catalog, standing: Standing, code: Str) -> Size {
+  if @unit_of.get(code) is some(known) { return known }
+
+  course = courses.find(catalog, code)
+  var unit = Unit { codes: [code], seasons: course.seasons, canceled: course.canceled }
+  for other in course.together {
+    if standing.passed.has(other) { continue }
+    partner = courses.find(catalog, other)
+    unit.codes.push(other)
+    unit.seasons.retain(season => partner.seasons.has(season))
+    unit.canceled.add_all(partner.canceled)
+  }
+
+  at = @graph.units.size
+  for member in unit.codes { @unit_of[member] = at }
+  @graph.units.push(unit)
+  at
+}
+
+fn Builder.add_needs(edit self, catalog: Catalog, standing: Standing, unit: Size) {
+  for code in copy @graph.units[unit].codes {
+    for choice in courses.find(catalog, code).prerequisites {
+      if choice.any(option => standing.passed.has(option)) { continue }
+
+      var options = List<Size>()
+      for option in choice { options.push_unique(@unit_for(catalog, standing, option)) }
+      for option in options { @graph.units[option].meets.push(@graph.needs.size) }
+      @graph.units[unit].needs.push(@graph.needs.size)
+      @graph.needs.push(Need { unit, options })
+    }
+  }
+}
+
+pub fn Graph.new(catalog: Catalog, standing: Standing, targets: [Code]) -> Graph {
+  var builder = Builder {}
+  for target in targets {
+    if standing.passed.has(target) { continue }
+    unit = builder.unit_for(catalog, standing, target)
+    builder.graph.targets.push(unit)
+  }
+
+  // A unit's needs may add more units.
+  var next: Size = 0
+  while next < builder.graph.units.size {
+    builder.add_needs(catalog, standing, next)
+    next += 1
+  }
+
+  builder.graph
+}
+
+// ## Timing
+
+pub fn Graph.nothing_taken(self) -> Timing { List<Term?>.filled(@units.size, none) }
+
+// The soonest term for each unit, with no course limit, if those in `taken` were taken before
+// `start`. A unit that can never be taken has none.
+//
+// This is Dijkstra's algorithm. Units come off the queue in order of their terms, so a need is met
+// by the first of its options to come off, and a unit is ready when its last need is.
+pub fn Graph.soonest(self, taken: Timing, start: Term) -> Timing {
+  var timing = @nothing_taken(), queue = Heap<(Term, Size)>()
+  var is_met = List.filled(@needs.size, false), unmet = @units.map(unit => unit.needs.size)
+  for at, unit in @units {
+    first = taken[at] else if unit.needs.is_empty() { unit.next_run(start) } else { none }
+    if first is some(term) { queue.push((term, at), (a, b) => a < b) }
+  }
+
+  while queue.pop((a, b) => a < b) is some((term, at)) {
+    timing[at] = term
+    for need in @units[at].meets {
+      if is_met[need] { continue }
+      is_met[need] = true
+      waiting = @needs[need].unit
+      unmet[waiting] -= 1
+      if unmet[waiting] > 0 or taken[waiting] is not none { continue }
+      first = @units[waiting].next_run(max(term + 1, start)) else continue
+      queue.push((first, waiting), (a, b) => a < b)
+    }
+  }
+
+  timing
+}
+
+pub fn Graph.schedule(self, timing: Timing) -> Schedule {
+  var schedule = Schedule()
+  for at, unit in @units {
+    term = timing[at] else continue
+    for code in unit.codes { schedule[code] = term }
+  }
+
+  schedule
+}
