@@ -2,6 +2,7 @@
 import ./courses { Catalog, Code, Schedule, Standing }
 import ./graph { Graph }
 import ./rules
+import ./soonest
 
 pub data Unreachable { codes: List<Code> }
 
@@ -12,13 +13,16 @@ pub fn schedule(catalog: Catalog, standing: Standing, targets: [Code]) -> Schedu
     rules.is_possible(catalog, standing, result) and rules.reaches(standing, result, targets)
   }
 
+  claim if succeeds { soonest.is_unbeaten(catalog, standing, result) }
+
   paths = Graph(catalog, standing, targets)
   found = paths.schedule(paths.soonest(paths.nothing_taken(), standing.next_term))
   stranded = paths.units.flat_map(unit => unit.codes.filter(code => not found.has(code)))
   if not stranded.is_empty() { fail Unreachable { codes: stranded.sorted() } }
 
-  is_right =
-    rules.check_possible(catalog, standing, found) and rules.check_reaches(standing, found, targets)
+  is_right = rules.check_possible(catalog, standing, found)
+    and rules.check_reaches(standing, found, targets)
+    and soonest.check_unbeaten(catalog, standing, found)
   if not is_right { panic("the search for the earliest terms broke a rule") }
   found
 }
