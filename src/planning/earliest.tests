@@ -1,4 +1,5 @@
 import ./courses { Course }
+import ./model
 import ./samples { fall_1, fall_2, having_passed, sciences, spring_1, spring_2 }
 import ./terms { Term }
 
@@ -39,4 +40,26 @@ test "a group can't be reached if it shares no season, or needs one of its own" 
     Course { seasons: [:spring], prerequisites: [["CHEM"]], together: ["CHEM"] },
   )
   expect earliest(catalog, [], "CHEM") fails e and e.codes == ["CHEM", "LAB"]
+}
+
+test "the earliest terms, and what can't be reached, agree with trying everything" {
+  set_time_limit(120s)
+  var refused = 0
+  for seed in 0..600 {
+    model.Case { catalog, standing, .. } = model.random_case(seed)
+    open = catalog.keys().filter(code => not standing.passed.has(code))
+    expected = open.map(code => model.soonest_finish(catalog, standing, [code], 99))
+    found = schedule(catalog, standing, open) catch e {
+      for at, code in open { expect e.codes.has(code) == (expected[at] is none) }
+      refused += 1
+      continue
+    }
+
+    for at, code in open {
+      expect found.get(code) == expected[at]
+      expect schedule(catalog, standing, [code]).get(code) == expected[at]
+    }
+  }
+
+  expect 100 < refused < 400
 }

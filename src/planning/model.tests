@@ -1,0 +1,89 @@
+// A slow, plain planner, written from the spec's words, and small random cases to compare it on.
+// It calls nothing of the real one's.
+import random { Rng }
+import ./courses { Catalog, Choice, Code, Course, Standing }
+import ./terms { Season, Term }
+
+pub data Case { catalog: Catalog, standing: Standing, targets: List<Code>, limit: Int }
+
+fn some_of(edit rng: Rng, codes: [Code], count: Int) -> List<Code> {
+  var shuffled = copy codes
+  rng.shuffle(edit shuffled)
+  shuffled.first_items(count)
+}
+
+// Most prerequisites are earlier courses, but some make cycles.
+pub fn random_case(seed: Int) -> Case {
+  var rng = random.new(seed), catalog = Catalog()
+  codes = List.filled_by(2 + rng.below(7), at => "C{at}")
+  next_term = 8_000 + rng.below(4)
+  for at, code in codes {
+    var course = Course { seasons: Season.all.filter(_ => rng.below(5) < 3) }
+    if course.seasons.is_empty() and rng.below(10) > 0 { course.seasons.push(:fall) }
+    for _ in 0..rng.below(3) { course.canceled.add(next_term + rng.below(8)) }
+    for _ in 0..rng.below(3) {
+      choice =
+        some_of(edit rng, if rng.below(8) == 0 { codes } else { codes[..at] }, 1 + rng.below(3))
+      if not choice.is_empty() { course.prerequisites.push(choice) }
+    }
+
+    catalog[code] = course
+  }
+
+  group = some_of(edit rng, codes, rng.below(4))
+  for code, edit course in catalog {
+    if group.has(code) { course.together = group.filter(other => other != code) }
+  }
+
+  passed = Set.of(some_of(edit rng, codes, rng.below(3)))
+  targets = some_of(edit rng, codes, 1 + rng.below(codes.size))
+  Case { catalog, standing: Standing { passed, next_term }, targets, limit: 1 + rng.below(3) }
+}
+
+// A set of courses is a number, with a bit for each position in the catalog.
+fn bits(catalog: Catalog, codes: [Code]) -> Int {
+  var set = 0
+  for at, code in catalog.keys() {
+    if codes.has(code) { set += 1 << at }
+  }
+
+  set
+}
+
+// Every set of courses that someone who has passed `done` may take in this term.
+fn loads(catalog: Catalog, done: Int, term: Term, limit: Int) -> List<Int> {
+  var sets: List<(Int, Int, Int)> = [(0, 0, 0)]  // Its courses, their count, and their partners.
+  for at, course in catalog.values() {
+    runs = course.seasons.has(Season.all[term % 4]) and not course.canceled.has(term)
+    is_ready = course.prerequisites.all(choice => (bits(catalog, choice) & done) != 0)
+    if not runs or not is_ready or (done & (1 << at)) != 0 { continue }
+    together = bits(catalog, course.together)
+    for (set, count, partners) in copy sets {
+      if count < limit { sets.push((set | (1 << at), count + 1, partners | together)) }
+    }
+  }
+
+  sets.filter(((set, _, partners)) => (partners & ~(set | done)) == 0).map(each => each.0)
+}
+
+// The first term by whose end all of the targets can be passed, found by trying everything.
+pub fn soonest_finish(catalog: Catalog, standing: Standing, targets: [Code], limit: Int) -> Term? {
+  wanted = bits(catalog, targets)
+  var states = Set.of([bits(catalog, standing.passed.keys())])
+
+  // Past all cancellations.
+  var term = standing.next_term - 1, last_progress = standing.next_term + 8
+  while not states.any(done => (done & wanted) == wanted) {
+    term += 1
+    if term > last_progress + 4 { return none }
+    for done in states.keys() {
+      for load in loads(catalog, done, term, limit) {
+        if states.has(done | load) { continue }
+        states.add(done | load)
+        last_progress = max(last_progress, term)
+      }
+    }
+  }
+
+  term
+}
