@@ -6,7 +6,9 @@ import json { Json }
 import keys
 import sql { Everyone, Row, Rows, Writable }
 import server/auth
+import server/db { Tx }
 import server/http { SignedIn, Staff }
+import server/row
 import server/tables
 import server/verbs { NoDatabase }
 
@@ -48,6 +50,20 @@ pub Registrar is verbs.Caller<Text> {
   }
 }
 
+pub check Department { pub name: Text }
+
+pub Department is verbs.Caller<Text> {
+  checks = ["department"]
+  fn admit(take by: SignedIn<Text>, _given: (), edit tx: Tx) -> Department {
+    name = tx.one<Text?>("select department from {Accounts.rows()} where id = {account_id(by)}")
+    Department { name: row.required(name) else fail error.forbidden() }
+  }
+}
+
+fn account_id(caller: SignedIn<Text>) -> Int {
+  caller.id.to_int() else panic("sign_in names a caller by their account's id")
+}
+
 // ## Accounts
 
 pub type Accounts {}
@@ -67,3 +83,28 @@ Calendar is tables.Shared { name = "calendar" }
 pub fn calendar() -> Rows<Calendar> { Calendar.rows().read_only() }
 
 pub fn calendar_to_set(_: Registrar) -> Writable<Calendar, Everyone> { Calendar.rows() }
+
+// ## The curriculum, which every caller may read
+
+pub type Courses {}
+
+Courses is tables.Shared {
+  name = "course"
+  fixed = ["code", "department"]
+}
+
+pub type Prerequisites {}
+Prerequisites is tables.Shared { name = "prerequisite" }
+
+pub fn courses() -> Rows<Courses> { Courses.rows().read_only() }
+
+pub fn prerequisites() -> Rows<Prerequisites> { Prerequisites.rows().read_only() }
+
+pub fn own_courses(department: Department) -> Writable<Courses, Everyone> {
+  Courses.rows().restrict_to("department = {department.name}")
+}
+
+pub fn own_prerequisites(department: Department) -> Writable<Prerequisites, Everyone> {
+  Prerequisites.rows()
+    .restrict_to("course_code in (select course.code from {own_courses(department)})")
+}

@@ -33,5 +33,21 @@ pub Migrations is db.Schema {
           current_term bigint not null)
         """,
     ),
+    db.step(
+      "create_course",
+      """
+        create table course (
+          code text primary key,
+          department text not null,
+          title text not null,
+          seasons text[] not null);
+        create table prerequisite (
+          course_code text not null references course on delete cascade,
+          choice int not null,
+          option_code text not null references course,
+          primary key (course_code, choice, option_code));
+        create index prerequisite_by_option on prerequisite (option_code)
+        """,
+    ),
   ]
 }

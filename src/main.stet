@@ -11,11 +11,14 @@ import server/http
 import ./access { Role }
 import ./accounts
 import ./calendar
+import ./curriculum
 import ./database
+import ./refusals
 
 fn add_routes(edit router: http.Router<Text>) {
   accounts.add_routes(edit router)
   calendar.add_routes(edit router)
+  curriculum.add_routes(edit router)
   router.health("/healthz", () => true)
 }
 
@@ -49,7 +52,7 @@ fn main() {
         port,
         http_config,
         request => access.sign_in(request, admin_token),
-        http.json_errors,
+        refusals.respond,
         add_routes,
       )
     }

@@ -1,9 +1,12 @@
 // These tests run the real server beside an empty database, on a simulated network and clock.
 import json
 import keys { FakeKeys }
+import tasks
 import server/db { Schema }
 import server/scenarios { Reply, TestClient, anonymous, as_user }
 import server/test_db
+import ./planning/courses { Choice }
+import ./planning/terms { Season }
 
 with scenarios
 
@@ -76,5 +79,85 @@ test "the registrar sets the current term" {
       expect set_term(registrar(), term).status() == 204
       expect ann.get("/calendar").text_at("current_term") == term
     }
+  })
+}
+
+// ## The curriculum
+
+fn put_course(
+  client: TestClient,
+  code: Str,
+  seasons: List<Season>,
+  needs: List<Choice> = [],
+) -> Reply {
+  body = json.object().put("title", "On {code}").put("seasons", seasons).put("prerequisites", needs)
+  client.put("/courses/{code}", body.finish())
+}
+
+fn is_refused(reply: Reply, code: Str, named: List<Text>) -> Bool {
+  reply.text_at("code") == code and reply.json_at("courses") == json.encode(named)
+}
+
+test "a department enters, edits and deletes its own courses" {
+  with_server(() => {
+    (math, art) = (add_person("math", :department).client, add_person("art", :department).client)
+    expect put_course(math, "A", [:fall]).status() == 204
+    expect put_course(art, "B", [:fall]).status() == 204
+    expect put_course(math, "C", [:fall], [["A"]]).status() == 204
+    expect put_course(math, "C", [:fall, :spring, :fall], [["B", "A", "B"], ["B"]]).status() == 204
+    expect art.get("/courses/C").body
+      == `{"code":"C","title":"On C","department":"math",`
+        + `"seasons":["spring","fall"],"prerequisites":[["A","B"],["B"]]}`
+
+    for other in [art, registrar(), add_person("ann", :student).client] {
+      expect put_course(other, "C", [:fall]).status() == 403
+      expect other.delete("/courses/C").status() == 403
+    }
+
+    expect math.delete("/courses/A").status() == 409
+    expect math.delete("/courses/C").status() == 204
+    expect math.get("/courses/C").status() == 404
+    expect math.get("/courses").int_at("items.size") == 2
+  })
+}
+
+test "prerequisites have to be courses" {
+  with_server(() => {
+    math = add_person("math", :department).client
+    expect is_refused(put_course(math, "A", [:fall], [["X"]]), "unknown_course", ["X"])
+    expect put_course(math, "A", [:fall], [[]]).status() == 400
+    expect put_course(math, "A", [:fall], [["lower"]]).status() == 400
+    expect math.get("/courses").int_at("items.size") == 0
+  })
+}
+
+test "an edit that puts a course out of reach is refused, and changes nothing" {
+  with_server(() => {
+    math = add_person("math", :department).client
+    _ = put_course(math, "A", [:fall])
+    _ = put_course(math, "B", [:fall], [["A"]])
+    _ = put_course(math, "C", [:fall])
+    before = math.get("/courses/A").body
+    expect is_refused(put_course(math, "A", [:spring], [["B"]]), "unreachable", ["A", "B"])
+    expect is_refused(put_course(math, "A", []), "unreachable", ["A", "B"])
+    expect is_refused(put_course(math, "D", [:fall], [["D"]]), "unreachable", ["D"])
+    expect math.get("/courses/A").body == before
+
+    // C is a way into the cycle, until it joins it.
+    expect put_course(math, "A", [:fall], [["B", "C"]]).status() == 204
+    expect is_refused(put_course(math, "C", [:fall], [["B"]]), "unreachable", ["A", "B", "C"])
+  })
+}
+
+test "two departments can't each make half of a cycle at once" {
+  with_server(() => {
+    departments = [add_person("math", :department).client, add_person("art", :department).client]
+    codes: List<Text> = ["A", "B"]
+    for i in 0..2 { _ = put_course(departments[i], codes[i], [:fall]) }
+    statuses = simulate(only: [], () => tasks.map_index(2, i => {
+      put_course(departments[i], codes[i], [:fall], [[codes[1 - i]]]).status()
+    }))
+
+    expect statuses.sorted() == [204, 409]
   })
 }

@@ -1,0 +1,47 @@
+// Reads the curriculum's tables into a Catalog.
+import error
+import sql { Row }
+import server/db { Tx }
+import ./access
+import ./planning/courses { Catalog, Choice, Code, Course }
+import ./planning/terms { Season }
+
+// A code as it comes in. It has one spelling, so "cs101" can't become a second "CS101".
+pub type CourseCode = Text
+  where 1 <= it.size <= 20 and it.bytes.all(b => b is 'A'..='Z' | '0'..='9' | '-'),
+    "must be 1 to 20 capital letters, digits or hyphens"
+
+pub fn all_codes(edit tx: Tx) -> List<Code> {
+  tx.all<Text>("select code from {access.courses()} order by code")
+}
+
+// Those of these codes that no course has.
+pub fn unknown(edit tx: Tx, codes: [Code]) -> List<Code> {
+  known = tx.all<Text>("select code from {access.courses()} where code = any({codes})")
+  Set.of(codes).difference(Set.of(known)).keys()
+}
+
+pub fn must_exist(edit tx: Tx, code: Code) {
+  if not unknown(edit tx, [code]).is_empty() { fail error.not_found("there's no such course") }
+}
+
+data CourseRow is Row { code: Text, seasons: List<Season> }
+data ChoiceRow is Row { course_code: Text, options: Choice }
+
+// The courses that have these codes. For planning, `codes` has to have all that they name.
+pub fn load(edit tx: Tx, codes: [Code]) -> Catalog {
+  rows = tx.all<CourseRow>("select code, seasons from {access.courses()} where code = any({codes})")
+  var catalog = Map.of(rows, row => (row.code, Course { seasons: row.seasons }))
+
+  choices = tx.all<ChoiceRow>("""
+    select course_code, array_agg(option_code order by option_code collate "C") as options
+    from {access.prerequisites()} where course_code = any({codes})
+    group by course_code, choice order by course_code, choice
+    """)
+  for row in take choices {
+    edit course = catalog.get(row.course_code) else panic("a prerequisite belongs to a course")
+    course.prerequisites.push(row.options)
+  }
+
+  catalog
+}

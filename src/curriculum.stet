@@ -1,0 +1,126 @@
+// Departments enter their courses: when they run, and what they need.
+import error
+import format
+import json { Json }
+import sql { Row }
+import server/db { Page, Tx }
+import server/http { SignedIn }
+import server/owned
+import server/row
+import server/verbs { Verbs }
+import ./access { Department }
+import ./catalogs { CourseCode }
+import ./planning/courses { Choice, Standing }
+import ./planning/earliest
+import ./planning/terms { Season }
+import ./refusals
+
+pub fn add_routes(edit router: http.Router<Text>) {
+  router.read("GET /courses", list_courses)
+  router.query("GET /courses/:code", show_course)
+  router.change("PUT /courses/:code", put_course)
+  router.change("DELETE /courses/:code", delete_course)
+}
+
+const max_courses = 10_000
+const max_prerequisites = 50  // For one course, counting each alternative.
+
+// Ends each edit that could put a course out of reach, and rolls it back if it has. Transactions
+// are serializable, so two edits that are each fine can't add up to one that isn't.
+pub fn keep_reachable(edit tx: Tx) {
+  codes = catalogs.all_codes(edit tx)
+  catalog = catalogs.load(edit tx, codes)
+
+  // Seasons come round every year, so it makes no difference when the new student starts.
+  _ = earliest.schedule(catalog, Standing { passed: Set(), next_term: 0 }, codes) catch e {
+    fail refusals.about(
+      error.conflict(code: "unreachable"),
+      "a new student could never take these courses",
+      e.codes,
+    )
+  }
+}
+
+// ## Reading
+
+data Listing is Json { code: Text, title: Text, department: Text, seasons: List<Season> }
+Listing is Row { keyed_by = ["code"] }
+
+fn list_courses(_: SignedIn<Text>, paging: owned.Wanted<500>) -> Page<Listing> {
+  db.page<Listing>(access.courses(), "code", paging.page())
+}
+
+data CourseView is Json { listing: format.Flat<Listing>, prerequisites: List<Choice> }
+
+fn show_course(_: SignedIn<Text>, edit tx: Tx, code: CourseCode) -> CourseView {
+  listing = error.found(tx.find<Listing>(access.courses(), code))
+  catalog = catalogs.load(edit tx, [code])
+  course = courses.find(catalog, code)
+  CourseView { listing: format.Flat(listing), prerequisites: course.prerequisites }
+}
+
+// ## Editing
+
+type Title = Text where 1 <= it.char_count() <= 200
+type Alternatives = List<CourseCode> where not it.is_empty(), "can't be empty"
+
+// `prerequisites` has no default, so that a client can't erase them by leaving them out.
+data NewCourse is Json { title: Title, seasons: List<Season>, prerequisites: List<Alternatives> }
+data Prerequisite is Row { course_code: Text, choice: Int, option_code: Text }
+
+fn put_course(department: Department, edit tx: Tx, code: CourseCode, new: NewCourse) {
+  claim if succeeds { keep_reachable returned _ }
+
+  var named = List<Prerequisite>()
+  for choice, options in new.prerequisites {
+    for option_code in Set.of(options) {
+      named.push(Prerequisite { course_code: code, choice, option_code })
+    }
+  }
+
+  error.check(
+    named.size <= max_prerequisites,
+    "a course can name {max_prerequisites} prerequisites",
+  )
+  save_listing(department, edit tx, code, new)
+
+  missing = catalogs.unknown(edit tx, named.map(each => each.option_code))
+  if not missing.is_empty() { fail refusals.unknown_courses(missing) }
+
+  prerequisites = access.own_prerequisites(department)
+  tx.execute("delete from {prerequisites} where course_code = {code}")
+  _ = tx.insert_all(prerequisites, named)
+  keep_reachable(edit tx)
+}
+
+fn save_listing(department: Department, edit tx: Tx, code: CourseCode, new: NewCourse) {
+  own = access.own_courses(department)
+  seasons = Season.all.filter(season => new.seasons.has(season))
+  if tx.find<Listing>(access.courses(), code) is not none {
+    must_own(department, edit tx, code)
+    tx.must_change("""
+      update {own} set title = {new.title}, seasons = {seasons}::text[] where code = {code}
+      """)
+    return
+  }
+
+  if row.required(tx.one<Int>("select count(*) from {access.courses()}")) >= max_courses {
+    fail error.conflict("the catalog can hold {max_courses} courses", code: "catalog_full")
+  }
+
+  tx.insert(own, Listing { code, title: new.title, department: department.name, seasons })
+}
+
+pub fn must_own(department: Department, edit tx: Tx, code: CourseCode) {
+  listing = error.found(tx.find<Listing>(access.courses(), code))
+  if listing.department != department.name {
+    fail error.forbidden("that's another department's course")
+  }
+}
+
+// If anything names the course, a foreign key refuses this with 409, so no other is put out of
+// reach.
+fn delete_course(department: Department, edit tx: Tx, code: CourseCode) {
+  must_own(department, edit tx, code)
+  tx.must_change("delete from {access.own_courses(department)} where code = {code}")
+}
