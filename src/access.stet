@@ -55,8 +55,24 @@ pub check Department { pub name: Text }
 pub Department is verbs.Caller<Text> {
   checks = ["department"]
   fn admit(take by: SignedIn<Text>, _given: (), edit tx: Tx) -> Department {
-    name = tx.one<Text?>("select department from {Accounts.rows()} where id = {account_id(by)}")
-    Department { name: row.required(name) else fail error.forbidden() }
+    department_of(by, edit tx)
+  }
+}
+
+fn department_of(caller: SignedIn<Text>, edit tx: Tx) -> Department {
+  name = tx.one<Text?>("select department from {Accounts.rows()} where id = {account_id(caller)}")
+  Department { name: row.required(name) else fail error.forbidden() }
+}
+
+// A group binds all of its courses, so a department may only group its own. A registrar, who has
+// no department, may group any.
+pub check GroupEditor { pub department: Department? }
+
+pub GroupEditor is verbs.Caller<Text> {
+  checks = ["department or registrar"]
+  fn admit(take by: SignedIn<Text>, _given: (), edit tx: Tx) -> GroupEditor {
+    if by.role == Int(Role.registrar) { return GroupEditor { department: none } }
+    GroupEditor { department: department_of(by, edit tx) }
   }
 }
 
@@ -96,9 +112,14 @@ Courses is tables.Shared {
 pub type Prerequisites {}
 Prerequisites is tables.Shared { name = "prerequisite" }
 
+pub type GroupMembers {}
+GroupMembers is tables.Shared { name = "group_member" }
+
 pub fn courses() -> Rows<Courses> { Courses.rows().read_only() }
 
 pub fn prerequisites() -> Rows<Prerequisites> { Prerequisites.rows().read_only() }
+
+pub fn group_members() -> Rows<GroupMembers> { GroupMembers.rows().read_only() }
 
 pub fn own_courses(department: Department) -> Writable<Courses, Everyone> {
   Courses.rows().restrict_to("department = {department.name}")
@@ -106,5 +127,11 @@ pub fn own_courses(department: Department) -> Writable<Courses, Everyone> {
 
 pub fn own_prerequisites(department: Department) -> Writable<Prerequisites, Everyone> {
   Prerequisites.rows()
+    .restrict_to("course_code in (select course.code from {own_courses(department)})")
+}
+
+pub fn group_members_to_edit(editor: GroupEditor) -> Writable<GroupMembers, Everyone> {
+  department = editor.department else return GroupMembers.rows()
+  GroupMembers.rows()
     .restrict_to("course_code in (select course.code from {own_courses(department)})")
 }

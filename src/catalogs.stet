@@ -43,5 +43,18 @@ pub fn load(edit tx: Tx, codes: [Code]) -> Catalog {
     course.prerequisites.push(row.options)
   }
 
+  groups = tx.all<List<Code>>("""
+    select array_agg(course_code order by course_code collate "C") from {access.group_members()}
+    where group_name in (
+      select asked.group_name from {access.group_members()} asked where asked.course_code = any({codes}))
+    group by group_name
+    """)
+  for group in groups {
+    for code in group {
+      edit course = catalog.get(code) else continue
+      course.together = group.filter(other => other != code)
+    }
+  }
+
   catalog
 }

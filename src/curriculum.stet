@@ -10,7 +10,7 @@ import server/row
 import server/verbs { Verbs }
 import ./access { Department }
 import ./catalogs { CourseCode }
-import ./planning/courses { Choice, Standing }
+import ./planning/courses { Choice, Code, Standing }
 import ./planning/earliest
 import ./planning/terms { Season }
 import ./refusals
@@ -50,13 +50,25 @@ fn list_courses(_: SignedIn<Text>, paging: owned.Wanted<500>) -> Page<Listing> {
   db.page<Listing>(access.courses(), "code", paging.page())
 }
 
-data CourseView is Json { listing: format.Flat<Listing>, prerequisites: List<Choice> }
+data CourseView is Json {
+  listing: format.Flat<Listing>,
+  prerequisites: List<Choice>,
+  group: Text?,
+  taken_with: List<Code>,
+}
 
 fn show_course(_: SignedIn<Text>, edit tx: Tx, code: CourseCode) -> CourseView {
   listing = error.found(tx.find<Listing>(access.courses(), code))
   catalog = catalogs.load(edit tx, [code])
   course = courses.find(catalog, code)
-  CourseView { listing: format.Flat(listing), prerequisites: course.prerequisites }
+  CourseView {
+    listing: format.Flat(listing),
+    prerequisites: course.prerequisites,
+    group: tx.one<Text>(
+      "select group_name from {access.group_members()} where course_code = {code}"
+    ),
+    taken_with: course.together,
+  }
 }
 
 // ## Editing

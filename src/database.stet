@@ -49,5 +49,14 @@ pub Migrations is db.Schema {
         create index prerequisite_by_option on prerequisite (option_code)
         """,
     ),
+    db.step(
+      "create_group_member",
+      """
+        create table group_member (
+          course_code text primary key references course,
+          group_name text not null);
+        create index group_member_by_name on group_member (group_name)
+        """,
+    ),
   ]
 }

@@ -13,12 +13,14 @@ import ./accounts
 import ./calendar
 import ./curriculum
 import ./database
+import ./groups
 import ./refusals
 
 fn add_routes(edit router: http.Router<Text>) {
   accounts.add_routes(edit router)
   calendar.add_routes(edit router)
   curriculum.add_routes(edit router)
+  groups.add_routes(edit router)
   router.health("/healthz", () => true)
 }
 

@@ -107,7 +107,7 @@ test "a department enters, edits and deletes its own courses" {
     expect put_course(math, "C", [:fall, :spring, :fall], [["B", "A", "B"], ["B"]]).status() == 204
     expect art.get("/courses/C").body
       == `{"code":"C","title":"On C","department":"math",`
-        + `"seasons":["spring","fall"],"prerequisites":[["A","B"],["B"]]}`
+        + `"seasons":["spring","fall"],"prerequisites":[["A","B"],["B"]],"taken_with":[]}`
 
     for other in [art, registrar(), add_person("ann", :student).client] {
       expect put_course(other, "C", [:fall]).status() == 403
@@ -159,5 +159,51 @@ test "two departments can't each make half of a cycle at once" {
     }))
 
     expect statuses.sorted() == [204, 409]
+  })
+}
+
+// ## Groups
+
+fn put_group(client: TestClient, name: Str, codes: List<Text>) -> Reply {
+  client.put("/groups/{name}", json.object().put("courses", codes).finish())
+}
+
+test "a group has to stay reachable" {
+  with_server(() => {
+    chem = add_person("chem", :department).client
+    _ = put_course(chem, "A", [:fall, :spring])
+    _ = put_course(chem, "B", [:spring])
+    _ = put_course(chem, "C", [:fall])
+    _ = put_course(chem, "D", [:fall], [["A"]])
+    expect is_refused(put_group(chem, "G", ["B", "C"]), "unreachable", ["B", "C"])
+    expect is_refused(put_group(chem, "G", ["A", "D"]), "unreachable", ["A", "D"])
+    expect is_refused(put_group(chem, "G", ["A", "X"]), "unknown_course", ["X"])
+    expect put_group(chem, "G", ["A", "A"]).status() == 400
+    expect chem.get("/groups/G").status() == 404
+
+    expect put_group(chem, "G", ["B", "A"]).status() == 204
+    expect chem.get("/groups/G").body == `{"courses":["A","B"]}`
+    expect chem.get("/courses/A").json_at("taken_with") == `["B"]`
+    expect chem.get("/courses/A").text_at("group") == "G"
+    expect is_refused(put_group(chem, "H", ["A", "C"]), "grouped", ["A"])
+    expect is_refused(put_course(chem, "A", [:fall]), "unreachable", ["A", "B", "D"])
+    expect chem.delete("/courses/B").status() == 409
+
+    expect chem.delete("/groups/G").status() == 204 and chem.delete("/groups/G").status() == 404
+    expect put_course(chem, "A", [:fall]).status() == 204
+  })
+}
+
+test "only a registrar edits a group that spans departments" {
+  with_server(() => {
+    (math, art) = (add_person("math", :department).client, add_person("art", :department).client)
+    for code in ["A", "B"] { _ = put_course(math, code, [:fall]) }
+    _ = put_course(art, "C", [:fall])
+    expect put_group(math, "G", ["A", "C"]).status() == 403
+    expect put_group(add_person("ada", :adviser).client, "G", ["A", "B"]).status() == 403
+    expect put_group(registrar(), "G", ["A", "C"]).status() == 204
+    expect put_group(math, "G", ["A", "B"]).status() == 403
+    expect math.delete("/groups/G").status() == 403
+    expect registrar().delete("/groups/G").status() == 204
   })
 }

@@ -1,6 +1,9 @@
 // What planning starts from: the courses, and how far a student has come.
 import ./terms { Season, Term }
 
+// The highest course limit that a student can have.
+pub const max_load = 20
+
 // A course's code, such as "CS101".
 pub type Code = Text
 
