@@ -7,7 +7,7 @@ import keys
 import sql { Everyone, Row, Rows, Writable }
 import server/auth
 import server/db { Tx }
-import server/http { SignedIn, Staff }
+import server/http { MaybeStaff, SignedIn, Staff }
 import server/row
 import server/tables
 import server/verbs { NoDatabase }
@@ -76,6 +76,18 @@ pub GroupEditor is verbs.Caller<Text> {
   }
 }
 
+// The students' files that a caller may open: a student's own, or for staff, all of them.
+pub check StudentFiles { only: Int? }
+
+pub StudentFiles is verbs.Caller<Text> {
+  checks = ["student or staff"]
+  fn admit(take by: MaybeStaff<Text>, _given: (), edit _tx: NoDatabase) -> StudentFiles {
+    if by.staff is not none { return StudentFiles { only: none } }
+    if by.caller.role != Int(Role.student) { fail error.forbidden() }
+    StudentFiles { only: account_id(by.caller) }
+  }
+}
+
 fn account_id(caller: SignedIn<Text>) -> Int {
   caller.id.to_int() else panic("sign_in names a caller by their account's id")
 }
@@ -134,4 +146,28 @@ pub fn group_members_to_edit(editor: GroupEditor) -> Writable<GroupMembers, Ever
   department = editor.department else return GroupMembers.rows()
   GroupMembers.rows()
     .restrict_to("course_code in (select course.code from {own_courses(department)})")
+}
+
+// ## Students' files
+
+pub type Students {}
+
+Students is tables.Shared {
+  name = "student"
+  fixed = ["id"]
+}
+
+pub type Targets {}
+Targets is tables.Shared { name = "target" }
+
+pub fn new_students(_: Registrar) -> Writable<Students, Everyone> { Students.rows() }
+
+pub fn students(files: StudentFiles) -> Writable<Students, Everyone> {
+  id = files.only else return Students.rows()
+  Students.rows().restrict_to("id = {id}")
+}
+
+pub fn targets(files: StudentFiles) -> Writable<Targets, Everyone> {
+  id = files.only else return Targets.rows()
+  Targets.rows().restrict_to("student_id = {id}")
 }

@@ -27,10 +27,17 @@ fn add_account(registrar: Registrar, edit tx: Tx, new: NewAccount) -> Created<Ad
     "a department's account names its department, and no other account does",
   )
 
-  Created(row.required(tx.execute_one<Added>("""
+  added = row.required(tx.execute_one<Added>("""
     insert into {access.accounts(registrar)} (name, role, department)
     values ({new.name}, {new.role}, {new.department}) returning id
-    """)))
+    """))
+  if new.role == :student {
+    tx.execute(
+      "insert into {access.new_students(registrar)} (id, name) values ({added.id}, {new.name})"
+    )
+  }
+
+  Created(added)
 }
 
 // The account's last token stops working.

@@ -5,6 +5,7 @@ import server/db { Tx }
 import ./access
 import ./planning/courses { Catalog, Choice, Code, Course }
 import ./planning/terms { Season }
+import ./refusals
 
 // A code as it comes in. It has one spelling, so "cs101" can't become a second "CS101".
 pub type CourseCode = Text
@@ -15,14 +16,25 @@ pub fn all_codes(edit tx: Tx) -> List<Code> {
   tx.all<Text>("select code from {access.courses()} order by code")
 }
 
-// Those of these codes that no course has.
-pub fn unknown(edit tx: Tx, codes: [Code]) -> List<Code> {
-  known = tx.all<Text>("select code from {access.courses()} where code = any({codes})")
-  Set.of(codes).difference(Set.of(known)).keys()
+// Returns a request's codes without their repeats, or fails with 400 if one isn't a course's.
+pub fn known(edit tx: Tx, sent: [CourseCode]) -> List<Code> {
+  codes = Set<Code>.of(sent.map(code => code))
+  found = tx.all<Text>("select code from {access.courses()} where code = any({codes.keys()})")
+  missing = codes.difference(Set.of(found)).keys()
+  if not missing.is_empty() {
+    fail refusals.about(
+      error.bad_request(code: "unknown_course"),
+      "there are no such courses",
+      missing,
+    )
+  }
+
+  codes.keys()
 }
 
-pub fn must_exist(edit tx: Tx, code: Code) {
-  if not unknown(edit tx, [code]).is_empty() { fail error.not_found("there's no such course") }
+// For a code in the path.
+pub fn must_exist(edit tx: Tx, code: CourseCode) {
+  _ = error.found(tx.one<Text>("select code from {access.courses()} where code = {code}"))
 }
 
 data CourseRow is Row { code: Text, seasons: List<Season> }

@@ -95,9 +95,7 @@ fn put_course(department: Department, edit tx: Tx, code: CourseCode, new: NewCou
     "a course can name {max_prerequisites} prerequisites",
   )
   save_listing(department, edit tx, code, new)
-
-  missing = catalogs.unknown(edit tx, named.map(each => each.option_code))
-  if not missing.is_empty() { fail refusals.unknown_courses(missing) }
+  _ = catalogs.known(edit tx, new.prerequisites.flat_map(options => options))
 
   prerequisites = access.own_prerequisites(department)
   tx.execute("delete from {prerequisites} where course_code = {code}")

@@ -58,5 +58,20 @@ pub Migrations is db.Schema {
         create index group_member_by_name on group_member (group_name)
         """,
     ),
+    db.step(
+      "create_student",
+      """
+        create table student (
+          id bigint primary key references account,
+          name text not null,
+          course_limit int not null default 4 check (course_limit between 1 and 20));
+        insert into student (id, name) select id, name from account where role = 'student';
+        create table target (
+          student_id bigint not null references student,
+          course_code text not null references course,
+          primary key (student_id, course_code));
+        create index target_by_course on target (course_code, student_id)
+        """,
+    ),
   ]
 }

@@ -8,7 +8,7 @@ import server/verbs { Verbs }
 import ./access { GroupEditor }
 import ./catalogs { CourseCode }
 import ./curriculum
-import ./planning/courses { Code, max_load }
+import ./planning/courses { max_load }
 import ./refusals
 
 pub fn add_routes(edit router: http.Router<Text>) {
@@ -38,11 +38,10 @@ fn show_group(_: SignedIn<Text>, edit tx: Tx, name: Name) -> Group {
 fn put_group(editor: GroupEditor, edit tx: Tx, name: Name, new: Group) {
   claim if succeeds { curriculum.keep_reachable returned _ }
 
+  codes = catalogs.known(edit tx, new.courses)
+
   // A larger group wouldn't fit in anyone's term.
-  codes: List<Code> = Set.of(new.courses).keys().map(code => code)
   error.check(2 <= codes.size <= max_load, "a group has 2 to {max_load} different courses")
-  missing = catalogs.unknown(edit tx, codes)
-  if not missing.is_empty() { fail refusals.unknown_courses(missing) }
 
   must_edit(editor, edit tx, members(edit tx, name) + new.courses)
   elsewhere = tx.all<Text>("""

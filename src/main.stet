@@ -15,12 +15,14 @@ import ./curriculum
 import ./database
 import ./groups
 import ./refusals
+import ./students
 
 fn add_routes(edit router: http.Router<Text>) {
   accounts.add_routes(edit router)
   calendar.add_routes(edit router)
   curriculum.add_routes(edit router)
   groups.add_routes(edit router)
+  students.add_routes(edit router)
   router.health("/healthz", () => true)
 }
 

@@ -207,3 +207,38 @@ test "only a registrar edits a group that spans departments" {
     expect registrar().delete("/groups/G").status() == 204
   })
 }
+
+// ## Students
+
+fn set_goals(client: TestClient, id: Int, limit: Int, targets: List<Text>) -> Reply {
+  body = json.object().put("course_limit", limit).put("targets", targets)
+  client.put("/students/{id}", body.finish())
+}
+
+test "a student's goals are theirs and the staff's to see and set" {
+  with_server(() => {
+    math = add_person("math", :department).client
+    for code in ["A", "B"] { _ = put_course(math, code, [:fall]) }
+    (ann, bo) = (add_person("ann", :student), add_person("bo", :student))
+    ada = add_person("ada", :adviser)
+    path = "/students/{ann.id}"
+    expect ann.client.get(path).int_at("course_limit") == 4
+
+    expect set_goals(ann.client, ann.id, 2, ["B", "A", "B"]).status() == 204
+    expect ada.client.get(path).json_at("targets") == `["A","B"]`
+    expect set_goals(ada.client, ann.id, 3, ["B"]).status() == 204
+    expect set_goals(bo.client, ann.id, 1, []).status() == 404
+    expect set_goals(math, ann.id, 1, []).status() == 403
+    expect set_goals(ada.client, ada.id, 1, []).status() == 404
+    expect bo.client.get(path).status() == 404 and math.get(path).status() == 403
+
+    for limit in [0, 21] {
+      expect set_goals(ann.client, ann.id, limit, []).status() == 400
+    }
+
+    expect is_refused(set_goals(ann.client, ann.id, 1, ["X"]), "unknown_course", ["X"])
+    expect ann.client.get(path).body == `{"id":3,"name":"ann","course_limit":3,"targets":["B"]}`
+    expect ada.client.get("/students").int_at("items.size") == 2
+    expect bo.client.get("/students").int_at("items.size") == 1
+  })
+}

@@ -8,10 +8,6 @@ pub fn about(take refusal: error.Error, sentence: Literal, codes: [Code]) -> err
   error.with_sentence(refusal, sentence, codes.map(code => ("course", code)))
 }
 
-pub fn unknown_courses(codes: [Code]) -> error.Error {
-  about(error.bad_request(code: "unknown_course"), "there are no such courses", codes)
-}
-
 // The library's usual reply, with a list of "courses" if the refusal came from `about`.
 pub fn respond(request: http.Request, e: error.Error) -> http.Response {
   (sentence, values) = e.sentence() else return http.json_errors(request, e)
