@@ -88,6 +88,8 @@ pub StudentFiles is verbs.Caller<Text> {
   }
 }
 
+pub fn Registrar.files(self) -> StudentFiles { StudentFiles { only: none } }
+
 fn account_id(caller: SignedIn<Text>) -> Int {
   caller.id.to_int() else panic("sign_in names a caller by their account's id")
 }
@@ -160,6 +162,9 @@ Students is tables.Shared {
 pub type Targets {}
 Targets is tables.Shared { name = "target" }
 
+pub type Grades {}
+Grades is tables.Shared { name = "grade" }
+
 pub fn new_students(_: Registrar) -> Writable<Students, Everyone> { Students.rows() }
 
 pub fn students(files: StudentFiles) -> Writable<Students, Everyone> {
@@ -171,3 +176,10 @@ pub fn targets(files: StudentFiles) -> Writable<Targets, Everyone> {
   id = files.only else return Targets.rows()
   Targets.rows().restrict_to("student_id = {id}")
 }
+
+pub fn grades(files: StudentFiles) -> Rows<Grades> {
+  id = files.only else return Grades.rows().read_only()
+  Grades.rows().where("student_id = {id}").read_only()
+}
+
+pub fn grades_to_record(_: Registrar) -> Writable<Grades, Everyone> { Grades.rows() }

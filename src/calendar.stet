@@ -3,6 +3,7 @@ import error
 import json { Json }
 import server/db { Tx }
 import server/http { SignedIn }
+import server/row
 import server/verbs { Verbs }
 import ./access { Registrar }
 import ./planning/terms { Term, TermName }
@@ -24,6 +25,12 @@ fn show(_: SignedIn<Text>, edit tx: Tx) -> Calendar {
 }
 
 fn set(registrar: Registrar, edit tx: Tx, new: Calendar) {
+  // Going back is for mending a mistake. It mustn't leave a grade in a term that can be planned.
+  last_graded = tx.one<Int?>("select max(term) from {access.grades(registrar.files())}")
+  if row.required(last_graded) is some(term) and term > new.current_term.term {
+    fail error.conflict("a later term has grades", code: "later_grades")
+  }
+
   tx.execute("""
     insert into {access.calendar_to_set(registrar)} (current_term) values ({new.current_term.term})
     on conflict (is_the_row) do update set current_term = excluded.current_term

@@ -73,5 +73,18 @@ pub Migrations is db.Schema {
         create index target_by_course on target (course_code, student_id)
         """,
     ),
+    db.step(
+      "create_grade",
+      """
+        create table grade (
+          student_id bigint not null references student,
+          course_code text not null references course,
+          term bigint not null,
+          letter text not null,
+          primary key (student_id, course_code, term));
+        create index grade_by_course on grade (course_code);
+        create index grade_by_term on grade (term)
+        """,
+    ),
   ]
 }

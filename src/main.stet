@@ -13,6 +13,7 @@ import ./accounts
 import ./calendar
 import ./curriculum
 import ./database
+import ./grades
 import ./groups
 import ./refusals
 import ./students
@@ -23,6 +24,7 @@ fn add_routes(edit router: http.Router<Text>) {
   curriculum.add_routes(edit router)
   groups.add_routes(edit router)
   students.add_routes(edit router)
+  grades.add_routes(edit router)
   router.health("/healthz", () => true)
 }
 
