@@ -70,3 +70,21 @@ pub fn load(edit tx: Tx, codes: [Code]) -> Catalog {
 
   catalog
 }
+
+// The targets, and every course that could be needed on the way to them.
+pub fn leading_to(edit tx: Tx, targets: [Code]) -> Catalog {
+  codes = tx.all<Text>("""
+    with recursive path (code) as (
+      select code from {access.courses()} where code = any({targets})
+      union
+      select step.code from path, lateral (
+        select prerequisite.option_code from {access.prerequisites()}
+        where prerequisite.course_code = path.code
+        union all
+        select partner.course_code
+        from {access.group_members()} member join {access.group_members()} partner using (group_name)
+        where member.course_code = path.code) step (code))
+    select code from path
+    """)
+  load(edit tx, codes)
+}

@@ -11,6 +11,7 @@ import ./calendar
 import ./catalogs { CourseCode }
 import ./planning/courses { Code }
 import ./planning/terms { TermName }
+import ./planning/transcripts { Transcript }
 import ./students
 
 pub fn add_routes(edit router: http.Router<Text>) {
@@ -36,7 +37,31 @@ table outcome(letter: Str) -> Outcome? {
 
 type Letter = Text where outcome(it) is not none, "must be A+ to D-, F, P, W or IP"
 
-data Attempt is Row { course_code: Text, term: Int, letter: Letter }
+data Attempt is Row { student_id: Int, course_code: Text, term: Int, letter: Letter }
+
+// Returns a transcript for each of these students.
+pub fn transcripts_of(files: StudentFiles, edit tx: Tx, ids: [Int]) -> Map<Int, Transcript> {
+  var found = Map.of(ids, id => (id, Transcript {}))
+  attempts = tx.all<Attempt>("select * from {access.grades(files)} where student_id = any({ids})")
+  for attempt in attempts {
+    edit own = found[attempt.student_id]
+    match outcome(attempt.letter) else panic("a Letter has an outcome") {
+      :passed => own.passed.add(attempt.course_code)
+      :in_progress => own.in_progress.add(attempt.course_code)
+      :not_passed => {}
+    }
+  }
+
+  for _, edit own in found { own.in_progress = own.in_progress.difference(own.passed) }
+  found
+}
+
+pub fn transcript(files: StudentFiles, edit tx: Tx, id: Int) -> Transcript {
+  transcripts_of(files, edit tx, [id])[id]
+}
+
+// ## Routes
+
 data AttemptView is Json { course: Code, term: TermName, grade: Letter }
 data Attempts is Json { grades: List<AttemptView> }
 

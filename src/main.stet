@@ -10,6 +10,7 @@ import server/db { Db, Tx }
 import server/http
 import ./access { Role }
 import ./accounts
+import ./advice
 import ./calendar
 import ./curriculum
 import ./database
@@ -25,6 +26,7 @@ fn add_routes(edit router: http.Router<Text>) {
   groups.add_routes(edit router)
   students.add_routes(edit router)
   grades.add_routes(edit router)
+  advice.add_routes(edit router)
   router.health("/healthz", () => true)
 }
 

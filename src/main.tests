@@ -299,3 +299,49 @@ test "no grade is in a future term, even if the calendar goes back at the same t
     expect statuses.sorted() == [204, 409]
   })
 }
+
+// ## Advice
+
+// Sets up a department's courses in the spring of 2027, and returns the department.
+fn open_school() -> TestClient {
+  _ = set_term(registrar(), "2027-spring")
+  science = add_person("science", :department).client
+  _ = put_course(science, "ALGEBRA", [:fall, :spring])
+  _ = put_course(science, "CALCULUS", [:fall], [["ALGEBRA"]])
+  _ = put_course(science, "STATS", [:spring], [["ALGEBRA"]])
+  _ = put_course(science, "CHEM", [:fall, :spring])
+  _ = put_course(science, "LAB", [:spring])
+  _ = put_group(science, "CHEM", ["CHEM", "LAB"])
+  _ = put_course(science, "THESIS", [:fall, :spring], [["CALCULUS", "STATS"], ["CHEM"]])
+  science
+}
+
+fn Person.get(self, below: Str) -> Reply { @client.get("/students/{@id}/{below}") }
+
+test "the earliest term follows a student's grades" {
+  with_server(() => {
+    _ = open_school()
+    ann = add_person("ann", :student)
+    expect ann.get("earliest/THESIS").body
+      == `{"course":"THESIS","status":"to_take","term":"2028-fall"}`
+    expect ann.get("earliest/CHEM").text_at("term") == "2028-spring"
+    expect ann.get("earliest/MAGIC").status() == 404
+
+    for letter in ["A+", "D-", "P", "IP"] {
+      _ = grade(registrar(), ann.id, "ALGEBRA", letter)
+      expect ann.get("earliest/CALCULUS").text_at("term") == "2027-fall"
+    }
+
+    expect ann.get("earliest/ALGEBRA").text_at("status") == "in_progress"
+    for letter in ["F", "W"] {
+      _ = grade(registrar(), ann.id, "ALGEBRA", letter)
+      expect ann.get("earliest/CALCULUS").text_at("term") == "2028-fall"
+    }
+
+    // A pass stands, whatever became of a later attempt.
+    _ = grade(registrar(), ann.id, "ALGEBRA", "D", "2026-fall")
+    expect ann.get("earliest/ALGEBRA").body == `{"course":"ALGEBRA","status":"passed","term":null}`
+    _ = set_term(registrar(), "2027-fall")
+    expect ann.get("earliest/CALCULUS").text_at("term") == "2028-fall"
+  })
+}

@@ -26,3 +26,9 @@ pub fn schedule(catalog: Catalog, standing: Standing, targets: [Code]) -> Schedu
   if not is_right { panic("the search for the earliest terms broke a rule") }
   found
 }
+
+// The same, for a catalog that only edits have changed. They keep every course within a new
+// student's reach, and neither a pass nor a cancellation can put one out of it.
+pub fn in_saved_catalog(catalog: Catalog, standing: Standing, targets: [Code]) -> Schedule {
+  schedule(catalog, standing, targets) catch _ { panic("a saved course is out of reach") }
+}
