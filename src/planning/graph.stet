@@ -91,14 +91,34 @@ pub fn Graph.new(catalog: Catalog, standing: Standing, targets: [Code]) -> Graph
 
 pub fn Graph.nothing_taken(self) -> Timing { List<Term?>.filled(@units.size, none) }
 
+// Counts down each unit's needs, as other units are taken.
+pub type Readiness { is_met: List<Bool>, unmet: List<Size> }
+
+pub fn Readiness.new(paths: Graph) -> Readiness {
+  Readiness {
+    is_met: List.filled(paths.needs.size, false),
+    unmet: paths.units.map(unit => unit.needs.size),
+  }
+}
+
+// Calls `on_ready` with each unit whose last need is met by taking this one.
+pub fn Readiness.record(edit self, paths: Graph, taken: Size, on_ready: fn(Size)) {
+  for need in paths.units[taken].meets {
+    if @is_met[need] { continue }
+    @is_met[need] = true
+    waiting = paths.needs[need].unit
+    @unmet[waiting] -= 1
+    if @unmet[waiting] == 0 { on_ready(waiting) }
+  }
+}
+
 // The soonest term for each unit, with no course limit, if those in `taken` were taken before
 // `start`. A unit that can never be taken has none.
 //
 // This is Dijkstra's algorithm. Units come off the queue in order of their terms, so a need is met
 // by the first of its options to come off, and a unit is ready when its last need is.
 pub fn Graph.soonest(self, taken: Timing, start: Term) -> Timing {
-  var timing = @nothing_taken(), queue = Heap<(Term, Size)>()
-  var is_met = List.filled(@needs.size, false), unmet = @units.map(unit => unit.needs.size)
+  var timing = @nothing_taken(), queue = Heap<(Term, Size)>(), readiness = Readiness(self)
   for at, unit in @units {
     first = taken[at] else if unit.needs.is_empty() { unit.next_run(start) } else { none }
     if first is some(term) { queue.push((term, at), (a, b) => a < b) }
@@ -106,18 +126,55 @@ pub fn Graph.soonest(self, taken: Timing, start: Term) -> Timing {
 
   while queue.pop((a, b) => a < b) is some((term, at)) {
     timing[at] = term
-    for need in @units[at].meets {
-      if is_met[need] { continue }
-      is_met[need] = true
-      waiting = @needs[need].unit
-      unmet[waiting] -= 1
-      if unmet[waiting] > 0 or taken[waiting] is not none { continue }
-      first = @units[waiting].next_run(max(term + 1, start)) else continue
-      queue.push((first, waiting), (a, b) => a < b)
-    }
+    readiness.record(self, at, ready => {
+      if taken[ready] is none and @units[ready].next_run(max(term + 1, start)) is some(first) {
+        queue.push((first, ready), (a, b) => a < b)
+      }
+    })
   }
 
   timing
+}
+
+// The term of the last target, or none if one of them has no term. There has to be a target.
+pub fn Graph.finish(self, timing: Timing) -> Term? {
+  if @targets.any(target => timing[target] is none) { return none }
+  @targets.filter_map(target => timing[target]).max()
+}
+
+// Works back from the targets, which are all due by `goal`, and returns the last term for each unit
+// that's called for. `pick` is given a need, its unit's last term and the terms so far. It returns
+// the option that's called for, if any, which has to be sooner in `soonest` than the need's unit.
+pub fn Graph.deadlines(
+  self,
+  soonest: Timing,
+  goal: Term,
+  pick: fn(Need, Term, Timing) -> Size?,
+) -> Timing {
+  var due = @nothing_taken()
+  for target in @targets { due[target] = goal }
+  for at in reverse in_order(soonest) {
+    var last = due[at] else continue
+    while not @units[at].runs_in(last) and is_before(soonest[at], last) { last -= 1 }
+    due[at] = last
+    for need in @units[at].needs {
+      option = pick(@needs[need], last, due) else continue
+      due[option] = min(due[option] else last, last - 1)
+    }
+  }
+
+  due
+}
+
+// The units that have terms, from first to last.
+pub fn in_order(timing: Timing) -> List<Size> {
+  var timed = List<(Term, Size)>()
+  for at, term in timing { timed.push((term else continue, at)) }
+  timed.sorted().map(each => each.1)
+}
+
+pub fn is_before(first: Term?, second: Term?) -> Bool {
+  first is some(a) and second is some(b) and a < b
 }
 
 pub fn Graph.schedule(self, timing: Timing) -> Schedule {
