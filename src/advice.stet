@@ -1,4 +1,5 @@
 // What a student asks about their own path. Each answer is worked out afresh, so none goes stale.
+import error
 import json { Json }
 import server/db { Tx }
 import server/http
@@ -7,14 +8,19 @@ import ./access { StudentFiles }
 import ./calendar
 import ./catalogs { CourseCode }
 import ./grades
-import ./planning/courses { Code }
+import ./planning/courses { Catalog, Code, Standing }
 import ./planning/earliest
+import ./planning/plans { Plan }
 import ./planning/terms { TermName }
-import ./students
+import ./planning/transcripts { Transcript }
+import ./students { Targets }
 
 pub fn add_routes(edit router: http.Router<Text>) {
   router.query("GET /students/:id/earliest/:code", show_earliest)
+  router.query("GET /students/:id/plan", show_plan)
 }
+
+// ## The earliest term
 
 type Status = passed | in_progress | to_take
 
@@ -36,4 +42,76 @@ fn show_earliest(files: StudentFiles, edit tx: Tx, id: Int, code: CourseCode) ->
   standing = transcript.standing(calendar.current_term(edit tx))
   found = earliest.in_saved_catalog(catalogs.leading_to(edit tx, [code]), standing, [code])
   Earliest { course: code, status: :to_take, term: terms.name(found[code]) }
+}
+
+// ## A plan
+
+// Any targets that are given stand in for the student's saved ones.
+data Asked is http.Query { target: Targets = [] }
+
+data Question {
+  catalog: Catalog,
+  transcript: Transcript,
+  standing: Standing,
+  targets: List<Code>,
+  limit: Int,
+}
+
+fn load_question(files: StudentFiles, edit tx: Tx, id: Int, asked: Asked) -> Question {
+  student = students.find(files, edit tx, id)
+  targets = if asked.target.is_empty() {
+    student.targets
+  } else {
+    catalogs.known(edit tx, asked.target)
+  }
+
+  transcript = grades.transcript(files, edit tx, id)
+  standing = transcript.standing(calendar.current_term(edit tx))
+  catalog = catalogs.leading_to(edit tx, targets)
+  Question { catalog, transcript, standing, targets, limit: student.course_limit }
+}
+
+fn over_limit() -> error.Error {
+  error.conflict(
+    "every way to a target has more courses that must be taken together than the course limit allows",
+    code: "over_limit",
+  )
+}
+
+data TargetView { course: Code, earliest: TermName }
+data TermView { term: TermName, courses: List<Code> }
+
+data PlanView {
+  targets: List<TargetView>,
+  terms: List<TermView>,
+  finishes: TermName?,
+  is_shortest: Bool,
+  assumes_passing: List<Code>,
+}
+
+PlanView is Json { writes_null = true }
+
+fn terms_of(plan: Plan) -> List<TermView> {
+  var by_term = Map<Int, List<Code>>()
+  for code, term in plan.schedule { by_term.get_or_insert(term, []).push(code) }
+  by_term.keys()
+    .sorted()
+    .map(term => TermView { term: terms.name(term), courses: by_term[term].sorted() })
+}
+
+fn show_plan(files: StudentFiles, edit tx: Tx, id: Int, asked: Asked) -> PlanView {
+  Question { catalog, transcript, standing, targets, limit } =
+    load_question(files, edit tx, id, asked)
+  plan = plans.draft(catalog, standing, targets, limit) else fail over_limit()
+  soonest = earliest.in_saved_catalog(catalog, standing, targets)
+  PlanView {
+    targets: targets.filter_map(code => TargetView {
+      course: code,
+      earliest: terms.name(try soonest.get(code)),
+    }),
+    terms: terms_of(plan),
+    finishes: plan.finish().map(term => terms.name(term)),
+    is_shortest: plan.is_shortest,
+    assumes_passing: transcript.in_progress.keys().sorted(),
+  }
 }

@@ -345,3 +345,42 @@ test "the earliest term follows a student's grades" {
     expect ann.get("earliest/CALCULUS").text_at("term") == "2028-fall"
   })
 }
+
+// Such as "2027-fall A B; 2028-spring C".
+fn terms_at(reply: Reply, path: Str) -> Text {
+  listed = json.decode<List<PlannedTerm>>(reply.json_at(path))
+  listed.map(each => "{each.term} {each.courses.join(" ")}").join("; ")
+}
+
+data PlannedTerm is json.Json { term: Text, courses: List<Text> }
+
+test "a plan keeps to the student's limit" {
+  with_server(() => {
+    _ = open_school()
+    ann = add_person("ann", :student)
+    expect ann.get("plan").body
+      == `{"targets":[],"terms":[],"finishes":null,"is_shortest":true,"assumes_passing":[]}`
+
+    _ = set_goals(ann.client, ann.id, 3, ["THESIS"])
+    expect terms_at(ann.get("plan"), "terms")
+      == "2027-fall ALGEBRA; 2028-spring CHEM LAB STATS; 2028-fall THESIS"
+    expect terms_at(ann.get("plan?target=CALCULUS&target=STATS"), "terms")
+      == "2027-fall ALGEBRA; 2028-spring STATS; 2028-fall CALCULUS"
+    expect is_refused(ann.get("plan?target=MAGIC"), "unknown_course", ["MAGIC"])
+
+    _ = set_goals(ann.client, ann.id, 2, ["STATS", "CHEM"])
+    tight = ann.get("plan")
+    expect tight.json_at("targets")
+      == `[{"course":"CHEM","earliest":"2028-spring"},{"course":"STATS","earliest":"2028-spring"}]`
+    expect tight.text_at("finishes") == "2029-spring"
+
+    _ = set_goals(ann.client, ann.id, 1, ["THESIS"])
+    expect ann.get("plan").text_at("code") == "over_limit"
+
+    // With the lab out of the way, the lecture fits on its own.
+    _ = grade(registrar(), ann.id, "LAB", "IP")
+    _ = grade(registrar(), ann.id, "STATS", "B")
+    expect terms_at(ann.get("plan"), "terms") == "2027-fall CHEM; 2028-spring THESIS"
+    expect ann.get("plan").json_at("assumes_passing") == `["LAB"]`
+  })
+}

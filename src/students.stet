@@ -16,7 +16,7 @@ pub fn add_routes(edit router: http.Router<Text>) {
   router.change("PUT /students/:id", set_goals)
 }
 
-pub const max_targets = 100
+const max_targets = 100
 
 pub type CourseLimit = Int where 1 <= it <= max_load
 
@@ -46,7 +46,7 @@ fn list_students(files: StudentFiles, edit tx: Tx, paging: owned.Wanted<200>) ->
   tx.page<Student>(visible(files), "id", paging.page())
 }
 
-type Targets = List<CourseCode> where it.size <= max_targets
+pub type Targets = List<CourseCode> where it.size <= max_targets
 data Goals is Json { course_limit: CourseLimit, targets: Targets }
 data Target is Row { student_id: Int, course_code: Text }
 

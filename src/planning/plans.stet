@@ -3,11 +3,15 @@ import ./courses { Catalog, Code, Schedule, Standing }
 import ./graph { Graph, Timing, is_before }
 import ./greedy
 import ./rules
+import ./terms { Term }
 
 pub data Plan {
   schedule: Schedule,
   is_shortest: Bool,  // Whether it's known that no plan finishes sooner.
 }
+
+// Its last term, or none if there's nothing left to take.
+pub fn Plan.finish(self) -> Term? { @schedule.values().max() }
 
 // Returns none if every route to some target has a group that's larger than the limit.
 pub fn draft(catalog: Catalog, standing: Standing, targets: [Code], limit: Int) -> Plan? {
