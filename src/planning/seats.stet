@@ -1,0 +1,100 @@
+// A quick way to see that a deadline can't be met: the courses that no route avoids don't fit in
+// the terms that are left, even if they needn't wait for each other.
+import ./budget { Budget }
+import ./graph { Graph, Need, Timing, is_before }
+import ./terms { Term }
+
+// The terms in which one course could be taken, counted from the first that's still open.
+type Window = List<Size>
+
+// `soonest` is for a student who has taken some units before `start`, and reaches each target by
+// `goal`. Returns false only if no plan within `limit` finishes by then.
+pub fn may_fit(
+  paths: Graph,
+  soonest: Timing,
+  start: Term,
+  goal: Term,
+  limit: Int,
+  edit work: Budget,
+) -> Bool {
+  work.spend(paths.units.size * (goal - start + 1))
+  windows = unavoidable(paths, soonest, start, goal)
+  var seating = Seating { limit, seated: List.filled(goal - start + 1, List<Size>()) }
+  for course in 0..windows.size {
+    var tried = List.filled(seating.seated.size, false)
+    if not seating.seat(windows, course, edit tried, edit work) { return false }
+  }
+
+  true
+}
+
+// A window for each course that has to be taken. If a need still has several options, one course
+// stands for whichever is chosen.
+fn unavoidable(paths: Graph, soonest: Timing, start: Term, goal: Term) -> List<Window> {
+  due = paths.deadlines(soonest, goal, (need, last, _) => {
+    [only] = in_time(need, soonest, last) else return none
+    only
+  })
+
+  var windows = List<Window>(), is_counted = due.map(last => last is not none)
+  for at, unit in paths.units {
+    last = due[at] else continue
+    if is_before(soonest[at], start) { continue }
+    windows.grow_by(unit.codes.size, window(paths, soonest, [at], start, last))
+
+    for need in unit.needs {
+      options = in_time(paths.needs[need], soonest, last)
+      if options.any(option => is_counted[option] or is_before(soonest[option], start)) { continue }
+      for option in options { is_counted[option] = true }
+      windows.push(window(paths, soonest, options, start, last - 1))
+    }
+  }
+
+  windows
+}
+
+fn in_time(need: Need, soonest: Timing, term: Term) -> List<Size> {
+  need.options.filter(option => is_before(soonest[option], term))
+}
+
+fn window(paths: Graph, soonest: Timing, units: [Size], start: Term, last: Term) -> Window {
+  var open = Window()
+  for term in start..=last {
+    if units.any(at => not is_before(term, soonest[at]) and paths.units[at].runs_in(term)) {
+      open.push(term - start)
+    }
+  }
+
+  open
+}
+
+// A matching of courses to terms, which grows by augmenting paths.
+type Seating { limit: Int, seated: List<List<Size>> }
+
+// Finds the course a term, if need be by moving others.
+fn Seating.seat(
+  edit self,
+  windows: [Window],
+  course: Size,
+  edit tried: List<Bool>,
+  edit work: Budget,
+) -> Bool {
+  work.spend(1 + windows[course].size)
+  if windows[course].first_where(term => @seated[term].size < @limit) is some(free) {
+    @seated[free].push(course)
+    return true
+  }
+
+  for term in windows[course] {
+    if tried[term] { continue }
+    tried[term] = true
+    for chair in 0..@limit {
+      if @seat(windows, @seated[term][chair], edit tried, edit work) {
+        @seated[term][chair] = course
+        return true
+      }
+    }
+  }
+
+  false
+}

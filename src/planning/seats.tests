@@ -1,0 +1,28 @@
+import ./courses { Catalog, Code, Course }
+import ./model
+import ./samples { fall_1, fall_2, having_passed }
+
+fn fits(paths: Graph, start: Term, goal: Term, limit: Int) -> Bool {
+  var work = Budget(100_000)
+  may_fit(paths, paths.soonest(paths.nothing_taken(), start), start, goal, limit, edit work)
+}
+
+test "courses that only run in the fall compete for it, and so does a choice among them" {
+  var catalog = Catalog()
+  for code in ["A", "B", "C"] { catalog[code] = Course { seasons: [:fall] } }
+  catalog["D"] = Course { seasons: [:spring], prerequisites: [["B", "C"]] }
+  targets: List<Code> = ["A", each("B", "D")]
+  paths = Graph(catalog, having_passed([]), targets)
+  expect fits(paths, fall_1, fall_2 - 1, 2)
+  expect not fits(paths, fall_1, fall_2 - 1, 1)
+  expect fits(paths, fall_1, fall_2, 1)
+}
+
+test "a deadline that can be met is never ruled out" {
+  set_time_limit(120s)
+  for seed in 0..3_000 {
+    model.Case { catalog, standing, targets, limit } = model.random_case(seed)
+    best = model.soonest_finish(catalog, standing, targets, limit) else continue
+    expect fits(Graph(catalog, standing, targets), standing.next_term, best, limit)
+  }
+}
