@@ -372,7 +372,7 @@ test "a plan keeps to the student's limit" {
     tight = ann.get("plan")
     expect tight.json_at("targets")
       == `[{"course":"CHEM","earliest":"2028-spring"},{"course":"STATS","earliest":"2028-spring"}]`
-    expect tight.text_at("finishes") == "2029-spring"
+    expect tight.text_at("finishes") == "2029-spring" and tight.json_at("is_shortest") == "true"
 
     _ = set_goals(ann.client, ann.id, 1, ["THESIS"])
     expect ann.get("plan").text_at("code") == "over_limit"

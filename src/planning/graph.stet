@@ -142,22 +142,33 @@ pub fn Graph.finish(self, timing: Timing) -> Term? {
   @targets.filter_map(target => timing[target]).max()
 }
 
+// Whether one of its options is taken before this term.
+pub fn Need.is_met(self, timing: Timing, term: Term) -> Bool {
+  @options.any(option => is_before(timing[option], term))
+}
+
 // Works back from the targets, which are all due by `goal`, and returns the last term for each unit
-// that's called for. `pick` is given a need, its unit's last term and the terms so far. It returns
-// the option that's called for, if any, which has to be sooner in `soonest` than the need's unit.
+// that's called for from `start` on. `pick` is given an unmet need, its unit's last term and the
+// terms so far. It returns the option that's called for, if any, which has to be sooner in
+// `soonest` than the need's unit.
 pub fn Graph.deadlines(
   self,
   soonest: Timing,
+  start: Term,
   goal: Term,
   pick: fn(Need, Term, Timing) -> Size?,
 ) -> Timing {
   var due = @nothing_taken()
-  for target in @targets { due[target] = goal }
+  for target in @targets {
+    if not is_before(soonest[target], start) { due[target] = goal }
+  }
+
   for at in reverse in_order(soonest) {
     var last = due[at] else continue
     while not @units[at].runs_in(last) and is_before(soonest[at], last) { last -= 1 }
     due[at] = last
     for need in @units[at].needs {
+      if @needs[need].is_met(soonest, start) { continue }
       option = pick(@needs[need], last, due) else continue
       due[option] = min(due[option] else last, last - 1)
     }

@@ -4,8 +4,8 @@ import ./graph { Graph, Readiness, Timing, is_before }
 import ./terms { Term }
 
 // The units of one route to the targets, each with the last term that still finishes by `goal`.
-pub fn route(paths: Graph, soonest: Timing, goal: Term) -> Timing {
-  paths.deadlines(soonest, goal, (need, _, due) => {
+pub fn route(paths: Graph, soonest: Timing, start: Term, goal: Term) -> Timing {
+  paths.deadlines(soonest, start, goal, (need, _, due) => {
     // Keeping to options that are sooner than their unit keeps the route out of cycles.
     options = need.options.filter(option => is_before(soonest[option], soonest[need.unit]))
     options.min_by(

@@ -87,3 +87,28 @@ pub fn soonest_finish(catalog: Catalog, standing: Standing, targets: [Code], lim
 
   term
 }
+
+// A degree: 30 targets among 80 courses in four levels, which run in the fall, the spring or both.
+pub fn random_degree(seed: Int) -> Case {
+  var rng = random.new(seed), catalog = Catalog()
+  codes = List.filled_by(80, at => "C{at}")
+  for at, code in codes {
+    var course = Course { seasons: [:fall, :spring] }
+    if rng.below(2) == 0 { course.seasons.remove(rng.below(2)) }
+    level = at / 20
+    for _ in 0..if level == 0 { 0 } else { 1 + rng.below(2) } {
+      course.prerequisites.push(some_of(edit rng, codes[..level * 20], 1 + rng.below(3)))
+    }
+
+    // Every tenth course is a lab, with a lecture just before it.
+    if at % 10 == 8 { course.together = [codes[at + 1]] }
+    if at % 10 == 9 {
+      course = Course { seasons: [:fall, :spring], together: [codes[at - 1]] }
+    }
+
+    catalog[code] = course
+  }
+
+  standing = Standing { passed: Set(), next_term: 8_003 }
+  Case { catalog, standing, targets: some_of(edit rng, codes, 30), limit: 3 + rng.below(4) }
+}

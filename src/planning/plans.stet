@@ -3,7 +3,10 @@ import ./courses { Catalog, Code, Schedule, Standing }
 import ./graph { Graph, Timing, is_before }
 import ./greedy
 import ./rules
+import ./search
 import ./terms { Term }
+
+const search_steps = 2_000_000
 
 pub data Plan {
   schedule: Schedule,
@@ -41,11 +44,10 @@ fn propose(catalog: Catalog, standing: Standing, targets: [Code], limit: Int) ->
   start = standing.next_term
   soonest = paths.soonest(paths.nothing_taken(), start)
   goal = try paths.finish(soonest)
-  timing = greedy.fill_terms(paths, greedy.route(paths, soonest, goal), start, limit)
-  Plan {
-    schedule: paths.schedule(trimmed(paths, timing)),
-    is_shortest: paths.finish(timing) == goal,
-  }
+  var timing = greedy.fill_terms(paths, greedy.route(paths, soonest, start, goal), start, limit)
+  is_shortest =
+    paths.finish(timing) == goal or search.shorten(paths, edit timing, start, limit, search_steps)
+  Plan { schedule: paths.schedule(trimmed(paths, timing)), is_shortest }
 }
 
 // Leaves out what the targets can do without. It goes from last to first, since dropping a unit

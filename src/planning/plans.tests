@@ -28,19 +28,28 @@ test "a group that's over the limit is avoided, if there's another way" {
   expect planned(sciences(), ["THESIS"], 1) is none
 }
 
-test "there's a plan whenever trying everything finds one, and it has nothing to spare" {
+test "a slower alternative is taken if it's less work" {
+  var catalog = Catalog()
+  for code in ["A", "B", "C"] { catalog[code] = Course { seasons: [:fall, :spring] } }
+  catalog["WIDE"] = Course { seasons: [:fall, :spring], prerequisites: [["A"], ["B"], ["C"]] }
+  catalog["LONG"] = Course { seasons: [:fall], prerequisites: [["A"]] }
+  catalog["END"] = Course { seasons: [:fall, :spring], prerequisites: [["WIDE", "LONG"]] }
+  expect planned(catalog, ["END"], 1)
+    == taking([("A", fall_1), ("LONG", fall_2), ("END", spring_2)])
+  expect planned(catalog, ["END"], 3)?.get("WIDE") == spring_1
+}
+
+test "a plan is as short as trying everything can make it, and has nothing to spare" {
   set_time_limit(120s)
   var count = 0
-  for seed in 0..3_000 {
+  for seed in 0..6_000 {
     model.Case { catalog, standing, targets, limit } = model.random_case(seed)
     best = model.soonest_finish(catalog, standing, targets, limit)
     found = draft(catalog, standing, targets, limit)
     expect (found is none) == (best is none)
     plan = found else continue
     count += 1
-    if plan.is_shortest {
-      expect (plan.schedule.values().max() else standing.next_term - 1) == best
-    }
+    expect plan.is_shortest and (plan.finish() else standing.next_term - 1) == best
 
     for code, _ in plan.schedule {
       var fewer = copy plan.schedule
@@ -51,4 +60,15 @@ test "there's a plan whenever trying everything finds one, and it has nothing to
   }
 
   expect count > 1_000
+}
+
+// This guards the search's strength. It settles 174 of these, and runs out of steps on the rest.
+test "a whole degree's plan is usually known to be the shortest" {
+  set_time_limit(120s)
+  settled = List.filled_by(200, seed => seed).count(seed => {
+    model.Case { catalog, standing, targets, limit } = model.random_degree(seed)
+    draft(catalog, standing, targets, limit)?.is_shortest == true
+  })
+
+  expect settled >= 174
 }

@@ -31,7 +31,7 @@ pub fn may_fit(
 // A window for each course that has to be taken. If a need still has several options, one course
 // stands for whichever is chosen.
 fn unavoidable(paths: Graph, soonest: Timing, start: Term, goal: Term) -> List<Window> {
-  due = paths.deadlines(soonest, goal, (need, last, _) => {
+  due = paths.deadlines(soonest, start, goal, (need, last, _) => {
     [only] = in_time(need, soonest, last) else return none
     only
   })
@@ -39,7 +39,6 @@ fn unavoidable(paths: Graph, soonest: Timing, start: Term, goal: Term) -> List<W
   var windows = List<Window>(), is_counted = due.map(last => last is not none)
   for at, unit in paths.units {
     last = due[at] else continue
-    if is_before(soonest[at], start) { continue }
     windows.grow_by(unit.codes.size, window(paths, soonest, [at], start, last))
 
     for need in unit.needs {
@@ -89,6 +88,7 @@ fn Seating.seat(
     if tried[term] { continue }
     tried[term] = true
     for chair in 0..@limit {
+      // allow(may-not-terminate): each level marks another term as tried.
       if @seat(windows, @seated[term][chair], edit tried, edit work) {
         @seated[term][chair] = course
         return true
