@@ -10,14 +10,16 @@ import ./catalogs { CourseCode }
 import ./grades
 import ./planning/courses { Catalog, Code, Standing }
 import ./planning/earliest
+import ./planning/failing
 import ./planning/plans { Plan }
-import ./planning/terms { TermName }
+import ./planning/terms { TermName, is_before }
 import ./planning/transcripts { Transcript }
 import ./students { Targets }
 
 pub fn add_routes(edit router: http.Router<Text>) {
   router.query("GET /students/:id/earliest/:code", show_earliest)
   router.query("GET /students/:id/plan", show_plan)
+  router.query("GET /students/:id/if-failed/:code", show_failure)
 }
 
 // ## The earliest term
@@ -71,9 +73,9 @@ fn load_question(files: StudentFiles, edit tx: Tx, id: Int, asked: Asked) -> Que
   Question { catalog, transcript, standing, targets, limit: student.course_limit }
 }
 
-fn over_limit() -> error.Error {
-  error.conflict(
-    "every way to a target has more courses that must be taken together than the course limit allows",
+fn Question.draft(self) -> Plan {
+  plans.draft(@catalog, @standing, @targets, @limit) else fail error.conflict(
+    "a target needs more courses taken together than the course limit allows",
     code: "over_limit",
   )
 }
@@ -99,19 +101,70 @@ fn terms_of(plan: Plan) -> List<TermView> {
     .map(term => TermView { term: terms.name(term), courses: by_term[term].sorted() })
 }
 
-fn show_plan(files: StudentFiles, edit tx: Tx, id: Int, asked: Asked) -> PlanView {
-  Question { catalog, transcript, standing, targets, limit } =
-    load_question(files, edit tx, id, asked)
-  plan = plans.draft(catalog, standing, targets, limit) else fail over_limit()
-  soonest = earliest.in_saved_catalog(catalog, standing, targets)
+fn Question.view(self, plan: Plan) -> PlanView {
+  soonest = earliest.in_saved_catalog(@catalog, @standing, @targets)
   PlanView {
-    targets: targets.filter_map(code => TargetView {
+    targets: @targets.filter_map(code => TargetView {
       course: code,
       earliest: terms.name(try soonest.get(code)),
     }),
     terms: terms_of(plan),
     finishes: plan.finish().map(term => terms.name(term)),
     is_shortest: plan.is_shortest,
-    assumes_passing: transcript.in_progress.keys().sorted(),
+    assumes_passing: @standing.passed.difference(@transcript.passed).keys().sorted(),
+  }
+}
+
+fn show_plan(files: StudentFiles, edit tx: Tx, id: Int, asked: Asked) -> PlanView {
+  question = load_question(files, edit tx, id, asked)
+  question.view(question.draft())
+}
+
+// ## Failing a course
+
+data Move { course: Code, from: TermName, to: TermName }
+
+data FailureView is Json {
+  failed_in: TermName,
+  is_delayed: Bool,
+  postponed: List<Move>,
+  before: PlanView,
+  after: PlanView,  // It begins with the term after `failed_in`.
+}
+
+fn show_failure(
+  files: StudentFiles,
+  edit tx: Tx,
+  id: Int,
+  code: CourseCode,
+  asked: Asked,
+) -> FailureView {
+  question = load_question(files, edit tx, id, asked)
+  catalogs.must_exist(edit tx, code)
+  before = question.draft()
+  standing = if question.transcript.in_progress.has(code) {
+    failing.after_current(question.standing, code)
+  } else {
+    term = before.schedule.get(code) else fail error.conflict(
+      "that course is neither in progress nor planned",
+      code: "not_planned",
+    )
+    failing.after_planned(question.standing, before.schedule, code, term)
+  }
+
+  failed_in = standing.next_term - 1
+  retry = Question { ..question, standing }
+  after = retry.draft()
+  postponed = after.schedule.filter_map((course, to) => {
+    from = if course == code { failed_in } else { try before.schedule.get(course) }
+    if from < to { Move { course, from: terms.name(from), to: terms.name(to) } } else { none }
+  })
+
+  FailureView {
+    failed_in: terms.name(failed_in),
+    is_delayed: is_before(before.finish() else failed_in, after.finish()),
+    postponed: postponed.sorted_by(move => (move.to.term, move.course[..])),
+    before: question.view(before),
+    after: retry.view(after),
   }
 }

@@ -384,3 +384,54 @@ test "a plan keeps to the student's limit" {
     expect ann.get("plan").json_at("assumes_passing") == `["LAB"]`
   })
 }
+
+test "failing a course in progress" {
+  with_server(() => {
+    science = open_school()
+    ann = add_person("ann", :student)
+    _ = put_course(science, "ART", [:spring])
+    for code in ["ALGEBRA", "ART"] { _ = grade(registrar(), ann.id, code, "IP") }
+    _ = set_goals(ann.client, ann.id, 2, ["CALCULUS"])
+
+    reply = ann.get("if-failed/ALGEBRA")
+    expect reply.text_at("failed_in") == "2027-spring" and reply.json_at("is_delayed") == "true"
+    expect terms_at(reply, "before.terms") == "2027-fall CALCULUS"
+    expect terms_at(reply, "after.terms") == "2027-fall ALGEBRA; 2028-fall CALCULUS"
+    expect reply.json_at("after.assumes_passing") == `["ART"]`
+    expect reply.json_at("postponed")
+      == `[{"course":"ALGEBRA","from":"2027-spring","to":"2027-fall"},`
+        + `{"course":"CALCULUS","from":"2027-fall","to":"2028-fall"}]`
+
+    // It only matters if it's on the way to a target, or is one.
+    expect ann.get("if-failed/ART").json_at("is_delayed") == "false"
+    expect ann.get("if-failed/ART?target=ART").json_at("is_delayed") == "true"
+
+    // Nothing was recorded.
+    expect terms_at(ann.get("plan"), "terms") == "2027-fall CALCULUS"
+    _ = grade(registrar(), ann.id, "ART", "A")
+    for code in ["ART", "STATS"] {
+      expect ann.get("if-failed/{code}").text_at("code") == "not_planned"
+    }
+
+    expect ann.get("if-failed/MAGIC").status() == 404
+  })
+}
+
+test "failing a planned course keeps what was passed until then" {
+  with_server(() => {
+    _ = open_school()
+    ann = add_person("ann", :student)
+    _ = set_goals(ann.client, ann.id, 3, ["THESIS"])
+
+    // An alternative comes round before the retake does.
+    stats = ann.get("if-failed/STATS")
+    expect stats.text_at("failed_in") == "2028-spring" and stats.json_at("is_delayed") == "true"
+    expect terms_at(stats, "after.terms") == "2028-fall CALCULUS; 2029-spring THESIS"
+    expect stats.text_at("after.targets.0.earliest") == "2029-spring"
+
+    // The lecture is retaken without its lab.
+    expect terms_at(ann.get("if-failed/CHEM"), "after.terms")
+      == "2028-fall CHEM; 2029-spring THESIS"
+    expect ann.get("if-failed/LAB").json_at("is_delayed") == "false"
+  })
+}

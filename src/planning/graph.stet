@@ -1,6 +1,6 @@
 // The part of a catalog that stands between one student and their targets, numbered for searching.
 import ./courses { Catalog, Code, Schedule, Standing }
-import ./terms { Season, Term }
+import ./terms { Season, Term, is_before }
 
 // What's taken in one go: a course, or those of a group that the student hasn't passed.
 pub data Unit {
@@ -182,10 +182,6 @@ pub fn in_order(timing: Timing) -> List<Size> {
   var timed = List<(Term, Size)>()
   for at, term in timing { timed.push((term else continue, at)) }
   timed.sorted().map(each => each.1)
-}
-
-pub fn is_before(first: Term?, second: Term?) -> Bool {
-  first is some(a) and second is some(b) and a < b
 }
 
 pub fn Graph.schedule(self, timing: Timing) -> Schedule {

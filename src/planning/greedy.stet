@@ -1,7 +1,7 @@
 // A quick first draft of a plan. It picks a route through the alternatives, and then fills each
 // term with the most urgent courses on that route.
-import ./graph { Graph, Readiness, Timing, is_before }
-import ./terms { Term }
+import ./graph { Graph, Readiness, Timing }
+import ./terms { Term, is_before }
 
 // The units of one route to the targets, each with the last term that still finishes by `goal`.
 pub fn route(paths: Graph, soonest: Timing, start: Term, goal: Term) -> Timing {

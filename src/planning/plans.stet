@@ -1,10 +1,10 @@
 // Drafts a plan that reaches a student's targets within their course limit.
 import ./courses { Catalog, Code, Schedule, Standing }
-import ./graph { Graph, Timing, is_before }
+import ./graph { Graph, Timing }
 import ./greedy
 import ./rules
 import ./search
-import ./terms { Term }
+import ./terms { Term, is_before }
 
 const search_steps = 2_000_000
 

@@ -1,10 +1,10 @@
 // Looks for a plan that finishes sooner than the first draft. With a course limit that's NP-hard,
 // so this tries every way to fill the terms only for as long as its budget lasts.
 import ./budget { Budget }
-import ./graph { Graph, Timing, is_before }
+import ./graph { Graph, Timing }
 import ./greedy
 import ./seats
-import ./terms { Term }
+import ./terms { Term, is_before }
 
 // Improves on `timing` a term at a time. Returns true if it then finishes as soon as any plan can.
 pub fn shorten(paths: Graph, edit timing: Timing, start: Term, limit: Int, steps: Int) -> Bool {

@@ -1,8 +1,8 @@
 // A quick way to see that a deadline can't be met: the courses that no route avoids don't fit in
 // the terms that are left, even if they needn't wait for each other.
 import ./budget { Budget }
-import ./graph { Graph, Need, Timing, is_before }
-import ./terms { Term }
+import ./graph { Graph, Need, Timing }
+import ./terms { Term, is_before }
 
 // The terms in which one course could be taken, counted from the first that's still open.
 type Window = List<Size>

@@ -7,7 +7,7 @@ pub type Season = winter | spring | summer | fall
 pub Season is Json
 pub Season is Row
 
-pub const per_year = 4
+const per_year = 4
 
 // Terms are numbered in order, so the one after `term` is `term + 1`.
 pub type Term = Int
@@ -21,6 +21,11 @@ pub fn season_of(term: Term) -> Season {
     2 => :summer
     else => :fall
   }
+}
+
+// It's false if either is missing.
+pub fn is_before(first: Term?, second: Term?) -> Bool {
+  first is some(a) and second is some(b) and a < b
 }
 
 // A term as the API writes it, such as "2027-fall".
