@@ -129,11 +129,16 @@ Prerequisites is tables.Shared { name = "prerequisite" }
 pub type GroupMembers {}
 GroupMembers is tables.Shared { name = "group_member" }
 
+pub type Cancellations {}
+Cancellations is tables.Shared { name = "cancellation" }
+
 pub fn courses() -> Rows<Courses> { Courses.rows().read_only() }
 
 pub fn prerequisites() -> Rows<Prerequisites> { Prerequisites.rows().read_only() }
 
 pub fn group_members() -> Rows<GroupMembers> { GroupMembers.rows().read_only() }
+
+pub fn cancellations() -> Rows<Cancellations> { Cancellations.rows().read_only() }
 
 pub fn own_courses(department: Department) -> Writable<Courses, Everyone> {
   Courses.rows().restrict_to("department = {department.name}")
@@ -141,6 +146,11 @@ pub fn own_courses(department: Department) -> Writable<Courses, Everyone> {
 
 pub fn own_prerequisites(department: Department) -> Writable<Prerequisites, Everyone> {
   Prerequisites.rows()
+    .restrict_to("course_code in (select course.code from {own_courses(department)})")
+}
+
+pub fn own_cancellations(department: Department) -> Writable<Cancellations, Everyone> {
+  Cancellations.rows()
     .restrict_to("course_code in (select course.code from {own_courses(department)})")
 }
 

@@ -12,7 +12,7 @@ import ./access { Department }
 import ./catalogs { CourseCode }
 import ./planning/courses { Choice, Code, Standing }
 import ./planning/earliest
-import ./planning/terms { Season }
+import ./planning/terms { Season, TermName }
 import ./refusals
 
 pub fn add_routes(edit router: http.Router<Text>) {
@@ -55,6 +55,7 @@ data CourseView is Json {
   prerequisites: List<Choice>,
   group: Text?,
   taken_with: List<Code>,
+  canceled: List<TermName>,
 }
 
 fn show_course(_: SignedIn<Text>, edit tx: Tx, code: CourseCode) -> CourseView {
@@ -68,6 +69,7 @@ fn show_course(_: SignedIn<Text>, edit tx: Tx, code: CourseCode) -> CourseView {
       "select group_name from {access.group_members()} where course_code = {code}"
     ),
     taken_with: course.together,
+    canceled: course.canceled.keys().sorted().map(term => terms.name(term)),
   }
 }
 

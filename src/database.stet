@@ -86,5 +86,14 @@ pub Migrations is db.Schema {
         create index grade_by_term on grade (term)
         """,
     ),
+    db.step(
+      "create_cancellation",
+      """
+        create table cancellation (
+          course_code text not null references course on delete cascade,
+          term bigint not null,
+          primary key (course_code, term))
+        """,
+    ),
   ]
 }

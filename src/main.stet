@@ -16,6 +16,7 @@ import ./curriculum
 import ./database
 import ./grades
 import ./groups
+import ./offerings
 import ./refusals
 import ./students
 
@@ -27,6 +28,7 @@ fn add_routes(edit router: http.Router<Text>) {
   students.add_routes(edit router)
   grades.add_routes(edit router)
   advice.add_routes(edit router)
+  offerings.add_routes(edit router)
   router.health("/healthz", () => true)
 }
 

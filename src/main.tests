@@ -107,7 +107,7 @@ test "a department enters, edits and deletes its own courses" {
     expect put_course(math, "C", [:fall, :spring, :fall], [["B", "A", "B"], ["B"]]).status() == 204
     expect art.get("/courses/C").body
       == `{"code":"C","title":"On C","department":"math",`
-        + `"seasons":["spring","fall"],"prerequisites":[["A","B"],["B"]],"taken_with":[]}`
+        + `"seasons":["spring","fall"],"prerequisites":[["A","B"],["B"]],"taken_with":[],"canceled":[]}`
 
     for other in [art, registrar(), add_person("ann", :student).client] {
       expect put_course(other, "C", [:fall]).status() == 403
@@ -433,5 +433,44 @@ test "failing a planned course keeps what was passed until then" {
     expect terms_at(ann.get("if-failed/CHEM"), "after.terms")
       == "2028-fall CHEM; 2029-spring THESIS"
     expect ann.get("if-failed/LAB").json_at("is_delayed") == "false"
+  })
+}
+
+// ## Cancellations
+
+fn cancel(client: TestClient, code: Str, term: Str) -> Reply {
+  client.put("/courses/{code}/cancellations/{term}", "")
+}
+
+test "plans avoid a canceled offering until it's restored" {
+  with_server(() => {
+    science = open_school()
+    ann = add_person("ann", :student)
+    path = "/courses/LAB/cancellations/2028-spring"
+    for _ in 0..2 { expect cancel(science, "LAB", "2028-spring").status() == 204 }
+    expect science.get("/courses/LAB").json_at("canceled") == `["2028-spring"]`
+    expect terms_at(ann.get("plan?target=CHEM"), "terms") == "2029-spring CHEM LAB"
+    expect ann.get("earliest/THESIS").text_at("term") == "2029-fall"
+
+    for other in [ann.client, add_person("art", :department).client] {
+      expect cancel(other, "LAB", "2029-spring").status() == 403
+      expect other.delete(path).status() == 403
+    }
+
+    expect science.delete(path).status() == 204 and science.delete(path).status() == 404
+    expect terms_at(ann.get("plan?target=CHEM"), "terms") == "2028-spring CHEM LAB"
+  })
+}
+
+test "only an upcoming offering can be canceled" {
+  with_server(() => {
+    science = open_school()
+    expect cancel(science, "LAB", "2027-fall").text_at("code") == "not_offered"
+    expect cancel(science, "LAB", "2027-spring").text_at("code") == "not_upcoming"
+    expect cancel(science, "LAB", "2037-spring").status() == 204
+    expect cancel(science, "LAB", "2038-spring").text_at("code") == "not_upcoming"
+    expect cancel(science, "MAGIC", "2028-spring").status() == 404
+    expect cancel(science, "ALGEBRA", "2027-fall").status() == 204
+    expect add_person("ann", :student).get("earliest/ALGEBRA").text_at("term") == "2028-spring"
   })
 }

@@ -1,0 +1,51 @@
+// A department cancels one term's offering of a course, or restores it.
+import error
+import server/db { Tx }
+import server/http
+import server/verbs { Verbs }
+import ./access { Department }
+import ./calendar
+import ./catalogs { CourseCode }
+import ./curriculum
+import ./planning/terms { TermName }
+
+pub fn add_routes(edit router: http.Router<Text>) {
+  router.change("PUT /courses/:code/cancellations/:term", cancel)
+  router.change("DELETE /courses/:code/cancellations/:term", restore)
+}
+
+// This bounds how many cancellations a course has ahead of it.
+const max_terms_ahead = 40
+
+// Fails unless the term is still to come, and is in one of the course's seasons.
+pub fn must_be_upcoming(edit tx: Tx, code: CourseCode, term: TermName) {
+  course = error.found(catalogs.load(edit tx, [code]).get(code))
+  if not course.seasons.has(terms.season_of(term.term)) {
+    fail error.conflict("the course doesn't run in that season", code: "not_offered")
+  }
+
+  if not 1 <= term.term - calendar.current_term(edit tx) <= max_terms_ahead {
+    fail error.conflict(
+      "the term has to be one of the next {max_terms_ahead}",
+      code: "not_upcoming",
+    )
+  }
+}
+
+// The season comes round again, so a cancellation can delay a course but not put it out of reach.
+fn cancel(department: Department, edit tx: Tx, code: CourseCode, term: TermName) {
+  curriculum.must_own(department, edit tx, code)
+  must_be_upcoming(edit tx, code, term)
+  tx.execute("""
+    insert into {access.own_cancellations(department)} (course_code, term)
+    values ({code}, {term.term}) on conflict (course_code, term) do nothing
+    """)
+}
+
+fn restore(department: Department, edit tx: Tx, code: CourseCode, term: TermName) {
+  curriculum.must_own(department, edit tx, code)
+  tx.must_change("""
+    delete from {access.own_cancellations(department)}
+    where course_code = {code} and term = {term.term}
+    """)
+}
