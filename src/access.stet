@@ -90,6 +90,8 @@ pub StudentFiles is verbs.Caller<Text> {
 
 pub fn Registrar.files(self) -> StudentFiles { StudentFiles { only: none } }
 
+pub fn all_files(_: Staff<Text>) -> StudentFiles { StudentFiles { only: none } }
+
 fn account_id(caller: SignedIn<Text>) -> Int {
   caller.id.to_int() else panic("sign_in names a caller by their account's id")
 }

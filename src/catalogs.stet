@@ -95,3 +95,20 @@ pub fn leading_to(edit tx: Tx, targets: [Code]) -> Catalog {
     """)
   load(edit tx, codes)
 }
+
+// The course, and every course that it could be needed for.
+pub fn following_from(edit tx: Tx, code: Code) -> List<Code> {
+  tx.all<Text>("""
+    with recursive path (code) as (
+      select code from {access.courses()} where code = {code}
+      union
+      select step.code from path, lateral (
+        select prerequisite.course_code from {access.prerequisites()}
+        where prerequisite.option_code = path.code
+        union all
+        select partner.course_code
+        from {access.group_members()} member join {access.group_members()} partner using (group_name)
+        where member.course_code = path.code) step (code))
+    select code from path
+    """)
+}

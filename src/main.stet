@@ -16,6 +16,7 @@ import ./curriculum
 import ./database
 import ./grades
 import ./groups
+import ./impact
 import ./offerings
 import ./refusals
 import ./students
@@ -29,6 +30,7 @@ fn add_routes(edit router: http.Router<Text>) {
   grades.add_routes(edit router)
   advice.add_routes(edit router)
   offerings.add_routes(edit router)
+  impact.add_routes(edit router)
   router.health("/healthz", () => true)
 }
 

@@ -474,3 +474,67 @@ test "only an upcoming offering can be canceled" {
     expect add_person("ann", :student).get("earliest/ALGEBRA").text_at("term") == "2028-spring"
   })
 }
+
+fn add_student(name: Str, limit: Int, targets: List<Text>, passed: List<Text> = []) -> Person {
+  student = add_person(name, :student)
+  _ = set_goals(student.client, student.id, limit, targets)
+  for code in passed { _ = grade(registrar(), student.id, code, "A") }
+  student
+}
+
+data Named is json.Json { name: Text }
+
+fn delayed_names(reply: Reply) -> List<Text> {
+  json.decode<List<Named>>(reply.json_at("delayed")).map(each => each.name)
+}
+
+test "an adviser sees whom a cancellation would delay" {
+  with_server(() => {
+    science = open_school()
+    ada = add_person("ada", :adviser).client
+    ann = add_student("ann", 3, ["THESIS"])  // She needs the lab's lecture.
+    _ = add_student("bo", 3, ["THESIS"], passed: ["CHEM"])
+    _ = add_student("cy", 3, ["CALCULUS"])
+    _ = add_student("di", 3, ["THESIS"], passed: ["LAB"])
+    _ = add_student("ed", 1, ["CHEM"])  // He has no plan, but does have an earliest term.
+    path = "/courses/LAB/cancellations/2028-spring/delays"
+    report = ada.get(path)
+    expect delayed_names(report) == ["ann", "ed"] and report.json_at("next") == "null"
+    slip = `{"from":"2028-fall","to":"2029-fall"}`
+    expect report.json_at("delayed.0")
+      == `{"id":4,"name":"ann","finishes":`
+        + slip
+        + `,"targets":[{"course":"THESIS","earliest":`
+        + slip
+        + `}],"is_certain":true}`
+    expect report.json_at("delayed.1.finishes") == "null"
+    expect delayed_names(ada.get("/courses/LAB/cancellations/2029-spring/delays")).is_empty()
+
+    // The report came true, and still says so.
+    expect ann.get("plan").text_at("finishes") == "2028-fall"
+    _ = cancel(science, "LAB", "2028-spring")
+    expect ann.get("plan").text_at("finishes") == "2029-fall"
+    expect ada.get(path).body == report.body
+
+    first = ada.get("{path}?limit=2")
+    rest = ada.get("{path}?limit=2&after={first.int_at("next")}")
+    expect delayed_names(first) == ["ann"] and delayed_names(rest) == ["ed"]
+    expect rest.json_at("next") == "null"
+    expect ann.client.get(path).status() == 403 and science.get(path).status() == 403
+    expect ada.get("/courses/LAB/cancellations/2028-fall/delays").text_at("code") == "not_offered"
+  })
+}
+
+test "a cancellation delays a student whose limit leaves no slack" {
+  with_server(() => {
+    science = open_school()
+    _ = put_course(science, "ART", [:fall, :spring])
+    _ = add_student("ann", 1, ["ART", "CALCULUS", "STATS"], passed: ["ALGEBRA"])
+    _ = add_student("bo", 2, ["ART", "CALCULUS", "STATS"], passed: ["ALGEBRA"])
+    _ = cancel(science, "ART", "2027-fall")
+    _ = cancel(science, "CALCULUS", "2028-fall")
+    report = registrar().get("/courses/ART/cancellations/2028-fall/delays")
+    expect delayed_names(report) == ["ann"] and report.json_at("delayed.0.targets") == "[]"
+    expect report.json_at("delayed.0.finishes") == `{"from":"2028-fall","to":"2029-spring"}`
+  })
+}
