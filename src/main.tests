@@ -2,11 +2,14 @@
 import json
 import keys { FakeKeys }
 import tasks
+import server/access_test { Customer }
 import server/db { Schema }
 import server/scenarios { Reply, TestClient, anonymous, as_user }
 import server/test_db
-import ./planning/courses { Choice }
-import ./planning/terms { Season }
+import ./planning/courses { Catalog, Choice, Course, Schedule, Standing }
+import ./planning/model
+import ./planning/rules
+import ./planning/terms { Season, TermName }
 
 with scenarios
 
@@ -436,6 +439,21 @@ test "failing a planned course keeps what was passed until then" {
   })
 }
 
+test "advice is for the student and the staff alone" {
+  with_server(() => {
+    science = open_school()
+    ann = add_student("ann", 3, ["THESIS"])
+    (bo, ada) = (add_person("bo", :student).client, add_person("ada", :adviser).client)
+    for below in ["earliest/THESIS", "plan", "if-failed/STATS"] {
+      statuses = [ann.client, ada, registrar(), bo, science, anonymous()].map(client => {
+        client.get("/students/{ann.id}/{below}").status()
+      })
+
+      expect statuses == [200, 200, 200, 404, 403, 401]
+    }
+  })
+}
+
 // ## Cancellations
 
 fn cancel(client: TestClient, code: Str, term: Str) -> Reply {
@@ -537,4 +555,133 @@ test "a cancellation delays a student whose limit leaves no slack" {
     expect delayed_names(report) == ["ann"] and report.json_at("delayed.0.targets") == "[]"
     expect report.json_at("delayed.0.finishes") == `{"from":"2028-fall","to":"2029-spring"}`
   })
+}
+
+// ## The whole server
+
+fn is_all_reachable(catalog: Catalog) -> Bool {
+  new_student = Standing { passed: Set(), next_term: 8_000 }
+  model.soonest_finish(catalog, new_student, catalog.keys(), 99) is not none
+}
+
+// Enters a random catalog an edit at a time, and expects just the edits that strand a course to be
+// refused. Returns what was accepted.
+fn enter(department: TestClient, wanted: Catalog) -> Catalog {
+  var entered = Map.of(wanted.keys(), code => (code, Course { seasons: Season.all }))
+  for code, course in entered { _ = put_course(department, code, course.seasons) }
+
+  group = wanted.keys().filter(code => not wanted[code].together.is_empty())
+  if not group.is_empty() { expect put_group(department, "G", group).status() == 204 }
+  for code, course in wanted { entered[code].together = course.together }
+
+  for code, course in wanted {
+    var edited = copy entered
+    edited[code] = Course { ..course, canceled: Set() }
+    is_fine = is_all_reachable(edited)
+    reply = put_course(department, code, course.seasons, course.prerequisites)
+    expect reply.status() == if is_fine { 204 } else { 409 }
+    if is_fine { entered = edited }
+  }
+
+  for code, course in wanted {
+    for term in course.canceled {
+      runs = entered[code].seasons.has(Season.all[term % 4])
+      expect cancel(department, code, "{terms.name(term)}").status() == if runs { 204 } else { 409 }
+      entered[code].canceled.add(term)
+    }
+  }
+
+  entered
+}
+
+fn term_at(reply: Reply, path: Str) -> Int? { json.decode<TermName?>(reply.json_at(path))?.term }
+
+fn schedule_in(reply: Reply) -> Schedule {
+  var schedule = Schedule()
+  for listed in json.decode<List<PlannedTerm>>(reply.json_at("terms")) {
+    for code in listed.courses {
+      expect not schedule.has(code)
+      schedule[code] = json.decode<TermName>(json.quote(listed.term)).term
+    }
+  }
+
+  schedule
+}
+
+// This covers the way into the database and back, and the replies, which the proofs don't.
+test "the server agrees with a planner that tries everything" {
+  set_time_limit(120s)
+  model.Case { catalog: wanted, standing, targets, limit } = model.random_case(each(0..40))
+  with_server(() => {
+    _ = set_term(registrar(), "{terms.name(standing.next_term - 1)}")
+    catalog = enter(add_person("science", :department).client, wanted)
+    ann = add_student("ann", limit, targets)
+    for code in standing.passed { _ = grade(registrar(), ann.id, code, "C", "1990-fall") }
+
+    for code in catalog.keys().filter(code => not standing.passed.has(code)) {
+      expect term_at(ann.get("earliest/{code}"), "term")
+        == model.soonest_finish(catalog, standing, [code], 99)
+    }
+
+    reply = ann.get("plan")
+    best = model.soonest_finish(catalog, standing, targets, limit)
+    expect reply.status() == if best is none { 409 } else { 200 }
+    if best is none { return }
+    schedule = schedule_in(reply)
+    expect (term_at(reply, "finishes") else standing.next_term - 1) == best
+    expect rules.check_possible(catalog, standing, schedule)
+    expect rules.check_reaches(standing, schedule, targets) and rules.check_limit(schedule, limit)
+  })
+}
+
+test "whatever fails, an edit is saved whole or not at all" {
+  set_time_limit(120s)
+  with_server(() => {
+    math = add_person("math", :department).client
+    _ = put_course(math, "A", [:fall])
+    _ = put_course(math, "B", [:fall])
+    _ = put_course(math, "C", [:fall], [["A"]])
+    reply = simulate(() => put_course(math, "C", [:spring], [["B"]]))
+    saved = math.get("/courses/C")
+    found = "{saved.json_at("seasons")} {saved.json_at("prerequisites")}"
+    expect found == `["spring"] [["B"]]`
+      or (reply.end is not :status(204) and found == `["fall"] [["A"]]`)
+  })
+}
+
+fn with_school(scene: fn()) {
+  with_server(() => {
+    _ = open_school()
+    scene()
+  })
+}
+
+fn set_up_student(name: Str) -> Customer {
+  student = add_student(name, 3, ["THESIS"], passed: ["ALGEBRA"])
+  department = add_person("science", :department).client
+  for below in ["earliest/THESIS", "if-failed/THESIS"] { _ = student.get(below) }
+  _ = registrar().get("/courses/LAB/cancellations/2028-spring/delays")
+  Customer {
+    people: [student.client],
+    staff: [registrar(), department],
+    staff_only: [
+      "/accounts/*",
+      "PUT /calendar",
+      "PUT DELETE /courses/*",
+      "PUT DELETE /groups/:name",
+      "/students/:id/grades/:term/:code",
+      "/courses/:code/cancellations/:term/delays",
+    ],
+  }
+}
+
+// This finds each route by itself, and fails if one student can see or change another's file.
+test "each route keeps students apart" {
+  set_time_limit(5m)
+  access_test.run(with_school, set_up_student, [
+    :shared("GET /calendar"),
+    :shared("GET /courses"),
+    :shared("GET /courses/:code"),
+    :shared("GET /groups/:name"),
+  ])
 }
