@@ -24,13 +24,18 @@ import ./students
 fn add_routes(edit router: http.Router<Text>) {
   accounts.add_routes(edit router)
   calendar.add_routes(edit router)
-  curriculum.add_routes(edit router)
-  groups.add_routes(edit router)
-  students.add_routes(edit router)
   grades.add_routes(edit router)
-  advice.add_routes(edit router)
   offerings.add_routes(edit router)
-  impact.add_routes(edit router)
+  students.add_routes(edit router)
+
+  // These plan. That usually takes milliseconds, but over a second on the densest catalog allowed.
+  router.with(http.Options { cpu: 5s }, group => {
+    advice.add_routes(edit group)
+    curriculum.add_routes(edit group)
+    groups.add_routes(edit group)
+    impact.add_routes(edit group)
+  })
+
   router.health("/healthz", () => true)
 }
 

@@ -1,0 +1,154 @@
+#!/usr/bin/env python3
+"""Runs the built server on the largest data that its limits allow.
+
+With --dense it tries the catalogs that have the most prerequisites, which are slow to load."""
+from concurrent.futures import ThreadPoolExecutor
+import json, os, shutil, subprocess, sys, time, urllib.error, urllib.request
+
+ADMIN = "the admin's token for this script"
+NOW = 2027 * 4 + 1  # The spring of 2027.
+
+if not shutil.which("psql"):
+    open(os.environ["SKIP_FILE"], "w").write("psql is needed to load the data")
+    sys.exit(0)
+
+
+def sql(statements):
+    command = ["psql", "-q", "-v", "ON_ERROR_STOP=1", os.environ["DATABASE_URL"]]
+    script = f"set client_min_messages = error; {statements}; analyze"
+    subprocess.run(command, input=script, text=True, check=True)
+
+
+def call(token, method, path, body=None, status=200):
+    headers = {"authorization": f"Bearer {token}", "content-type": "application/json"}
+    data = None if body is None else json.dumps(body).encode()
+    request = urllib.request.Request(os.environ["URL"] + path, data, headers, method=method)
+    began = time.monotonic()
+    try:
+        reply = urllib.request.urlopen(request, timeout=60)
+    except urllib.error.HTTPError as refusal:
+        reply = refusal
+    text = reply.read()
+    print(f"{time.monotonic() - began:6.2f} s  {method} {path[:70]}", flush=True)
+    assert reply.status == status, (reply.status, text[:300])
+    return json.loads(text) if text else None
+
+
+def wait_until_up():
+    for _ in range(600):
+        try:
+            return urllib.request.urlopen(os.environ["URL"] + "/healthz")
+        except OSError:
+            time.sleep(0.1)
+    sys.exit("the server didn't start")
+
+
+def reset(prerequisites, seasons="{spring,fall}"):
+    """Makes 10,000 courses, where `prerequisites` selects (course, choice, option) numbers."""
+    sql(f"""
+        truncate course cascade;
+        insert into course select 'C' || n, 'science', repeat('t', 200), '{seasons}'
+          from generate_series(0, 9999) n;
+        insert into prerequisite select distinct 'C' || n, choice, 'C' || option
+          from ({prerequisites}) edge (n, choice, option)""")
+
+
+def course(prerequisites, seasons=("spring", "fall")):
+    return {"title": "t", "seasons": seasons, "prerequisites": prerequisites}
+
+
+def set_goals(limit, numbers):
+    goals = {"course_limit": limit, "targets": [f"C{n}" for n in numbers]}
+    call(ADMIN, "PUT", "/students/100", goals, 204)
+
+
+def planned(limit):
+    plan = call(ADMIN, "GET", "/students/100/plan")
+    assert all(len(term["courses"]) <= limit for term in plan["terms"])
+    return [code for term in plan["terms"] for code in term["courses"]]
+
+
+def delayed(code, term):
+    found, after = [], 0
+    while after is not None:
+        report = call(ADMIN, "GET", f"/courses/{code}/cancellations/{term}/delays?after={after}")
+        found += [student["id"] for student in report["delayed"]]
+        after = report["next"]
+    return found
+
+
+def university(science):
+    print("100 departments of 100 courses, and 20,000 students with 25 targets each")
+    reset("""select n, choice, n / 100 * 100 + abs(hashint4(n * 7 + choice * 3 + k)) % (n % 100 / 25 * 25)
+        from generate_series(0, 9999) n, generate_series(0, 1) choice, generate_series(0, 1) k
+        where n % 100 >= 25""")
+    sql("""insert into target select id, 'C' || (id % 100 * 100 + k * 4)
+        from student, generate_series(0, 24) k""")
+
+    # Each edit reads the whole catalog, so these all conflict, and have to take turns.
+    with ThreadPoolExecutor(6) as pool:
+        list(pool.map(lambda n: call(science, "PUT", f"/courses/C{n}99", course([["C1"]]), 204), range(1, 7)))
+
+    call(science, "PUT", "/courses/EXTRA", course([]), 409)
+    assert len(call(science, "GET", "/courses")["items"]) == 500
+    assert len(call(ADMIN, "GET", "/students")["items"]) == 200
+    last = planned(4)[-1]
+    call(ADMIN, "GET", f"/students/100/if-failed/{last}")
+
+    # C0 has no prerequisites, so each of the 200 who want it loses its earliest term.
+    assert delayed("C0", "2027-fall") == list(range(100, 20_100, 100))
+
+
+def tangle(science):
+    print("A chain of 10,000 courses that each name 50 others, with 9 years of offerings canceled")
+    reset("""select n, k / 2, n - 1 - k from generate_series(1, 9999) n, generate_series(0, 49) k
+        where n - 1 - k >= 0""")
+    sql(f"""
+        insert into cancellation select code, {NOW} + 2 * k from course, generate_series(2, 19) k;
+        insert into grade select 100, 'C' || n, {NOW}, 'F' from generate_series(0, 499) n""")
+    call(ADMIN, "PUT", "/students/100/grades/2027-spring/C500", {"grade": "A"}, 409)
+    refusal = call(science, "PUT", "/courses/C0", course([["C9999"]]), 409)
+    assert len(refusal["courses"]) == 10_000
+    call(science, "PUT", "/courses/C0", course([]), 204)
+    set_goals(1, range(9900, 10_000))
+    call(ADMIN, "GET", "/students/100/earliest/C9999")
+    assert len(planned(1)) >= 5_000
+    assert call(ADMIN, "GET", "/students/100/if-failed/C0")["is_delayed"]
+    assert delayed("C0", "2027-fall") == [100]
+
+
+def crowd(science):
+    print("5,000 courses that are all ready at once, and are taken one a year")
+    reset("select 5000 + n / 50, n % 50, n from generate_series(0, 4999) n", "{fall}")
+    set_goals(1, range(5000, 5100))
+    assert len(planned(1)) == 5_100
+    assert call(ADMIN, "GET", "/students/100/if-failed/C0")["is_delayed"]
+
+
+def groups(science):
+    print("500 groups of 20 courses that each name 50 others")
+    reset("""select n, k, n / 20 * 20 - 1 - k from generate_series(20, 9999) n, generate_series(0, 49) k
+        where n / 20 * 20 - 1 - k >= 0""")
+    sql("insert into group_member select 'C' || n, 'G' || n / 20 from generate_series(0, 9999) n")
+    call(science, "PUT", "/groups/G0", {"courses": [f"C{n}" for n in range(20)]}, 204)
+    set_goals(20, [9999])
+    assert len(planned(20)) == 10_000
+    assert call(ADMIN, "GET", "/students/100/if-failed/C0")["is_delayed"]
+    assert delayed("C0", "2027-fall") == [100]
+
+
+server = subprocess.Popen([os.environ["PROGRAM"]], env={**os.environ, "ADMIN_TOKEN": ADMIN})
+try:
+    wait_until_up()
+    call(ADMIN, "PUT", "/calendar", {"current_term": "2027-spring"}, 204)
+    account = {"name": "science", "role": "department", "department": "science"}
+    added = call(ADMIN, "POST", "/accounts", account, 201)
+    token = call(ADMIN, "POST", f"/accounts/{added['id']}/token", status=201)["token"]
+    sql("""
+        insert into account (id, name, role) select n, 'n', 'student' from generate_series(100, 20099) n;
+        insert into student (id, name) select id, name from account where role = 'student'""")
+    for shape in [tangle, groups] if "--dense" in sys.argv else [university, crowd]:
+        shape(token)
+finally:
+    server.terminate()
+    server.wait()
