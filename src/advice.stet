@@ -2,13 +2,13 @@
 import error
 import json { Json }
 import server/db { Tx }
-import server/http
+import server/http { Request }
 import server/verbs { Verbs }
 import ./access { StudentFiles }
 import ./calendar
 import ./catalogs { CourseCode }
 import ./grades
-import ./planning/courses { Catalog, Code, Standing }
+import ./planning/courses { Catalog, Code, Schedule, Standing }
 import ./planning/earliest
 import ./planning/failing
 import ./planning/plans { Plan }
@@ -16,37 +16,13 @@ import ./planning/terms { TermName, is_before }
 import ./planning/transcripts { Transcript }
 import ./students { Targets }
 
+// Each reads one snapshot, and then plans without holding a connection or holding up other
+// requests.
 pub fn add_routes(edit router: http.Router<Text>) {
-  router.query("GET /students/:id/earliest/:code", show_earliest)
-  router.query("GET /students/:id/plan", show_plan)
-  router.query("GET /students/:id/if-failed/:code", show_failure)
+  router.read("GET /students/:id/earliest/:code", show_earliest)
+  router.read("GET /students/:id/plan", show_plan)
+  router.read("GET /students/:id/if-failed/:code", show_failure)
 }
-
-// ## The earliest term
-
-type Status = passed | in_progress | to_take
-
-data Earliest { course: Code, status: Status, term: TermName? }
-Earliest is Json { writes_null = true }
-
-fn show_earliest(files: StudentFiles, edit tx: Tx, id: Int, code: CourseCode) -> Earliest {
-  _ = students.find(files, edit tx, id)
-  catalogs.must_exist(edit tx, code)
-  transcript = grades.transcript(files, edit tx, id)
-  if transcript.passed.has(code) {
-    return Earliest { course: code, status: :passed, term: none }
-  }
-
-  if transcript.in_progress.has(code) {
-    return Earliest { course: code, status: :in_progress, term: none }
-  }
-
-  standing = transcript.standing(calendar.current_term(edit tx))
-  found = earliest.in_saved_catalog(catalogs.leading_to(edit tx, [code]), standing, [code])
-  Earliest { course: code, status: :to_take, term: terms.name(found[code]) }
-}
-
-// ## A plan
 
 // Any targets that are given stand in for the student's saved ones.
 data Asked is http.Query { target: Targets = [] }
@@ -67,11 +43,39 @@ fn load_question(files: StudentFiles, edit tx: Tx, id: Int, asked: Asked) -> Que
     catalogs.known(edit tx, asked.target)
   }
 
-  transcript = grades.transcript(files, edit tx, id)
+  transcript = grades.transcripts_of(files, edit tx, [id])[id]
   standing = transcript.standing(calendar.current_term(edit tx))
   catalog = catalogs.leading_to(edit tx, targets)
   Question { catalog, transcript, standing, targets, limit: student.course_limit }
 }
+
+// ## The earliest term
+
+type Status = passed | in_progress | to_take
+
+data Earliest { course: Code, status: Status, term: TermName? }
+Earliest is Json { writes_null = true }
+
+fn show_earliest(files: StudentFiles, request: Request, id: Int, code: CourseCode) -> Earliest {
+  question = db.snapshot(tx => {
+    catalogs.must_exist(edit tx, code)
+    load_question(files, edit tx, id, Asked { target: [code] })
+  })
+
+  if question.standing.passed.has(code) {
+    status: Status = if question.transcript.passed.has(code) { :passed } else { :in_progress }
+    return Earliest { course: code, status, term: none }
+  }
+
+  term = request.compute(() => question.earliest_terms()[code])
+  Earliest { course: code, status: :to_take, term: terms.name(term) }
+}
+
+fn Question.earliest_terms(self) -> Schedule {
+  earliest.in_saved_catalog(@catalog, @standing, @targets)
+}
+
+// ## A plan
 
 fn Question.draft(self) -> Plan {
   plans.draft(@catalog, @standing, @targets, @limit) else fail error.conflict(
@@ -102,7 +106,7 @@ fn terms_of(plan: Plan) -> List<TermView> {
 }
 
 fn Question.view(self, plan: Plan) -> PlanView {
-  soonest = earliest.in_saved_catalog(@catalog, @standing, @targets)
+  soonest = @earliest_terms()
   PlanView {
     targets: @targets.filter_map(code => TargetView {
       course: code,
@@ -115,9 +119,9 @@ fn Question.view(self, plan: Plan) -> PlanView {
   }
 }
 
-fn show_plan(files: StudentFiles, edit tx: Tx, id: Int, asked: Asked) -> PlanView {
-  question = load_question(files, edit tx, id, asked)
-  question.view(question.draft())
+fn show_plan(files: StudentFiles, request: Request, id: Int, asked: Asked) -> PlanView {
+  question = db.snapshot(tx => load_question(files, edit tx, id, asked))
+  request.compute(() => question.view(question.draft()))
 }
 
 // ## Failing a course
@@ -134,13 +138,20 @@ data FailureView is Json {
 
 fn show_failure(
   files: StudentFiles,
-  edit tx: Tx,
+  request: Request,
   id: Int,
   code: CourseCode,
   asked: Asked,
 ) -> FailureView {
-  question = load_question(files, edit tx, id, asked)
-  catalogs.must_exist(edit tx, code)
+  question = db.snapshot(tx => {
+    catalogs.must_exist(edit tx, code)
+    load_question(files, edit tx, id, asked)
+  })
+
+  request.compute(() => if_failed(question, code))
+}
+
+fn if_failed(question: Question, code: Code) -> FailureView {
   before = question.draft()
   standing = if question.transcript.in_progress.has(code) {
     failing.after_current(question.standing, code)

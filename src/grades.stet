@@ -56,10 +56,6 @@ pub fn transcripts_of(files: StudentFiles, edit tx: Tx, ids: [Int]) -> Map<Int, 
   found
 }
 
-pub fn transcript(files: StudentFiles, edit tx: Tx, id: Int) -> Transcript {
-  transcripts_of(files, edit tx, [id])[id]
-}
-
 // ## Routes
 
 data AttemptView is Json { course: Code, term: TermName, grade: Letter }
