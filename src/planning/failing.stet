@@ -25,6 +25,12 @@ pub fn after_planned(standing: Standing, schedule: Schedule, failed: Code, term:
 
   var passed = copy standing.passed
   for code, taken in schedule {
+    invariant every other: Code {
+      passed.has(other)
+        == (standing.passed.has(other)
+          or (not _rest.has(other) and schedule.get(other) is some(then) and then <= term))
+    }
+
     if taken <= term { passed.add(code) }
   }
 
