@@ -17,3 +17,29 @@
 5. The earliest term that I'm told is true: there's a way to get there, and none that's sooner.
 6. No curriculum edit leaves a course that a new student could never reach.
 7. Only the registrar changes my grades, and only I, advisers and the registrar see them.
+
+## Other rules that a user would notice
+- A pass stands, whatever the grades of the course's other attempts.
+- Plans suppose that a course graded IP will be passed, even once its term is over, and list it
+  under `assumes_passing`.
+- A grade is recorded whether or not the course ran or its prerequisites were met, but not for a
+  future term. The current term can't be moved back past a grade.
+- Nothing can be planned, graded or canceled until the registrar has set the current term.
+- A plan aims to finish its last target soonest, so another target may come after its earliest term.
+  No course can be dropped from it, but another route may have fewer. It uses any season that a
+  course runs in, including summer.
+- If every route to a target has a group that's larger than the student's limit, there's no plan,
+  and the reply is 409 `over_limit`.
+- A cancellation delays a student if their plan would finish later, or if any saved target's
+  earliest term would be later. A student with no saved targets is never listed.
+- A supposed failure of a planned course is in its planned term, with all else passed until then.
+- Prerequisites may form a cycle, as long as an alternative leads into it.
+- A course with no seasons is unreachable, so a course can't be retired that way. It can only be
+  deleted while no other course, group, grade or target names it.
+- A course belongs to the department that first entered its code. Only a registrar can edit a group
+  that spans departments, and a course is in one group at most.
+- An offering can be canceled in the next 40 terms, and not in the current one.
+- A course limit is 1 to 20, and starts at 4. A group has 2 to 20 courses.
+- The catalog holds 10,000 courses, each naming up to 50 prerequisites. A student has up to 100
+  targets and 500 grades.
+- A course's code or a group's name is 1 to 20 capital letters, digits or hyphens.
