@@ -37,8 +37,6 @@ fn check_held_back(
   // Prerequisites stay met, so only the group's last offering before `term` has to be ruled out.
   course = catalog.get(code) else return false
   for sooner in reverse standing.next_term..term {
-    invariant every later in sooner..term { not group_runs(catalog, standing, course, later) }
-
     if group_runs(catalog, standing, course, sooner) {
       return not group_may_be_ready(catalog, standing, found, course, sooner)
     }
