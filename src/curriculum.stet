@@ -28,6 +28,8 @@ const max_prerequisites = 50  // For one course, counting each alternative.
 // Ends each edit that could put a course out of reach, and rolls it back if it has. Transactions
 // are serializable, so two edits that are each fine can't add up to one that isn't.
 pub fn keep_reachable(edit tx: Tx) {
+  claim if succeeds { earliest.schedule returned _ }
+
   codes = catalogs.all_codes(edit tx)
   catalog = catalogs.load(edit tx, codes)
 
