@@ -1,15 +1,16 @@
 // These tests run the real server beside an empty database, on a simulated network and clock.
 import json
 import keys { FakeKeys }
+import random { Rng }
 import tasks
 import server/access_test { Customer }
 import server/db { Schema }
 import server/scenarios { Reply, TestClient, anonymous, as_user }
 import server/test_db
-import ./planning/courses { Catalog, Choice, Course, Schedule, Standing }
+import ./planning/courses { Catalog, Choice, Code, Course, Schedule, Standing }
 import ./planning/model
 import ./planning/rules
-import ./planning/terms { Season, TermName }
+import ./planning/terms { Season, Term, TermName }
 
 with scenarios
 
@@ -596,9 +597,9 @@ fn enter(department: TestClient, wanted: Catalog) -> Catalog {
 
 fn term_at(reply: Reply, path: Str) -> Int? { json.decode<TermName?>(reply.json_at(path))?.term }
 
-fn schedule_in(reply: Reply) -> Schedule {
+fn schedule_at(reply: Reply, path: Str) -> Schedule {
   var schedule = Schedule()
-  for listed in json.decode<List<PlannedTerm>>(reply.json_at("terms")) {
+  for listed in json.decode<List<PlannedTerm>>(reply.json_at(path)) {
     for code in listed.courses {
       expect not schedule.has(code)
       schedule[code] = json.decode<TermName>(json.quote(listed.term)).term
@@ -608,29 +609,127 @@ fn schedule_in(reply: Reply) -> Schedule {
   schedule
 }
 
+// A student, and what the server should make of their file.
+data Enrolled {
+  person: Person,
+  limit: Int,
+  targets: List<Code>,
+  passed: Set<Code>,   // In some attempt.
+  standing: Standing,  // This counts the courses in progress too.
+}
+
+const passing_letters: List<Text> = [
+  "A+", "A", "A-", "B+", "B", "B-", "C+", "C", "C-", "D+", "D", "D-", "P",
+]
+
+// Records a few attempts at some of the courses, in this term and the two before it. A grade may be
+// replaced or deleted.
+fn enroll_at_random(edit rng: Rng, name: Str, codes: [Code], current_term: Term) -> Enrolled {
+  limit = 1 + rng.below(3)
+  targets = model.some_of(edit rng, codes, 1 + rng.below(codes.size)).sorted()
+  person = add_student(name, limit, targets)
+
+  var letters = Map<(Code, Term), Text>()
+  for code in model.some_of(edit rng, codes, rng.below(4)) {
+    for _ in 0..1 + rng.below(3) {
+      term = current_term - rng.below(3)
+      kinds: List<Text> = ["F", "W", "IP", passing_letters[rng.below(passing_letters.size)]]
+      letter = kinds[rng.below(kinds.size)]
+      expect grade(registrar(), person.id, code, letter, "{terms.name(term)}").status() == 204
+      letters[(code, term)] = letter
+      if rng.below(8) > 0 { continue }
+      path = "/students/{person.id}/grades/{terms.name(term)}/{code}"
+      expect registrar().delete(path).status() == 204
+      _ = letters.swap_remove((code, term))
+    }
+  }
+
+  var passed = Set<Code>(), standing = Standing { passed: Set(), next_term: current_term + 1 }
+  for (code, _), letter in letters {
+    if passing_letters.has(letter) { passed.add(code) }
+    if letter != "F" and letter != "W" { standing.passed.add(code) }
+  }
+
+  Enrolled { person, limit, targets, passed, standing }
+}
+
+fn Enrolled.best_finish(self, catalog: Catalog) -> Term? {
+  model.soonest_finish(catalog, @standing, @targets, @limit)
+}
+
+fn Enrolled.earliest(self, catalog: Catalog, code: Code) -> Term? {
+  if @standing.passed.has(code) { return none }
+  model.soonest_finish(catalog, @standing, [code], 99)
+}
+
+fn expect_earliest_terms(catalog: Catalog, student: Enrolled) {
+  for code, _ in catalog {
+    reply = student.person.get("earliest/{code}")
+    expect term_at(reply, "term") == student.earliest(catalog, code)
+    expect reply.text_at("status")
+      == if student.passed.has(code) {
+        "passed"
+      } else if student.standing.passed.has(code) {
+        "in_progress"
+      } else {
+        "to_take"
+      }
+  }
+}
+
+data ShownTarget is json.Json { course: Code, earliest: TermName }
+
+// `at` is where the plan is in the reply, such as "after.". Returns its schedule.
+fn expect_plan(catalog: Catalog, student: Enrolled, reply: Reply, at: Str) -> Schedule {
+  Enrolled { limit, targets, passed, standing, .. } = student
+  schedule = schedule_at(reply, "{at}terms")
+  expect rules.check_possible(catalog, standing, schedule)
+  expect rules.check_reaches(standing, schedule, targets) and rules.check_limit(schedule, limit)
+
+  finishes = term_at(reply, "{at}finishes")
+  expect finishes == schedule.values().max()
+  expect (finishes else standing.next_term - 1) == student.best_finish(catalog)
+  expect reply.json_at("{at}is_shortest") == "true"
+  expect reply.json_at("{at}assumes_passing")
+    == json.encode(standing.passed.difference(passed).keys().sorted())
+
+  shown = targets.filter_map(course => {
+    ShownTarget { course, earliest: terms.name(try student.earliest(catalog, course)) }
+  })
+
+  expect reply.json_at("{at}targets") == json.encode(shown)
+  schedule
+}
+
 // This covers the way into the database and back, and the replies, which the proofs don't.
 test "the server agrees with a planner that tries everything" {
   set_time_limit(120s)
-  model.Case { catalog: wanted, standing, targets, limit } = model.random_case(each(0..40))
+  seed = each(0..40)
+  model.Case { catalog: wanted, standing, targets, limit } = model.random_case(seed)
   with_server(() => {
-    _ = set_term(registrar(), "{terms.name(standing.next_term - 1)}")
+    current_term = standing.next_term - 1
+    _ = set_term(registrar(), "{terms.name(current_term)}")
     catalog = enter(add_person("science", :department).client, wanted)
     ann = add_student("ann", limit, targets)
     for code in standing.passed { _ = grade(registrar(), ann.id, code, "C", "1990-fall") }
 
-    for code in catalog.keys().filter(code => not standing.passed.has(code)) {
-      expect term_at(ann.get("earliest/{code}"), "term")
-        == model.soonest_finish(catalog, standing, [code], 99)
+    var rng = random.new(-1 - seed)
+    var enrolled: List<Enrolled> = [
+      Enrolled { person: ann, limit, targets: targets.sorted(), passed: standing.passed, standing },
+    ]
+    for name in ["bo", "cy"] {
+      enrolled.push(enroll_at_random(edit rng, name, catalog.keys(), current_term))
     }
 
-    reply = ann.get("plan")
-    best = model.soonest_finish(catalog, standing, targets, limit)
-    expect reply.status() == if best is none { 409 } else { 200 }
-    if best is none { return }
-    schedule = schedule_in(reply)
-    expect (term_at(reply, "finishes") else standing.next_term - 1) == best
-    expect rules.check_possible(catalog, standing, schedule)
-    expect rules.check_reaches(standing, schedule, targets) and rules.check_limit(schedule, limit)
+    for student in enrolled {
+      expect_earliest_terms(catalog, student)
+      reply = student.person.get("plan")
+      if student.best_finish(catalog) is none {
+        expect reply.status() == 409 and reply.text_at("code") == "over_limit"
+      } else {
+        _ = expect_plan(catalog, student, reply, "")
+      }
+    }
   })
 }
 

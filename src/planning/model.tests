@@ -6,7 +6,7 @@ import ./terms { Season, Term }
 
 pub data Case { catalog: Catalog, standing: Standing, targets: List<Code>, limit: Int }
 
-fn some_of(edit rng: Rng, codes: [Code], count: Int) -> List<Code> {
+pub fn some_of(edit rng: Rng, codes: [Code], count: Int) -> List<Code> {
   var shuffled = copy codes
   rng.shuffle(edit shuffled)
   shuffled.first_items(count)
