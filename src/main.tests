@@ -701,10 +701,8 @@ fn expect_plan(catalog: Catalog, student: Enrolled, reply: Reply, at: Str) -> Sc
   schedule
 }
 
-// This covers the way into the database and back, and the replies, which the proofs don't.
-test "the server agrees with a planner that tries everything" {
-  set_time_limit(120s)
-  seed = each(0..40)
+// Enters a random catalog, and enrolls a student with plain passes and two with any grades.
+fn with_random_school(seed: Int, scene: fn(Catalog, [Enrolled])) {
   model.Case { catalog: wanted, standing, targets, limit } = model.random_case(seed)
   with_server(() => {
     current_term = standing.next_term - 1
@@ -721,6 +719,14 @@ test "the server agrees with a planner that tries everything" {
       enrolled.push(enroll_at_random(edit rng, name, catalog.keys(), current_term))
     }
 
+    scene(catalog, enrolled)
+  })
+}
+
+// These three cover the way into the database and back, and the JSON, which the proofs don't.
+test "the server agrees with a planner that tries everything" {
+  set_time_limit(120s)
+  with_random_school(each(0..40), (catalog, enrolled) => {
     for student in enrolled {
       expect_earliest_terms(catalog, student)
       reply = student.person.get("plan")
@@ -728,6 +734,117 @@ test "the server agrees with a planner that tries everything" {
         expect reply.status() == 409 and reply.text_at("code") == "over_limit"
       } else {
         _ = expect_plan(catalog, student, reply, "")
+      }
+    }
+  })
+}
+
+data ShownMove is json.Json { course: Code, from: TermName, to: TermName }
+
+// `before` is the student's plan, and `failed_in` is when they take the course.
+fn expect_failure(
+  catalog: Catalog,
+  student: Enrolled,
+  before: Schedule,
+  code: Code,
+  failed_in: Term,
+) {
+  var passed = copy student.standing.passed
+  passed.extend(before.keys().filter(other => before[other] <= failed_in))
+  _ = passed.swap_remove(code)
+  retaking = Enrolled { ..student, standing: Standing { passed, next_term: failed_in + 1 } }
+
+  reply = student.person.get("if-failed/{code}")
+  finish = retaking.best_finish(catalog) else {
+    expect reply.status() == 409 and reply.text_at("code") == "over_limit"
+    return
+  }
+
+  expect term_at(reply, "failed_in") == failed_in
+  expect expect_plan(catalog, student, reply, "before.") == before
+  after = expect_plan(catalog, retaking, reply, "after.")
+  expect reply.json_at("is_delayed") == "{terms.is_before(student.best_finish(catalog), finish)}"
+
+  var moves = List<ShownMove>()
+  for course in after.keys().sorted().sorted_by(course => after[course]) {
+    from = if course == code { failed_in } else { before.get(course) else continue }
+    if after[course] <= from { continue }
+    moves.push(ShownMove { course, from: terms.name(from), to: terms.name(after[course]) })
+  }
+
+  expect reply.json_at("postponed") == json.encode(moves)
+}
+
+test "what failing each course would do agrees with trying everything" {
+  set_time_limit(120s)
+  with_random_school(each(0..40), (catalog, enrolled) => {
+    for student in enrolled.filter(student => student.best_finish(catalog) is not none) {
+      plan = schedule_at(student.person.get("plan"), "terms")
+      for code, _ in catalog {
+        if student.standing.passed.has(code) and not student.passed.has(code) {
+          expect_failure(catalog, student, plan, code, student.standing.next_term - 1)
+        } else if plan.get(code) is some(term) {
+          expect_failure(catalog, student, plan, code, term)
+        } else {
+          expect student.person.get("if-failed/{code}").text_at("code") == "not_planned"
+        }
+      }
+    }
+  })
+}
+
+data ShownSlip is json.Json { from: TermName, to: TermName }
+data SlippedTarget is json.Json { course: Code, earliest: ShownSlip }
+
+data ShownDelay is json.Json {
+  id: Int,
+  finishes: ShownSlip?,
+  targets: List<SlippedTarget>,
+  is_certain: Bool,
+}
+
+fn slip(from: Term?, to: Term?) -> ShownSlip? {
+  if from == to {
+    none
+  } else {
+    ShownSlip { from: terms.name(try from), to: terms.name(try to) }
+  }
+}
+
+fn Enrolled.delay(self, running: Catalog, canceled: Catalog) -> ShownDelay? {
+  finishes = slip(@best_finish(running), @best_finish(canceled))
+  targets = @targets.filter_map(course => SlippedTarget {
+    course,
+    earliest: try slip(@earliest(running, course), @earliest(canceled, course)),
+  })
+
+  if finishes is none and targets.is_empty() { return none }
+  ShownDelay { id: @person.id, finishes, targets, is_certain: true }
+}
+
+// It checks two students at a time, so that a report may have several pages.
+fn reported_delays(code: Code, term: Term) -> List<ShownDelay> {
+  var delayed = List<ShownDelay>(), after = 0
+  loop {
+    page = registrar()
+      .get("/courses/{code}/cancellations/{terms.name(term)}/delays?limit=2&after={after}")
+    delayed.append(json.decode<List<ShownDelay>>(page.json_at("delayed")))
+    after = json.decode<Int?>(page.json_at("next")) else return delayed
+  }
+}
+
+test "whom each cancellation would delay agrees with trying everything" {
+  set_time_limit(120s)
+  with_random_school(each(0..40), (catalog, enrolled) => {
+    next_term = enrolled[0].standing.next_term
+    for code, course in catalog {
+      for term in next_term..next_term + 5 {
+        if not course.seasons.has(Season.all[term % 4]) { continue }
+        var running = copy catalog, canceled = copy catalog
+        _ = running[code].canceled.swap_remove(term)
+        canceled[code].canceled.add(term)
+        expect reported_delays(code, term)
+          == enrolled.filter_map(student => student.delay(running, canceled))
       }
     }
   })
