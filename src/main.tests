@@ -198,6 +198,24 @@ test "a group has to stay reachable" {
   })
 }
 
+test "two courses can't be grouped just as one comes to need the other" {
+  with_server(() => {
+    chem = add_person("chem", :department).client
+    for code in ["A", "B"] { _ = put_course(chem, code, [:fall]) }
+    statuses = simulate(only: [], () => tasks.map_index(2, i => {
+      reply = if i == 0 {
+        put_group(registrar(), "G", ["A", "B"])
+      } else {
+        put_course(chem, "B", [:fall], [["A"]])
+      }
+
+      reply.status()
+    }))
+
+    expect statuses.sorted() == [204, 409]
+  })
+}
+
 test "only a registrar edits a group that spans departments" {
   with_server(() => {
     (math, art) = (add_person("math", :department).client, add_person("art", :department).client)
@@ -846,6 +864,105 @@ test "whom each cancellation would delay agrees with trying everything" {
         expect reported_delays(code, term)
           == enrolled.filter_map(student => student.delay(running, canceled))
       }
+    }
+  })
+}
+
+// The curriculum as the edits that were accepted should have left it. No course has its `together`.
+data Curriculum { courses: Catalog = Map(), groups: Map<Text, List<Code>> = Map() }
+
+fn Curriculum.catalog(self) -> Catalog {
+  var catalog = copy @courses
+  for _, group in @groups {
+    for code in group {
+      catalog[code].together = group.filter(other => other != code)
+    }
+  }
+
+  catalog
+}
+
+fn Curriculum.is_sound(self) -> Bool {
+  grouped = @groups.values().flat_map(group => group)
+  named = @courses.values().flat_map(course => course.prerequisites.flat_map(choice => choice))
+  Set.of(grouped).size == grouped.size
+    and (grouped + named).all(code => @courses.has(code))
+    and is_all_reachable(@catalog())
+}
+
+// Sends an edit of any kind, and makes it in `edited` too. Returns its reply, and whether there was
+// anything to edit.
+fn edit_at_random(edit rng: Rng, department: TestClient, edit edited: Curriculum) -> (Reply, Bool) {
+  codes: List<Code> = ["A", "B", "C", "D"]
+  code = codes[rng.below(codes.size)]
+  name = "G{rng.below(2)}"
+  match rng.below(8) {
+    0 => {
+      was_there = edited.courses.swap_remove(code) is not none
+      (department.delete("/courses/{code}"), was_there)
+    }
+    1 => {
+      was_there = edited.groups.swap_remove(name) is not none
+      (department.delete("/groups/{name}"), was_there)
+    }
+    2 | 3 => {
+      edited.groups[name] = model.some_of(edit rng, codes, 2 + rng.below(2)).sorted()
+      (put_group(department, name, edited.groups[name]), true)
+    }
+    else => {
+      var course = Course { seasons: Season.all.filter(_ => rng.below(5) < 3) }
+      for _ in 0..rng.below(3) {
+        course.prerequisites.push(model.some_of(edit rng, codes, 1 + rng.below(2)).sorted())
+      }
+
+      edited.courses[code] = course
+      (put_course(department, code, course.seasons, course.prerequisites), true)
+    }
+  }
+}
+
+data SavedCourse is json.Json {
+  seasons: List<Season>,
+  prerequisites: List<Choice>,
+  taken_with: List<Code>,
+}
+
+fn saved_catalog() -> Catalog {
+  listed = registrar().get("/courses")
+  var catalog = Catalog()
+  for at in 0..listed.int_at("items.size") {
+    code = listed.text_at("items.{at}.code")
+    SavedCourse { seasons, prerequisites, taken_with } =
+      json.decode<SavedCourse>(registrar().get("/courses/{code}").body)
+    catalog[code] = Course { seasons, prerequisites, together: taken_with }
+  }
+
+  catalog
+}
+
+// This has the deletions too, which the server doesn't check.
+test "an edit of any kind is accepted just if it leaves every course within reach" {
+  set_time_limit(120s)
+  var rng = random.new(each(0..12))
+  with_server(() => {
+    science = add_person("science", :department).client
+    var saved = Curriculum {}
+    for code in ["A", "B", "C"] {
+      _ = put_course(science, code, Season.all)
+      saved.courses[code] = Course { seasons: Season.all }
+    }
+
+    for _ in 0..30 {
+      var edited = copy saved
+      (reply, was_there) = edit_at_random(edit rng, science, edit edited)
+      if was_there and edited.is_sound() {
+        expect reply.status() == 204
+        saved = edited
+      } else {
+        expect if was_there { reply.status() is 400 | 409 } else { reply.status() == 404 }
+      }
+
+      expect saved_catalog() == saved.catalog()
     }
   })
 }
