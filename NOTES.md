@@ -8,6 +8,8 @@
   of a group without the others. A member that the student has passed isn't taken again.
 - **Which grades meet a prerequisite?** We count D- or better, and P. A department can't ask for more.
 - **Whose students does an adviser see?** The spec assigns none, so an adviser sees all of them.
+- **May a department learn that one of its courses has grades?** It can today, since deleting such a
+  course is refused. It isn't told whose they are, how many or which.
 
 ## Rules that must always hold
 1. I'm never planned into a course in a term when it doesn't run.

@@ -7,6 +7,7 @@ import server/access_test { Customer }
 import server/db { Schema }
 import server/scenarios { Reply, TestClient, anonymous, as_user }
 import server/test_db
+import server/two_worlds
 import ./planning/courses { Catalog, Choice, Code, Course, Schedule, Standing }
 import ./planning/model
 import ./planning/rules
@@ -299,6 +300,22 @@ test "only the registrar records grades, and other students can't see them" {
 
     expect registrar().delete("{path}/2026-fall/A").status() == 204
     expect ada.get(path).int_at("grades.size") == 1
+  })
+}
+
+test "deleting a course or a group leaves its grades alone, and doesn't say whose they are" {
+  with_server(() => {
+    _ = set_term(registrar(), "2027-spring")
+    math = add_person("math", :department).client
+    for code in ["A", "B"] { _ = put_course(math, code, [:fall]) }
+    _ = put_group(math, "G", ["A", "B"])
+    _ = grade(registrar(), add_person("ann", :student).id, "A", each("A", "F"))
+    before = test_db.rows("select * from grade")
+
+    expect math.delete("/groups/G").status() == 204 and math.delete("/courses/B").status() == 204
+    expect math.delete("/courses/A").body
+      == `{"error":"a link to another record doesn't allow this change"}`
+    expect test_db.rows("select * from grade") == before
   })
 }
 
@@ -993,10 +1010,24 @@ fn set_up_student(name: Str) -> Customer {
   student = add_student(name, 3, ["THESIS"], passed: ["ALGEBRA"])
   department = add_person("science", :department).client
   for below in ["earliest/THESIS", "if-failed/THESIS"] { _ = student.get(below) }
-  _ = registrar().get("/courses/LAB/cancellations/2028-spring/delays")
+  adviser = add_person("adviser", :adviser).client
+
+  // The test copies these, to see that none of them changes a grade.
+  _ = set_term(registrar(), "2027-spring")
+  for code in ["X", "Y", "Z"] {
+    _ = put_course(department, code, Season.all, [["LAB"], ["STATS"]])
+  }
+
+  _ = department.delete("/courses/Z")
+  _ = put_group(department, "XY", ["X", "Y"])
+  _ = department.delete("/groups/XY")
+  _ = put_group(department, "XY", ["X", "Y"])
+
+  _ = adviser.get("/courses/LAB/cancellations/2028-spring/delays")
   Customer {
     people: [student.client],
-    staff: [registrar(), department],
+    staff: [registrar(), department, adviser],
+    never_changes: [([department, adviser], "select * from grade")],
     staff_only: [
       "/accounts/*",
       "PUT /calendar",
@@ -1011,10 +1042,40 @@ fn set_up_student(name: Str) -> Customer {
 // This finds each route by itself, and fails if one student can see or change another's file.
 test "each route keeps students apart" {
   set_time_limit(5m)
-  access_test.run(with_school, set_up_student, [
-    :shared("GET /calendar"),
-    :shared("GET /courses"),
-    :shared("GET /courses/:code"),
-    :shared("GET /groups/:name"),
-  ])
+  access_test.run(
+    with_school,
+    set_up_student,
+    [
+      :shared("GET /calendar"),
+      :shared("GET /courses"),
+      :shared("GET /courses/:code"),
+      :shared("GET /groups/:name"),
+    ],
+    read_rows: test_db.rows,
+  )
+}
+
+// A plan has no names in it, so the test above couldn't tell whose it is. This one runs the server
+// with and without a pass, and fails if anyone else gets a different reply from any route. It tries
+// each word of the scene in each input, so a larger school would make it much slower.
+test "only a student and the staff can tell that the student has a grade" {
+  set_time_limit(5m)
+  two_worlds.run(with_server, worlds => {
+    _ = set_term(registrar(), "2027-spring")
+    math = add_person("math", :department).client
+    _ = put_course(math, "A", [:fall])
+    (ann, bo) = (add_student("ann", 1, ["A"]), add_person("bo", :student))
+    _ = worlds.secretly(
+      owner: ann.client,
+      outsiders: [bo.client, math],
+      () => grade(registrar(), ann.id, "A", "B+"),
+    )
+    for outsider in [bo.client, math] { _ = outsider.delete("/courses/A") }
+    worlds.also_get([
+      "/students/{ann.id}/earliest/A",
+      "/students/{ann.id}/plan?target=A",
+      "/students/{ann.id}/if-failed/A",
+      "/courses/A/cancellations/2027-fall/delays",
+    ])
+  })
 }
