@@ -142,24 +142,47 @@ pub fn group_members() -> Rows<GroupMembers> { GroupMembers.rows().read_only() }
 
 pub fn cancellations() -> Rows<Cancellations> { Cancellations.rows().read_only() }
 
-pub fn own_courses(department: Department) -> Writable<Courses, Everyone> {
+fn courses_of(department: Department) -> Writable<Courses, Everyone> {
   Courses.rows().restrict_to("department = {department.name}")
 }
 
-pub fn own_prerequisites(department: Department) -> Writable<Prerequisites, Everyone> {
-  Prerequisites.rows()
-    .restrict_to("course_code in (select course.code from {own_courses(department)})")
+fn group_members_of(editor: GroupEditor) -> Writable<GroupMembers, Everyone> {
+  department = editor.department else return GroupMembers.rows()
+  GroupMembers.rows()
+    .restrict_to("course_code in (select course.code from {courses_of(department)})")
 }
 
-pub fn own_cancellations(department: Department) -> Writable<Cancellations, Everyone> {
-  Cancellations.rows()
-    .restrict_to("course_code in (select course.code from {own_courses(department)})")
+// A write to any of the next three could put a course out of reach, so main.stet has a rule for
+// each that it's only called inside `curriculum.checked_edit`. Another like them needs such a rule
+// too.
+
+pub fn own_courses(department: Department) -> Writable<Courses, Everyone> { courses_of(department) }
+
+pub fn own_prerequisites(department: Department) -> Writable<Prerequisites, Everyone> {
+  Prerequisites.rows()
+    .restrict_to("course_code in (select course.code from {courses_of(department)})")
 }
 
 pub fn group_members_to_edit(editor: GroupEditor) -> Writable<GroupMembers, Everyone> {
-  department = editor.department else return GroupMembers.rows()
-  GroupMembers.rows()
-    .restrict_to("course_code in (select course.code from {own_courses(department)})")
+  group_members_of(editor)
+}
+
+// The rest need no check.
+
+// The season comes round again, so a cancellation can only delay a course.
+pub fn own_cancellations(department: Department) -> Writable<Cancellations, Everyone> {
+  Cancellations.rows()
+    .restrict_to("course_code in (select course.code from {courses_of(department)})")
+}
+
+// If anything names the course, a foreign key refuses this with 409.
+pub fn delete_course(department: Department, edit tx: Tx, code: Str) {
+  tx.must_change("delete from {courses_of(department)} where code = {code}")
+}
+
+// This only lifts a rule.
+pub fn delete_group(editor: GroupEditor, edit tx: Tx, name: Str) {
+  tx.must_change("delete from {group_members_of(editor)} where group_name = {name}")
 }
 
 // ## Students' files

@@ -12,6 +12,7 @@ import ./access { Department }
 import ./catalogs { CourseCode }
 import ./planning/courses { Choice, Code, Standing }
 import ./planning/earliest
+import ./planning/rules
 import ./planning/terms { Season, TermName }
 import ./refusals
 
@@ -25,10 +26,33 @@ pub fn add_routes(edit router: http.Router<Text>) {
 const max_courses = 10_000
 const max_prerequisites = 50  // For one course, counting each alternative.
 
-// Ends each edit that could put a course out of reach, and rolls it back if it has. Transactions
-// are serializable, so two edits that are each fine can't add up to one that isn't.
-pub fn keep_reachable(edit tx: Tx) {
-  claim if succeeds { earliest.schedule returned _ }
+// Makes an edit that could put a course out of reach, and refuses it if it has. A rule in main.stet
+// has every such write go through here. Transactions are serializable, so two edits that are each
+// fine can't add up to one that isn't.
+pub fn checked_edit(edit tx: Tx, write: fn(edit Tx) fails error.Error) {
+  // Even if the caller catches the failure, nothing is saved.
+  claim if succeeds { keep_reachable returned _ } else { Tx.doom called }
+
+  {
+    write(edit tx)
+    keep_reachable(edit tx)
+  } catch e {
+    fail tx.doom(e)
+  }
+}
+
+fn keep_reachable(edit tx: Tx) {
+  // Someone who has passed nothing could take every course that was read.
+  claim if succeeds {
+    any catalogs.all_codes returned codes {
+      any catalogs.load(_, asked) returned catalog {
+        asked == codes and any earliest.schedule returned found {
+          rules.is_possible(catalog, new_student(), found)
+            and every code in codes { found.has(code) }
+        }
+      }
+    }
+  }
 
   codes = catalogs.all_codes(edit tx)
   catalog = catalogs.load(edit tx, codes)
@@ -42,6 +66,8 @@ pub fn keep_reachable(edit tx: Tx) {
     )
   }
 }
+
+spec fn new_student() -> Standing { Standing { passed: Set(), next_term: 0 } }
 
 // ## Reading
 
@@ -98,13 +124,14 @@ fn put_course(department: Department, edit tx: Tx, code: CourseCode, new: NewCou
     named.size <= max_prerequisites,
     "a course can name {max_prerequisites} prerequisites",
   )
-  save_listing(department, edit tx, code, new)
-  _ = catalogs.known(edit tx, new.prerequisites.flat_map(options => options))
+  checked_edit(edit tx, same => {
+    save_listing(department, edit same, code, new)
+    _ = catalogs.known(edit same, new.prerequisites.flat_map(options => options))
 
-  prerequisites = access.own_prerequisites(department)
-  tx.execute("delete from {prerequisites} where course_code = {code}")
-  _ = tx.insert_all(prerequisites, named)
-  keep_reachable(edit tx)
+    prerequisites = access.own_prerequisites(department)
+    same.execute("delete from {prerequisites} where course_code = {code}")
+    _ = same.insert_all(prerequisites, named)
+  })
 }
 
 fn save_listing(department: Department, edit tx: Tx, code: CourseCode, new: NewCourse) {
@@ -132,9 +159,7 @@ pub fn must_own(department: Department, edit tx: Tx, code: CourseCode) {
   }
 }
 
-// If anything names the course, a foreign key refuses this with 409, so no other is put out of
-// reach.
 fn delete_course(department: Department, edit tx: Tx, code: CourseCode) {
   must_own(department, edit tx, code)
-  tx.must_change("delete from {access.own_courses(department)} where code = {code}")
+  access.delete_course(department, edit tx, code)
 }

@@ -52,16 +52,16 @@ fn put_group(editor: GroupEditor, edit tx: Tx, name: Name, new: Group) {
     fail refusals.about(error.conflict(code: "grouped"), "these are in another group", elsewhere)
   }
 
-  rows = access.group_members_to_edit(editor)
-  tx.execute("delete from {rows} where group_name = {name}")
-  _ = tx.insert_all(rows, codes.map(code => Member { course_code: code, group_name: name }))
-  curriculum.keep_reachable(edit tx)
+  curriculum.checked_edit(edit tx, same => {
+    rows = access.group_members_to_edit(editor)
+    same.execute("delete from {rows} where group_name = {name}")
+    _ = same.insert_all(rows, codes.map(code => Member { course_code: code, group_name: name }))
+  })
 }
 
-// This only lifts a rule, so it can't put a course out of reach.
 fn delete_group(editor: GroupEditor, edit tx: Tx, name: Name) {
   must_edit(editor, edit tx, members(edit tx, name))
-  tx.must_change("delete from {access.group_members_to_edit(editor)} where group_name = {name}")
+  access.delete_group(editor, edit tx, name)
 }
 
 fn must_edit(editor: GroupEditor, edit tx: Tx, codes: [CourseCode]) {

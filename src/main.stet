@@ -21,6 +21,20 @@ import ./offerings
 import ./refusals
 import ./students
 
+// Whichever route edits a course, a prerequisite or a group, it does so inside `checked_edit`, and
+// before that has begun its check.
+claim before access.own_courses inside curriculum.checked_edit {
+  curriculum.keep_reachable never called
+}
+
+claim before access.own_prerequisites inside curriculum.checked_edit {
+  curriculum.keep_reachable never called
+}
+
+claim before access.group_members_to_edit inside curriculum.checked_edit {
+  curriculum.keep_reachable never called
+}
+
 fn add_routes(edit router: http.Router<Text>) {
   accounts.add_routes(edit router)
   calendar.add_routes(edit router)

@@ -32,7 +32,6 @@ pub fn must_be_upcoming(edit tx: Tx, code: CourseCode, term: TermName) {
   }
 }
 
-// The season comes round again, so a cancellation can delay a course but not put it out of reach.
 fn cancel(department: Department, edit tx: Tx, code: CourseCode, term: TermName) {
   curriculum.must_own(department, edit tx, code)
   must_be_upcoming(edit tx, code, term)
