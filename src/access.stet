@@ -82,7 +82,7 @@ pub check StudentFiles { only: Int? }
 pub StudentFiles is verbs.Caller<Text> {
   checks = ["student or staff"]
   fn admit(take by: MaybeStaff<Text>, _given: (), edit _tx: NoDatabase) -> StudentFiles {
-    if by.staff is not none { return StudentFiles { only: none } }
+    if by.staff is some(staff) { return all_files(staff) }
     if by.caller.role != Int(Role.student) { fail error.forbidden() }
     StudentFiles { only: account_id(by.caller) }
   }
@@ -90,7 +90,14 @@ pub StudentFiles is verbs.Caller<Text> {
 
 pub fn Registrar.files(self) -> StudentFiles { StudentFiles { only: none } }
 
-pub fn all_files(_: Staff<Text>) -> StudentFiles { StudentFiles { only: none } }
+// The library's staff are every role from `adviser` up, which would take in one that's added later.
+pub fn all_files(staff: Staff<Text>) -> StudentFiles {
+  if staff.role != Int(Role.adviser) and staff.role != Int(Role.registrar) {
+    fail error.forbidden()
+  }
+
+  StudentFiles { only: none }
+}
 
 fn account_id(caller: SignedIn<Text>) -> Int {
   caller.id.to_int() else panic("sign_in names a caller by their account's id")
@@ -212,9 +219,32 @@ pub fn targets(files: StudentFiles) -> Writable<Targets, Everyone> {
   Targets.rows().restrict_to("student_id = {id}")
 }
 
-pub fn grades(files: StudentFiles) -> Rows<Grades> {
-  id = files.only else return Grades.rows().read_only()
-  Grades.rows().where("student_id = {id}").read_only()
+// These students' grades. Asking for someone else's gets 404, as if they didn't exist.
+pub fn grades(files: StudentFiles, ids: [Int]) -> Rows<Grades> {
+  if files.only is some(own) and ids.any(id => id != own) { fail error.not_found() }
+  grades_of(ids)
+}
+
+fn grades_of(ids: [Int]) -> Rows<Grades> {
+  Grades.rows().where("student_id = any({ids})").read_only()
 }
 
 pub fn grades_to_record(_: Registrar) -> Writable<Grades, Everyone> { Grades.rows() }
+
+// ## Who this request's caller is, for the rules in main.stet
+
+pub spec fn caller_is_registrar() -> Bool {
+  any Registrar.admit(by, _, _) returned _ { by.role == Int(Role.registrar) }
+}
+
+pub spec fn caller_is_staff() -> Bool {
+  any all_files(by) returned _ {
+    by.role == Int(Role.adviser) or by.role == Int(Role.registrar)
+  }
+}
+
+pub spec fn caller_is_student(id: Int) -> Bool {
+  any StudentFiles.admit(by, _, _) returned _ {
+    by.caller.role == Int(Role.student) and by.caller.id.to_int() == id
+  }
+}

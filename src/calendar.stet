@@ -26,7 +26,7 @@ fn show(_: SignedIn<Text>, edit tx: Tx) -> Calendar {
 
 fn set(registrar: Registrar, edit tx: Tx, new: Calendar) {
   // Going back is for mending a mistake. It mustn't leave a grade in a term that can be planned.
-  last_graded = tx.one<Int?>("select max(term) from {access.grades(registrar.files())}")
+  last_graded = tx.one<Int?>("select max(term) from {access.grades_to_record(registrar)}")
   if row.required(last_graded) is some(term) and term > new.current_term.term {
     fail error.conflict("a later term has grades", code: "later_grades")
   }

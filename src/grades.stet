@@ -42,7 +42,7 @@ data Attempt is Row { student_id: Int, course_code: Text, term: Int, letter: Let
 // Returns a transcript for each of these students.
 pub fn transcripts_of(files: StudentFiles, edit tx: Tx, ids: [Int]) -> Map<Int, Transcript> {
   var found = Map.of(ids, id => (id, Transcript {}))
-  attempts = tx.all<Attempt>("select * from {access.grades(files)} where student_id = any({ids})")
+  attempts = tx.all<Attempt>("select * from {access.grades(files, ids)}")
   for attempt in attempts {
     edit own = found[attempt.student_id]
     match outcome(attempt.letter) else panic("a Letter has an outcome") {
@@ -63,9 +63,8 @@ data Attempts is Json { grades: List<AttemptView> }
 
 fn list_grades(files: StudentFiles, edit tx: Tx, id: Int) -> Attempts {
   _ = students.find(files, edit tx, id)
-  attempts = tx.all<Attempt>(
-    "select * from {access.grades(files)} where student_id = {id} order by term, course_code"
-  )
+  attempts =
+    tx.all<Attempt>("select * from {access.grades(files, [id])} order by term, course_code")
   Attempts {
     grades: attempts.map(each => {
       AttemptView { course: each.course_code, term: terms.name(each.term), grade: each.letter }

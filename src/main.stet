@@ -35,6 +35,14 @@ claim before access.group_members_to_edit inside curriculum.checked_edit {
   curriculum.keep_reachable never called
 }
 
+// Whichever route reads a student's grades, its caller is that student or one of the staff.
+claim before access.grades_of(ids) inside http.run_route {
+  access.caller_is_staff() or every id in ids { access.caller_is_student(id) }
+}
+
+// Only a registrar's request can change a grade.
+claim before access.grades_to_record inside http.run_route { access.caller_is_registrar() }
+
 fn add_routes(edit router: http.Router<Text>) {
   accounts.add_routes(edit router)
   calendar.add_routes(edit router)
