@@ -39,20 +39,75 @@ type Letter = Text where outcome(it) is not none, "must be A+ to D-, F, P, W or 
 
 data Attempt is Row { student_id: Int, course_code: Text, term: Int, letter: Letter }
 
+// D- or better, or P. This doesn't call `outcome`, so that a slip there can't change both.
+spec fn is_pass(letter: Str) -> Bool {
+  letter is "A+" | "A" | "A-" | "B+" | "B" | "B-" | "C+" | "C" | "C-" | "D+" | "D" | "D-" | "P"
+}
+
+spec fn has_passed(attempts: [Attempt], id: Int, code: Code) -> Bool {
+  any each in attempts {
+    each.student_id == id and each.course_code == code and is_pass(each.letter)
+  }
+}
+
+spec fn awaits_grade(attempts: [Attempt], id: Int, code: Code) -> Bool {
+  any each in attempts {
+    each.student_id == id and each.course_code == code and each.letter == "IP"
+  }
+}
+
+// Nobody else's grades count, a pass stands whatever came after it, and an F or a W earns nothing.
+spec fn is_transcript(transcript: Transcript, attempts: [Attempt], id: Int) -> Bool {
+  every code: Code {
+    transcript.passed.has(code) == has_passed(attempts, id, code)
+      and transcript.in_progress.has(code)
+        == (awaits_grade(attempts, id, code) and not has_passed(attempts, id, code))
+  }
+}
+
+// Whether it's the transcript of this student's grades, as they were just read.
+pub spec fn was_read(transcript: Transcript, id: Int) -> Bool {
+  any attempts_of(_, _, ids) returned attempts {
+    ids.has(id) and is_transcript(transcript, attempts, id)
+  }
+}
+
 // Returns a transcript for each of these students.
 pub fn transcripts_of(files: StudentFiles, edit tx: Tx, ids: [Int]) -> Map<Int, Transcript> {
+  claim if succeeds {
+    every id in ids { result.get(id) is some(own) and was_read(own, id) }
+  }
+
+  tally(attempts_of(files, edit tx, ids), ids)
+}
+
+fn attempts_of(files: StudentFiles, edit tx: Tx, ids: [Int]) -> List<Attempt> {
+  tx.all<Attempt>("select * from {access.grades(files, ids)}")
+}
+
+fn tally(attempts: [Attempt], ids: [Int]) -> Map<Int, Transcript> {
+  claim every id in ids {
+    result.get(id) is some(own) and is_transcript(own, attempts, id)
+  }
+
   var found = Map.of(ids, id => (id, Transcript {}))
-  attempts = tx.all<Attempt>("select * from {access.grades(files, ids)}")
-  for attempt in attempts {
+  for at, attempt in attempts {
+    invariant every id in ids {
+      found.get(id) is some(so_far) and is_transcript(so_far, attempts[..at], id)
+    }
+
     edit own = found[attempt.student_id]
+    code = attempt.course_code
     match outcome(attempt.letter) else panic("a Letter has an outcome") {
-      :passed => own.passed.add(attempt.course_code)
-      :in_progress => own.in_progress.add(attempt.course_code)
+      :passed => {
+        own.passed.add(code)
+        _ = own.in_progress.swap_remove(code)
+      }
+      :in_progress => if not own.passed.has(code) { own.in_progress.add(code) }
       :not_passed => {}
     }
   }
 
-  for _, edit own in found { own.in_progress = own.in_progress.difference(own.passed) }
   found
 }
 

@@ -7,7 +7,15 @@ pub data Transcript {
   in_progress: Set<Code> = Set(),  // Awaiting a grade, and not passed in another attempt.
 }
 
-// Plans suppose that the courses in progress will be passed.
+// Plans begin with the next term, and suppose that the courses in progress will be passed.
+pub spec fn is_standing(standing: Standing, transcript: Transcript, current_term: Term) -> Bool {
+  standing.next_term == current_term + 1 and every code: Code {
+    standing.passed.has(code) == (transcript.passed.has(code) or transcript.in_progress.has(code))
+  }
+}
+
 pub fn Transcript.standing(self, current_term: Term) -> Standing {
+  claim is_standing(result, self, current_term)
+
   Standing { passed: @passed.union(@in_progress), next_term: current_term + 1 }
 }
