@@ -35,7 +35,30 @@ data Question {
   limit: Int,
 }
 
+// The limit and the grades are this student's own, and the targets are too unless some were asked
+// for. Planning starts after the current term, on the catalog that was read for those targets.
+spec fn is_about(question: Question, id: Int, asked: [CourseCode]) -> Bool {
+  grades.was_read(question.transcript, id)
+    and (any students.find(_, _, who) returned student {
+      who == id
+        and question.limit == student.course_limit
+        and if asked.is_empty() {
+          question.targets == student.targets
+        } else {
+          catalogs.are_codes_of(question.targets, asked)
+        }
+    })
+    and (any calendar.current_term returned term {
+      transcripts.is_standing(question.standing, question.transcript, term)
+    })
+    and any catalogs.leading_to(_, targets) returned catalog {
+      targets == question.targets and identical(catalog, question.catalog)
+    }
+}
+
 fn load_question(files: StudentFiles, edit tx: Tx, id: Int, asked: Asked) -> Question {
+  claim if succeeds { is_about(result, id, asked.target) }
+
   student = students.find(files, edit tx, id)
   targets = if asked.target.is_empty() {
     student.targets
@@ -56,19 +79,44 @@ type Status = passed | in_progress | to_take
 data Earliest { course: Code, status: Status, term: TermName? }
 Earliest is Json { writes_null = true }
 
+spec fn shows_earliest(reply: Earliest, question: Question, code: Code) -> Bool {
+  reply.course == code and match reply.status {
+    :passed => reply.term is none and question.transcript.passed.has(code)
+    :in_progress => reply.term is none
+      and question.standing.passed.has(code)
+      and not question.transcript.passed.has(code)
+    :to_take => reply.term is some(name)
+      and earliest.is_earliest(question.catalog, question.standing, code, name.term)
+  }
+}
+
 fn show_earliest(files: StudentFiles, request: Request, id: Int, code: CourseCode) -> Earliest {
+  claim if succeeds {
+    any load_question returned question {
+      is_about(question, id, [code]) and shows_earliest(result, question, code)
+    }
+  }
+
   question = db.snapshot(tx => {
     catalogs.must_exist(edit tx, code)
     load_question(files, edit tx, id, Asked { target: [code] })
   })
 
-  if question.standing.passed.has(code) {
-    status: Status = if question.transcript.passed.has(code) { :passed } else { :in_progress }
+  prove question.targets.has(code)
+  reply = request.compute(() => question.earliest(code))
+  prove shows_earliest(reply, question, code)
+  reply
+}
+
+fn Question.earliest(self, code: Code) -> Earliest {
+  claim if @targets.has(code) { shows_earliest(result, self, code) }
+
+  if @standing.passed.has(code) {
+    status: Status = if @transcript.passed.has(code) { :passed } else { :in_progress }
     return Earliest { course: code, status, term: none }
   }
 
-  term = request.compute(() => question.earliest_terms()[code])
-  Earliest { course: code, status: :to_take, term: terms.name(term) }
+  Earliest { course: code, status: :to_take, term: terms.name(@earliest_terms()[code]) }
 }
 
 fn Question.earliest_terms(self) -> Schedule {

@@ -16,8 +16,16 @@ pub fn all_codes(edit tx: Tx) -> List<Code> {
   tx.all<Text>("select code from {access.courses()} order by code")
 }
 
+pub spec fn are_codes_of(codes: [Code], sent: [CourseCode]) -> Bool {
+  (every code in sent { codes.has(code) }) and every code in codes {
+    any each in sent { each == code }
+  }
+}
+
 // Returns a request's codes without their repeats, or fails with 400 if one isn't a course's.
 pub fn known(edit tx: Tx, sent: [CourseCode]) -> List<Code> {
+  claim if succeeds { are_codes_of(result, sent) }
+
   codes = Set<Code>.of(sent.map(code => code))
   found = tx.all<Text>("select code from {access.courses()} where code = any({codes.keys()})")
   missing = codes.difference(Set.of(found)).keys()

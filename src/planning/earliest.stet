@@ -3,8 +3,21 @@ import ./courses { Catalog, Code, Schedule, Standing }
 import ./graph { Graph }
 import ./rules
 import ./soonest
+import ./terms { Term }
 
 pub data Unreachable { codes: List<Code> }
+
+// There's a way to take the course in that term, and none that's sooner.
+pub spec fn is_earliest(catalog: Catalog, standing: Standing, code: Code, term: Term) -> Bool {
+  (any way: Schedule {
+    rules.is_possible(catalog, standing, way) and way.get(code) == term
+  })
+    and every way: Schedule {
+      if rules.is_possible(catalog, standing, way) and way.get(code) is some(taken) {
+        term <= taken
+      }
+    }
+}
 
 // Returns the earliest term for each target that hasn't been passed, and for each course that could
 // lead to one. Fails if any of those can never be taken.
@@ -30,5 +43,13 @@ pub fn schedule(catalog: Catalog, standing: Standing, targets: [Code]) -> Schedu
 // The same, for a catalog that only edits have changed. They keep every course within a new
 // student's reach, and neither a pass nor a cancellation can put one out of it.
 pub fn in_saved_catalog(catalog: Catalog, standing: Standing, targets: [Code]) -> Schedule {
+  claim every code in targets {
+    if result.get(code) is some(term) {
+      not standing.passed.has(code) and is_earliest(catalog, standing, code, term)
+    } else {
+      standing.passed.has(code)
+    }
+  }
+
   schedule(catalog, standing, targets) catch _ { panic("a saved course is out of reach") }
 }
