@@ -12,9 +12,10 @@ import ./planning/courses { Catalog, Code, Schedule, Standing }
 import ./planning/earliest
 import ./planning/failing
 import ./planning/plans { Plan }
-import ./planning/terms { TermName, is_before }
+import ./planning/terms { Term, TermName, is_before }
 import ./planning/transcripts { Transcript }
 import ./students { Targets }
+import ./planning/rules
 
 // Each reads one snapshot, and then plans without holding a connection or holding up other
 // requests.
@@ -125,7 +126,16 @@ fn Question.earliest_terms(self) -> Schedule {
 
 // ## A plan
 
+// Rules 1 to 4 of NOTES.md.
+spec fn is_valid(schedule: Schedule, question: Question) -> Bool {
+  rules.is_possible(question.catalog, question.standing, schedule)
+    and rules.reaches(question.standing, schedule, question.targets)
+    and rules.is_within_limit(schedule, question.limit)
+}
+
 fn Question.draft(self) -> Plan {
+  claim if succeeds { is_valid(result.schedule, self) }
+
   plans.draft(@catalog, @standing, @targets, @limit) else fail error.conflict(
     "a target needs more courses taken together than the course limit allows",
     code: "over_limit",
@@ -145,22 +155,96 @@ data PlanView {
 
 PlanView is Json { writes_null = true }
 
-fn terms_of(plan: Plan) -> List<TermView> {
+spec fn is_listed(listed: [TermView], code: Code, term: Term) -> Bool {
+  any each in listed { each.term.term == term and each.courses.has(code) }
+}
+
+// It has the whole schedule and nothing else, in order, with each term and each course once.
+spec fn lists(listed: [TermView], schedule: Schedule) -> Bool {
+  (every code, term in schedule { is_listed(listed, code, term) })
+    and (every each in listed {
+      each.courses.size > 0
+        and each.courses.size == schedule.values().count(term => term == each.term.term)
+        and every code in each.courses { schedule.get(code) == each.term.term }
+    })
+    and every at in 1..listed.size { listed[at - 1].term.term < listed[at].term.term }
+}
+
+fn terms_of(schedule: Schedule) -> List<TermView> {
+  claim lists(result, schedule)
+
   var by_term = Map<Int, List<Code>>()
-  for code, term in plan.schedule { by_term.get_or_insert(term, []).push(code) }
-  by_term.keys()
-    .sorted()
-    .map(term => TermView { term: terms.name(term), courses: by_term[term].sorted() })
+  entries = schedule.entry_list()
+  for at, entry in entries {
+    invariant every done in entries[..at] {
+      by_term.get(done.value) is some(codes) and codes.has(done.key)
+    }
+
+    invariant every term, codes in by_term {
+      codes.size > 0 and every code in codes { schedule.get(code) == term }
+    }
+
+    invariant every term: Term {
+      (by_term.get(term)?.size else 0) == schedule.values()[..at].count(each => each == term)
+    }
+
+    by_term.get_or_insert(entry.value, []).push(entry.key)
+  }
+
+  order = by_term.keys().sorted()
+  proof permutation_distinct(by_term.keys(), order, term => term)
+  prove every at in 1..order.size { order[at - 1] < order[at] }
+  order.map(term => TermView { term: terms.name(term), courses: by_term[term].sorted() })
+}
+
+// The reply's terms are a schedule that keeps the rules, and the rest of it is true of them.
+spec fn shows_plan(view: PlanView, question: Question) -> Bool {
+  (any schedule: Schedule { lists(view.terms, schedule) and is_valid(schedule, question) })
+    and (every each in view.terms { each.courses.size <= question.limit })
+    and shows_finish(view)
+    and shows_targets(view.targets, question)
+    and every code: Code {
+      view.assumes_passing.has(code)
+        == (question.standing.passed.has(code) and not question.transcript.passed.has(code))
+    }
+}
+
+spec fn shows_finish(view: PlanView) -> Bool {
+  if view.finishes is some(last) {
+    (any each in view.terms { each.term.term == last.term })
+      and every each in view.terms { each.term.term <= last.term }
+  } else {
+    view.terms.is_empty()
+  }
+}
+
+spec fn shows_targets(shown: [TargetView], question: Question) -> Bool {
+  (every each in shown {
+    question.targets.has(each.course)
+      and earliest.is_earliest(question.catalog, question.standing, each.course, each.earliest.term)
+  })
+    and every code in question.targets {
+      question.standing.passed.has(code) or any each in shown { each.course == code }
+    }
+}
+
+fn Question.target_views(self) -> List<TargetView> {
+  claim shows_targets(result, self)
+
+  soonest = @earliest_terms()
+  @targets.filter_map(code => TargetView {
+    course: code,
+    earliest: terms.name(try soonest.get(code)),
+  })
 }
 
 fn Question.view(self, plan: Plan) -> PlanView {
-  soonest = @earliest_terms()
+  proved require is_valid(plan.schedule, self)
+  claim lists(result.terms, plan.schedule) and shows_plan(result, self)
+
   PlanView {
-    targets: @targets.filter_map(code => TargetView {
-      course: code,
-      earliest: terms.name(try soonest.get(code)),
-    }),
-    terms: terms_of(plan),
+    targets: @target_views(),
+    terms: terms_of(plan.schedule),
     finishes: plan.finish().map(term => terms.name(term)),
     is_shortest: plan.is_shortest,
     assumes_passing: @standing.passed.difference(@transcript.passed).keys().sorted(),
@@ -168,6 +252,12 @@ fn Question.view(self, plan: Plan) -> PlanView {
 }
 
 fn show_plan(files: StudentFiles, request: Request, id: Int, asked: Asked) -> PlanView {
+  claim if succeeds {
+    any load_question returned question {
+      is_about(question, id, asked.target) and shows_plan(result, question)
+    }
+  }
+
   question = db.snapshot(tx => load_question(files, edit tx, id, asked))
   request.compute(() => question.view(question.draft()))
 }
