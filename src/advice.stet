@@ -274,6 +274,60 @@ data FailureView is Json {
   after: PlanView,  // It begins with the term after `failed_in`.
 }
 
+// The plan `before` is the student's, and the plan `after` starts again from the failure.
+spec fn shows_failure(view: FailureView, question: Question, code: Code) -> Bool {
+  opaque
+
+  shows_plan(view.before, question)
+    and (any retry: Question {
+      follows_failure(retry, question, view.before.terms, code, view.failed_in.term)
+        and shows_plan(view.after, retry)
+    })
+    and view.is_delayed == runs_past(view.after.terms, view.before.terms)
+    and every move: Move { view.postponed.has(move) == is_postponed(view, code, move) }
+}
+
+// The course is failed now if it's in progress, and otherwise in its planned term. Everything else
+// up to then is passed, and the catalog, the targets and the limit are as they were.
+spec fn follows_failure(
+  retry: Question,
+  question: Question,
+  planned: [TermView],
+  code: Code,
+  failed_in: Term,
+) -> Bool {
+  identical(retry, Question { ..question, standing: retry.standing })
+    and retry.standing.next_term == failed_in + 1
+    and (if question.transcript.in_progress.has(code) {
+      failed_in == question.standing.next_term - 1
+    } else {
+      is_listed(planned, code, failed_in)
+    })
+    and every other: Code {
+      retry.standing.passed.has(other)
+        == (other != code
+          and (question.standing.passed.has(other)
+            or any each in planned { each.term.term <= failed_in and each.courses.has(other) }))
+    }
+}
+
+spec fn runs_past(after: [TermView], before: [TermView]) -> Bool {
+  any late in after {
+    every each in before { each.term.term < late.term.term }
+  }
+}
+
+// A course is postponed if it's now planned for later than it was, or is the retake.
+spec fn is_postponed(view: FailureView, failed: Code, move: Move) -> Bool {
+  move.from.term < move.to.term
+    and is_listed(view.after.terms, move.course, move.to.term)
+    and if move.course == failed {
+      move.from == view.failed_in
+    } else {
+      is_listed(view.before.terms, move.course, move.from.term)
+    }
+}
+
 fn show_failure(
   files: StudentFiles,
   request: Request,
@@ -281,6 +335,12 @@ fn show_failure(
   code: CourseCode,
   asked: Asked,
 ) -> FailureView {
+  claim if succeeds {
+    any load_question returned question {
+      is_about(question, id, asked.target) and shows_failure(result, question, code)
+    }
+  }
+
   question = db.snapshot(tx => {
     catalogs.must_exist(edit tx, code)
     load_question(files, edit tx, id, asked)
@@ -290,6 +350,8 @@ fn show_failure(
 }
 
 fn if_failed(question: Question, code: Code) -> FailureView {
+  claim if succeeds { shows_failure(result, question, code) }
+
   before = question.draft()
   standing = if question.transcript.in_progress.has(code) {
     failing.after_current(question.standing, code)
@@ -304,16 +366,47 @@ fn if_failed(question: Question, code: Code) -> FailureView {
   failed_in = standing.next_term - 1
   retry = Question { ..question, standing }
   after = retry.draft()
-  postponed = after.schedule.filter_map((course, to) => {
-    from = if course == code { failed_in } else { try before.schedule.get(course) }
-    if from < to { Move { course, from: terms.name(from), to: terms.name(to) } } else { none }
-  })
-
-  FailureView {
+  view = FailureView {
     failed_in: terms.name(failed_in),
     is_delayed: is_before(before.finish() else failed_in, after.finish()),
-    postponed: postponed.sorted_by(move => (move.to.term, move.course[..])),
+    postponed: moves(before.schedule, after.schedule, code, failed_in),
     before: question.view(before),
     after: retry.view(after),
   }
+
+  proof listed_as_scheduled(view.before.terms, before.schedule)
+  proof listed_as_scheduled(view.after.terms, after.schedule)
+  prove follows_failure(retry, question, view.before.terms, code, failed_in)
+  prove view.is_delayed == runs_past(view.after.terms, view.before.terms)
+  prove every move: Move { view.postponed.has(move) == is_postponed(view, code, move) }
+  view
+}
+
+proof fn listed_as_scheduled(listed: [TermView], schedule: Schedule) {
+  require lists(listed, schedule)
+  claim every code: Code {
+    every term: Term {
+      is_listed(listed, code, term) == (schedule.get(code) == term)
+    }
+  }
+}
+
+fn moves(before: Schedule, after: Schedule, failed: Code, failed_in: Term) -> List<Move> {
+  claim every move: Move {
+    result.has(move)
+      == (move.from.term < move.to.term
+        and after.get(move.course) == move.to.term
+        and if move.course == failed {
+          move.from.term == failed_in
+        } else {
+          before.get(move.course) == move.from.term
+        })
+  }
+
+  postponed = after.filter_map((course, to) => {
+    from = if course == failed { failed_in } else { try before.get(course) }
+    if from < to { Move { course, from: terms.name(from), to: terms.name(to) } } else { none }
+  })
+
+  postponed.sorted_by(move => (move.to.term, move.course[..]))
 }
