@@ -259,7 +259,19 @@ fn show_plan(files: StudentFiles, request: Request, id: Int, asked: Asked) -> Pl
   }
 
   question = db.snapshot(tx => load_question(files, edit tx, id, asked))
-  request.compute(() => question.view(question.draft()))
+  prove any load_question returned loaded {
+    identical(loaded, question) and is_about(loaded, id, asked.target)
+  }
+
+  reply = request.compute(() => question.plan())
+  prove shows_plan(reply, question)
+  reply
+}
+
+fn Question.plan(self) -> PlanView {
+  claim if succeeds { shows_plan(result, self) }
+
+  @view(@draft())
 }
 
 // ## Failing a course
@@ -346,7 +358,13 @@ fn show_failure(
     load_question(files, edit tx, id, asked)
   })
 
-  request.compute(() => if_failed(question, code))
+  prove any load_question returned loaded {
+    identical(loaded, question) and is_about(loaded, id, asked.target)
+  }
+
+  reply = request.compute(() => if_failed(question, code))
+  prove shows_failure(reply, question, code)
+  reply
 }
 
 fn if_failed(question: Question, code: Code) -> FailureView {
