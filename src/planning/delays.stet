@@ -1,7 +1,7 @@
 // How a change to the offerings would delay one student.
 import ./courses { Catalog, Code, Standing }
 import ./earliest
-import ./plans
+import ./plans { Plan }
 import ./terms { Term, is_before }
 
 pub data Slip { from: Term, to: Term }
@@ -10,6 +10,56 @@ pub data Delay {
   finish: Slip?,                // If the student's plan would finish later.
   targets: List<(Code, Slip)>,  // Each target whose earliest term would be later.
   is_certain: Bool,             // It's false if either plan isn't known to be the shortest.
+}
+
+// The course's true earliest term moves later, from one end of the slip to the other.
+pub spec fn is_put_back(
+  before: Catalog,
+  after: Catalog,
+  standing: Standing,
+  code: Code,
+  moved: Slip,
+) -> Bool {
+  moved.from < moved.to
+    and earliest.is_earliest(before, standing, code, moved.from)
+    and earliest.is_earliest(after, standing, code, moved.to)
+}
+
+spec fn ends_in(plan: Plan?, last: Term) -> Bool {
+  plan is some(Plan { schedule, .. })
+    and (any _, term in schedule { term == last })
+    and every _, term in schedule { term <= last }
+}
+
+// `found` has just the targets that are put back, and the plan's finish just if that's later. It's
+// none only if there's neither.
+pub spec fn is_delay(
+  found: Delay?,
+  before: Catalog,
+  after: Catalog,
+  standing: Standing,
+  targets: [Code],
+  old_plan: Plan?,
+  new_plan: Plan?,
+) -> Bool {
+  (every code: Code {
+    every moved: Slip {
+      (found is some(delay) and delay.targets.has((code, moved)))
+        == (targets.has(code) and is_put_back(before, after, standing, code, moved))
+    }
+  })
+    and (every moved: Slip {
+      (found is some(delay) and delay.finish == moved)
+        == (moved.from < moved.to and ends_in(old_plan, moved.from) and ends_in(new_plan, moved.to))
+    })
+    and if found is some(delay) {
+      (delay.finish is not none or not delay.targets.is_empty())
+        and delay.is_certain == (is_settled(old_plan) and is_settled(new_plan))
+    }
+}
+
+spec fn is_settled(plan: Plan?) -> Bool {
+  if plan is some(drafted) { drafted.is_shortest }
 }
 
 // Returns none if the student wouldn't be delayed. Both plans are drafted just as the student's
@@ -21,6 +71,16 @@ pub fn between(
   targets: [Code],
   limit: Int,
 ) -> Delay? {
+  claim is_delay(
+    result,
+    before,
+    after,
+    standing,
+    targets,
+    plans.draft(before, standing, targets, limit),
+    plans.draft(after, standing, targets, limit),
+  )
+
   first = earliest.in_saved_catalog(before, standing, targets)
   second = earliest.in_saved_catalog(after, standing, targets)
   later = targets.filter_map(code => (code, try slip(first.get(code), second.get(code))))
