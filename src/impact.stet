@@ -10,8 +10,9 @@ import ./calendar
 import ./catalogs { CourseCode }
 import ./grades
 import ./offerings
-import ./planning/courses { Catalog, Code }
+import ./planning/courses { Catalog, Code, Course, Schedule, Standing }
 import ./planning/delays { Delay, Slip }
+import ./planning/rules
 import ./planning/terms { Term, TermName }
 import ./planning/transcripts { Transcript }
 import ./students { Student }
@@ -35,15 +36,41 @@ data Cohort {
   current_term: Term,
 }
 
-// The next students who have a target that the course could lead to.
-fn load_cohort(files: StudentFiles, edit tx: Tx, code: CourseCode, paging: Paging) -> Cohort {
+// The next students who have a target that the course could lead to, and one more if there is one.
+fn concerned(files: StudentFiles, edit tx: Tx, code: CourseCode, paging: Paging) -> List<Student> {
   dependents = catalogs.following_from(edit tx, code)
-  var found = tx.all<Student>("""
+  tx.all<Student>("""
     select * from {students.visible(files)} concerned
     where concerned.id > {paging.after} and concerned.id in (
       select target.student_id from {access.targets(files)} where target.course_code = any({dependents}))
     order by concerned.id limit {paging.limit + 1}
     """)
+}
+
+// It's a page of the students who were found, each with their own grades, and the catalog that was
+// read for all of their targets.
+spec fn is_cohort(cohort: Cohort, code: CourseCode, paging: Paging) -> Bool {
+  (any concerned(_, _, course, page) returned found {
+    course == code
+      and page == paging
+      and cohort.students == found[..min(found.size, paging.limit)]
+      and cohort.has_more == (found.size > paging.limit)
+  })
+    and (every student in cohort.students {
+      cohort.transcripts.get(student.id) is some(own) and grades.was_read(own, student.id)
+    })
+    and (any calendar.current_term returned term { term == cohort.current_term })
+    and any catalogs.leading_to(_, targets) returned catalog {
+      identical(catalog, cohort.catalog) and every student in cohort.students {
+        every target in student.targets { targets.has(target) }
+      }
+    }
+}
+
+fn load_cohort(files: StudentFiles, edit tx: Tx, code: CourseCode, paging: Paging) -> Cohort {
+  claim if succeeds { is_cohort(result, code, paging) }
+
+  var found = concerned(files, edit tx, code, paging)
   has_more = found.size > paging.limit
   found.truncate(paging.limit)
 
@@ -56,6 +83,61 @@ fn load_cohort(files: StudentFiles, edit tx: Tx, code: CourseCode, paging: Pagin
     has_more,
   }
 }
+
+// ## With and without the offering
+
+data Offering { code: Code, running: Catalog, canceled: Catalog }
+
+// `supposed` is the catalog with this one offering canceled or not, and all else as it is.
+spec fn supposes(
+  supposed: Catalog,
+  catalog: Catalog,
+  code: Code,
+  term: Term,
+  is_canceled: Bool,
+) -> Bool {
+  (every other: Code {
+    other == code or identical(supposed.get(other), catalog.get(other))
+  })
+    and supposed.get(code) is some(changed)
+    and catalog.get(code) is some(course)
+    and identical(changed, Course { ..course, canceled: changed.canceled })
+    and every each: Term {
+      changed.canceled.has(each)
+        == if each == term { is_canceled } else { course.canceled.has(each) }
+    }
+}
+
+spec fn is_offering(offering: Offering, catalog: Catalog, code: Code, term: Term) -> Bool {
+  offering.code == code
+    and supposes(offering.running, catalog, code, term, false)
+    and supposes(offering.canceled, catalog, code, term, true)
+}
+
+fn Offering.new(catalog: Catalog, code: Code, term: Term) -> Offering {
+  claim is_offering(result, catalog, code, term)
+
+  var running = copy catalog, canceled = copy catalog
+  running[code].canceled.retain(other => other != term)
+  canceled[code].canceled.add(term)
+  Offering { code, running, canceled }
+}
+
+// This is why `entry_for` may skip a student who has passed the course or is taking it.
+pub proof fn passed_course_changes_nothing(
+  offering: Offering,
+  catalog: Catalog,
+  term: Term,
+  standing: Standing,
+) {
+  require is_offering(offering, catalog, offering.code, term), standing.passed.has(offering.code)
+  claim every way: Schedule {
+    rules.is_possible(offering.running, standing, way)
+      == rules.is_possible(offering.canceled, standing, way)
+  }
+}
+
+// ## The report
 
 data SlipView { from: TermName, to: TermName }
 data TargetView { course: Code, earliest: SlipView }
@@ -77,7 +159,28 @@ fn slip_view(slip: Slip) -> SlipView {
   SlipView { from: terms.name(slip.from), to: terms.name(slip.to) }
 }
 
+spec fn shows_slip(shown: SlipView, slip: Slip) -> Bool {
+  shown.from.term == slip.from and shown.to.term == slip.to
+}
+
+spec fn shows_delay(shown: Delayed, student: Student, delay: Delay) -> Bool {
+  shown.id == student.id
+    and shown.name == student.name
+    and shown.is_certain == delay.is_certain
+    and (if delay.finish is some(slip) {
+      shown.finishes is some(finishes) and shows_slip(finishes, slip)
+    } else {
+      shown.finishes is none
+    })
+    and shown.targets.size == delay.targets.size
+    and every at, target in shown.targets {
+      target.course == delay.targets[at].0 and shows_slip(target.earliest, delay.targets[at].1)
+    }
+}
+
 fn view(student: Student, delay: Delay) -> Delayed {
+  claim shows_delay(result, student, delay)
+
   Delayed {
     id: student.id,
     name: student.name,
@@ -90,31 +193,85 @@ fn view(student: Student, delay: Delay) -> Delayed {
   }
 }
 
+// Returns none if the student wouldn't be delayed.
+fn Cohort.entry_for(self, offering: Offering, student: Student) -> Delayed? {
+  spec own = @transcripts[student.id].standing(@current_term)
+  claim if not own.passed.has(offering.code)
+      and delays.between(
+        offering.running, offering.canceled, own, student.targets, student.course_limit,
+      ) is some(delay) {
+    result is some(shown) and shows_delay(shown, student, delay)
+  } else {
+    result is none
+  }
+
+  standing = @transcripts[student.id].standing(@current_term)
+  if standing.passed.has(offering.code) { return none }
+  view(
+    student,
+    try delays.between(
+      offering.running, offering.canceled, standing, student.targets, student.course_limit,
+    ),
+  )
+}
+
+// However soon it stops, it has an entry for each delayed student up to there and no other, and
+// `next` names the last that it checked, unless nobody is left.
+spec fn covers(report: Report, cohort: Cohort, offering: Offering, checked: Size) -> Bool {
+  checked <= cohort.students.size
+    and report.delayed
+      == cohort.students[..checked].filter_map(student => cohort.entry_for(offering, student))
+    and if checked > 0 and (cohort.has_more or checked < cohort.students.size) {
+      report.next == cohort.students[checked - 1].id
+    } else {
+      report.next is none
+    }
+}
+
+spec fn is_report(report: Report, cohort: Cohort, offering: Offering) -> Bool {
+  any checked: Size {
+    (checked > 0 or cohort.students.is_empty()) and covers(report, cohort, offering, checked)
+  }
+}
+
+fn Cohort.report(self, offering: Offering) -> Report {
+  claim if succeeds { is_report(result, self, offering) }
+
+  var report = Report {}
+  deadline = Clock.monotonic() + max_time
+  for at, student in @students {
+    invariant covers(report, self, offering, at)
+
+    if @entry_for(offering, student) is some(entry) { report.delayed.push(entry) }
+    report.next = if @has_more or at + 1 < @students.size { student.id } else { none }
+    prove covers(report, self, offering, at + 1)
+    if not tasks.yield_now() { fail error.unavailable("the request was canceled") }
+    if Clock.monotonic() > deadline { break }
+  }
+
+  report
+}
+
 // The answer is the same before and after the offering is canceled.
 fn show_delays(staff: Staff<Text>, code: CourseCode, term: TermName, paging: Paging) -> Report {
+  claim if succeeds {
+    any load_cohort returned cohort {
+      is_cohort(cohort, code, paging) and any offering: Offering {
+        is_offering(offering, cohort.catalog, code, term.term)
+          and is_report(result, cohort, offering)
+      }
+    }
+  }
+
   // The planning comes after the snapshot, so that it doesn't hold a connection.
   cohort = db.snapshot(tx => {
     offerings.must_be_upcoming(edit tx, code, term)
     load_cohort(access.all_files(staff), edit tx, code, paging)
   })
 
-  var running = copy cohort.catalog, canceled = copy cohort.catalog
-  running[code].canceled.retain(other => other != term.term)
-  canceled[code].canceled.add(term.term)
-
-  var report = Report {}
-  deadline = Clock.monotonic() + max_time
-  for at, student in cohort.students {
-    standing = cohort.transcripts[student.id].standing(cohort.current_term)
-    if not standing.passed.has(code) {
-      delay = delays.between(running, canceled, standing, student.targets, student.course_limit)
-      if delay is some(found) { report.delayed.push(view(student, found)) }
-    }
-
-    report.next = if cohort.has_more or at + 1 < cohort.students.size { student.id } else { none }
-    if not tasks.yield_now() { fail error.unavailable("the request was canceled") }
-    if Clock.monotonic() > deadline { break }
+  prove any load_cohort returned loaded {
+    identical(loaded, cohort) and is_cohort(loaded, code, paging)
   }
 
-  report
+  cohort.report(Offering(cohort.catalog, code, term.term))
 }
