@@ -8,6 +8,7 @@ import system
 import server/config
 import server/db { Db, Tx }
 import server/http
+import server/tables
 import ./access { Role }
 import ./accounts
 import ./advice
@@ -42,6 +43,32 @@ claim before access.grades_of(ids) inside http.run_route {
 
 // Only a registrar's request can change a grade.
 claim before access.grades_to_record inside http.run_route { access.caller_is_registrar() }
+
+// The rules above name functions, so they'd miss a new way to a table. Before you list one here,
+// give it such a rule if it can read or write grades, or put a course out of reach.
+claim never uses tables.Shared.rows except [
+  access.accounts,
+  access.calendar,
+  access.calendar_to_set,
+  access.cancellations,
+  access.courses,
+  access.delete_course,
+  access.delete_group,
+  access.department_of,
+  access.grades_of,
+  access.grades_to_record,
+  access.group_members,
+  access.group_members_to_edit,
+  access.new_students,
+  access.own_cancellations,
+  access.own_courses,
+  access.own_prerequisites,
+  access.prerequisites,
+  access.students,
+  access.targets,
+]
+
+claim never uses tables.Shared.whole except [access.sign_in]
 
 fn add_routes(edit router: http.Router<Text>) {
   accounts.add_routes(edit router)
