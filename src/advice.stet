@@ -241,6 +241,7 @@ fn Question.target_views(self) -> List<TargetView> {
 fn Question.view(self, plan: Plan) -> PlanView {
   proved require is_valid(plan.schedule, self)
   claim lists(result.terms, plan.schedule) and shows_plan(result, self)
+  claim result.is_shortest == plan.is_shortest
 
   PlanView {
     targets: @target_views(),

@@ -1,0 +1,31 @@
+import ./model
+import ./rules
+
+// A small case never uses up the real budget, so this gives the search less and less.
+test "a search that runs out of steps keeps a valid plan, and doesn't call it the shortest" {
+  set_time_limit(120s)
+  var beaten = 0
+  for seed in 0..3_000 {
+    model.Case { catalog, standing, targets, limit } = model.random_case(seed)
+    paths = Graph(catalog, standing, targets)
+    if paths.targets.is_empty() or paths.units.any(unit => unit.codes.size > limit) { continue }
+    best = model.soonest_finish(catalog, standing, targets, limit) else continue
+
+    start = standing.next_term
+    soonest = paths.soonest(paths.nothing_taken(), start)
+    goal = paths.finish(soonest) else panic("the model found a plan")
+    first_draft = greedy.fill_terms(paths, greedy.route(paths, soonest, start, goal), start, limit)
+    for steps in [1_000, 300, 100, 30, 0] {
+      var timing = copy first_draft
+      is_shortest = shorten(paths, edit timing, start, limit, steps)
+      schedule = paths.schedule(timing)
+      expect rules.check_possible(catalog, standing, schedule)
+      expect rules.check_reaches(standing, schedule, targets) and rules.check_limit(schedule, limit)
+      if paths.finish(timing) == best { continue }
+      expect not is_shortest
+      beaten += 1
+    }
+  }
+
+  expect beaten > 20
+}
