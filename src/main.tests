@@ -266,6 +266,30 @@ test "a student's goals are theirs and the staff's to see and set" {
   })
 }
 
+test "a group, a course and a student's goals each take their limit and no more" {
+  set_time_limit(120s)
+  with_server(() => {
+    _ = set_term(registrar(), "2027-spring")
+    math = add_person("math", :department).client
+    codes = List.filled_by(51, at => "C{at}")
+    for code in codes { _ = put_course(math, code, [:fall]) }
+
+    expect put_course(math, "END", [:fall], [codes]).status() == 400
+    expect put_course(math, "END", [:fall], [codes.first_items(50)]).status() == 204
+    expect put_group(math, "G", codes.first_items(21)).status() == 400
+    expect put_group(math, "G", codes.first_items(20)).status() == 204
+
+    ann = add_person("ann", :student)
+    expect set_goals(ann.client, ann.id, 19, List.filled(101, codes[0])).status() == 400
+    expect set_goals(ann.client, ann.id, 19, List.filled(100, codes[0])).status() == 204
+    expect ann.get("plan").text_at("code") == "over_limit"
+
+    // The largest group fits in the highest limit, so someone can take it.
+    expect set_goals(ann.client, ann.id, 20, ["C0"]).status() == 204
+    expect ann.get("plan").int_at("terms.0.courses.size") == 20
+  })
+}
+
 // ## Grades
 
 fn grade(client: TestClient, id: Int, code: Str, letter: Str, term: Str = "2027-spring") -> Reply {
