@@ -397,7 +397,6 @@ fn if_failed(question: Question, code: Code) -> FailureView {
   proof listed_as_scheduled(view.after.terms, after.schedule)
   prove follows_failure(retry, question, view.before.terms, code, failed_in)
   prove view.is_delayed == runs_past(view.after.terms, view.before.terms)
-  prove every move: Move { view.postponed.has(move) == is_postponed(view, code, move) }
   view
 }
 

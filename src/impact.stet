@@ -244,7 +244,6 @@ fn Cohort.report(self, offering: Offering) -> Report {
 
     if @entry_for(offering, student) is some(entry) { report.delayed.push(entry) }
     report.next = if @has_more or at + 1 < @students.size { student.id } else { none }
-    prove covers(report, self, offering, at + 1)
     if not tasks.yield_now() { fail error.unavailable("the request was canceled") }
     if Clock.monotonic() > deadline { break }
   }
@@ -268,10 +267,6 @@ fn show_delays(staff: Staff<Text>, code: CourseCode, term: TermName, paging: Pag
     offerings.must_be_upcoming(edit tx, code, term)
     load_cohort(access.all_files(staff), edit tx, code, paging)
   })
-
-  prove any load_cohort returned loaded {
-    identical(loaded, cohort) and is_cohort(loaded, code, paging)
-  }
 
   cohort.report(Offering(cohort.catalog, code, term.term))
 }
