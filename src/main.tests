@@ -409,6 +409,23 @@ test "the earliest term follows a student's grades" {
   })
 }
 
+test "a failed retake counts, even if an earlier attempt was left in progress" {
+  with_server(() => {
+    _ = open_school()
+    ann = add_person("ann", :student)
+    _ = grade(registrar(), ann.id, "ALGEBRA", each("F", "W"), "2027-spring")
+    _ = grade(registrar(), ann.id, "ALGEBRA", "IP", "2026-fall")
+    expect terms_at(ann.get("plan?target=CALCULUS"), "terms")
+      == "2027-fall ALGEBRA; 2028-fall CALCULUS"
+    expect ann.get("earliest/ALGEBRA").text_at("status") == "to_take"
+
+    // The other way round, it's a retake that's under way.
+    _ = grade(registrar(), ann.id, "ALGEBRA", "F", "2026-fall")
+    _ = grade(registrar(), ann.id, "ALGEBRA", "IP", "2027-spring")
+    expect terms_at(ann.get("plan?target=CALCULUS"), "terms") == "2027-fall CALCULUS"
+  })
+}
+
 // Such as "2027-fall A B; 2028-spring C".
 fn terms_at(reply: Reply, path: Str) -> Text {
   listed = json.decode<List<PlannedTerm>>(reply.json_at(path))
