@@ -50,13 +50,26 @@ spec fn has_passed(attempts: [Attempt], id: Int, code: Code) -> Bool {
   }
 }
 
-spec fn awaits_grade(attempts: [Attempt], id: Int, code: Code) -> Bool {
-  any each in attempts {
-    each.student_id == id and each.course_code == code and each.letter == "IP"
+// The student hasn't taken the course again since.
+spec fn is_latest(attempt: Attempt, attempts: [Attempt]) -> Bool {
+  every other in attempts {
+    other.student_id != attempt.student_id
+      or other.course_code != attempt.course_code
+      or other.term <= attempt.term
   }
 }
 
-// Nobody else's grades count, a pass stands whatever came after it, and an F or a W earns nothing.
+spec fn awaits_grade(attempts: [Attempt], id: Int, code: Code) -> Bool {
+  any each in attempts {
+    each.student_id == id
+      and each.course_code == code
+      and each.letter == "IP"
+      and is_latest(each, attempts)
+  }
+}
+
+// Nobody else's grades count, and a pass stands whatever came after it. Without one, the latest
+// attempt decides, and an F or a W earns nothing.
 spec fn is_transcript(transcript: Transcript, attempts: [Attempt], id: Int) -> Bool {
   every code: Code {
     transcript.passed.has(code) == has_passed(attempts, id, code)

@@ -721,9 +721,10 @@ fn enroll_at_random(edit rng: Rng, name: Str, codes: [Code], current_term: Term)
   }
 
   var passed = Set<Code>(), standing = Standing { passed: Set(), next_term: current_term + 1 }
-  for (code, _), letter in letters {
-    if passing_letters.has(letter) { passed.add(code) }
-    if letter != "F" and letter != "W" { standing.passed.add(code) }
+  for code in codes {
+    newest_first = [0, 1, 2].filter_map(ago => letters.get((code, current_term - ago)))
+    if newest_first.any(letter => passing_letters.has(letter)) { passed.add(code) }
+    if passed.has(code) or newest_first.first() == "IP" { standing.passed.add(code) }
   }
 
   Enrolled { person, limit, targets, passed, standing }
