@@ -22,8 +22,8 @@
 
 ## Other rules that a user would notice
 - A pass stands, whatever the grades of the course's other attempts.
-- Plans suppose that a course graded IP will be passed, even once its term is over, and list it
-  under `assumes_passing`.
+- Plans suppose that a course will be passed if its latest attempt is graded IP, and list it under
+  `assumes_passing`. An IP counts for nothing once there's an attempt in a later term.
 - A grade is recorded whether or not the course ran or its prerequisites were met, but not for a
   future term. The current term can't be moved back past a grade.
 - Nothing can be planned, graded or canceled until the registrar has set the current term.

@@ -10,7 +10,7 @@ import ./access { Registrar, StudentFiles }
 import ./calendar
 import ./catalogs { CourseCode }
 import ./planning/courses { Code }
-import ./planning/terms { TermName }
+import ./planning/terms { Term, TermName }
 import ./planning/transcripts { Transcript }
 import ./students
 
@@ -59,13 +59,15 @@ spec fn is_latest(attempt: Attempt, attempts: [Attempt]) -> Bool {
   }
 }
 
+spec fn is_pending(attempt: Attempt, attempts: [Attempt], id: Int, code: Code) -> Bool {
+  attempt.student_id == id
+    and attempt.course_code == code
+    and attempt.letter == "IP"
+    and is_latest(attempt, attempts)
+}
+
 spec fn awaits_grade(attempts: [Attempt], id: Int, code: Code) -> Bool {
-  any each in attempts {
-    each.student_id == id
-      and each.course_code == code
-      and each.letter == "IP"
-      and is_latest(each, attempts)
-  }
+  any each in attempts { is_pending(each, attempts, id, code) }
 }
 
 // Nobody else's grades count, and a pass stands whatever came after it. Without one, the latest
@@ -103,10 +105,16 @@ fn tally(attempts: [Attempt], ids: [Int]) -> Map<Int, Transcript> {
     result.get(id) is some(own) and is_transcript(own, attempts, id)
   }
 
+  latest = latest_terms(attempts)
   var found = Map.of(ids, id => (id, Transcript {}))
   for at, attempt in attempts {
     invariant every id in ids {
-      found.get(id) is some(so_far) and is_transcript(so_far, attempts[..at], id)
+      found.get(id) is some(so_far) and every code: Code {
+        so_far.passed.has(code) == has_passed(attempts[..at], id, code)
+          and so_far.in_progress.has(code)
+            == (not so_far.passed.has(code)
+              and any each in attempts[..at] { is_pending(each, attempts, id, code) })
+      }
     }
 
     edit own = found[attempt.student_id]
@@ -116,12 +124,40 @@ fn tally(attempts: [Attempt], ids: [Int]) -> Map<Int, Transcript> {
         own.passed.add(code)
         _ = own.in_progress.swap_remove(code)
       }
-      :in_progress => if not own.passed.has(code) { own.in_progress.add(code) }
+      :in_progress => {
+        is_current = attempt.term == latest[(attempt.student_id, code)]
+        if is_current and not own.passed.has(code) { own.in_progress.add(code) }
+      }
       :not_passed => {}
     }
   }
 
   found
+}
+
+// The term of each student's last attempt at each course.
+fn latest_terms(attempts: [Attempt]) -> Map<(Int, Code), Term> {
+  claim every each in attempts {
+    (result.get((each.student_id, each.course_code)) == each.term) == is_latest(each, attempts)
+  }
+
+  var latest = Map<(Int, Code), Term>()
+  for at, attempt in attempts {
+    invariant every each in attempts[..at] {
+      latest.get((each.student_id, each.course_code)) is some(term) and each.term <= term
+    }
+
+    invariant every key, term in latest {
+      any each in attempts[..at] {
+        (each.student_id, each.course_code) == key and each.term == term
+      }
+    }
+
+    edit term = latest.get_or_insert((attempt.student_id, attempt.course_code), attempt.term)
+    term = max(term, attempt.term)
+  }
+
+  latest
 }
 
 // ## Routes

@@ -4,7 +4,7 @@ import ./terms { Term }
 
 pub data Transcript {
   passed: Set<Code> = Set(),       // In any attempt.
-  in_progress: Set<Code> = Set(),  // Awaiting a grade, and not passed in another attempt.
+  in_progress: Set<Code> = Set(),  // Not yet passed, and its latest attempt awaits a grade.
 }
 
 // Plans begin with the next term, and suppose that the courses in progress will be passed.
