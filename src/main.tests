@@ -57,6 +57,13 @@ test "only a registrar hands out tokens, and a new token ends the last one" {
   })
 }
 
+test "the first registrar can't be issued a token, since that wouldn't end ADMIN_TOKEN" {
+  with_server(() => {
+    reply = new_token(add_person("rae", :registrar).client, 1)
+    expect reply.status() == 409 and reply.text_at("code") == "admin_token"
+  })
+}
+
 test "just a department's account names a department" {
   with_server(() => {
     for body in [
