@@ -5,7 +5,7 @@ import random { Rng }
 import tasks
 import server/access_test { Customer }
 import server/db { Schema }
-import server/scenarios { Reply, TestClient, anonymous, as_user }
+import server/scenarios { Reply, TestClient, anonymous, as_user, kill, start }
 import server/test_db
 import server/two_worlds
 import ./planning/courses { Catalog, Choice, Code, Course, Schedule, Standing }
@@ -61,6 +61,40 @@ test "the first registrar can't be issued a token, since that wouldn't end ADMIN
   with_server(() => {
     reply = new_token(add_person("rae", :registrar).client, 1)
     expect reply.status() == 409 and reply.text_at("code") == "admin_token"
+  })
+}
+
+// It has the first registrar, whose token is a setting, and an account of each role.
+test "however tokens are replaced, just the newest of each account's signs in" {
+  var rng = random.new(each(0..8))
+  with_server(() => {
+    var given: List<List<Text>> = [[admin_token]]  // Each account's tokens, from the oldest on.
+    for role in Role.all {
+      _ = add_person(role.name, role)
+      given.push([])
+    }
+
+    for step in 0..12 {
+      if rng.below(4) == 0 {
+        setting = "the admin's token since step {step}"
+        kill()
+        Keys.put("ADMIN_TOKEN", setting.bytes)
+        start([])
+        given[0].push(setting)
+      } else {
+        at = rng.below(given.size)
+        reply = new_token(with_token("admin", given[0][given[0].size - 1]), at + 1)
+        expect reply.status() == 201 or at == 0
+        if reply.status() == 201 { given[at].push(reply.text_at("token")) }
+      }
+
+      for tokens in given {
+        for token in tokens {
+          expect with_token("anyone", token).get("/courses").status()
+            == if token == tokens.last() { 200 } else { 401 }
+        }
+      }
+    }
   })
 }
 
