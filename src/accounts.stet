@@ -42,6 +42,10 @@ fn add_account(registrar: Registrar, edit tx: Tx, new: NewAccount) -> Created<Ad
 
 // The account's last token stops working.
 fn replace_token(registrar: Registrar, edit tx: Tx, id: Int) -> http.Response {
+  if id == access.admin_id {
+    fail error.conflict("to replace that account's token, change ADMIN_TOKEN", code: "admin_token")
+  }
+
   token = auth.new_token()
   tx.must_change(
     "update {access.accounts(registrar)} set token_hash = {token.hash} where id = {id}"

@@ -2,6 +2,7 @@
 import json
 import keys { FakeKeys }
 import random { Rng }
+import sql
 import tasks
 import server/access_test { Customer }
 import server/db { Schema }
@@ -61,6 +62,17 @@ test "the first registrar can't be issued a token, since that wouldn't end ADMIN
   with_server(() => {
     reply = new_token(add_person("rae", :registrar).client, 1)
     expect reply.status() == 409 and reply.text_at("code") == "admin_token"
+  })
+}
+
+test "a token that's already stored for the first registrar doesn't sign in" {
+  stored: Sql = """
+    insert into account (name, role) values ('rae', 'registrar');
+    update account set token_hash = sha256(convert_to('the token of ' || name, 'utf8'))
+    """
+  test_db.run(main, database.Migrations.steps, inserts: [stored], () => {
+    expect with_token("rae", "the token of rae").get("/courses").status() == 200
+    expect with_token("admin", "the token of admin").get("/courses").status() == 401
   })
 }
 
