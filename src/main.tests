@@ -319,6 +319,27 @@ test "a student's goals are theirs and the staff's to see and set" {
   })
 }
 
+// Each table's name and its number of rows, including the library's own tables.
+fn table_sizes() -> List<List<Text?>> {
+  test_db.rows("""
+    select tablename, query_to_xml('select count(*) from ' || tablename, false, true, '')::text
+    from pg_tables where schemaname = 'public' order by tablename
+    """)
+}
+
+test "a student can't fill the database by setting their goals under new idempotency keys" {
+  with_server(() => {
+    ann = add_person("ann", :student)
+    before = table_sizes()
+    for key in 0..5 {
+      client = ann.client.with_header("idempotency-key", "key-{key}")
+      expect set_goals(client, ann.id, 3, []).status() == 204
+    }
+
+    expect table_sizes() == before
+  })
+}
+
 test "a group, a course and a student's goals each take their limit and no more" {
   set_time_limit(120s)
   with_server(() => {
