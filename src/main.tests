@@ -1115,6 +1115,51 @@ test "whatever fails, an edit is saved whole or not at all" {
   })
 }
 
+// What they can store is then bounded by the limits on courses and targets.
+test "a write that's undone leaves no row behind, unless it's the registrar's" {
+  role = each(Role.all.filter(role => role != :registrar))
+  with_server(() => {
+    science = open_school()
+    ann = add_person("ann", :student)
+    client = if role == :student {
+      ann.client
+    } else if role == :department {
+      science
+    } else {
+      add_person(role.name, role).client
+    }
+
+    before = table_sizes()
+    writes: List<(Text, Text?)> = [
+      ("/students/{ann.id}", `{"course_limit":3,"targets":["LAB"]}`),
+      ("/students/{ann.id}", `{"course_limit":3,"targets":[]}`),
+      ("/courses/X", `{"title":"X","seasons":["fall"],"prerequisites":[["LAB"]]}`),
+      ("/groups/G", `{"courses":["X","CALCULUS"]}`),
+      ("/courses/X/cancellations/2027-fall", ""),
+      ("/courses/X/cancellations/2027-fall", none),
+      ("/groups/G", none),
+      ("/courses/X", none),
+    ]
+    for at, (path, body) in writes {
+      keyed = client.with_header("idempotency-key", "key-{at}")
+      reply = if body is some(sent) { keyed.put(path, sent) } else { keyed.delete(path) }
+      may_write = path.starts_with("/students") == (role != :department)
+      expect reply.status() == if may_write { 204 } else { 403 }
+    }
+
+    expect table_sizes() == before
+  })
+}
+
+test "a registrar's retry under the same idempotency key adds one account" {
+  with_server(() => {
+    keyed = registrar().with_header("idempotency-key", "ann")
+    for _ in 0..2 {
+      expect keyed.post("/accounts", `{"name":"ann","role":"student"}`).body == `{"id":2}`
+    }
+  })
+}
+
 fn with_school(scene: fn()) {
   with_server(() => {
     _ = open_school()
