@@ -40,6 +40,8 @@
   deleted while no other course, group, grade or target names it.
 - A course belongs to the department that first entered its code. Only a registrar can edit a group
   that spans departments, and a course is in one group at most.
+- An `idempotency-key` header only counts when adding an account, setting the calendar or changing a
+  grade. Any other write runs again if it's sent again, so a repeated DELETE gets 404.
 - An offering can be canceled in the next 40 terms, and not in the current one.
 - A course limit is 1 to 20, and starts at 4. A group has 2 to 20 courses.
 - The catalog holds 10,000 courses, each naming up to 50 prerequisites. A student has up to 100

@@ -19,8 +19,8 @@ import ./refusals
 pub fn add_routes(edit router: http.Router<Text>) {
   router.read("GET /courses", list_courses)
   router.query("GET /courses/:code", show_course)
-  router.change("PUT /courses/:code", put_course)
-  router.change("DELETE /courses/:code", delete_course)
+  router.change("PUT /courses/:code", put_course, key: :ignored)
+  router.change("DELETE /courses/:code", delete_course, key: :ignored)
 }
 
 const max_courses = 10_000

@@ -13,8 +13,8 @@ import ./refusals
 
 pub fn add_routes(edit router: http.Router<Text>) {
   router.query("GET /groups/:name", show_group)
-  router.change("PUT /groups/:name", put_group)
-  router.change("DELETE /groups/:name", delete_group)
+  router.change("PUT /groups/:name", put_group, key: :ignored)
+  router.change("DELETE /groups/:name", delete_group, key: :ignored)
 }
 
 // A group's name is spelled as a course's code is.

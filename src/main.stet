@@ -70,6 +70,8 @@ claim never uses tables.Shared.rows except [
 
 claim never uses tables.Shared.whole except [access.sign_in]
 
+// An idempotency key is stored for a day, and nothing limits how many a caller sends. So a write
+// that isn't for registrars alone says `key: :ignored`, and has to be safe to repeat.
 fn add_routes(edit router: http.Router<Text>) {
   accounts.add_routes(edit router)
   calendar.add_routes(edit router)

@@ -10,8 +10,8 @@ import ./curriculum
 import ./planning/terms { TermName }
 
 pub fn add_routes(edit router: http.Router<Text>) {
-  router.change("PUT /courses/:code/cancellations/:term", cancel)
-  router.change("DELETE /courses/:code/cancellations/:term", restore)
+  router.change("PUT /courses/:code/cancellations/:term", cancel, key: :ignored)
+  router.change("DELETE /courses/:code/cancellations/:term", restore, key: :ignored)
 }
 
 // This bounds how many cancellations a course has ahead of it.

@@ -13,7 +13,7 @@ import ./planning/courses { Code, max_load }
 pub fn add_routes(edit router: http.Router<Text>) {
   router.query("GET /students", list_students)
   router.query("GET /students/:id", find)
-  router.change("PUT /students/:id", set_goals)
+  router.change("PUT /students/:id", set_goals, key: :ignored)
 }
 
 const max_targets = 100
