@@ -1,7 +1,7 @@
 #!/usr/bin/env python3
 """Runs the built server on the largest data that its limits allow.
 
-With --dense it tries the catalogs that have the most prerequisites, which are slow to load."""
+Its arguments name the shapes of data to try. slow/densest.sh has those that take longest."""
 from concurrent.futures import ThreadPoolExecutor
 import json, os, shutil, subprocess, sys, time, urllib.error, urllib.request
 
@@ -147,8 +147,8 @@ try:
     sql("""
         insert into account (id, name, role) select n, 'n', 'student' from generate_series(100, 20099) n;
         insert into student (id, name) select id, name from account where role = 'student'""")
-    for shape in [tangle, groups] if "--dense" in sys.argv else [university, crowd]:
-        shape(token)
+    for shape in sys.argv[1:] or ["university", "crowd"]:
+        globals()[shape](token)
 finally:
     server.terminate()
     server.wait()
