@@ -1,7 +1,7 @@
 #!/usr/bin/env python3
 """Runs the built server on the largest data that its limits allow.
 
-Its arguments name the shapes of data to try. slow/densest.sh has those that take longest."""
+Its arguments name the shapes of data to try, which the scripts beside it and in slow/ pass."""
 from concurrent.futures import ThreadPoolExecutor
 import json, os, shutil, subprocess, sys, time, urllib.error, urllib.request
 
@@ -41,6 +41,16 @@ def wait_until_up():
         except OSError:
             time.sleep(0.1)
     sys.exit("the server didn't start")
+
+
+def staying_ready(work):
+    """Returns what `work` does. A core that it holds for a second would fail the health check."""
+    with ThreadPoolExecutor(1) as pool:
+        running = pool.submit(work)
+        while not running.done():
+            urllib.request.urlopen(os.environ["URL"] + "/healthz").close()
+            time.sleep(0.05)
+        return running.result()
 
 
 def reset(prerequisites, seasons="{spring,fall}"):
@@ -118,11 +128,13 @@ def tangle(science):
 
 
 def crowd(science):
-    print("5,000 courses that are all ready at once, and are taken one a year")
-    reset("select 5000 + n / 50, n % 50, n from generate_series(0, 4999) n", "{fall}")
-    set_goals(1, range(5000, 5100))
-    assert len(planned(1)) == 5_100
+    print("9,800 courses that are all ready at once, and are taken one a year")
+    reset("""select 9800 + n / 49, n % 49, n from generate_series(0, 9799) n
+        union all select 9900 + n, 49, 9800 + n from generate_series(0, 99) n""", "{fall}")
+    set_goals(1, range(9900, 10_000))
+    assert len(planned(1)) == 10_000
     assert call(ADMIN, "GET", "/students/100/if-failed/C0")["is_delayed"]
+    assert staying_ready(lambda: delayed("C0", "2027-fall")) == [100]
 
 
 def groups(science):
@@ -147,7 +159,7 @@ try:
     sql("""
         insert into account (id, name, role) select n, 'n', 'student' from generate_series(100, 20099) n;
         insert into student (id, name) select id, name from account where role = 'student'""")
-    for shape in sys.argv[1:] or ["university", "crowd"]:
+    for shape in sys.argv[1:] or ["university"]:
         globals()[shape](token)
 finally:
     server.terminate()
