@@ -1,9 +1,7 @@
 // Advisers see which students a canceled offering would delay.
-import error
 import json { Json }
-import tasks
 import server/db { Tx }
-import server/http { Staff }
+import server/http { Request, Staff }
 import server/verbs { Verbs }
 import ./access { StudentFiles }
 import ./calendar
@@ -234,7 +232,7 @@ spec fn is_report(report: Report, cohort: Cohort, offering: Offering) -> Bool {
   }
 }
 
-fn Cohort.report(self, offering: Offering) -> Report {
+fn Cohort.report(self, request: Request, offering: Offering) -> Report {
   claim if succeeds { is_report(result, self, offering) }
 
   var report = Report {}
@@ -242,9 +240,9 @@ fn Cohort.report(self, offering: Offering) -> Report {
   for at, student in @students {
     invariant covers(report, self, offering, at)
 
-    if @entry_for(offering, student) is some(entry) { report.delayed.push(entry) }
+    found = request.compute(() => @entry_for(offering, student))
+    if found is some(entry) { report.delayed.push(entry) }
     report.next = if @has_more or at + 1 < @students.size { student.id } else { none }
-    if not tasks.yield_now() { fail error.unavailable("the request was canceled") }
     if Clock.monotonic() > deadline { break }
   }
 
@@ -252,7 +250,13 @@ fn Cohort.report(self, offering: Offering) -> Report {
 }
 
 // The answer is the same before and after the offering is canceled.
-fn show_delays(staff: Staff<Text>, code: CourseCode, term: TermName, paging: Paging) -> Report {
+fn show_delays(
+  staff: Staff<Text>,
+  request: Request,
+  code: CourseCode,
+  term: TermName,
+  paging: Paging,
+) -> Report {
   claim if succeeds {
     any load_cohort returned cohort {
       is_cohort(cohort, code, paging) and any offering: Offering {
@@ -268,5 +272,5 @@ fn show_delays(staff: Staff<Text>, code: CourseCode, term: TermName, paging: Pag
     load_cohort(access.all_files(staff), edit tx, code, paging)
   })
 
-  cohort.report(Offering(cohort.catalog, code, term.term))
+  cohort.report(request, Offering(cohort.catalog, code, term.term))
 }
