@@ -7,6 +7,7 @@ import json, os, shutil, subprocess, sys, time, urllib.error, urllib.request
 
 ADMIN = "the admin's token for this script"
 NOW = 2027 * 4 + 1  # The spring of 2027.
+LONG = "A-VERY-LONG-CODE"  # With four digits, it's as long as a code can be.
 
 if not shutil.which("psql"):
     open(os.environ["SKIP_FILE"], "w").write("psql is needed to load the data")
@@ -53,13 +54,13 @@ def staying_ready(work):
         return running.result()
 
 
-def reset(prerequisites, seasons="{spring,fall}"):
+def reset(prerequisites, seasons="{spring,fall}", prefix="C"):
     """Makes 10,000 courses, where `prerequisites` selects (course, choice, option) numbers."""
     sql(f"""
         truncate course cascade;
-        insert into course select 'C' || n, 'science', repeat('t', 200), '{seasons}'
+        insert into course select '{prefix}' || n, 'science', repeat('t', 200), '{seasons}'
           from generate_series(0, 9999) n;
-        insert into prerequisite select distinct 'C' || n, choice, 'C' || option
+        insert into prerequisite select distinct '{prefix}' || n, choice, '{prefix}' || option
           from ({prerequisites}) edge (n, choice, option)""")
 
 
@@ -67,8 +68,8 @@ def course(prerequisites, seasons=("spring", "fall")):
     return {"title": "t", "seasons": seasons, "prerequisites": prerequisites}
 
 
-def set_goals(limit, numbers):
-    goals = {"course_limit": limit, "targets": [f"C{n}" for n in numbers]}
+def set_goals(limit, numbers, prefix="C"):
+    goals = {"course_limit": limit, "targets": [f"{prefix}{n}" for n in numbers]}
     call(ADMIN, "PUT", "/students/100", goals, 204)
 
 
@@ -147,6 +148,19 @@ def groups(science):
     assert len(planned(20)) == 10_000
     assert call(ADMIN, "GET", "/students/100/if-failed/C0")["is_delayed"]
     assert delayed("C0", "2027-fall") == [100]
+
+
+def heavy(science):
+    print("10,000 courses with the longest codes, 50 choices each, and 40 offerings canceled")
+    reset("""select n, k, n / 20 * 20 - 1 - k from generate_series(20, 9999) n, generate_series(0, 49) k
+        where n / 20 * 20 - 1 - k >= 0""", "{winter,spring,summer,fall}", LONG)
+    sql(f"""
+        insert into group_member select '{LONG}' || n, 'G' || n / 20 from generate_series(0, 9999) n;
+        insert into cancellation select code, {NOW} + k from course, generate_series(1, 40) k""")
+    set_goals(20, range(9900, 10_000), LONG)
+
+    # Its partners' offerings are canceled too, so restoring this one would help nobody.
+    assert delayed(f"{LONG}0", "2027-fall") == []
 
 
 server = subprocess.Popen([os.environ["PROGRAM"]], env={**os.environ, "ADMIN_TOKEN": ADMIN})
