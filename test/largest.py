@@ -163,6 +163,28 @@ def heavy(science):
     assert delayed(f"{LONG}0", "2027-fall") == []
 
 
+def fullest(science):
+    heavy(science)
+    print("That catalog, and a whole page of students who have 100 targets and 500 grades each")
+    sql(f"""
+        insert into target select id, '{LONG}' || n from student, generate_series(9900, 9999) n
+          where id between 101 and 1100;
+        insert into grade select id, '{LONG}' || n, {NOW}, 'IP' from student, generate_series(1000, 1499) n
+          where id <= 1100""")
+
+    # Every route that plans has to answer, with all of the limits reached at once.
+    first, last = f"{LONG}1500", f"{LONG}9999"
+    assert call(ADMIN, "GET", f"/students/100/earliest/{last}")["status"] == "to_take"
+    assert len(planned(20)) == 8_500
+    assert call(ADMIN, "GET", f"/students/100/if-failed/{first}")["is_delayed"]
+    assert call(ADMIN, "GET", f"/courses/{first}/cancellations/2027-fall/delays")["next"] >= 100
+    call(science, "PUT", f"/courses/{LONG}0", course([]), 204)
+    call(science, "PUT", "/groups/G0", {"courses": [f"{LONG}{n}" for n in range(20)]}, 204)
+    assert len(call(science, "PUT", f"/courses/{LONG}0", course([[last]]), 409)["courses"]) == 10_000
+    assert len(call(ADMIN, "GET", "/students")["items"][0]["targets"]) == 100
+    assert len(call(ADMIN, "GET", "/students/100/grades")["grades"]) == 500
+
+
 server = subprocess.Popen([os.environ["PROGRAM"]], env={**os.environ, "ADMIN_TOKEN": ADMIN})
 try:
     wait_until_up()
