@@ -85,8 +85,9 @@ fn add_routes(edit router: http.Router<Text>) {
   offerings.add_routes(edit router)
   students.add_routes(edit router)
 
-  // These plan. That usually takes milliseconds, but over a second on the densest catalog allowed.
-  router.with(http.Options { cpu: 5s }, group => {
+  // These plan. That usually takes milliseconds. With every limit reached it takes seconds, and up
+  // to 370 MB for a page of delays, so run slow/densest.sh if you raise one or keep more in memory.
+  router.with(http.Options { cpu: 5s, memory: 512 << 20 }, group => {
     advice.add_routes(edit group)
     curriculum.add_routes(edit group)
     groups.add_routes(edit group)
