@@ -10,6 +10,17 @@
 - **Whose students does an adviser see?** The spec assigns none, so an adviser sees all of them.
 - **May a department learn that one of its courses has grades?** It can today, since deleting such a
   course is refused. It isn't told whose they are, how many or which.
+- **How long does an IP count?** Until it's replaced or the course is tried again, even years after
+  its term, so that plans hold while grades are coming in. It could lapse after a term instead.
+- **Who sets a student's course limit?** The student or staff. If it's a cap that the school imposes,
+  it should be staff alone, since a student can raise their own to 20.
+- **Should a course that's no longer taught leave the plans?** It can't today, once it has grades: it
+  can't be deleted or left with no seasons, and only its next 40 terms can be canceled. One
+  student's saved target blocks a deletion too, and the department isn't told why.
+- **Should one caller's planning be limited?** It isn't. On the densest catalog allowed, one student
+  who asks for 40 plans at once keeps other callers waiting for several seconds.
+- **Should accounts be listed and closed?** They can't be. A new token shuts someone out, but any
+  accounts that they added as a registrar stay.
 
 ## Rules that must always hold
 1. I'm never planned into a course in a term when it doesn't run.
@@ -35,6 +46,9 @@
 - A cancellation delays a student if their plan would finish later, or if any saved target's
   earliest term would be later. A student with no saved targets is never listed.
 - A supposed failure of a planned course is in its planned term, with all else passed until then.
+  That of a course in progress is in the current term, whichever term its IP is in.
+- A plan that isn't known to be the shortest is drafted afresh each time, so a failure or a
+  cancellation can make it end sooner.
 - Prerequisites may form a cycle, as long as an alternative leads into it.
 - A course with no seasons is unreachable, so a course can't be retired that way. It can only be
   deleted while no other course, group, grade or target names it.
