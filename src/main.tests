@@ -694,6 +694,22 @@ test "an adviser sees whom a cancellation would delay" {
   })
 }
 
+test "a student is still listed once a lecture and its lab are both canceled" {
+  with_server(() => {
+    science = open_school()
+    ann = add_student("ann", 3, ["THESIS"])
+    _ = add_student("bo", 3, ["THESIS"], passed: ["LAB"])
+    for code in ["CHEM", "LAB"] { _ = cancel(science, code, "2028-spring") }
+    expect ann.get("plan").text_at("finishes") == "2029-fall"
+
+    lecture = registrar().get("/courses/CHEM/cancellations/2028-spring/delays")
+    expect delayed_names(lecture) == ["ann", "bo"]
+    expect lecture.json_at("delayed.0.finishes") == `{"from":"2028-fall","to":"2029-fall"}`
+    expect delayed_names(registrar().get("/courses/LAB/cancellations/2028-spring/delays"))
+      == ["ann"]
+  })
+}
+
 test "a cancellation delays a student whose limit leaves no slack" {
   with_server(() => {
     science = open_school()
