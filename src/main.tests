@@ -1017,6 +1017,30 @@ test "whom each cancellation would delay agrees with trying everything" {
   })
 }
 
+test "whoever is delayed by canceling a whole group is in one of its courses' reports" {
+  set_time_limit(120s)
+  with_random_school(each(0..40), (catalog, enrolled) => {
+    science = add_person("science", :department).client
+    group = catalog.keys().filter(code => not catalog[code].together.is_empty())
+    next_term = enrolled[0].standing.next_term
+    var saved = copy catalog
+    for term in next_term..next_term + 4 {
+      offered = group.filter(code => catalog[code].seasons.has(Season.all[term % 4]))
+      var running = copy saved
+      for code in offered {
+        expect cancel(science, code, "{terms.name(term)}").status() == 204
+        saved[code].canceled.add(term)
+        _ = running[code].canceled.swap_remove(term)
+      }
+
+      listed = offered.flat_map(code => reported_delays(code, term)).map(delay => delay.id)
+      for student in enrolled {
+        expect listed.has(student.person.id) == (student.delay(running, saved) is not none)
+      }
+    }
+  })
+}
+
 // The curriculum as the edits that were accepted should have left it. No course has its `together`.
 data Curriculum { courses: Catalog = Map(), groups: Map<Text, List<Code>> = Map() }
 
