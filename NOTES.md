@@ -45,6 +45,8 @@
   and the reply is 409 `over_limit`.
 - A cancellation delays a student if their plan would finish later, or if any saved target's
   earliest term would be later. A student with no saved targets is never listed.
+- A report of delays supposes that the rest of the course's group runs in that term. So a student who
+  needs a lecture and its lab is listed under each, whichever of them have been canceled.
 - A supposed failure of a planned course is in its planned term, with all else passed until then.
   That of a course in progress is in the current term, whichever term its IP is in.
 - A plan that isn't known to be the shortest is drafted afresh each time, so a failure or a

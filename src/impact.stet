@@ -86,37 +86,50 @@ fn load_cohort(files: StudentFiles, edit tx: Tx, code: CourseCode, paging: Pagin
 
 data Offering { code: Code, running: Catalog, canceled: Catalog }
 
-// `supposed` is the catalog with this one offering canceled or not, and all else as it is.
+// `supposed` is the catalog with this term's offerings of these courses canceled or not, and all
+// else as it is.
 spec fn supposes(
   supposed: Catalog,
   catalog: Catalog,
-  code: Code,
+  codes: [Code],
   term: Term,
   is_canceled: Bool,
 ) -> Bool {
   (every other: Code {
-    other == code or identical(supposed.get(other), catalog.get(other))
+    codes.has(other) or identical(supposed.get(other), catalog.get(other))
   })
-    and supposed.get(code) is some(changed)
-    and catalog.get(code) is some(course)
-    and identical(changed, Course { ..course, canceled: changed.canceled })
-    and every each: Term {
-      changed.canceled.has(each)
-        == if each == term { is_canceled } else { course.canceled.has(each) }
+    and every code in codes {
+      supposed.get(code) is some(changed)
+        and catalog.get(code) is some(course)
+        and identical(changed, Course { ..course, canceled: changed.canceled })
+        and every each: Term {
+          changed.canceled.has(each)
+            == if each == term { is_canceled } else { course.canceled.has(each) }
+        }
     }
 }
 
+// The course's whole group runs in one catalog, and the other cancels just this course. If a lab
+// stayed canceled in both, its lecture would seem to delay nobody, and so would the lab.
 spec fn is_offering(offering: Offering, catalog: Catalog, code: Code, term: Term) -> Bool {
   offering.code == code
-    and supposes(offering.running, catalog, code, term, false)
-    and supposes(offering.canceled, catalog, code, term, true)
+    and catalog.get(code) is some(course)
+    and supposes(offering.running, catalog, course.together + [code], term, false)
+    and supposes(offering.canceled, offering.running, [code], term, true)
 }
 
 fn Offering.new(catalog: Catalog, code: Code, term: Term) -> Offering {
   claim is_offering(result, catalog, code, term)
 
-  var running = copy catalog, canceled = copy catalog
-  running[code].canceled.retain(other => other != term)
+  group = catalog[code].together + [code]
+  var running = copy catalog
+  for at, member in group {
+    invariant supposes(running, catalog, group[..at], term, false)
+
+    running[member].canceled.retain(other => other != term)
+  }
+
+  var canceled = copy running
   canceled[code].canceled.add(term)
   Offering { code, running, canceled }
 }
@@ -249,7 +262,7 @@ fn Cohort.report(self, request: Request, offering: Offering) -> Report {
   report
 }
 
-// The answer is the same before and after the offering is canceled.
+// The answer is the same before and after the offering is canceled, alone or with its group.
 fn show_delays(
   staff: Staff<Text>,
   request: Request,

@@ -698,12 +698,13 @@ test "a student is still listed once a lecture and its lab are both canceled" {
   with_server(() => {
     science = open_school()
     ann = add_student("ann", 3, ["THESIS"])
-    _ = add_student("bo", 3, ["THESIS"], passed: ["LAB"])
+    bo = add_student("bo", 3, ["THESIS"], passed: ["LAB"])  // He can take the lecture in the fall.
     for code in ["CHEM", "LAB"] { _ = cancel(science, code, "2028-spring") }
     expect ann.get("plan").text_at("finishes") == "2029-fall"
+    expect bo.get("plan").text_at("finishes") == "2028-fall"
 
     lecture = registrar().get("/courses/CHEM/cancellations/2028-spring/delays")
-    expect delayed_names(lecture) == ["ann", "bo"]
+    expect delayed_names(lecture) == ["ann"]
     expect lecture.json_at("delayed.0.finishes") == `{"from":"2028-fall","to":"2029-fall"}`
     expect delayed_names(registrar().get("/courses/LAB/cancellations/2028-spring/delays"))
       == ["ann"]
@@ -1007,8 +1008,9 @@ test "whom each cancellation would delay agrees with trying everything" {
     for code, course in catalog {
       for term in next_term..next_term + 5 {
         if not course.seasons.has(Season.all[term % 4]) { continue }
-        var running = copy catalog, canceled = copy catalog
-        _ = running[code].canceled.swap_remove(term)
+        var running = copy catalog
+        for member in course.together + [code] { _ = running[member].canceled.swap_remove(term) }
+        var canceled = copy running
         canceled[code].canceled.add(term)
         expect reported_delays(code, term)
           == enrolled.filter_map(student => student.delay(running, canceled))

@@ -158,9 +158,7 @@ def heavy(science):
         insert into group_member select '{LONG}' || n, 'G' || n / 20 from generate_series(0, 9999) n;
         insert into cancellation select code, {NOW} + k from course, generate_series(1, 40) k""")
     set_goals(20, range(9900, 10_000), LONG)
-
-    # Its partners' offerings are canceled too, so restoring this one would help nobody.
-    assert delayed(f"{LONG}0", "2027-fall") == []
+    assert delayed(f"{LONG}0", "2027-fall") == [100]
 
 
 def fullest(science):
