@@ -17,6 +17,10 @@
 - **Should a course that's no longer taught leave the plans?** It can't today, once it has grades: it
   can't be deleted or left with no seasons, and only its next 40 terms can be canceled. One
   student's saved target blocks a deletion too, and the department isn't told why.
+- **Should advisers see what several cancellations do together?** A report is about one offering, and
+  cancellations outside its group and term stand. So if a student needs two courses and both are
+  canceled, neither report may list them, since restoring one wouldn't help. A report on all
+  cancellations at once would. There's also no report once the canceled term has begun.
 - **Should one caller's planning be limited?** It isn't. On the densest catalog allowed, one student
   who asks for 40 plans at once keeps other callers waiting for several seconds.
 - **Should accounts be listed and closed?** They can't be. A new token shuts someone out, but any
