@@ -725,6 +725,34 @@ test "a cancellation delays a student whose limit leaves no slack" {
   })
 }
 
+// Sets up the courses for the report on all cancellations, and returns their department.
+fn open_college() -> TestClient {
+  _ = set_term(registrar(), "2027-spring")
+  college = add_person("college", :department).client
+  for code in ["ALGO", "PROB", "HIST"] { _ = put_course(college, code, [:fall]) }
+  for code in ["ART", "WRIT"] { _ = put_course(college, code, [:spring, :fall]) }
+  _ = put_course(college, "ML", [:spring], [["ALGO"], ["PROB"]])
+  college
+}
+
+test "an adviser can find a student who loses a year to two cancellations" {
+  with_server(() => {
+    college = open_college()
+    (ann, ada) = (add_student("ann", 4, ["ML"]), add_person("ada", :adviser).client)
+    expect ann.get("plan").text_at("finishes") == "2028-spring"
+    for code in ["ALGO", "PROB"] { _ = cancel(college, code, "2027-fall") }
+    expect ann.get("plan").text_at("finishes") == "2029-spring"
+
+    // Restoring just one of them wouldn't help her.
+    for code in ["ALGO", "PROB"] {
+      expect delayed_names(ada.get("/courses/{code}/cancellations/2027-fall/delays")).is_empty()
+    }
+
+    report = ada.get("/delays")
+    expect report.status() == 200 and delayed_names(report) == ["ann"]
+  })
+}
+
 // ## The whole server
 
 fn is_all_reachable(catalog: Catalog) -> Bool {
