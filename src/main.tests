@@ -1019,14 +1019,18 @@ fn Enrolled.delay(self, running: Catalog, canceled: Catalog) -> ShownDelay? {
 }
 
 // It checks two students at a time, so that a report may have several pages.
-fn reported_delays(code: Code, term: Term) -> List<ShownDelay> {
+fn all_pages(path: Str) -> List<ShownDelay> {
   var delayed = List<ShownDelay>(), after = 0
   loop {
-    page = registrar()
-      .get("/courses/{code}/cancellations/{terms.name(term)}/delays?limit=2&after={after}")
+    page = registrar().get("{path}?limit=2&after={after}")
+    expect page.status() == 200
     delayed.append(json.decode<List<ShownDelay>>(page.json_at("delayed")))
     after = json.decode<Int?>(page.json_at("next")) else return delayed
   }
+}
+
+fn reported_delays(code: Code, term: Term) -> List<ShownDelay> {
+  all_pages("/courses/{code}/cancellations/{terms.name(term)}/delays")
 }
 
 test "whom each cancellation would delay agrees with trying everything" {
@@ -1067,6 +1071,41 @@ test "whoever is delayed by canceling a whole group is in one of its courses' re
       for student in enrolled {
         expect listed.has(student.person.id) == (student.delay(running, saved) is not none)
       }
+    }
+  })
+}
+
+// Cancels some of the term's offerings, and restores any others. It does so in `saved` too.
+fn cut_at_random(edit rng: Rng, department: TestClient, edit saved: Catalog, term: Term) {
+  for code, edit course in saved {
+    if not course.seasons.has(Season.all[term % 4]) { continue }
+    if rng.below(2) == 0 {
+      expect cancel(department, code, "{terms.name(term)}").status() == 204
+      course.canceled.add(term)
+    } else if course.canceled.has(term) {
+      expect department.delete("/courses/{code}/cancellations/{terms.name(term)}").status() == 204
+      course.canceled.retain(other => other != term)
+    }
+  }
+}
+
+test "whatever is canceled or restored as terms pass, just those who are worse off are listed" {
+  set_time_limit(120s)
+  seed = each(0..40)
+  with_random_school(seed, (catalog, enrolled) => {
+    science = add_person("science", :department).client
+    var rng = random.new(1_000 + seed), saved = copy catalog, pupils = copy enrolled
+    running = Map.of(catalog.keys(), code => (code, Course { ..catalog[code], canceled: Set() }))
+    for _ in 0..6 {
+      next_term = pupils[0].standing.next_term
+      if rng.below(4) == 0 {
+        expect set_term(registrar(), "{terms.name(next_term)}").status() == 204
+        for edit student in pupils { student.standing.next_term += 1 }
+      } else {
+        cut_at_random(edit rng, science, edit saved, next_term + rng.below(5))
+      }
+
+      expect all_pages("/delays") == pupils.filter_map(student => student.delay(running, saved))
     }
   })
 }
