@@ -104,11 +104,11 @@ pub fn leading_to(edit tx: Tx, targets: [Code]) -> Catalog {
   load(edit tx, codes)
 }
 
-// The course, and every course that it could be needed for.
-pub fn following_from(edit tx: Tx, code: Code) -> List<Code> {
+// The courses, and every course that one of them could be needed for.
+pub fn following_from(edit tx: Tx, codes: [Code]) -> List<Code> {
   tx.all<Text>("""
     with recursive path (code) as (
-      select code from {access.courses()} where code = {code}
+      select code from {access.courses()} where code = any({codes})
       union
       select step.code from path, lateral (
         select prerequisite.course_code from {access.prerequisites()}

@@ -34,9 +34,9 @@ data Cohort {
   current_term: Term,
 }
 
-// The next students who have a target that the course could lead to, and one more if there is one.
-fn concerned(files: StudentFiles, edit tx: Tx, code: CourseCode, paging: Paging) -> List<Student> {
-  dependents = catalogs.following_from(edit tx, code)
+// The next students who have a target that the courses could lead to, and one more if there is one.
+fn concerned(files: StudentFiles, edit tx: Tx, codes: [Code], paging: Paging) -> List<Student> {
+  dependents = catalogs.following_from(edit tx, codes)
   tx.all<Student>("""
     select * from {students.visible(files)} concerned
     where concerned.id > {paging.after} and concerned.id in (
@@ -47,9 +47,9 @@ fn concerned(files: StudentFiles, edit tx: Tx, code: CourseCode, paging: Paging)
 
 // It's a page of the students who were found, each with their own grades, and the catalog that was
 // read for all of their targets.
-spec fn is_cohort(cohort: Cohort, code: CourseCode, paging: Paging) -> Bool {
-  (any concerned(_, _, course, page) returned found {
-    course == code
+spec fn is_cohort(cohort: Cohort, codes: [Code], paging: Paging) -> Bool {
+  (any concerned(_, _, asked, page) returned found {
+    asked == codes
       and page == paging
       and cohort.students == found[..min(found.size, paging.limit)]
       and cohort.has_more == (found.size > paging.limit)
@@ -65,26 +65,30 @@ spec fn is_cohort(cohort: Cohort, code: CourseCode, paging: Paging) -> Bool {
     }
 }
 
-fn load_cohort(files: StudentFiles, edit tx: Tx, code: CourseCode, paging: Paging) -> Cohort {
-  claim if succeeds { is_cohort(result, code, paging) }
+fn load_cohort(files: StudentFiles, edit tx: Tx, codes: [Code], paging: Paging) -> Cohort {
+  claim if succeeds { is_cohort(result, codes, paging) }
 
-  var found = concerned(files, edit tx, code, paging)
+  var found = concerned(files, edit tx, codes, paging)
   has_more = found.size > paging.limit
   found.truncate(paging.limit)
 
   targets = Set.of(found.flat_map(student => student.targets)).keys()
   Cohort {
     transcripts: grades.transcripts_of(files, edit tx, found.map(student => student.id)),
-    catalog: catalogs.leading_to(edit tx, targets + [code]),
+    catalog: catalogs.leading_to(edit tx, targets + codes),
     current_term: calendar.current_term(edit tx),
     students: found,
     has_more,
   }
 }
 
-// ## With and without the offering
+// ## With and without what's canceled
 
-data Offering { code: Code, running: Catalog, canceled: Catalog }
+data Comparison {
+  running: Catalog,
+  canceled: Catalog,
+  only_course: Code?,  // If it's given, they differ in no other.
+}
 
 // `supposed` is the catalog with this term's offerings of these courses canceled or not, and all
 // else as it is.
@@ -111,15 +115,15 @@ spec fn supposes(
 
 // The course's whole group runs in one catalog, and the other cancels just this course. If a lab
 // stayed canceled in both, its lecture would seem to delay nobody, and so would the lab.
-spec fn is_offering(offering: Offering, catalog: Catalog, code: Code, term: Term) -> Bool {
-  offering.code == code
+spec fn compares_one(comparison: Comparison, catalog: Catalog, code: Code, term: Term) -> Bool {
+  comparison.only_course == code
     and catalog.get(code) is some(course)
-    and supposes(offering.running, catalog, course.together + [code], term, false)
-    and supposes(offering.canceled, offering.running, [code], term, true)
+    and supposes(comparison.running, catalog, course.together + [code], term, false)
+    and supposes(comparison.canceled, comparison.running, [code], term, true)
 }
 
-fn Offering.new(catalog: Catalog, code: Code, term: Term) -> Offering {
-  claim is_offering(result, catalog, code, term)
+fn compare_one(catalog: Catalog, code: Code, term: Term) -> Comparison {
+  claim compares_one(result, catalog, code, term)
 
   group = catalog[code].together + [code]
   var running = copy catalog
@@ -131,20 +135,21 @@ fn Offering.new(catalog: Catalog, code: Code, term: Term) -> Offering {
 
   var canceled = copy running
   canceled[code].canceled.add(term)
-  Offering { code, running, canceled }
+  Comparison { running, canceled, only_course: code }
 }
 
 // This is why `entry_for` may skip a student who has passed the course or is taking it.
 pub proof fn passed_course_changes_nothing(
-  offering: Offering,
+  comparison: Comparison,
   catalog: Catalog,
+  code: Code,
   term: Term,
   standing: Standing,
 ) {
-  require is_offering(offering, catalog, offering.code, term), standing.passed.has(offering.code)
+  require compares_one(comparison, catalog, code, term), standing.passed.has(code)
   claim every way: Schedule {
-    rules.is_possible(offering.running, standing, way)
-      == rules.is_possible(offering.canceled, standing, way)
+    rules.is_possible(comparison.running, standing, way)
+      == rules.is_possible(comparison.canceled, standing, way)
   }
 }
 
@@ -205,11 +210,11 @@ fn view(student: Student, delay: Delay) -> Delayed {
 }
 
 // Returns none if the student wouldn't be delayed.
-fn Cohort.entry_for(self, offering: Offering, student: Student) -> Delayed? {
+fn Cohort.entry_for(self, comparison: Comparison, student: Student) -> Delayed? {
   spec own = @transcripts[student.id].standing(@current_term)
-  claim if not own.passed.has(offering.code)
+  claim if not (comparison.only_course is some(code) and own.passed.has(code))
       and delays.between(
-        offering.running, offering.canceled, own, student.targets, student.course_limit,
+        comparison.running, comparison.canceled, own, student.targets, student.course_limit,
       ) is some(delay) {
     result is some(shown) and shows_delay(shown, student, delay)
   } else {
@@ -217,21 +222,21 @@ fn Cohort.entry_for(self, offering: Offering, student: Student) -> Delayed? {
   }
 
   standing = @transcripts[student.id].standing(@current_term)
-  if standing.passed.has(offering.code) { return none }
+  if comparison.only_course is some(code) and standing.passed.has(code) { return none }
   view(
     student,
     try delays.between(
-      offering.running, offering.canceled, standing, student.targets, student.course_limit,
+      comparison.running, comparison.canceled, standing, student.targets, student.course_limit,
     ),
   )
 }
 
 // However soon it stops, it has an entry for each delayed student up to there and no other, and
 // `next` names the last that it checked, unless nobody is left.
-spec fn covers(report: Report, cohort: Cohort, offering: Offering, checked: Size) -> Bool {
+spec fn covers(report: Report, cohort: Cohort, comparison: Comparison, checked: Size) -> Bool {
   checked <= cohort.students.size
     and report.delayed
-      == cohort.students[..checked].filter_map(student => cohort.entry_for(offering, student))
+      == cohort.students[..checked].filter_map(student => cohort.entry_for(comparison, student))
     and if checked > 0 and (cohort.has_more or checked < cohort.students.size) {
       report.next == cohort.students[checked - 1].id
     } else {
@@ -239,21 +244,21 @@ spec fn covers(report: Report, cohort: Cohort, offering: Offering, checked: Size
     }
 }
 
-spec fn is_report(report: Report, cohort: Cohort, offering: Offering) -> Bool {
+spec fn is_report(report: Report, cohort: Cohort, comparison: Comparison) -> Bool {
   any checked: Size {
-    (checked > 0 or cohort.students.is_empty()) and covers(report, cohort, offering, checked)
+    (checked > 0 or cohort.students.is_empty()) and covers(report, cohort, comparison, checked)
   }
 }
 
-fn Cohort.report(self, request: Request, offering: Offering) -> Report {
-  claim if succeeds { is_report(result, self, offering) }
+fn Cohort.report(self, request: Request, comparison: Comparison) -> Report {
+  claim if succeeds { is_report(result, self, comparison) }
 
   var report = Report {}
   deadline = Clock.monotonic() + max_time
   for at, student in @students {
-    invariant covers(report, self, offering, at)
+    invariant covers(report, self, comparison, at)
 
-    found = request.compute(() => @entry_for(offering, student))
+    found = request.compute(() => @entry_for(comparison, student))
     if found is some(entry) { report.delayed.push(entry) }
     report.next = if @has_more or at + 1 < @students.size { student.id } else { none }
     if Clock.monotonic() > deadline { break }
@@ -272,9 +277,9 @@ fn show_delays(
 ) -> Report {
   claim if succeeds {
     any load_cohort returned cohort {
-      is_cohort(cohort, code, paging) and any offering: Offering {
-        is_offering(offering, cohort.catalog, code, term.term)
-          and is_report(result, cohort, offering)
+      is_cohort(cohort, [code], paging) and any comparison: Comparison {
+        compares_one(comparison, cohort.catalog, code, term.term)
+          and is_report(result, cohort, comparison)
       }
     }
   }
@@ -282,8 +287,8 @@ fn show_delays(
   // The planning comes after the snapshot, so that it doesn't hold a connection.
   cohort = db.snapshot(tx => {
     offerings.must_be_upcoming(edit tx, code, term)
-    load_cohort(access.all_files(staff), edit tx, code, paging)
+    load_cohort(access.all_files(staff), edit tx, [code], paging)
   })
 
-  cohort.report(request, Offering(cohort.catalog, code, term.term))
+  cohort.report(request, compare_one(cohort.catalog, code, term.term))
 }
