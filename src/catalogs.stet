@@ -16,6 +16,14 @@ pub fn all_codes(edit tx: Tx) -> List<Code> {
   tx.all<Text>("select code from {access.courses()} order by code")
 }
 
+// The courses that have an offering canceled after the current term.
+pub fn with_cancellations(edit tx: Tx) -> List<Code> {
+  tx.all<Text>("""
+    select distinct cancellation.course_code from {access.cancellations()}
+    where cancellation.term > (select calendar.current_term from {access.calendar()})
+    """)
+}
+
 pub spec fn are_codes_of(codes: [Code], sent: [CourseCode]) -> Bool {
   (every code in sent { codes.has(code) }) and every code in codes {
     any each in sent { each == code }

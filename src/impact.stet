@@ -1,4 +1,4 @@
-// Advisers see which students a canceled offering would delay.
+// Advisers see which students are delayed by one canceled offering, or by all of them together.
 import json { Json }
 import server/db { Tx }
 import server/http { Request, Staff }
@@ -17,6 +17,7 @@ import ./students { Student }
 
 pub fn add_routes(edit router: http.Router<Text>) {
   router.read("GET /courses/:code/cancellations/:term/delays", show_delays)
+  router.read("GET /delays", show_all_delays)
 }
 
 // A reply stops short, and says where to go on from, after this many students or this much time.
@@ -151,6 +152,27 @@ pub proof fn passed_course_changes_nothing(
     rules.is_possible(comparison.running, standing, way)
       == rules.is_possible(comparison.canceled, standing, way)
   }
+}
+
+// One catalog is as things stand, and the other has the same courses with nothing canceled.
+spec fn compares_all(comparison: Comparison, catalog: Catalog) -> Bool {
+  comparison.only_course is none and identical(comparison.canceled, catalog) and every code: Code {
+    if catalog.get(code) is some(course) {
+      comparison.running.get(code) is some(restored)
+        and identical(restored, Course { ..course, canceled: restored.canceled })
+        and restored.canceled.is_empty()
+    } else {
+      not comparison.running.has(code)
+    }
+  }
+}
+
+fn compare_all(catalog: Catalog) -> Comparison {
+  claim compares_all(result, catalog)
+
+  var running = copy catalog
+  for _, edit course in running { course.canceled = Set() }
+  Comparison { running, canceled: catalog, only_course: none }
 }
 
 // ## The report
@@ -291,4 +313,23 @@ fn show_delays(
   })
 
   cohort.report(request, compare_one(cohort.catalog, code, term.term))
+}
+
+// This also finds a student whom no one offering would help, since they've lost several.
+fn show_all_delays(staff: Staff<Text>, request: Request, paging: Paging) -> Report {
+  claim if succeeds {
+    any load_cohort returned cohort {
+      (any catalogs.with_cancellations returned codes { is_cohort(cohort, codes, paging) })
+        and any comparison: Comparison {
+          compares_all(comparison, cohort.catalog) and is_report(result, cohort, comparison)
+        }
+    }
+  }
+
+  cohort = db.snapshot(tx => {
+    codes = catalogs.with_cancellations(edit tx)
+    load_cohort(access.all_files(staff), edit tx, codes, paging)
+  })
+
+  cohort.report(request, compare_all(cohort.catalog))
 }

@@ -753,6 +753,106 @@ test "an adviser can find a student who loses a year to two cancellations" {
   })
 }
 
+fn restore(client: TestClient, code: Str, term: Str) -> Reply {
+  client.delete("/courses/{code}/cancellations/{term}")
+}
+
+fn term_named(name: Str) -> TermName { json.decode<TermName>(json.quote(name)) }
+
+fn moved(from: Str, to: Str) -> ShownSlip {
+  ShownSlip { from: term_named(from), to: term_named(to) }
+}
+
+fn Person.entry(self, finishes: ShownSlip?, targets: List<SlippedTarget>) -> ShownDelay {
+  ShownDelay { id: @id, finishes, targets, is_certain: true }
+}
+
+fn Person.entry_for_ml(self, to: Str) -> ShownDelay {
+  earliest = moved("2028-spring", to)
+  @entry(earliest, [SlippedTarget { course: "ML", earliest }])
+}
+
+fn entries(page: Reply) -> List<ShownDelay> {
+  json.decode<List<ShownDelay>>(page.json_at("delayed"))
+}
+
+fn all_delays(client: TestClient) -> List<ShownDelay> {
+  page = client.get("/delays")
+  expect page.json_at("next") == "null"
+  entries(page)
+}
+
+test "the report on all cancellations compares nothing canceled with how things stand" {
+  with_server(() => {
+    college = open_college()
+    ada = add_person("ada", :adviser).client
+    ann = add_student("ann", 4, ["ML"])
+    bo = add_student("bo", 4, ["ML"], passed: ["ALGO"])
+    cy = add_student("cy", 4, ["ML"], passed: ["ALGO"])
+    _ = grade(registrar(), cy.id, "PROB", "IP")
+    (di, ed) = (add_student("di", 1, ["ART", "HIST"]), add_student("ed", 1, ["ART", "WRIT"]))
+    _ = add_student("flo", 4, [])
+    expect ada.get("/delays").body == `{"delayed":[],"next":null}`
+
+    _ = cancel(college, "ALGO", "2027-fall")
+    expect all_delays(ada) == [ann.entry_for_ml("2029-spring")]
+    expect ada.get("/delays").body == ada.get("/courses/ALGO/cancellations/2027-fall/delays").body
+
+    _ = cancel(college, "PROB", "2027-fall")
+    expect all_delays(ada) == [ann.entry_for_ml("2029-spring"), bo.entry_for_ml("2029-spring")]
+    expect delayed_names(ada.get("/courses/ALGO/cancellations/2027-fall/delays")).is_empty()
+    expect delayed_names(ada.get("/courses/PROB/cancellations/2027-fall/delays")) == ["bo"]
+
+    // Each is listed once, however many cancellations touch them.
+    _ = cancel(college, "PROB", "2028-fall")
+    expect all_delays(ada) == [ann.entry_for_ml("2030-spring"), bo.entry_for_ml("2030-spring")]
+    var after = 0
+    for student in [ann, bo] {
+      page = ada.get("/delays?limit=1&after={after}")
+      expect entries(page) == [student.entry_for_ml("2030-spring")]
+      after = page.int_at("next")
+    }
+
+    // The last page checks Cy.
+    expect ada.get("/delays?limit=1&after={after}").body == `{"delayed":[],"next":null}`
+
+    for code in ["ALGO", "PROB"] { _ = restore(college, code, "2027-fall") }
+    _ = restore(college, "PROB", "2028-fall")
+    expect all_delays(ada).is_empty()
+
+    // A target can be later while the plan isn't.
+    _ = cancel(college, "ART", "2027-fall")
+    art = SlippedTarget { course: "ART", earliest: moved("2027-fall", "2028-spring") }
+    expect all_delays(ada) == [di.entry(none, [art]), ed.entry(none, [art])]
+
+    // And the other way round.
+    _ = restore(college, "ART", "2027-fall")
+    _ = cancel(college, "ART", "2028-spring")
+    finishes = moved("2028-spring", "2028-fall")
+    expect all_delays(ada) == [di.entry(finishes, [])]
+    _ = cancel(college, "WRIT", "2028-spring")
+    expect all_delays(ada) == [di.entry(finishes, []), ed.entry(finishes, [])]
+
+    _ = set_term(registrar(), "2028-spring")
+    expect all_delays(ada).is_empty()
+  })
+}
+
+test "the report on all cancellations is for the staff alone, once there's a current term" {
+  with_server(() => {
+    (ada, ann) = (add_person("ada", :adviser).client, add_person("ann", :student))
+    refusal = ada.get("/delays")
+    expect refusal.status() == 409 and refusal.body == ann.get("plan").body
+
+    statuses = [ada, registrar(), ann.client, open_college(), anonymous()].map(client => {
+      client.get("/delays").status()
+    })
+
+    expect statuses == [200, 200, 403, 403, 401]
+    for limit in [0, 1_001] { expect ada.get("/delays?limit={limit}").status() == 400 }
+  })
+}
+
 // ## The whole server
 
 fn is_all_reachable(catalog: Catalog) -> Bool {
@@ -797,7 +897,7 @@ fn schedule_at(reply: Reply, path: Str) -> Schedule {
   for listed in json.decode<List<PlannedTerm>>(reply.json_at(path)) {
     for code in listed.courses {
       expect not schedule.has(code)
-      schedule[code] = json.decode<TermName>(json.quote(listed.term)).term
+      schedule[code] = term_named(listed.term).term
     }
   }
 
@@ -1024,7 +1124,7 @@ fn all_pages(path: Str) -> List<ShownDelay> {
   loop {
     page = registrar().get("{path}?limit=2&after={after}")
     expect page.status() == 200
-    delayed.append(json.decode<List<ShownDelay>>(page.json_at("delayed")))
+    delayed.append(entries(page))
     after = json.decode<Int?>(page.json_at("next")) else return delayed
   }
 }
@@ -1083,7 +1183,7 @@ fn cut_at_random(edit rng: Rng, department: TestClient, edit saved: Catalog, ter
       expect cancel(department, code, "{terms.name(term)}").status() == 204
       course.canceled.add(term)
     } else if course.canceled.has(term) {
-      expect department.delete("/courses/{code}/cancellations/{terms.name(term)}").status() == 204
+      expect restore(department, code, "{terms.name(term)}").status() == 204
       course.canceled.retain(other => other != term)
     }
   }
@@ -1294,6 +1394,7 @@ fn set_up_student(name: Str) -> Customer {
   _ = put_group(department, "XY", ["X", "Y"])
 
   _ = adviser.get("/courses/LAB/cancellations/2028-spring/delays")
+  _ = adviser.get("/delays")
   Customer {
     people: [student.client],
     staff: [registrar(), department, adviser],
@@ -1305,6 +1406,7 @@ fn set_up_student(name: Str) -> Customer {
       "PUT DELETE /groups/:name",
       "/students/:id/grades/:term/:code",
       "/courses/:code/cancellations/:term/delays",
+      "/delays",
     ],
   }
 }
@@ -1334,6 +1436,7 @@ test "only a student and the staff can tell that the student has a grade" {
     _ = set_term(registrar(), "2027-spring")
     math = add_person("math", :department).client
     _ = put_course(math, "A", [:fall])
+    _ = cancel(math, "A", "2027-fall")
     (ann, bo) = (add_student("ann", 1, ["A"]), add_person("bo", :student))
     _ = worlds.secretly(
       owner: ann.client,
@@ -1346,6 +1449,7 @@ test "only a student and the staff can tell that the student has a grade" {
       "/students/{ann.id}/plan?target=A",
       "/students/{ann.id}/if-failed/A",
       "/courses/A/cancellations/2027-fall/delays",
+      "/delays",
     ])
   })
 }
