@@ -79,22 +79,58 @@ def planned(limit):
     return [code for term in plan["terms"] for code in term["courses"]]
 
 
-def delayed(code, term):
-    found, after = [], 0
+def entries(path, after=0):
+    found = []
     while after is not None:
-        report = call(ADMIN, "GET", f"/courses/{code}/cancellations/{term}/delays?after={after}")
-        found += [student["id"] for student in report["delayed"]]
+        report = call(ADMIN, "GET", f"{path}?after={after}")
+        found += report["delayed"]
         after = report["next"]
     return found
 
 
-def university(science):
+def delayed(code, term):
+    return [student["id"] for student in entries(f"/courses/{code}/cancellations/{term}/delays")]
+
+
+def delayed_by_all(after=0):
+    return [student["id"] for student in entries("/delays", after)]
+
+
+def own_plans(ids):
+    return {id: call(ADMIN, "GET", f"/students/{id}/plan") for id in ids}
+
+
+def slip(old, new):
+    """Returns None unless the new term is later."""
+    def place(term):
+        year, season = term.split("-")
+        return int(year), ["winter", "spring", "summer", "fall"].index(season)
+    return {"from": old, "to": new} if place(old) < place(new) else None
+
+
+def expect_as_planned(listed, before):
+    """The report has to say just what has become of these students' own plans since `before`."""
+    for id, new in own_plans(before).items():
+        old = before[id]
+        finishes = slip(old["finishes"], new["finishes"])
+        targets = [{"course": a["course"], "earliest": moved} for a, b in zip(old["targets"], new["targets"])
+                   if (moved := slip(a["earliest"], b["earliest"]))]
+        entry = {"id": id, "name": "n", "finishes": finishes, "targets": targets,
+                 "is_certain": old["is_shortest"] and new["is_shortest"]}
+        assert [each for each in listed if each["id"] == id] == ([entry] if finishes or targets else []), id
+
+
+def open_university():
     print("100 departments of 100 courses, and 20,000 students with 25 targets each")
     reset("""select n, choice, n / 100 * 100 + abs(hashint4(n * 7 + choice * 3 + k)) % (n % 100 / 25 * 25)
         from generate_series(0, 9999) n, generate_series(0, 1) choice, generate_series(0, 1) k
         where n % 100 >= 25""")
     sql("""insert into target select id, 'C' || (id % 100 * 100 + k * 4)
         from student, generate_series(0, 24) k""")
+
+
+def university(science):
+    open_university()
 
     # Each edit reads the whole catalog, so these all conflict, and have to take turns.
     with ThreadPoolExecutor(6) as pool:
@@ -108,6 +144,33 @@ def university(science):
 
     # C0 has no prerequisites, so each of the 200 who want it loses its earliest term.
     assert delayed("C0", "2027-fall") == list(range(100, 20_100, 100))
+
+
+def cuts(_):
+    open_university()
+    print("Two departments cancel their first courses, which delays all 400 of their students")
+    assert delayed_by_all() == []
+
+    # Department 8's plans are too hard to be known to be the shortest, and 9 cancels nothing.
+    sql("update student set course_limit = 1 + id / 100 % 6")
+    before = own_plans(id for id in range(100, 700) if id % 100 in (7, 8, 9))
+    sql(f"""insert into cancellation select 'C' || n, {NOW} + 2 from generate_series(700, 899) n
+        where n % 100 < 25""")
+    listed = entries("/delays")
+    assert [each["id"] for each in listed] == [id for id in range(100, 20_100) if id % 100 in (7, 8)]
+    assert {each["is_certain"] for each in listed if each["id"] in before} == {True, False}
+    expect_as_planned(listed, before)
+
+
+def austerity(_):
+    open_university()
+    print("Every course is canceled in the fall, which delays them all")
+    sql(f"insert into cancellation select code, {NOW} + 2 from course")
+
+    # Every page would take ten minutes, so this reads the first, and those of the last 1,200.
+    page = call(ADMIN, "GET", "/delays")
+    assert [each["id"] for each in page["delayed"]] == list(range(100, page["next"] + 1))
+    assert delayed_by_all(after=18_899) == list(range(18_900, 20_100))
 
 
 def tangle(science):
@@ -126,6 +189,7 @@ def tangle(science):
     assert len(planned(1)) >= 5_000
     assert call(ADMIN, "GET", "/students/100/if-failed/C0")["is_delayed"]
     assert delayed("C0", "2027-fall") == [100]
+    assert delayed_by_all() == [100]
 
 
 def crowd(science):
@@ -136,6 +200,8 @@ def crowd(science):
     assert len(planned(1)) == 10_000
     assert call(ADMIN, "GET", "/students/100/if-failed/C0")["is_delayed"]
     assert staying_ready(lambda: delayed("C0", "2027-fall")) == [100]
+    sql(f"insert into cancellation select code, {NOW} + 2 from course")
+    assert staying_ready(delayed_by_all) == [100]
 
 
 def groups(science):
@@ -148,6 +214,8 @@ def groups(science):
     assert len(planned(20)) == 10_000
     assert call(ADMIN, "GET", "/students/100/if-failed/C0")["is_delayed"]
     assert delayed("C0", "2027-fall") == [100]
+    sql(f"insert into cancellation values ('C0', {NOW} + 2)")
+    assert delayed_by_all() == [100]
 
 
 def heavy(science):
@@ -159,6 +227,7 @@ def heavy(science):
         insert into cancellation select code, {NOW} + k from course, generate_series(1, 40) k""")
     set_goals(20, range(9900, 10_000), LONG)
     assert delayed(f"{LONG}0", "2027-fall") == [100]
+    assert delayed_by_all() == [100]
 
 
 def fullest(science):
@@ -176,6 +245,8 @@ def fullest(science):
     assert len(planned(20)) == 8_500
     assert call(ADMIN, "GET", f"/students/100/if-failed/{first}")["is_delayed"]
     assert call(ADMIN, "GET", f"/courses/{first}/cancellations/2027-fall/delays")["next"] >= 100
+    page = call(ADMIN, "GET", "/delays")
+    assert page["delayed"][0]["id"] == 100 and page["next"] >= 100
     call(science, "PUT", f"/courses/{LONG}0", course([]), 204)
     call(science, "PUT", "/groups/G0", {"courses": [f"{LONG}{n}" for n in range(20)]}, 204)
     assert len(call(science, "PUT", f"/courses/{LONG}0", course([[last]]), 409)["courses"]) == 10_000
