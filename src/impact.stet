@@ -10,6 +10,7 @@ import ./grades
 import ./offerings
 import ./planning/courses { Catalog, Code, Course, Schedule, Standing }
 import ./planning/delays { Delay, Slip }
+import ./planning/earliest
 import ./planning/rules
 import ./planning/terms { Term, TermName }
 import ./planning/transcripts { Transcript }
@@ -251,6 +252,45 @@ fn Cohort.entry_for(self, comparison: Comparison, student: Student) -> Delayed? 
       comparison.running, comparison.canceled, standing, student.targets, student.course_limit,
     ),
   )
+}
+
+// `better` is the catalog with any of its cancellations undone.
+spec fn restores_some(better: Catalog, catalog: Catalog) -> Bool {
+  every code, restored in better {
+    catalog.get(code) is some(course)
+      and identical(restored, Course { ..course, canceled: restored.canceled })
+  }
+}
+
+// The harm that mustn't happen: restoring some offerings, however many, would give a student a way
+// to reach a target sooner, and yet the report on all cancellations leaves them out.
+pub proof fn nobody_held_back_is_missed(
+  cohort: Cohort,
+  comparison: Comparison,
+  student: Student,
+  better: Catalog,
+  way: Schedule,
+  target: Code,
+  term: Term,
+) {
+  require compares_all(comparison, cohort.catalog), restores_some(better, cohort.catalog)
+  require cohort.transcripts.has(student.id), student.targets.has(target)
+
+  spec own = cohort.transcripts[student.id].standing(cohort.current_term)
+
+  require earliest.is_earliest(cohort.catalog, own, target, term)
+  require rules.is_possible(better, own, way), way.get(target) is some(sooner) and sooner < term
+
+  claim if cohort.entry_for(comparison, student) returns entry { entry is not none }
+
+  prove rules.is_possible(comparison.running, own, way)
+  if earliest.in_saved_catalog(comparison.running, own, student.targets) returns soonest {
+    prove soonest.get(target) is some(from)
+      and delays.is_put_back(comparison.running, comparison.canceled, own, target, Slip {
+        from,
+        to: term,
+      })
+  }
 }
 
 // However soon it stops, it has an entry for each delayed student up to there and no other, and
