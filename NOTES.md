@@ -7,17 +7,28 @@ None.
 1. I'm never planned into a course in a term when it doesn't run.
 2. I'm never planned into a course before I've met its prerequisites.
 3. Courses that I have to take together are planned in the same term.
-4. No term of my plan has more courses than my limit.
-5. The earliest term that I'm told is true: there's a way to get there, and none that's sooner.
+4. No term of my plan has more courses than my limit for that term, so nothing is planned in a term
+   off.
+5. My earliest term is true, given my terms off: there's a way to get there, and none that's sooner.
+   I'm told that a course is out of reach only if there's no way at all.
 6. No curriculum edit leaves a course that a new student could never reach.
 7. Only the registrar changes my grades, and only I, advisers and the registrar see them.
 8. Across its pages, `GET /delays` lists every student whom the cancellations delay, singly or
    together, exactly once, and nobody else.
 9. The `to` terms that it gives for me are the ones that my own plan and earliest terms show.
 10. Only advisers and registrars can read it.
+11. Only I, advisers and registrars can see or change my limits.
 
 ## Other rules that a user would notice
-- The earliest term ignores the student's course limit. The plan keeps to it, so it may finish later.
+- A student's limit in a term is that term's own, else its season's, else their `course_limit`,
+  whether it's higher or lower. A term whose limit is 0 is a term off.
+- The earliest term skips the student's terms off, and ignores their other limits. The plan keeps to
+  them all, so it may finish later.
+- A limit is never refused for what it does to a plan. A curriculum edit is judged for a new student
+  with no terms off, and a grade can be recorded in a term off.
+- A term's own limit can be set for the next 40 terms. Once the term has begun, its limit isn't shown,
+  but it can still be deleted, and it counts again if the current term is moved back. A season's limit
+  can be set before there's a current term.
 - "Taken together" is mutual: nobody is planned into one course of a group without the others. A
   member that the student has passed isn't taken again.
 - D- or better, or P, meets a prerequisite, and a department can't ask for more. A pass stands,
@@ -29,12 +40,16 @@ None.
   future term. The current term can't be moved back past a grade.
 - Nothing can be planned, graded or canceled until the registrar has set the current term.
 - A plan aims to finish its last target soonest, so another target may come after its earliest term.
-  No course can be dropped from it, but another route may have fewer. It uses any season that a
-  course runs in, including summer.
-- If every route to a target has a group that's larger than the student's limit, there's no plan,
-  and the reply is 409 `over_limit`.
-- A cancellation delays a student if their plan would finish later, or if any saved target's
-  earliest term would be later. A student with no saved targets is never listed.
+  No course can be dropped from it, but another route may have fewer. It uses any term that a
+  course runs in and the student's limits have room in, including summer.
+- A group waits for a term with room for all that's left of it. If the limits allow no plan, or none
+  after a supposed failure, the reply is 409 `over_limit`. Its `is_certain` is never false for a
+  student who has no limits for single terms.
+- A cancellation delays a student if their plan would finish later or be lost, or if any saved
+  target's earliest term would be later or out of reach. Both sides use the student's own limits, and
+  what's impossible on both isn't a delay. A student with no saved targets is never listed.
+- If the search gives up on a student's plan without the cancellation, there's no finish to lose, so
+  they're listed only for their targets' earliest terms, with `"is_certain": false`.
 - A report on one offering supposes that the rest of the course's group runs in that term. So a
   student who needs a lecture and its lab is listed under each, whichever of them have been canceled.
 - There's no report on a term that has begun, and its cancellations no longer count in `GET /delays`.
@@ -55,7 +70,8 @@ None.
 - Accounts aren't listed or closed. A new token shuts someone out, but any accounts that they added
   as a registrar stay.
 - One caller's planning isn't limited, so many plans at once can keep other callers waiting.
-- A course limit is 1 to 20, and starts at 4. A student may set their own.
+- A `course_limit` is 1 to 20, and starts at 4. A season's or a term's is 0 to 20. A student may set
+  their own.
 - A group has 2 to 20 courses.
 - The catalog holds 10,000 courses, each naming up to 50 prerequisites. A student has up to 100
   targets and 500 grades.
