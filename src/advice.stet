@@ -11,6 +11,7 @@ import ./grades
 import ./planning/courses { Catalog, Code, Schedule, Standing }
 import ./planning/earliest
 import ./planning/failing
+import ./planning/limits { limit_in }
 import ./planning/plans { Plan }
 import ./planning/terms { Term, TermName, is_before }
 import ./planning/transcripts { Transcript }
@@ -28,21 +29,15 @@ pub fn add_routes(edit router: http.Router<Text>) {
 // Any targets that are given stand in for the student's saved ones.
 data Asked is http.Query { target: Targets = [] }
 
-data Question {
-  catalog: Catalog,
-  transcript: Transcript,
-  standing: Standing,
-  targets: List<Code>,
-  limit: Int,
-}
+data Question { catalog: Catalog, transcript: Transcript, standing: Standing, targets: List<Code> }
 
-// The limit and the grades are this student's own, and the targets are too unless some were asked
+// The limits and the grades are this student's own, and the targets are too unless some were asked
 // for. Planning starts after the current term, on the catalog that was read for those targets.
 spec fn is_about(question: Question, id: Int, asked: [CourseCode]) -> Bool {
   grades.was_read(question.transcript, id)
     and (any students.find(_, _, who) returned student {
       who == id
-        and question.limit == student.course_limit
+        and question.standing.limits.usual == student.course_limit
         and if asked.is_empty() {
           question.targets == student.targets
         } else {
@@ -68,9 +63,9 @@ fn load_question(files: StudentFiles, edit tx: Tx, id: Int, asked: Asked) -> Que
   }
 
   transcript = grades.transcripts_of(files, edit tx, [id])[id]
-  standing = transcript.standing(calendar.current_term(edit tx))
+  standing = transcript.standing(calendar.current_term(edit tx), student.all_limits())
   catalog = catalogs.leading_to(edit tx, targets)
-  Question { catalog, transcript, standing, targets, limit: student.course_limit }
+  Question { catalog, transcript, standing, targets }
 }
 
 // ## The earliest term
@@ -130,13 +125,13 @@ fn Question.earliest_terms(self) -> Schedule {
 spec fn is_valid(schedule: Schedule, question: Question) -> Bool {
   rules.is_possible(question.catalog, question.standing, schedule)
     and rules.reaches(question.standing, schedule, question.targets)
-    and rules.is_within_limit(schedule, question.limit)
+    and rules.is_within_limit(schedule, question.standing.limits)
 }
 
 fn Question.draft(self) -> Plan {
   claim if succeeds { is_valid(result.schedule, self) }
 
-  plans.draft(@catalog, @standing, @targets, @limit) else fail error.conflict(
+  plans.draft(@catalog, @standing, @targets) else fail error.conflict(
     "a target needs more courses taken together than the course limit allows",
     code: "over_limit",
   )
@@ -200,7 +195,9 @@ fn terms_of(schedule: Schedule) -> List<TermView> {
 // The reply's terms are a schedule that keeps the rules, and the rest of it is true of them.
 spec fn shows_plan(view: PlanView, question: Question) -> Bool {
   (any schedule: Schedule { lists(view.terms, schedule) and is_valid(schedule, question) })
-    and (every each in view.terms { each.courses.size <= question.limit })
+    and (every each in view.terms {
+      each.courses.size <= limit_in(question.standing.limits, each.term.term)
+    })
     and shows_finish(view)
     and shows_targets(view.targets, question)
     and every code: Code {
@@ -301,7 +298,7 @@ spec fn shows_failure(view: FailureView, question: Question, code: Code) -> Bool
 }
 
 // The course is failed now if it's in progress, and otherwise in its planned term. Everything else
-// up to then is passed, and the catalog, the targets and the limit are as they were.
+// up to then is passed, and the catalog, the targets and the limits are as they were.
 spec fn follows_failure(
   retry: Question,
   question: Question,
@@ -310,6 +307,7 @@ spec fn follows_failure(
   failed_in: Term,
 ) -> Bool {
   identical(retry, Question { ..question, standing: retry.standing })
+    and identical(retry.standing.limits, question.standing.limits)
     and retry.standing.next_term == failed_in + 1
     and (if question.transcript.in_progress.has(code) {
       failed_in == question.standing.next_term - 1

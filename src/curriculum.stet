@@ -12,6 +12,7 @@ import ./access { Department }
 import ./catalogs { CourseCode }
 import ./planning/courses { Choice, Code, Standing }
 import ./planning/earliest
+import ./planning/limits { Limits, max_load }
 import ./planning/rules
 import ./planning/terms { Season, TermName }
 import ./refusals
@@ -58,7 +59,8 @@ fn keep_reachable(edit tx: Tx) {
   catalog = catalogs.load(edit tx, codes)
 
   // Seasons come round every year, so it makes no difference when the new student starts.
-  _ = earliest.schedule(catalog, Standing { passed: Set(), next_term: 0 }, codes) catch e {
+  standing = Standing { passed: Set(), next_term: 0, limits: Limits { usual: max_load } }
+  _ = earliest.schedule(catalog, standing, codes) catch e {
     fail refusals.about(
       error.conflict(code: "unreachable"),
       "a new student could never take these courses",
@@ -67,7 +69,9 @@ fn keep_reachable(edit tx: Tx) {
   }
 }
 
-spec fn new_student() -> Standing { Standing { passed: Set(), next_term: 0 } }
+spec fn new_student() -> Standing {
+  Standing { passed: Set(), next_term: 0, limits: Limits { usual: max_load } }
+}
 
 // ## Reading
 

@@ -8,7 +8,7 @@ import server/verbs { Verbs }
 import ./access { GroupEditor }
 import ./catalogs { CourseCode }
 import ./curriculum
-import ./planning/courses { max_load }
+import ./planning/limits { max_load }
 import ./refusals
 
 pub fn add_routes(edit router: http.Router<Text>) {

@@ -234,23 +234,20 @@ fn view(student: Student, delay: Delay) -> Delayed {
 
 // Returns none if the student wouldn't be delayed.
 fn Cohort.entry_for(self, comparison: Comparison, student: Student) -> Delayed? {
-  spec own = @transcripts[student.id].standing(@current_term)
+  spec own = @transcripts[student.id].standing(@current_term, student.all_limits())
   claim if not (comparison.only_course is some(code) and own.passed.has(code))
-      and delays.between(
-        comparison.running, comparison.canceled, own, student.targets, student.course_limit,
-      ) is some(delay) {
+      and delays.between(comparison.running, comparison.canceled, own, student.targets)
+        is some(delay) {
     result is some(shown) and shows_delay(shown, student, delay)
   } else {
     result is none
   }
 
-  standing = @transcripts[student.id].standing(@current_term)
+  standing = @transcripts[student.id].standing(@current_term, student.all_limits())
   if comparison.only_course is some(code) and standing.passed.has(code) { return none }
   view(
     student,
-    try delays.between(
-      comparison.running, comparison.canceled, standing, student.targets, student.course_limit,
-    ),
+    try delays.between(comparison.running, comparison.canceled, standing, student.targets),
   )
 }
 
@@ -276,7 +273,7 @@ pub proof fn nobody_held_back_is_missed(
   require compares_all(comparison, cohort.catalog), restores_some(better, cohort.catalog)
   require cohort.transcripts.has(student.id), student.targets.has(target)
 
-  spec own = cohort.transcripts[student.id].standing(cohort.current_term)
+  spec own = cohort.transcripts[student.id].standing(cohort.current_term, student.all_limits())
 
   require earliest.is_earliest(cohort.catalog, own, target, term)
   require rules.is_possible(better, own, way), way.get(target) is some(sooner) and sooner < term

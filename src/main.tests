@@ -10,6 +10,7 @@ import server/scenarios { Reply, TestClient, anonymous, as_user, kill, start }
 import server/test_db
 import server/two_worlds
 import ./planning/courses { Catalog, Choice, Code, Course, Schedule, Standing }
+import ./planning/limits { Limits }
 import ./planning/model
 import ./planning/rules
 import ./planning/terms { Season, Term, TermName }
@@ -856,8 +857,8 @@ test "the report on all cancellations is for the staff alone, once there's a cur
 // ## The whole server
 
 fn is_all_reachable(catalog: Catalog) -> Bool {
-  new_student = Standing { passed: Set(), next_term: 8_000 }
-  model.soonest_finish(catalog, new_student, catalog.keys(), 99) is not none
+  new_student = Standing { passed: Set(), next_term: 8_000, limits: Limits { usual: 4 } }
+  model.earliest(catalog, new_student, catalog.keys()) is not none
 }
 
 // Enters a random catalog an edit at a time, and expects just the edits that strand a course to be
@@ -907,7 +908,6 @@ fn schedule_at(reply: Reply, path: Str) -> Schedule {
 // A student, and what the server should make of their file.
 data Enrolled {
   person: Person,
-  limit: Int,
   targets: List<Code>,
   passed: Set<Code>,   // In some attempt.
   standing: Standing,  // This counts the courses in progress too.
@@ -939,23 +939,29 @@ fn enroll_at_random(edit rng: Rng, name: Str, codes: [Code], current_term: Term)
     }
   }
 
-  var passed = Set<Code>(), standing = Standing { passed: Set(), next_term: current_term + 1 }
+  var passed = Set<Code>()
+  var standing = Standing {
+    passed: Set(),
+    next_term: current_term + 1,
+    limits: Limits { usual: limit },
+  }
+
   for code in codes {
     newest_first = [0, 1, 2].filter_map(ago => letters.get((code, current_term - ago)))
     if newest_first.any(letter => passing_letters.has(letter)) { passed.add(code) }
     if passed.has(code) or newest_first.first() == "IP" { standing.passed.add(code) }
   }
 
-  Enrolled { person, limit, targets, passed, standing }
+  Enrolled { person, targets, passed, standing }
 }
 
 fn Enrolled.best_finish(self, catalog: Catalog) -> Term? {
-  model.soonest_finish(catalog, @standing, @targets, @limit)
+  model.soonest_finish(catalog, @standing, @targets)
 }
 
 fn Enrolled.earliest(self, catalog: Catalog, code: Code) -> Term? {
   if @standing.passed.has(code) { return none }
-  model.soonest_finish(catalog, @standing, [code], 99)
+  model.earliest(catalog, @standing, [code])
 }
 
 fn expect_earliest_terms(catalog: Catalog, student: Enrolled) {
@@ -977,10 +983,11 @@ data ShownTarget is json.Json { course: Code, earliest: TermName }
 
 // `at` is where the plan is in the reply, such as "after.". Returns its schedule.
 fn expect_plan(catalog: Catalog, student: Enrolled, reply: Reply, at: Str) -> Schedule {
-  Enrolled { limit, targets, passed, standing, .. } = student
+  Enrolled { targets, passed, standing, .. } = student
   schedule = schedule_at(reply, "{at}terms")
   expect rules.check_possible(catalog, standing, schedule)
-  expect rules.check_reaches(standing, schedule, targets) and rules.check_limit(schedule, limit)
+  expect rules.check_reaches(standing, schedule, targets)
+    and rules.check_limit(schedule, standing.limits)
 
   finishes = term_at(reply, "{at}finishes")
   expect finishes == schedule.values().max()
@@ -999,17 +1006,17 @@ fn expect_plan(catalog: Catalog, student: Enrolled, reply: Reply, at: Str) -> Sc
 
 // Enters a random catalog, and enrolls a student with plain passes and two with any grades.
 fn with_random_school(seed: Int, scene: fn(Catalog, [Enrolled])) {
-  model.Case { catalog: wanted, standing, targets, limit } = model.random_case(seed)
+  model.Case { catalog: wanted, standing, targets } = model.random_case(seed)
   with_server(() => {
     current_term = standing.next_term - 1
     _ = set_term(registrar(), "{terms.name(current_term)}")
     catalog = enter(add_person("science", :department).client, wanted)
-    ann = add_student("ann", limit, targets)
+    ann = add_student("ann", standing.limits.usual, targets)
     for code in standing.passed { _ = grade(registrar(), ann.id, code, "C", "1990-fall") }
 
     var rng = random.new(-1 - seed)
     var enrolled: List<Enrolled> = [
-      Enrolled { person: ann, limit, targets: targets.sorted(), passed: standing.passed, standing },
+      Enrolled { person: ann, targets: targets.sorted(), passed: standing.passed, standing },
     ]
     for name in ["bo", "cy"] {
       enrolled.push(enroll_at_random(edit rng, name, catalog.keys(), current_term))
@@ -1048,7 +1055,10 @@ fn expect_failure(
   var passed = copy student.standing.passed
   passed.extend(before.keys().filter(other => before[other] <= failed_in))
   _ = passed.swap_remove(code)
-  retaking = Enrolled { ..student, standing: Standing { passed, next_term: failed_in + 1 } }
+  retaking = Enrolled {
+    ..student,
+    standing: Standing { ..student.standing, passed, next_term: failed_in + 1 },
+  }
 
   reply = student.person.get("if-failed/{code}")
   finish = retaking.best_finish(catalog) else {

@@ -8,7 +8,8 @@ import server/owned
 import server/verbs { Verbs }
 import ./access { StudentFiles }
 import ./catalogs { CourseCode }
-import ./planning/courses { Code, max_load }
+import ./planning/courses { Code }
+import ./planning/limits { Limits, max_load }
 
 pub fn add_routes(edit router: http.Router<Text>) {
   router.query("GET /students", list_students)
@@ -26,6 +27,8 @@ pub data Student is Json, Row {
   course_limit: CourseLimit,
   targets: List<Code>,
 }
+
+pub fn Student.all_limits(self) -> Limits { Limits { usual: @course_limit } }
 
 // The students that the caller may see.
 pub fn visible(files: StudentFiles) -> sql.Rows<Student> {

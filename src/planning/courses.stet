@@ -1,8 +1,6 @@
 // What planning starts from: the courses, and how far a student has come.
+import ./limits { Limits }
 import ./terms { Season, Term }
-
-// The highest course limit that a student can have.
-pub const max_load = 20
 
 // A course's code, such as "CS101".
 pub type Code = Text
@@ -28,8 +26,9 @@ pub fn Course.runs_in(self, term: Term) -> Bool {
   @seasons.has(terms.season_of(term)) and not @canceled.has(term)
 }
 
-// What a student will have passed when the first term that can still be planned begins.
-pub data Standing { passed: Set<Code>, next_term: Term }
+// What a student will have passed when the first term that can still be planned begins, and how
+// much they may take from then on.
+pub data Standing { passed: Set<Code>, next_term: Term, limits: Limits }
 
 // The term in which each of some courses is taken.
 pub type Schedule = Map<Code, Term>

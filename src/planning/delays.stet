@@ -64,21 +64,15 @@ spec fn is_settled(plan: Plan?) -> Bool {
 
 // Returns none if the student wouldn't be delayed. Both plans are drafted just as the student's
 // own would be, so this is the change that they would see.
-pub fn between(
-  before: Catalog,
-  after: Catalog,
-  standing: Standing,
-  targets: [Code],
-  limit: Int,
-) -> Delay? {
+pub fn between(before: Catalog, after: Catalog, standing: Standing, targets: [Code]) -> Delay? {
   claim is_delay(
     result,
     before,
     after,
     standing,
     targets,
-    plans.draft(before, standing, targets, limit),
-    plans.draft(after, standing, targets, limit),
+    plans.draft(before, standing, targets),
+    plans.draft(after, standing, targets),
   )
 
   first = earliest.in_saved_catalog(before, standing, targets)
@@ -86,8 +80,8 @@ pub fn between(
   later = targets.filter_map(code => (code, try slip(first.get(code), second.get(code))))
 
   // A student whose limit allows no plan has only their earliest terms to lose.
-  old_plan = plans.draft(before, standing, targets, limit)
-  new_plan = plans.draft(after, standing, targets, limit)
+  old_plan = plans.draft(before, standing, targets)
+  new_plan = plans.draft(after, standing, targets)
   finish = slip(old_plan?.finish(), new_plan?.finish())
   if finish is none and later.is_empty() { return none }
 

@@ -4,16 +4,18 @@ test "just those are delayed whom trying everything finds to be" {
   set_time_limit(120s)
   var delayed = 0
   for seed in 0..2_000 {
-    model.Case { catalog, standing, targets, limit } = model.random_case(seed)
-    if model.soonest_finish(catalog, standing, catalog.keys(), 99) is none { continue }
+    model.Case { catalog, standing, targets } = model.random_case(seed)
+    if model.earliest(catalog, standing, catalog.keys()) is none { continue }
 
     var after = copy catalog
     after["C{seed % 2}"].canceled.add(standing.next_term + seed % 3)
-    slip_of = targets.map(code => (code, moved(catalog, after, standing, [code], 99)))
+    slip_of = targets.map(
+      code => (code, moved(catalog, after, each => model.earliest(each, standing, [code])))
+    )
     later = slip_of.filter_map(((code, change)) => (code, try change))
-    finish = moved(catalog, after, standing, targets, limit)
+    finish = moved(catalog, after, each => model.soonest_finish(each, standing, targets))
 
-    found = between(catalog, after, standing, targets, limit)
+    found = between(catalog, after, standing, targets)
     if finish is none and later.is_empty() {
       expect found is none
     } else {
@@ -25,14 +27,8 @@ test "just those are delayed whom trying everything finds to be" {
   expect delayed > 100
 }
 
-fn moved(
-  before: Catalog,
-  after: Catalog,
-  standing: Standing,
-  targets: [Code],
-  limit: Int,
-) -> Slip? {
-  from = try model.soonest_finish(before, standing, targets, limit)
-  to = model.soonest_finish(after, standing, targets, limit) else panic("it's only a delay")
+fn moved(before: Catalog, after: Catalog, term_in: fn(Catalog) -> Term?) -> Slip? {
+  from = try term_in(before)
+  to = term_in(after) else panic("it's only a delay")
   if from == to { none } else { Slip { from, to } }
 }

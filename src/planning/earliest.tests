@@ -48,7 +48,7 @@ test "the earliest terms, and what can't be reached, agree with trying everythin
   for seed in 0..600 {
     model.Case { catalog, standing, .. } = model.random_case(seed)
     open = catalog.keys().filter(code => not standing.passed.has(code))
-    expected = open.map(code => model.soonest_finish(catalog, standing, [code], 99))
+    expected = open.map(code => model.earliest(catalog, standing, [code]))
     found = schedule(catalog, standing, open) catch e {
       for at, code in open { expect e.codes.has(code) == (expected[at] is none) }
       refused += 1

@@ -2,9 +2,10 @@
 // It calls nothing of the real one's.
 import random { Rng }
 import ./courses { Catalog, Choice, Code, Course, Standing }
+import ./limits { Limits }
 import ./terms { Season, Term }
 
-pub data Case { catalog: Catalog, standing: Standing, targets: List<Code>, limit: Int }
+pub data Case { catalog: Catalog, standing: Standing, targets: List<Code> }
 
 pub fn some_of(edit rng: Rng, codes: [Code], count: Int) -> List<Code> {
   var shuffled = copy codes
@@ -37,7 +38,8 @@ pub fn random_case(seed: Int) -> Case {
 
   passed = Set.of(some_of(edit rng, codes, rng.below(3)))
   targets = some_of(edit rng, codes, 1 + rng.below(codes.size))
-  Case { catalog, standing: Standing { passed, next_term }, targets, limit: 1 + rng.below(3) }
+  limits = Limits { usual: 1 + rng.below(3) }
+  Case { catalog, standing: Standing { passed, next_term, limits }, targets }
 }
 
 // A set of courses is a number, with a bit for each position in the catalog.
@@ -67,7 +69,21 @@ fn loads(catalog: Catalog, done: Int, term: Term, limit: Int) -> List<Int> {
 }
 
 // The first term by whose end all of the targets can be passed, found by trying everything.
-pub fn soonest_finish(catalog: Catalog, standing: Standing, targets: [Code], limit: Int) -> Term? {
+pub fn soonest_finish(catalog: Catalog, standing: Standing, targets: [Code]) -> Term? {
+  try_everything(catalog, standing, targets, _ => standing.limits.usual)
+}
+
+// The same, for someone who may take any number of courses at once.
+pub fn earliest(catalog: Catalog, standing: Standing, targets: [Code]) -> Term? {
+  try_everything(catalog, standing, targets, _ => 99)
+}
+
+fn try_everything(
+  catalog: Catalog,
+  standing: Standing,
+  targets: [Code],
+  room: fn(Term) -> Int,
+) -> Term? {
   wanted = bits(catalog, targets)
   var states = Set.of([bits(catalog, standing.passed.keys())])
 
@@ -77,7 +93,7 @@ pub fn soonest_finish(catalog: Catalog, standing: Standing, targets: [Code], lim
     term += 1
     if term > last_progress + 4 { return none }
     for done in states.keys() {
-      for load in loads(catalog, done, term, limit) {
+      for load in loads(catalog, done, term, room(term)) {
         if states.has(done | load) { continue }
         states.add(done | load)
         last_progress = max(last_progress, term)
@@ -109,6 +125,7 @@ pub fn random_degree(seed: Int) -> Case {
     catalog[code] = course
   }
 
-  standing = Standing { passed: Set(), next_term: 8_003 }
-  Case { catalog, standing, targets: some_of(edit rng, codes, 30), limit: 3 + rng.below(4) }
+  targets = some_of(edit rng, codes, 30)
+  limits = Limits { usual: 3 + rng.below(4) }
+  Case { catalog, standing: Standing { passed: Set(), next_term: 8_003, limits }, targets }
 }

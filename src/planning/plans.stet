@@ -17,24 +17,26 @@ pub data Plan {
 pub fn Plan.finish(self) -> Term? { @schedule.values().max() }
 
 // Returns none if every route to some target has a group that's larger than the limit.
-pub fn draft(catalog: Catalog, standing: Standing, targets: [Code], limit: Int) -> Plan? {
+pub fn draft(catalog: Catalog, standing: Standing, targets: [Code]) -> Plan? {
   claim if result is some(plan) {
     rules.is_possible(catalog, standing, plan.schedule)
       and rules.reaches(standing, plan.schedule, targets)
-      and rules.is_within_limit(plan.schedule, limit)
+      and rules.is_within_limit(plan.schedule, standing.limits)
   }
 
-  plan = try propose(catalog, standing, targets, limit)
+  plan = try propose(catalog, standing, targets)
   is_right = rules.check_possible(catalog, standing, plan.schedule)
     and rules.check_reaches(standing, plan.schedule, targets)
-    and rules.check_limit(plan.schedule, limit)
+    and rules.check_limit(plan.schedule, standing.limits)
   if not is_right { panic("a drafted plan broke a rule") }
   plan
 }
 
-fn propose(catalog: Catalog, standing: Standing, targets: [Code], limit: Int) -> Plan? {
+fn propose(catalog: Catalog, standing: Standing, targets: [Code]) -> Plan? {
   var paths = Graph(catalog, standing, targets)
   if paths.targets.is_empty() { return Plan { schedule: Schedule(), is_shortest: true } }
+
+  limit = standing.limits.usual
 
   // For this student, a group that doesn't fit in a term never runs.
   for edit unit in paths.units {

@@ -4,7 +4,7 @@ import ./samples { fall_1, fall_2, having_passed, sciences, spring_1, spring_2 }
 import ./terms { Term }
 
 fn planned(catalog: Catalog, targets: [Code], limit: Int) -> Schedule? {
-  draft(catalog, having_passed([]), targets, limit)?.schedule
+  draft(catalog, having_passed([], limit), targets)?.schedule
 }
 
 fn taking(pairs: List<(Code, Term)>) -> Schedule { Map.of_pairs(pairs) }
@@ -43,9 +43,9 @@ test "a plan is as short as trying everything can make it, and has nothing to sp
   set_time_limit(120s)
   var count = 0
   for seed in 0..6_000 {
-    model.Case { catalog, standing, targets, limit } = model.random_case(seed)
-    best = model.soonest_finish(catalog, standing, targets, limit)
-    found = draft(catalog, standing, targets, limit)
+    model.Case { catalog, standing, targets } = model.random_case(seed)
+    best = model.soonest_finish(catalog, standing, targets)
+    found = draft(catalog, standing, targets)
     expect (found is none) == (best is none)
     plan = found else continue
     count += 1
@@ -66,8 +66,8 @@ test "a plan is as short as trying everything can make it, and has nothing to sp
 test "a whole degree's plan is usually known to be the shortest" {
   set_time_limit(120s)
   settled = List.filled_by(200, seed => seed).count(seed => {
-    model.Case { catalog, standing, targets, limit } = model.random_degree(seed)
-    draft(catalog, standing, targets, limit)?.is_shortest == true
+    model.Case { catalog, standing, targets } = model.random_degree(seed)
+    draft(catalog, standing, targets)?.is_shortest == true
   })
 
   expect settled >= 174

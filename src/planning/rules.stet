@@ -1,6 +1,7 @@
 // The rules of a plan, first in the spec's words, and then as checks that are proved to agree.
 // Nothing here knows how a plan is found.
 import ./courses { Catalog, Code, Course, Schedule, Standing }
+import ./limits { Limits, limit_in }
 import ./terms { Term }
 
 // ## The rules
@@ -53,8 +54,10 @@ pub spec fn reaches(standing: Standing, schedule: Schedule, targets: [Code]) -> 
   every target in targets { standing.passed.has(target) or schedule.has(target) }
 }
 
-pub spec fn is_within_limit(schedule: Schedule, limit: Int) -> Bool {
-  every _, term in schedule { schedule.values().count(each => each == term) <= limit }
+pub spec fn is_within_limit(schedule: Schedule, limits: Limits) -> Bool {
+  every _, term in schedule {
+    schedule.values().count(each => each == term) <= limit_in(limits, term)
+  }
 }
 
 // ## The checks
@@ -86,8 +89,8 @@ pub fn check_reaches(standing: Standing, schedule: Schedule, targets: [Code]) ->
   targets.all(target => standing.passed.has(target) or schedule.has(target))
 }
 
-pub fn check_limit(schedule: Schedule, limit: Int) -> Bool {
-  claim result == is_within_limit(schedule, limit)
+pub fn check_limit(schedule: Schedule, limits: Limits) -> Bool {
+  claim result == is_within_limit(schedule, limits)
 
   taken = schedule.values()
   var loads = Map<Term, Int>()
@@ -99,5 +102,5 @@ pub fn check_limit(schedule: Schedule, limit: Int) -> Bool {
     loads.increment(term)
   }
 
-  taken.all(term => (loads.get(term) else 0) <= limit)
+  taken.all(term => (loads.get(term) else 0) <= limits.in_term(term))
 }

@@ -1,3 +1,4 @@
+import ./limits { When }
 import ./samples { fall_1, fall_2, having_passed, sciences, spring_1, spring_2 }
 
 fn allows(passed: [Code], taken: List<(Code, Term)>) -> Bool {
@@ -35,5 +36,13 @@ test "a group shares a term, apart from what's been passed" {
 
 test "the limit is for each term" {
   schedule: Schedule = Map.of_pairs([("CHEM", spring_1), ("ALGEBRA", fall_1), ("LAB", spring_1)])
-  expect check_limit(schedule, 2) and not check_limit(schedule, 1)
+  expect check_limit(schedule, Limits { usual: 2 })
+    and not check_limit(schedule, Limits { usual: 1 })
+
+  overrides = Map<When, Int>.of_pairs([(:term(spring_1), 2), (:season(:fall), 1)])
+  expect check_limit(schedule, Limits { usual: 1, overrides })
+  expect not check_limit(schedule, Limits {
+    usual: 2,
+    overrides: Map.of_pairs([(:season(:fall), 0)]),
+  })
 }

@@ -1,5 +1,6 @@
 // A small catalog for the tests of planning.
 import ./courses { Catalog, Code, Course, Standing }
+import ./limits { Limits, max_load }
 import ./terms { Term }
 
 // The fall of 2027, and the terms after it.
@@ -22,6 +23,6 @@ pub fn sciences() -> Catalog {
   ])
 }
 
-pub fn having_passed(codes: [Code]) -> Standing {
-  Standing { passed: Set.of(codes), next_term: fall_1 }
+pub fn having_passed(codes: [Code], limit: Int = max_load) -> Standing {
+  Standing { passed: Set.of(codes), next_term: fall_1, limits: Limits { usual: limit } }
 }

@@ -6,10 +6,11 @@ test "a search that runs out of steps keeps a valid plan, and doesn't call it th
   set_time_limit(120s)
   var beaten = 0
   for seed in 0..3_000 {
-    model.Case { catalog, standing, targets, limit } = model.random_case(seed)
+    model.Case { catalog, standing, targets } = model.random_case(seed)
+    limit = standing.limits.usual
     paths = Graph(catalog, standing, targets)
     if paths.targets.is_empty() or paths.units.any(unit => unit.codes.size > limit) { continue }
-    best = model.soonest_finish(catalog, standing, targets, limit) else continue
+    best = model.soonest_finish(catalog, standing, targets) else continue
 
     start = standing.next_term
     soonest = paths.soonest(paths.nothing_taken(), start)
@@ -20,7 +21,8 @@ test "a search that runs out of steps keeps a valid plan, and doesn't call it th
       is_shortest = shorten(paths, edit timing, start, limit, steps)
       schedule = paths.schedule(timing)
       expect rules.check_possible(catalog, standing, schedule)
-      expect rules.check_reaches(standing, schedule, targets) and rules.check_limit(schedule, limit)
+      expect rules.check_reaches(standing, schedule, targets)
+        and rules.check_limit(schedule, standing.limits)
       if paths.finish(timing) == best { continue }
       expect not is_shortest
       beaten += 1

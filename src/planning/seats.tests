@@ -21,8 +21,8 @@ test "courses that only run in the fall compete for it, and so does a choice amo
 test "a deadline that can be met is never ruled out" {
   set_time_limit(120s)
   for seed in 0..3_000 {
-    model.Case { catalog, standing, targets, limit } = model.random_case(seed)
-    best = model.soonest_finish(catalog, standing, targets, limit) else continue
-    expect fits(Graph(catalog, standing, targets), standing.next_term, best, limit)
+    model.Case { catalog, standing, targets } = model.random_case(seed)
+    best = model.soonest_finish(catalog, standing, targets) else continue
+    expect fits(Graph(catalog, standing, targets), standing.next_term, best, standing.limits.usual)
   }
 }

@@ -1,5 +1,6 @@
 // What a student's grades mean for planning.
 import ./courses { Code, Standing }
+import ./limits { Limits }
 import ./terms { Term }
 
 pub data Transcript {
@@ -14,8 +15,8 @@ pub spec fn is_standing(standing: Standing, transcript: Transcript, current_term
   }
 }
 
-pub fn Transcript.standing(self, current_term: Term) -> Standing {
-  claim is_standing(result, self, current_term)
+pub fn Transcript.standing(self, current_term: Term, take limits: Limits) -> Standing {
+  claim is_standing(result, self, current_term) and identical(result.limits, limits)
 
-  Standing { passed: @passed.union(@in_progress), next_term: current_term + 1 }
+  Standing { passed: @passed.union(@in_progress), next_term: current_term + 1, limits }
 }

@@ -1,0 +1,30 @@
+// How many courses a student may take in each term.
+import ./terms { Season, Term }
+
+// The highest course limit that a student can have.
+pub const max_load = 20
+
+// What a limit is for: a season of every year, or one term.
+pub type When = season(Season) | term(Term)
+
+pub data Limits { usual: Int, overrides: Map<When, Int> = Map() }
+
+// A term's own limit, else its season's, else the usual one, whether it's higher or lower.
+pub spec fn limit_in(limits: Limits, term: Term) -> Int {
+  if limits.overrides.get(:term(term)) is some(own) {
+    own
+  } else if limits.overrides.get(:season(terms.season_of(term))) is some(yearly) {
+    yearly
+  } else {
+    limits.usual
+  }
+}
+
+pub fn Limits.in_term(self, term: Term) -> Int {
+  claim result == limit_in(self, term)
+
+  @overrides.get(:term(term)) else @in_season(terms.season_of(term))
+}
+
+// For the terms that have no limit of their own.
+pub fn Limits.in_season(self, season: Season) -> Int { @overrides.get(:season(season)) else @usual }
