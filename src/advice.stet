@@ -70,7 +70,7 @@ fn load_question(files: StudentFiles, edit tx: Tx, id: Int, asked: Asked) -> Que
 
 // ## The earliest term
 
-type Status = passed | in_progress | to_take
+type Status = passed | in_progress | to_take | out_of_reach
 
 data Earliest { course: Code, status: Status, term: TermName? }
 Earliest is Json { writes_null = true }
@@ -83,6 +83,9 @@ spec fn shows_earliest(reply: Earliest, question: Question, code: Code) -> Bool 
       and not question.transcript.passed.has(code)
     :to_take => reply.term is some(name)
       and earliest.is_earliest(question.catalog, question.standing, code, name.term)
+    :out_of_reach => reply.term is none
+      and not question.standing.passed.has(code)
+      and earliest.is_out_of_reach(question.catalog, question.standing, code)
   }
 }
 
@@ -112,11 +115,13 @@ fn Question.earliest(self, code: Code) -> Earliest {
     return Earliest { course: code, status, term: none }
   }
 
-  Earliest { course: code, status: :to_take, term: terms.name(@earliest_terms()[code]) }
+  term = @earliest_terms().get(code)
+    else return Earliest { course: code, status: :out_of_reach, term: none }
+  Earliest { course: code, status: :to_take, term: terms.name(term) }
 }
 
 fn Question.earliest_terms(self) -> Schedule {
-  earliest.in_saved_catalog(@catalog, @standing, @targets)
+  earliest.within_reach(@catalog, @standing, @targets)
 }
 
 // ## A plan
@@ -226,6 +231,7 @@ spec fn shows_targets(shown: [TargetView], question: Question) -> Bool {
 }
 
 fn Question.target_views(self) -> List<TargetView> {
+  proved require any way: Schedule { is_valid(way, self) }
   claim shows_targets(result, self)
 
   soonest = @earliest_terms()

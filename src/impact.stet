@@ -281,7 +281,7 @@ pub proof fn nobody_held_back_is_missed(
   claim if cohort.entry_for(comparison, student) returns entry { entry is not none }
 
   prove rules.is_possible(comparison.running, own, way)
-  if earliest.in_saved_catalog(comparison.running, own, student.targets) returns soonest {
+  if earliest.within_reach(comparison.running, own, student.targets) returns soonest {
     prove soonest.get(target) is some(from)
       and delays.is_put_back(comparison.running, comparison.canceled, own, target, Slip {
         from,

@@ -74,7 +74,7 @@ claim never uses tables.Shared.whole except [access.sign_in]
 
 // A student's plan can take seconds, so whichever route asks for one lets other requests go on.
 claim before plans.draft inside http.Request.compute { true }
-claim before earliest.in_saved_catalog inside http.Request.compute { true }
+claim before earliest.within_reach inside http.Request.compute { true }
 
 // An idempotency key is stored for a day, and nothing limits how many a caller sends. So a write
 // that isn't for registrars alone says `key: :ignored`, and has to be safe to repeat.

@@ -75,8 +75,8 @@ pub fn between(before: Catalog, after: Catalog, standing: Standing, targets: [Co
     plans.draft(after, standing, targets),
   )
 
-  first = earliest.in_saved_catalog(before, standing, targets)
-  second = earliest.in_saved_catalog(after, standing, targets)
+  first = earliest.within_reach(before, standing, targets)
+  second = earliest.within_reach(after, standing, targets)
   later = targets.filter_map(code => (code, try slip(first.get(code), second.get(code))))
 
   // A student whose limit allows no plan has only their earliest terms to lose.

@@ -1,8 +1,9 @@
-// The earliest term in which a student could take a course, if they had no course limit.
+// The earliest term in which a student could take a course, if they had no limits but their terms
+// off.
 import ./courses { Catalog, Code, Schedule, Standing }
 import ./graph { Graph }
 import ./rules
-import ./soonest
+import ./soonest { Reach }
 import ./terms { Term }
 
 pub data Unreachable { codes: List<Code> }
@@ -19,6 +20,13 @@ pub spec fn is_earliest(catalog: Catalog, standing: Standing, code: Code, term: 
     }
 }
 
+// There's no way to take the course at all.
+pub spec fn is_out_of_reach(catalog: Catalog, standing: Standing, code: Code) -> Bool {
+  every way: Schedule {
+    if rules.is_possible(catalog, standing, way) { not way.has(code) }
+  }
+}
+
 // Returns the earliest term for each target that hasn't been passed, and for each course that could
 // lead to one. Fails if any of those can never be taken.
 pub fn schedule(catalog: Catalog, standing: Standing, targets: [Code]) -> Schedule {
@@ -26,30 +34,42 @@ pub fn schedule(catalog: Catalog, standing: Standing, targets: [Code]) -> Schedu
     rules.is_possible(catalog, standing, result) and rules.reaches(standing, result, targets)
   }
 
-  claim if succeeds { soonest.is_unbeaten(catalog, standing, result) }
+  claim if succeeds {
+    soonest.is_unbeaten(catalog, standing, Reach { terms: result })
+  }
 
-  paths = Graph(catalog, standing, targets)
-  found = paths.schedule(paths.soonest(paths.nothing_taken(), standing.next_term))
-  stranded = paths.units.flat_map(unit => unit.codes.filter(code => not found.has(code)))
-  if not stranded.is_empty() { fail Unreachable { codes: stranded.sorted() } }
-
-  is_right = rules.check_possible(catalog, standing, found)
-    and rules.check_reaches(standing, found, targets)
-    and soonest.check_unbeaten(catalog, standing, found)
-  if not is_right { panic("the search for the earliest terms broke a rule") }
-  found
+  found = propose(catalog, standing, targets)
+  if not found.stranded.is_empty() { fail Unreachable { codes: found.stranded.keys().sorted() } }
+  checked(catalog, standing, targets, found)
 }
 
-// The same, for a catalog that only edits have changed. They keep every course within a new
-// student's reach, and neither a pass nor a cancellation can put one out of it.
-pub fn in_saved_catalog(catalog: Catalog, standing: Standing, targets: [Code]) -> Schedule {
+// The same, but it leaves out what can never be taken. Edits keep every course within a new
+// student's reach, so only terms off can put one out of it.
+pub fn within_reach(catalog: Catalog, standing: Standing, targets: [Code]) -> Schedule {
   claim every code in targets {
     if result.get(code) is some(term) {
       not standing.passed.has(code) and is_earliest(catalog, standing, code, term)
     } else {
-      standing.passed.has(code)
+      standing.passed.has(code) or is_out_of_reach(catalog, standing, code)
     }
   }
 
-  schedule(catalog, standing, targets) catch _ { panic("a saved course is out of reach") }
+  checked(catalog, standing, targets, propose(catalog, standing, targets))
+}
+
+fn propose(catalog: Catalog, standing: Standing, targets: [Code]) -> Reach {
+  paths = Graph(catalog, standing, targets)
+  found = paths.schedule(paths.soonest(paths.nothing_taken(), standing.next_term))
+  stranded = paths.units.flat_map(unit => unit.codes.filter(code => not found.has(code)))
+  Reach { terms: found, stranded: Set.of(stranded) }
+}
+
+fn checked(catalog: Catalog, standing: Standing, targets: [Code], take found: Reach) -> Schedule {
+  is_right = rules.check_possible(catalog, standing, found.terms)
+    and targets.all(
+      code => standing.passed.has(code) or found.terms.has(code) or found.stranded.has(code)
+    )
+    and soonest.check_unbeaten(catalog, standing, found)
+  if not is_right { panic("the search for the earliest terms broke a rule") }
+  found.terms
 }

@@ -1,6 +1,6 @@
 import ./courses { Course }
 import ./model
-import ./samples { fall_1, fall_2, having_passed, sciences, spring_1, spring_2 }
+import ./samples { fall_1, fall_2, having_passed, limited_to, sciences, spring_1, spring_2 }
 import ./terms { Term }
 
 fn earliest(catalog: Catalog, passed: [Code], target: Code) -> Term? {
@@ -62,4 +62,41 @@ test "the earliest terms, and what can't be reached, agree with trying everythin
   }
 
   expect 100 < refused < 400
+}
+
+test "terms off are skipped, and other limits are ignored" {
+  expect within_reach(sciences(), limited_to([(:term(spring_1), 0)]), ["CHEM"]).get("CHEM")
+    == spring_2
+  expect within_reach(sciences(), limited_to([(:term(spring_1), 1)]), ["CHEM"]).get("CHEM")
+    == spring_1
+}
+
+test "a course is out of reach if its last opening comes before it's ready" {
+  standing = limited_to([(:season(:spring), 0), (:term(spring_1), 1), (:term(fall_1), 0)])
+  expect within_reach(sciences(), standing, ["THESIS"]) == Map.of_pairs([
+    ("CHEM", spring_1),
+    ("LAB", spring_1),
+    ("ALGEBRA", spring_1),
+    ("CALCULUS", fall_2),
+    ("THESIS", fall_2 + 4),
+  ])
+}
+
+test "with terms off too, the earliest terms and what's out of reach agree with trying everything" {
+  set_time_limit(120s)
+  var lost = 0
+  for seed in 0..1_500 {
+    model.Case { catalog, standing, .. } = model.limited_case(seed)
+    open = catalog.keys().filter(code => not standing.passed.has(code))
+    found = within_reach(catalog, standing, open)
+    unlimited = within_reach(catalog, model.random_case(seed).standing, open)
+    for code in open {
+      expected = model.earliest(catalog, standing, [code])
+      expect found.get(code) == expected
+      expect within_reach(catalog, standing, [code]).get(code) == expected
+      if expected is none and unlimited.has(code) { lost += 1 }
+    }
+  }
+
+  expect lost > 300
 }

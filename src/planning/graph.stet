@@ -1,12 +1,16 @@
 // The part of a catalog that stands between one student and their targets, numbered for searching.
 import ./courses { Catalog, Code, Schedule, Standing }
+import ./limits { Limits }
 import ./terms { Season, Term, is_before }
 
-// What's taken in one go: a course, or those of a group that the student hasn't passed.
+// What's taken in one go: a course, or those of a group that the student hasn't passed. It only
+// counts as running in a term that this student could take it in.
 pub data Unit {
   codes: List<Code>,
   seasons: List<Season>,  // Those in which all of its courses run.
   canceled: Set<Term>,
+  // In order, the terms outside `seasons` that their own limit lets it into.
+  openings: List<Term> = [],
   needs: List<Size> = [],  // Its own choices, as positions in `Graph.needs`.
   meets: List<Size> = [],  // The choices that it's an option for.
 }
@@ -20,12 +24,30 @@ pub data Graph { units: List<Unit> = [], needs: List<Need> = [], targets: List<S
 pub type Timing = List<Term?>
 
 pub fn Unit.runs_in(self, term: Term) -> Bool {
-  @seasons.has(terms.season_of(term)) and not @canceled.has(term)
+  if @seasons.has(terms.season_of(term)) { return not @canceled.has(term) }
+  @openings.last() is some(last) and term <= last and @openings.has(term)
+}
+
+// Stops it from running in any term whose limit is under `room`.
+pub fn Unit.require_room(edit self, limits: Limits, room: Int) {
+  var openings = List<Term>()
+  for when, limit in limits.overrides {
+    :term(term) = when else continue
+    if not @runs_in(term) { continue }
+    if limit < room {
+      @canceled.add(term)
+    } else if limits.in_season(terms.season_of(term)) < room {
+      openings.push(term)
+    }
+  }
+
+  @seasons.retain(season => limits.in_season(season) >= room)
+  @openings = openings.sorted()
 }
 
 // The first term from `from` on in which it runs.
 pub fn Unit.next_run(self, from: Term) -> Term? {
-  if @seasons.is_empty() { return none }
+  if @seasons.is_empty() { return @openings.filter(term => term >= from).first() }
   var term = from
   while not @runs_in(term) { term += 1 }
   term
@@ -48,6 +70,8 @@ fn Builder.unit_for(edit self, catalog: Catalog, standing: Standing, code: Str) 
     unit.seasons.retain(season => partner.seasons.has(season))
     unit.canceled.add_all(partner.canceled)
   }
+
+  unit.require_room(standing.limits, 1)
 
   at = @graph.units.size
   for member in unit.codes { @unit_of[member] = at }

@@ -28,3 +28,15 @@ pub fn Limits.in_term(self, term: Term) -> Int {
 
 // For the terms that have no limit of their own.
 pub fn Limits.in_season(self, season: Season) -> Int { @overrides.get(:season(season)) else @usual }
+
+// The first term from `start` on after which every year's limits are the same.
+pub fn Limits.regular_from(self, start: Term) -> Term {
+  claim result >= start and every term: Term { term < result or not @overrides.has(:term(term)) }
+
+  var first = start
+  for when, _ in @overrides {
+    if when is :term(term) { first = max(first, term + 1) }
+  }
+
+  first
+}

@@ -2,7 +2,7 @@
 // It calls nothing of the real one's.
 import random { Rng }
 import ./courses { Catalog, Choice, Code, Course, Standing }
-import ./limits { Limits }
+import ./limits { Limits, When }
 import ./terms { Season, Term }
 
 pub data Case { catalog: Catalog, standing: Standing, targets: List<Code> }
@@ -42,6 +42,35 @@ pub fn random_case(seed: Int) -> Case {
   Case { catalog, standing: Standing { passed, next_term, limits }, targets }
 }
 
+// Some seasons are off or have another limit, and so do some of the next twelve terms.
+pub fn random_overrides(edit rng: Rng, next_term: Term) -> Map<When, Int> {
+  var overrides = Map<When, Int>()
+  for season in Season.all {
+    if rng.below(2) == 0 {
+      overrides[:season(season)] = if rng.below(3) > 0 { 0 } else { 1 + rng.below(3) }
+    }
+  }
+
+  for _ in 0..rng.below(9) { overrides[:term(next_term + rng.below(12))] = rng.below(4) }
+  overrides
+}
+
+// The same case as `random_case` draws, for a student who has limits by season and by term.
+pub fn limited_case(seed: Int) -> Case {
+  var case = random_case(seed), rng = random.new(1_000_000 + seed)
+  case.standing.limits.overrides = random_overrides(edit rng, case.standing.next_term)
+  case
+}
+
+fn limit_of(limits: Limits, term: Term) -> Int {
+  var limit = limits.usual
+  for when in [When.season(Season.all[term % 4]), :term(term)] {
+    if limits.overrides.get(when) is some(closer) { limit = closer }
+  }
+
+  limit
+}
+
 // A set of courses is a number, with a bit for each position in the catalog.
 fn bits(catalog: Catalog, codes: [Code]) -> Int {
   var set = 0
@@ -70,12 +99,16 @@ fn loads(catalog: Catalog, done: Int, term: Term, limit: Int) -> List<Int> {
 
 // The first term by whose end all of the targets can be passed, found by trying everything.
 pub fn soonest_finish(catalog: Catalog, standing: Standing, targets: [Code]) -> Term? {
-  try_everything(catalog, standing, targets, _ => standing.limits.usual)
+  try_everything(catalog, standing, targets, term => limit_of(standing.limits, term))
 }
 
-// The same, for someone who may take any number of courses at once.
+// The same, for someone who may take any number of courses in a term that isn't off.
 pub fn earliest(catalog: Catalog, standing: Standing, targets: [Code]) -> Term? {
-  try_everything(catalog, standing, targets, _ => 99)
+  try_everything(catalog, standing, targets, term => if limit_of(standing.limits, term) == 0 {
+    0
+  } else {
+    99
+  })
 }
 
 fn try_everything(
@@ -87,8 +120,12 @@ fn try_everything(
   wanted = bits(catalog, targets)
   var states = Set.of([bits(catalog, standing.passed.keys())])
 
-  // Past all cancellations.
+  // Past all cancellations, and each term that has its own limit.
   var term = standing.next_term - 1, last_progress = standing.next_term + 8
+  for when, _ in standing.limits.overrides {
+    if when is :term(own) { last_progress = max(last_progress, own) }
+  }
+
   while not states.any(done => (done & wanted) == wanted) {
     term += 1
     if term > last_progress + 4 { return none }

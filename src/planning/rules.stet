@@ -38,12 +38,13 @@ pub spec fn shares_term(
   }
 }
 
-// Whether a student with no course limit could follow this schedule.
+// Whether a student could follow this schedule if they had no limits but their terms off.
 pub spec fn is_possible(catalog: Catalog, standing: Standing, schedule: Schedule) -> Bool {
   every code, term in schedule {
     catalog.get(code) is some(course)
       and term >= standing.next_term
       and not standing.passed.has(code)
+      and limit_in(standing.limits, term) > 0
       and is_offered(course, term)
       and prerequisites_met(standing, schedule, course, term)
       and shares_term(standing, schedule, course, term)
@@ -69,6 +70,7 @@ pub fn check_possible(catalog: Catalog, standing: Standing, schedule: Schedule) 
     course = catalog.get(code) else return false
     term >= standing.next_term
       and not standing.passed.has(code)
+      and standing.limits.in_term(term) > 0
       and course.runs_in(term)
       and check_prerequisites(standing, schedule, course, term)
       and course.together.all(other => standing.passed.has(other) or schedule.get(other) == term)

@@ -1,6 +1,6 @@
 // A small catalog for the tests of planning.
 import ./courses { Catalog, Code, Course, Standing }
-import ./limits { Limits, max_load }
+import ./limits { Limits, When, max_load }
 import ./terms { Term }
 
 // The fall of 2027, and the terms after it.
@@ -25,4 +25,9 @@ pub fn sciences() -> Catalog {
 
 pub fn having_passed(codes: [Code], limit: Int = max_load) -> Standing {
   Standing { passed: Set.of(codes), next_term: fall_1, limits: Limits { usual: limit } }
+}
+
+// A new student, who may take 4 courses in any other term.
+pub fn limited_to(overrides: List<(When, Int)>) -> Standing {
+  Standing { ..having_passed([]), limits: Limits { usual: 4, overrides: Map.of_pairs(overrides) } }
 }

@@ -1,23 +1,32 @@
-// How to tell, in one pass over a schedule, that no other has any of its courses sooner.
+// How to tell, in one pass over a schedule, that no other has any of its courses sooner, or has a
+// course that's said to be out of reach.
 import ./courses { Catalog, Code, Course, Schedule, Standing }
 import ./rules
-import ./terms { Term }
+import ./terms { Season, Term }
 
-// No possible schedule has one of these courses in an earlier term.
-pub spec fn is_unbeaten(catalog: Catalog, standing: Standing, found: Schedule) -> Bool {
+// What a search says of some courses: the soonest term for each, or that it can never be taken.
+pub data Reach { terms: Schedule, stranded: Set<Code> = Set() }
+
+pub spec fn allows(found: Reach, code: Code, term: Term) -> Bool {
+  not found.stranded.has(code) and (not found.terms.has(code) or found.terms[code] <= term)
+}
+
+// No possible schedule has one of these courses in an earlier term, or a stranded one at all.
+pub spec fn is_unbeaten(catalog: Catalog, standing: Standing, found: Reach) -> Bool {
   every other: Schedule {
     if rules.is_possible(catalog, standing, other) {
-      every code, term in other { not found.has(code) or found[code] <= term }
+      every code, term in other { allows(found, code, term) }
     }
   }
 }
 
-// Returns true if each course in `found` is held back, in every earlier term, by an offering or by
-// a prerequisite's own term.
-pub fn check_unbeaten(catalog: Catalog, standing: Standing, found: Schedule) -> Bool {
+// Returns true if each course in `found` is held back, in every earlier term, by an offering, a
+// term off or a prerequisite's own term. A stranded course has to be held back for ever.
+pub fn check_unbeaten(catalog: Catalog, standing: Standing, found: Reach) -> Bool {
   claim if result { is_unbeaten(catalog, standing, found) }
 
-  is_held = found.all((code, term) => check_held_back(catalog, standing, found, code, term))
+  is_held = found.terms.all((code, term) => check_held_back(catalog, standing, found, code, term))
+    and found.stranded.all(code => check_stranded(catalog, standing, found, code))
   if is_held {
     proof tight_is_unbeaten(catalog, standing, found)
   }
@@ -28,7 +37,7 @@ pub fn check_unbeaten(catalog: Catalog, standing: Standing, found: Schedule) -> 
 fn check_held_back(
   catalog: Catalog,
   standing: Standing,
-  found: Schedule,
+  found: Reach,
   code: Code,
   term: Term,
 ) -> Bool {
@@ -45,8 +54,27 @@ fn check_held_back(
   true
 }
 
+fn check_stranded(catalog: Catalog, standing: Standing, found: Reach, code: Code) -> Bool {
+  claim if result { is_stranded(catalog, standing, found, code) }
+
+  // Either it needs another that's stranded, or its last offering comes before it's ready.
+  course = catalog.get(code) else return false
+  if not group_may_be_ready(catalog, standing, found, course, Int.max_value()) { return true }
+  regular = standing.limits.regular_from(standing.next_term)
+  not course.seasons.any(season => group_recurs(catalog, standing, course, season))
+    and check_held_back(catalog, standing, found, code, regular)
+}
+
+// Whether the rest of the group shares this season of the course's, and it's not a season off.
+fn group_recurs(catalog: Catalog, standing: Standing, course: Course, season: Season) -> Bool {
+  standing.limits.in_season(season) > 0 and course.together.all(code => {
+    standing.passed.has(code)
+      or (catalog.get(code) is some(partner) and partner.seasons.has(season))
+  })
+}
+
 fn group_runs(catalog: Catalog, standing: Standing, course: Course, term: Term) -> Bool {
-  course.runs_in(term) and course.together.all(code => {
+  course.runs_in(term) and standing.limits.in_term(term) > 0 and course.together.all(code => {
     standing.passed.has(code) or (catalog.get(code) is some(partner) and partner.runs_in(term))
   })
 }
@@ -54,7 +82,7 @@ fn group_runs(catalog: Catalog, standing: Standing, course: Course, term: Term) 
 fn group_may_be_ready(
   catalog: Catalog,
   standing: Standing,
-  found: Schedule,
+  found: Reach,
   course: Course,
   term: Term,
 ) -> Bool {
@@ -65,9 +93,14 @@ fn group_may_be_ready(
 }
 
 // A course that `found` says nothing about could have been taken at any time.
-fn may_be_ready(standing: Standing, found: Schedule, course: Course, term: Term) -> Bool {
+fn may_be_ready(standing: Standing, found: Reach, course: Course, term: Term) -> Bool {
   course.prerequisites.all(choice => choice.any(code => {
-    standing.passed.has(code) or not (found.get(code) is some(taken) and taken >= term)
+    standing.passed.has(code)
+      or if found.terms.get(code) is some(taken) {
+        taken < term
+      } else {
+        not found.stranded.has(code)
+      }
   }))
 }
 
@@ -76,7 +109,7 @@ fn may_be_ready(standing: Standing, found: Schedule, course: Course, term: Term)
 spec fn is_held_back(
   catalog: Catalog,
   standing: Standing,
-  found: Schedule,
+  found: Reach,
   code: Code,
   term: Term,
 ) -> Bool {
@@ -86,21 +119,30 @@ spec fn is_held_back(
   }
 }
 
-spec fn is_tight(catalog: Catalog, standing: Standing, found: Schedule) -> Bool {
-  every code, term in found { is_held_back(catalog, standing, found, code, term) }
+spec fn is_stranded(catalog: Catalog, standing: Standing, found: Reach, code: Code) -> Bool {
+  catalog.get(code) is some(course) and every term: Term {
+    term < standing.next_term
+      or not group_runs(catalog, standing, course, term)
+      or not group_may_be_ready(catalog, standing, found, course, term)
+  }
 }
 
-proof fn tight_is_unbeaten(catalog: Catalog, standing: Standing, found: Schedule) {
+spec fn is_tight(catalog: Catalog, standing: Standing, found: Reach) -> Bool {
+  (every code, term in found.terms { is_held_back(catalog, standing, found, code, term) })
+    and every code in found.stranded { is_stranded(catalog, standing, found, code) }
+}
+
+proof fn tight_is_unbeaten(catalog: Catalog, standing: Standing, found: Reach) {
   require is_tight(catalog, standing, found)
   claim is_unbeaten(catalog, standing, found)
 
   prove every other: Schedule {
     if rules.is_possible(catalog, standing, other) {
-      every code, term in other { not found.has(code) or found[code] <= term }
+      every code, term in other { allows(found, code, term) }
     }
   } by {
     if rules.is_possible(catalog, standing, other) {
-      prove every code, term in other { not found.has(code) or found[code] <= term } by {
+      prove every code, term in other { allows(found, code, term) } by {
         unbeaten_before(catalog, standing, found, other, term + 1)
       }
     }
@@ -112,19 +154,17 @@ proof fn tight_is_unbeaten(catalog: Catalog, standing: Standing, found: Schedule
 proof fn unbeaten_before(
   catalog: Catalog,
   standing: Standing,
-  found: Schedule,
+  found: Reach,
   other: Schedule,
   end: Int,
 ) {
   require is_tight(catalog, standing, found), rules.is_possible(catalog, standing, other)
-  claim every code, term in other { term >= end or not found.has(code) or found[code] <= term }
+  claim every code, term in other { term >= end or allows(found, code, term) }
   decreases end - standing.next_term
 
   if end > standing.next_term {
     unbeaten_before(catalog, standing, found, other, end - 1)
-    prove every code, term in other {
-      term >= end or not found.has(code) or found[code] <= term
-    } by {
+    prove every code, term in other { term >= end or allows(found, code, term) } by {
       if term == end - 1 { not_held_back(catalog, standing, found, other, code, term) }
     }
   }
@@ -133,15 +173,13 @@ proof fn unbeaten_before(
 proof fn not_held_back(
   catalog: Catalog,
   standing: Standing,
-  found: Schedule,
+  found: Reach,
   other: Schedule,
   code: Code,
   term: Term,
 ) {
   require rules.is_possible(catalog, standing, other), other.get(code) == term
-  require every earlier, taken in other {
-    taken >= term or not found.has(earlier) or found[earlier] <= taken
-  }
+  require every earlier, taken in other { taken >= term or allows(found, earlier, taken) }
 
   claim catalog.get(code) is some(course)
     and group_runs(catalog, standing, course, term)
