@@ -15,6 +15,7 @@ import ./planning/limits { limit_in }
 import ./planning/plans { Plan }
 import ./planning/terms { Term, TermName, is_before }
 import ./planning/transcripts { Transcript }
+import ./refusals
 import ./students { Targets }
 import ./planning/rules
 
@@ -133,13 +134,20 @@ spec fn is_valid(schedule: Schedule, question: Question) -> Bool {
     and rules.is_within_limit(schedule, question.standing.limits)
 }
 
-fn Question.draft(self) -> Plan {
+fn Question.draft(self, is_after_failure: Bool = false) -> Plan {
   claim if succeeds { is_valid(result.schedule, self) }
 
-  plans.draft(@catalog, @standing, @targets) else fail error.conflict(
-    "a target needs more courses taken together than the course limit allows",
-    code: "over_limit",
-  )
+  drafted = plans.draft(@catalog, @standing, @targets)
+  if drafted is :planned(plan) { return plan }
+  is_certain = drafted is :ruled_out
+  fail refusals.over_limit(why_no_plan(is_after_failure, is_certain), is_certain)
+}
+
+table why_no_plan(is_after_failure: Bool, is_certain: Bool) -> Literal {
+  false | true  => "no plan reaches the targets within the student's limits"
+  false | false => "the search gave up before it found a plan within the student's limits"
+  true  | true  => "after that failure, no plan reaches the targets within the student's limits"
+  true  | false => "after that failure, the search gave up before it found a plan within the student's limits"
 }
 
 data TargetView { course: Code, earliest: TermName }
@@ -388,7 +396,7 @@ fn if_failed(question: Question, code: Code) -> FailureView {
 
   failed_in = standing.next_term - 1
   retry = Question { ..question, standing }
-  after = retry.draft()
+  after = retry.draft(is_after_failure: true)
   view = FailureView {
     failed_in: terms.name(failed_in),
     is_delayed: is_before(before.finish() else failed_in, after.finish()),

@@ -530,7 +530,9 @@ test "a plan keeps to the student's limit" {
     expect tight.text_at("finishes") == "2029-spring" and tight.json_at("is_shortest") == "true"
 
     _ = set_goals(ann.client, ann.id, 1, ["THESIS"])
-    expect ann.get("plan").text_at("code") == "over_limit"
+    expect ann.get("plan").body
+      == `{"error":"no plan reaches the targets within the student's limits",`
+        + `"code":"over_limit","is_certain":true}`
 
     // With the lab out of the way, the lecture fits on its own.
     _ = grade(registrar(), ann.id, "LAB", "IP")

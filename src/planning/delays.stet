@@ -71,8 +71,8 @@ pub fn between(before: Catalog, after: Catalog, standing: Standing, targets: [Co
     after,
     standing,
     targets,
-    plans.draft(before, standing, targets),
-    plans.draft(after, standing, targets),
+    plans.draft(before, standing, targets).plan(),
+    plans.draft(after, standing, targets).plan(),
   )
 
   first = earliest.within_reach(before, standing, targets)
@@ -80,8 +80,8 @@ pub fn between(before: Catalog, after: Catalog, standing: Standing, targets: [Co
   later = targets.filter_map(code => (code, try slip(first.get(code), second.get(code))))
 
   // A student whose limit allows no plan has only their earliest terms to lose.
-  old_plan = plans.draft(before, standing, targets)
-  new_plan = plans.draft(after, standing, targets)
+  old_plan = plans.draft(before, standing, targets).plan()
+  new_plan = plans.draft(after, standing, targets).plan()
   finish = slip(old_plan?.finish(), new_plan?.finish())
   if finish is none and later.is_empty() { return none }
 

@@ -53,6 +53,11 @@ pub fn Unit.next_run(self, from: Term) -> Term? {
   term
 }
 
+// It's none if the unit comes round every year, or never runs.
+pub fn Unit.last_run(self) -> Term? {
+  if @seasons.is_empty() { @openings.last() } else { none }
+}
+
 // ## Building
 
 type Builder { graph: Graph = Graph {}, unit_of: Map<Code, Size> = Map() }
@@ -189,6 +194,7 @@ pub fn Graph.deadlines(
 
   for at in reverse in_order(soonest) {
     var last = due[at] else continue
+    last = min(last, @units[at].last_run() else last)
     while not @units[at].runs_in(last) and is_before(soonest[at], last) { last -= 1 }
     due[at] = last
     for need in @units[at].needs {

@@ -1,6 +1,7 @@
 // A quick first draft of a plan. It picks a route through the alternatives, and then fills each
 // term with the most urgent courses on that route.
 import ./graph { Graph, Readiness, Timing }
+import ./limits { Limits }
 import ./terms { Term, is_before }
 
 // The units of one route to the targets, each with the last term that still finishes by `goal`.
@@ -18,12 +19,17 @@ pub fn route(paths: Graph, soonest: Timing, start: Term, goal: Term) -> Timing {
   })
 }
 
-// `due` comes from `route`, and each of its units has to fit in `limit`.
-pub fn fill_terms(paths: Graph, due: Timing, start: Term, limit: Int) -> Timing {
+// `due` comes from `route`, and each of its units has to fit in the terms that it runs in. Returns
+// none if one of them misses its last run.
+pub fn fill_terms(paths: Graph, due: Timing, start: Term, limits: Limits) -> Timing? {
   var timing = paths.nothing_taken(), readiness = Readiness(paths), term = start
   var ready = graph.in_order(due).filter(at => paths.units[at].needs.is_empty())
+  var closing = graph.in_order(due).filter(at => paths.units[at].last_run() is not none)
   while paths.finish(timing) is none {
-    var room = limit, unlocked = List<Size>()
+    closing.retain(at => timing[at] is none)
+    if closing.any(at => is_before(paths.units[at].last_run(), term)) { return none }
+
+    var room = limits.in_term(term), unlocked = List<Size>()
     ready.retain(at => {
       unit = paths.units[at]
       if unit.codes.size > room or not unit.runs_in(term) { return true }

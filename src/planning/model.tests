@@ -62,6 +62,10 @@ pub fn limited_case(seed: Int) -> Case {
   case
 }
 
+pub fn drawn_case(seed: Int, is_limited: Bool) -> Case {
+  if is_limited { limited_case(seed) } else { random_case(seed) }
+}
+
 fn limit_of(limits: Limits, term: Term) -> Int {
   var limit = limits.usual
   for when in [When.season(Season.all[term % 4]), :term(term)] {

@@ -1,4 +1,4 @@
-// Drafts a plan that reaches a student's targets within their course limit.
+// Drafts a plan that reaches a student's targets within their limit for each term.
 import ./courses { Catalog, Code, Schedule, Standing }
 import ./graph { Graph, Timing }
 import ./greedy
@@ -16,40 +16,54 @@ pub data Plan {
 // Its last term, or none if there's nothing left to take.
 pub fn Plan.finish(self) -> Term? { @schedule.values().max() }
 
-// Returns none if every route to some target has a group that's larger than the limit.
-pub fn draft(catalog: Catalog, standing: Standing, targets: [Code]) -> Plan? {
-  claim if result is some(plan) {
+pub type Draft =
+  | planned(Plan)
+  | ruled_out  // The student's limits allow no plan.
+  | undecided  // The search gave up before it found a plan or ruled one out.
+
+pub fn Draft.plan(self) -> Plan? {
+  if self is :planned(plan) { plan } else { none }
+}
+
+pub fn draft(catalog: Catalog, standing: Standing, targets: [Code]) -> Draft {
+  claim if result is :planned(plan) {
     rules.is_possible(catalog, standing, plan.schedule)
       and rules.reaches(standing, plan.schedule, targets)
       and rules.is_within_limit(plan.schedule, standing.limits)
   }
 
-  plan = try propose(catalog, standing, targets)
-  is_right = rules.check_possible(catalog, standing, plan.schedule)
-    and rules.check_reaches(standing, plan.schedule, targets)
-    and rules.check_limit(plan.schedule, standing.limits)
-  if not is_right { panic("a drafted plan broke a rule") }
-  plan
-}
-
-fn propose(catalog: Catalog, standing: Standing, targets: [Code]) -> Plan? {
-  var paths = Graph(catalog, standing, targets)
-  if paths.targets.is_empty() { return Plan { schedule: Schedule(), is_shortest: true } }
-
-  limit = standing.limits.usual
-
-  // For this student, a group that doesn't fit in a term never runs.
-  for edit unit in paths.units {
-    if unit.codes.size > limit { unit.seasons.clear() }
+  proposed = propose(catalog, standing, targets)
+  if proposed is :planned(plan) {
+    is_right = rules.check_possible(catalog, standing, plan.schedule)
+      and rules.check_reaches(standing, plan.schedule, targets)
+      and rules.check_limit(plan.schedule, standing.limits)
+    if not is_right { panic("a drafted plan broke a rule") }
   }
 
-  start = standing.next_term
+  proposed
+}
+
+fn propose(catalog: Catalog, standing: Standing, targets: [Code]) -> Draft {
+  paths = fitted(catalog, standing, targets)
+  if paths.targets.is_empty() {
+    return :planned(Plan { schedule: Schedule(), is_shortest: true })
+  }
+
+  Standing { next_term: start, limits, .. } = standing
   soonest = paths.soonest(paths.nothing_taken(), start)
-  goal = try paths.finish(soonest)
-  var timing = greedy.fill_terms(paths, greedy.route(paths, soonest, start, goal), start, limit)
+  goal = paths.finish(soonest) else return :ruled_out
+  var timing = greedy.fill_terms(paths, greedy.route(paths, soonest, start, goal), start, limits)
+    else return :undecided
   is_shortest =
-    paths.finish(timing) == goal or search.shorten(paths, edit timing, start, limit, search_steps)
-  Plan { schedule: paths.schedule(trimmed(paths, timing)), is_shortest }
+    paths.finish(timing) == goal or search.shorten(paths, edit timing, start, limits, search_steps)
+  :planned(Plan { schedule: paths.schedule(trimmed(paths, timing)), is_shortest })
+}
+
+// For this student, a group doesn't run in a term that it doesn't fit in.
+pub fn fitted(catalog: Catalog, standing: Standing, targets: [Code]) -> Graph {
+  var paths = Graph(catalog, standing, targets)
+  for edit unit in paths.units { unit.require_room(standing.limits, unit.codes.size) }
+  paths
 }
 
 // Leaves out what the targets can do without. It goes from last to first, since dropping a unit

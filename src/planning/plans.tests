@@ -1,10 +1,10 @@
 import ./courses { Course }
 import ./model
-import ./samples { fall_1, fall_2, having_passed, sciences, spring_1, spring_2 }
+import ./samples { fall_1, fall_2, having_passed, limited_to, sciences, spring_1, spring_2 }
 import ./terms { Term }
 
 fn planned(catalog: Catalog, targets: [Code], limit: Int) -> Schedule? {
-  draft(catalog, having_passed([], limit), targets)?.schedule
+  draft(catalog, having_passed([], limit), targets).plan()?.schedule
 }
 
 fn taking(pairs: List<(Code, Term)>) -> Schedule { Map.of_pairs(pairs) }
@@ -28,6 +28,29 @@ test "a group that's over the limit is avoided, if there's another way" {
   expect planned(sciences(), ["THESIS"], 1) is none
 }
 
+test "a group waits for a term with room for it" {
+  standing = limited_to([(:season(:spring), 1), (:term(spring_2), 2)])
+  expect draft(sciences(), standing, ["CHEM", "STATS"]).plan()?.schedule
+    == taking([("ALGEBRA", fall_1), ("STATS", spring_1), ("CHEM", spring_2), ("LAB", spring_2)])
+}
+
+test "limits by season alone never leave a plan undecided" {
+  set_time_limit(120s)
+  for seed in 0..2_000 {
+    var case = model.limited_case(seed)
+    case.standing.limits.overrides.retain((when, _) => when is :season(_))
+    model.Case { catalog, standing, targets } = case
+    found = draft(catalog, standing, targets)
+    if model.soonest_finish(catalog, standing, targets) is some(best) {
+      expect found is :planned(plan)
+        and plan.is_shortest
+        and (plan.finish() else standing.next_term - 1) == best
+    } else {
+      expect found is :ruled_out
+    }
+  }
+}
+
 test "a slower alternative is taken if it's less work" {
   var catalog = Catalog()
   for code in ["A", "B", "C"] { catalog[code] = Course { seasons: [:fall, :spring] } }
@@ -46,8 +69,8 @@ test "a plan is as short as trying everything can make it, and has nothing to sp
     model.Case { catalog, standing, targets } = model.random_case(seed)
     best = model.soonest_finish(catalog, standing, targets)
     found = draft(catalog, standing, targets)
-    expect (found is none) == (best is none)
-    plan = found else continue
+    expect (found is :ruled_out) == (best is none) and found is not :undecided
+    plan = found.plan() else continue
     count += 1
     expect plan.is_shortest and (plan.finish() else standing.next_term - 1) == best
 
@@ -67,7 +90,7 @@ test "a whole degree's plan is usually known to be the shortest" {
   set_time_limit(120s)
   settled = List.filled_by(200, seed => seed).count(seed => {
     model.Case { catalog, standing, targets } = model.random_degree(seed)
-    draft(catalog, standing, targets)?.is_shortest == true
+    draft(catalog, standing, targets).plan()?.is_shortest == true
   })
 
   expect settled >= 174

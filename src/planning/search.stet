@@ -3,12 +3,13 @@
 import ./budget { Budget }
 import ./graph { Graph, Timing }
 import ./greedy
+import ./limits { Limits }
 import ./seats
 import ./terms { Term, is_before }
 
 // Improves on `timing` a term at a time. Returns true if it then finishes as soon as any plan can.
-pub fn shorten(paths: Graph, edit timing: Timing, start: Term, limit: Int, steps: Int) -> Bool {
-  var search = Search { limit, goal: start, work: Budget(steps) }
+pub fn shorten(paths: Graph, edit timing: Timing, start: Term, limits: Limits, steps: Int) -> Bool {
+  var search = Search { limits, goal: start, work: Budget(steps) }
   loop {
     search.goal = (paths.finish(timing) else panic("a draft has every target")) - 1
     search.seen.clear()
@@ -20,7 +21,7 @@ pub fn shorten(paths: Graph, edit timing: Timing, start: Term, limit: Int, steps
 }
 
 type Search {
-  limit: Int,
+  limits: Limits,
   goal: Term,  // The last term that may be used.
   work: Budget,
   seen: Map<List<Bool>, Term> = Map(),  // Sets of units, each with the soonest start tried from it.
@@ -39,7 +40,7 @@ fn Search.finish_from(edit self, paths: Graph, edit taken: Timing, start: Term) 
   @work.spend(paths.units.size + paths.needs.sum(need => need.options.size))
   soonest = paths.soonest(taken, start)
   if not is_before(paths.finish(soonest), @goal + 1) { return false }
-  if not seats.may_fit(paths, soonest, start, @goal, @limit, edit @work) { return false }
+  if not seats.may_fit(paths, soonest, start, @goal, @limits, edit @work) { return false }
 
   // Terms in which nothing useful can be taken are skipped.
   useful = useful_units(paths, soonest, start, @goal)
@@ -48,7 +49,7 @@ fn Search.finish_from(edit self, paths: Graph, edit taken: Timing, start: Term) 
   open = useful.filter(at => soonest[at] == term).sorted_by(at => due[at] else @goal + 1)
 
   // allow(may-not-terminate): each call spends from the budget, and goes a unit deeper at most.
-  @fill(paths, edit taken, term, open, 0, @limit)
+  @fill(paths, edit taken, term, open, 0, @limits.in_term(term))
 }
 
 // Tries each way to give the term's `room` to the units in `open[from..]`, most urgent first.

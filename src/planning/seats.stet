@@ -2,24 +2,26 @@
 // the terms that are left, even if they needn't wait for each other.
 import ./budget { Budget }
 import ./graph { Graph, Need, Timing }
+import ./limits { Limits }
 import ./terms { Term, is_before }
 
 // The terms in which one course could be taken, counted from the first that's still open.
 type Window = List<Size>
 
 // `soonest` is for a student who has taken some units before `start`, and reaches each target by
-// `goal`. Returns false only if no plan within `limit` finishes by then.
+// `goal`. Returns false only if no plan within `limits` finishes by then.
 pub fn may_fit(
   paths: Graph,
   soonest: Timing,
   start: Term,
   goal: Term,
-  limit: Int,
+  limits: Limits,
   edit work: Budget,
 ) -> Bool {
   work.spend(paths.units.size * (goal - start + 1))
   windows = unavoidable(paths, soonest, start, goal)
-  var seating = Seating { limit, seated: List.filled(goal - start + 1, List<Size>()) }
+  chairs = List.filled_by(goal - start + 1, ahead => limits.in_term(start + ahead))
+  var seating = Seating { seated: List.filled(chairs.size, List<Size>()), chairs }
   for course in 0..windows.size {
     var tried = List.filled(seating.seated.size, false)
     if not seating.seat(windows, course, edit tried, edit work) { return false }
@@ -68,7 +70,7 @@ fn window(paths: Graph, soonest: Timing, units: [Size], start: Term, last: Term)
 }
 
 // A matching of courses to terms, which grows by augmenting paths.
-type Seating { limit: Int, seated: List<List<Size>> }
+type Seating { chairs: List<Int>, seated: List<List<Size>> }
 
 // Finds the course a term, if need be by moving others.
 fn Seating.seat(
@@ -79,7 +81,7 @@ fn Seating.seat(
   edit work: Budget,
 ) -> Bool {
   work.spend(1 + windows[course].size)
-  if windows[course].first_where(term => @seated[term].size < @limit) is some(free) {
+  if windows[course].first_where(term => @seated[term].size < @chairs[term]) is some(free) {
     @seated[free].push(course)
     return true
   }
@@ -87,7 +89,7 @@ fn Seating.seat(
   for term in windows[course] {
     if tried[term] { continue }
     tried[term] = true
-    for chair in 0..@limit {
+    for chair in 0..@chairs[term] {
       // allow(may-not-terminate): each level marks another term as tried.
       if @seat(windows, @seated[term][chair], edit tried, edit work) {
         @seated[term][chair] = course
