@@ -23,6 +23,10 @@ pub data Graph { units: List<Unit> = [], needs: List<Need> = [], targets: List<S
 // A term for each unit of a graph that has one.
 pub type Timing = List<Term?>
 
+// A goal so far off that any plan would meet it. The only deadlines that then matter are those of
+// units with a last run, and of what leads to them.
+pub const someday: Term = 1 << 40
+
 pub fn Unit.runs_in(self, term: Term) -> Bool {
   if @seasons.has(terms.season_of(term)) { return not @canceled.has(term) }
   @openings.last() is some(last) and term <= last and @openings.has(term)
@@ -47,7 +51,7 @@ pub fn Unit.require_room(edit self, limits: Limits, room: Int) {
 
 // The first term from `from` on in which it runs.
 pub fn Unit.next_run(self, from: Term) -> Term? {
-  if @seasons.is_empty() { return @openings.filter(term => term >= from).first() }
+  if @seasons.is_empty() { return @openings.first_where(term => term >= from) }
   var term = from
   while not @runs_in(term) { term += 1 }
   term

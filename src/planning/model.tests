@@ -62,6 +62,21 @@ pub fn limited_case(seed: Int) -> Case {
   case
 }
 
+// Most seasons are off, so courses compete for a few terms that have small limits of their own.
+pub fn scarce_case(seed: Int) -> Case {
+  var case = random_case(seed), rng = random.new(2_000_000 + seed)
+  edit overrides = case.standing.limits.overrides
+  for season in Season.all {
+    if rng.below(4) > 0 { overrides[:season(season)] = 0 }
+  }
+
+  for _ in 0..3 + rng.below(8) {
+    overrides[:term(case.standing.next_term + rng.below(12))] = 1 + rng.below(2)
+  }
+
+  case
+}
+
 pub fn drawn_case(seed: Int, is_limited: Bool) -> Case {
   if is_limited { limited_case(seed) } else { random_case(seed) }
 }

@@ -1,6 +1,6 @@
 // Drafts a plan that reaches a student's targets within their limit for each term.
 import ./courses { Catalog, Code, Schedule, Standing }
-import ./graph { Graph, Timing }
+import ./graph { Graph, Timing, someday }
 import ./greedy
 import ./rules
 import ./search
@@ -52,8 +52,12 @@ fn propose(catalog: Catalog, standing: Standing, targets: [Code]) -> Draft {
   Standing { next_term: start, limits, .. } = standing
   soonest = paths.soonest(paths.nothing_taken(), start)
   goal = paths.finish(soonest) else return :ruled_out
-  var timing = greedy.fill_terms(paths, greedy.route(paths, soonest, start, goal), start, limits)
-    else return :undecided
+
+  // If a draft misses a course's last opening, the next puts such courses before all else.
+  drafted = greedy.fill_terms(paths, greedy.route(paths, soonest, start, goal), start, limits)
+    else greedy.fill_terms(paths, greedy.route(paths, soonest, start, someday), start, limits)
+    else (search.find_any(paths, start, limits, search_steps) catch _ { return :undecided })
+  var timing = drafted else return :ruled_out
   is_shortest =
     paths.finish(timing) == goal or search.shorten(paths, edit timing, start, limits, search_steps)
   :planned(Plan { schedule: paths.schedule(trimmed(paths, timing)), is_shortest })

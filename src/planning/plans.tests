@@ -1,4 +1,6 @@
+import random
 import ./courses { Course }
+import ./limits { When }
 import ./model
 import ./samples { fall_1, fall_2, having_passed, limited_to, sciences, spring_1, spring_2 }
 import ./terms { Term }
@@ -34,21 +36,39 @@ test "a group waits for a term with room for it" {
     == taking([("ALGEBRA", fall_1), ("STATS", spring_1), ("CHEM", spring_2), ("LAB", spring_2)])
 }
 
-test "limits by season alone never leave a plan undecided" {
-  set_time_limit(120s)
-  for seed in 0..2_000 {
-    var case = model.limited_case(seed)
-    case.standing.limits.overrides.retain((when, _) => when is :season(_))
-    model.Case { catalog, standing, targets } = case
-    found = draft(catalog, standing, targets)
-    if model.soonest_finish(catalog, standing, targets) is some(best) {
-      expect found is :planned(plan)
-        and plan.is_shortest
-        and (plan.finish() else standing.next_term - 1) == best
-    } else {
-      expect found is :ruled_out
+// They each run only in the fall, in groups of `size`.
+fn fall_groups(count: Int, size: Int) -> Catalog {
+  var catalog = Catalog()
+  for group in 0..count {
+    codes = List.filled_by(size, at => "G{group}-{at}")
+    for code in codes {
+      catalog[code] = Course { seasons: [:fall], together: codes.filter(other => other != code) }
     }
   }
+
+  catalog
+}
+
+// Someone who takes every fall off but the next ten, which each have this limit.
+fn ten_falls(limit: Int) -> Standing {
+  limited_to(
+    List.filled_by(10, year => (When.term(fall_1 + 4 * year), limit)) + [(:season(:fall), 0)]
+  )
+}
+
+test "targets that are each within reach may not fit together" {
+  (fitting, one_more) = (fall_groups(30, 1), fall_groups(31, 1))
+  expect draft(fitting, ten_falls(3), fitting.keys()).plan()?.finish() == fall_1 + 36
+  expect draft(one_more, ten_falls(3), one_more.keys()) is :ruled_out
+}
+
+test "a search that gives up doesn't rule a plan out, and seasons alone never make it give up" {
+  // There are seats for them all, but no term has room for three pairs.
+  catalog = fall_groups(21, 2)
+  expect draft(catalog, ten_falls(5), catalog.keys()) is :undecided
+  expect draft(catalog, limited_to([(:season(:fall), 5)]), catalog.keys()).plan()?.finish()
+    == fall_1 + 40
+  expect draft(catalog, limited_to([(:season(:fall), 1)]), catalog.keys()) is :ruled_out
 }
 
 test "a slower alternative is taken if it's less work" {
@@ -64,9 +84,10 @@ test "a slower alternative is taken if it's less work" {
 
 test "a plan is as short as trying everything can make it, and has nothing to spare" {
   set_time_limit(120s)
+  is_limited = each(false, true)
   var count = 0
   for seed in 0..6_000 {
-    model.Case { catalog, standing, targets } = model.random_case(seed)
+    model.Case { catalog, standing, targets } = model.drawn_case(seed, is_limited)
     best = model.soonest_finish(catalog, standing, targets)
     found = draft(catalog, standing, targets)
     expect (found is :ruled_out) == (best is none) and found is not :undecided
@@ -94,4 +115,26 @@ test "a whole degree's plan is usually known to be the shortest" {
   })
 
   expect settled >= 174
+}
+
+// Only a few springs are open. It plans 102 of these, rules out 96, and gives up on 2.
+test "with limits by season and by term, a whole degree's plan is nearly always found or ruled out" {
+  set_time_limit(120s)
+  var planned_count = 0, undecided = 0
+  for seed in 0..200 {
+    var case = model.random_degree(seed), rng = random.new(seed)
+    edit overrides = case.standing.limits.overrides
+    overrides[:season(:spring)] = 0
+    for year in 0..2 + rng.below(4) {
+      overrides[:term(case.standing.next_term + 2 + 4 * year)] = 1 + rng.below(5)
+    }
+
+    match draft(case.catalog, case.standing, case.targets) {
+      :planned(_) => planned_count += 1
+      :undecided => undecided += 1
+      :ruled_out => {}
+    }
+  }
+
+  expect planned_count >= 102 and undecided <= 2
 }

@@ -1,7 +1,7 @@
-// Looks for a plan that finishes sooner than the first draft. With a course limit that's NP-hard,
-// so this tries every way to fill the terms only for as long as its budget lasts.
+// Looks for a plan that finishes sooner than the first draft, or for any plan if there's no draft.
+// Both are NP-hard, so this tries every way to fill the terms only for as long as its budget lasts.
 import ./budget { Budget }
-import ./graph { Graph, Timing }
+import ./graph { Graph, Need, Timing, someday }
 import ./greedy
 import ./limits { Limits }
 import ./seats
@@ -20,6 +20,21 @@ pub fn shorten(paths: Graph, edit timing: Timing, start: Term, limits: Limits, s
   }
 }
 
+// Returns none if there's no plan, and fails if it runs out of steps before it knows.
+pub fn find_any(paths: Graph, start: Term, limits: Limits, steps: Int) -> Timing? {
+  var search = Search { limits, goal: someday, work: Budget(steps) }, taken = paths.nothing_taken()
+  if not search.finish_from(paths, edit taken, start) { return none }
+
+  // What the search placed goes first in each term, so filling in the rest can't make it later.
+  regular = limits.regular_from(start)
+  rest = paths.soonest(taken, regular)
+  goal = paths.finish(rest) else panic("the search left only what can wait")
+  var due = greedy.route(paths, rest, regular, goal)
+  for at, term in taken { due[at] = term else due[at] }
+  greedy.fill_terms(paths, due, start, limits)
+    else panic("no opening that the search used is missed")
+}
+
 type Search {
   limits: Limits,
   goal: Term,  // The last term that may be used.
@@ -28,7 +43,8 @@ type Search {
 }
 
 // Adds to `taken`, from `start` on, until it has every target. If that can't be done by the goal,
-// it returns false and leaves `taken` as it was.
+// it returns false and leaves `taken` as it was. If the goal is `someday`, it stops as soon as the
+// rest can wait until every year is alike, since there's then always another year.
 fn Search.finish_from(edit self, paths: Graph, edit taken: Timing, start: Term) -> Bool {
   if paths.finish(taken) is not none { return true }
 
@@ -37,19 +53,35 @@ fn Search.finish_from(edit self, paths: Graph, edit taken: Timing, start: Term) 
   if @seen.get(done) is some(tried) and tried <= start { return false }
   @seen[done] = start
 
-  @work.spend(paths.units.size + paths.needs.sum(need => need.options.size))
+  regular = @limits.regular_from(start)
+  unhurried = if @goal == someday { some(paths.soonest(taken, regular)) } else { none }
+  if unhurried is some(later) {
+    if paths.finish(later) is not none { return true }
+    @work.spend(steps_to_time(paths))
+  }
+
+  @work.spend(steps_to_time(paths))
   soonest = paths.soonest(taken, start)
   if not is_before(paths.finish(soonest), @goal + 1) { return false }
   if not seats.may_fit(paths, soonest, start, @goal, @limits, edit @work) { return false }
 
   // Terms in which nothing useful can be taken are skipped.
-  useful = useful_units(paths, soonest, start, @goal)
+  useful = if unhurried is some(later) {
+    urgent_units(paths, soonest, later, start, regular)
+  } else {
+    useful_units(paths, paths.targets, soonest, start, @goal)
+  }
+
   term = useful.filter_map(at => soonest[at]).min() else panic("a target is still to be taken")
   due = greedy.route(paths, soonest, start, @goal)
   open = useful.filter(at => soonest[at] == term).sorted_by(at => due[at] else @goal + 1)
 
   // allow(may-not-terminate): each call spends from the budget, and goes a unit deeper at most.
   @fill(paths, edit taken, term, open, 0, @limits.in_term(term))
+}
+
+fn steps_to_time(paths: Graph) -> Int {
+  paths.units.size + paths.needs.sum(need => need.options.size)
 }
 
 // Tries each way to give the term's `room` to the units in `open[from..]`, most urgent first.
@@ -81,14 +113,52 @@ fn Search.fill(
   false
 }
 
-// The units that are still to be taken, and could be on some route that ends by `goal`.
-fn useful_units(paths: Graph, soonest: Timing, start: Term, goal: Term) -> List<Size> {
-  var useful = Set.of(paths.targets.filter(at => not is_before(soonest[at], start)))
+// The units that are still to be taken, and could be on some route to `ends` by `goal`.
+fn useful_units(
+  paths: Graph,
+  ends: [Size],
+  soonest: Timing,
+  start: Term,
+  goal: Term,
+) -> List<Size> {
+  to_take = ends.filter(at => not is_before(soonest[at], start))
+  leading_to(paths, to_take, soonest, goal, need => need.is_met(soonest, start))
+}
+
+// The units with a last run that a target may depend on, and what leads to them. `later` has the
+// units that could all be put off until the `regular` years.
+fn urgent_units(
+  paths: Graph,
+  soonest: Timing,
+  later: Timing,
+  start: Term,
+  regular: Term,
+) -> List<Size> {
+  at_risk = paths.targets.filter(at => later[at] is none)
+  wanted = leading_to(paths, at_risk, soonest, someday, need => need.is_met(later, someday))
+  useful_units(
+    paths,
+    wanted.filter(at => paths.units[at].last_run() is not none),
+    soonest,
+    start,
+    regular,
+  )
+}
+
+// `ends`, and each option that's sooner than `goal` for an unmet need on the way to them.
+fn leading_to(
+  paths: Graph,
+  ends: [Size],
+  soonest: Timing,
+  goal: Term,
+  is_met: fn(Need) -> Bool,
+) -> List<Size> {
+  var useful = Set.of(ends)
   var pending = useful.keys()
   while pending.pop() is some(at) {
     for position in paths.units[at].needs {
       need = paths.needs[position]
-      if need.is_met(soonest, start) { continue }
+      if is_met(need) { continue }
       for option in need.options {
         if useful.has(option) or not is_before(soonest[option], goal) { continue }
         useful.add(option)

@@ -1,3 +1,4 @@
+import ./courses { Standing }
 import ./model
 import ./plans
 import ./rules
@@ -33,4 +34,40 @@ test "a search that runs out of steps keeps a valid plan, and doesn't call it th
   }
 
   expect beaten > 20
+}
+
+// A first draft settles most small cases, so this puts them all to the search.
+test "the search for any plan finds one just if there is one, unless it runs out of steps" {
+  set_time_limit(120s)
+  var found = 0, crowded_out = 0, gave_up = 0
+  for seed in 0..20_000 {
+    model.Case { catalog, standing, targets } = model.scarce_case(seed)
+    Standing { next_term: start, limits, .. } = standing
+    paths = plans.fitted(catalog, standing, targets)
+    if paths.targets.is_empty()
+        or paths.finish(paths.soonest(paths.nothing_taken(), start)) is none {
+      continue
+    }
+
+    best = model.soonest_finish(catalog, standing, targets)
+    expect plans.draft(catalog, standing, targets).plan()?.finish() == best
+
+    for steps in [1_000_000, 300, 100, 0] {
+      timing = find_any(paths, start, limits, steps) catch _ {
+        expect steps < 1_000_000
+        gave_up += 1
+        continue
+      }
+
+      expect (timing is none) == (best is none)
+      schedule = paths.schedule(timing else continue)
+      expect rules.check_possible(catalog, standing, schedule)
+      expect rules.check_reaches(standing, schedule, targets)
+        and rules.check_limit(schedule, limits)
+    }
+
+    if best is none { crowded_out += 1 } else { found += 1 }
+  }
+
+  expect found > 10_000 and crowded_out > 100 and gave_up > 1_000
 }

@@ -1,7 +1,7 @@
 // A quick way to see that a deadline can't be met: the courses that no route avoids don't fit in
 // the terms that are left, even if they needn't wait for each other.
 import ./budget { Budget }
-import ./graph { Graph, Need, Timing }
+import ./graph { Graph, Need, Timing, someday }
 import ./limits { Limits }
 import ./terms { Term, is_before }
 
@@ -18,9 +18,11 @@ pub fn may_fit(
   limits: Limits,
   edit work: Budget,
 ) -> Bool {
-  work.spend(paths.units.size * (goal - start + 1))
-  windows = unavoidable(paths, soonest, start, goal)
-  chairs = List.filled_by(goal - start + 1, ahead => limits.in_term(start + ahead))
+  // With no deadline, only the terms before every year is alike can run out.
+  end = if goal == someday { limits.regular_from(start) - 1 } else { goal }
+  work.spend(paths.units.size * (end - start + 1))
+  windows = unavoidable(paths, soonest, start, goal, end)
+  chairs = List.filled_by(end - start + 1, ahead => limits.in_term(start + ahead))
   var seating = Seating { seated: List.filled(chairs.size, List<Size>()), chairs }
   for course in 0..windows.size {
     var tried = List.filled(seating.seated.size, false)
@@ -30,9 +32,9 @@ pub fn may_fit(
   true
 }
 
-// A window for each course that has to be taken. If a need still has several options, one course
-// stands for whichever is chosen.
-fn unavoidable(paths: Graph, soonest: Timing, start: Term, goal: Term) -> List<Window> {
+// A window for each course that has to be taken by `end`. If a need still has several options, one
+// course stands for whichever is chosen.
+fn unavoidable(paths: Graph, soonest: Timing, start: Term, goal: Term, end: Term) -> List<Window> {
   due = paths.deadlines(soonest, start, goal, (need, last, _) => {
     [only] = in_time(need, soonest, last) else return none
     only
@@ -41,13 +43,19 @@ fn unavoidable(paths: Graph, soonest: Timing, start: Term, goal: Term) -> List<W
   var windows = List<Window>(), is_counted = due.map(last => last is not none)
   for at, unit in paths.units {
     last = due[at] else continue
-    windows.grow_by(unit.codes.size, window(paths, soonest, [at], start, last))
+    if last <= end {
+      windows.grow_by(unit.codes.size, window(paths, soonest, [at], start, last))
+    }
 
     for need in unit.needs {
       options = in_time(paths.needs[need], soonest, last)
       if options.any(option => is_counted[option] or is_before(soonest[option], start)) { continue }
+      if last - 1 > end and options.any(option => paths.units[option].last_run() is none) {
+        continue
+      }
+
       for option in options { is_counted[option] = true }
-      windows.push(window(paths, soonest, options, start, last - 1))
+      windows.push(window(paths, soonest, options, start, min(last - 1, end)))
     }
   }
 
