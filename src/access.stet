@@ -177,7 +177,7 @@ pub fn group_members_to_edit(editor: GroupEditor) -> Writable<GroupMembers, Ever
 
 // The rest need no check.
 
-// The season comes round again, so a cancellation can only delay a course.
+// The season comes round again, so for a new student a cancellation can only delay a course.
 pub fn own_cancellations(department: Department) -> Writable<Cancellations, Everyone> {
   Cancellations.rows()
     .restrict_to("course_code in (select course.code from {courses_of(department)})")

@@ -139,7 +139,7 @@ fn Question.draft(self, is_after_failure: Bool = false) -> Plan {
 
   drafted = plans.draft(@catalog, @standing, @targets)
   if drafted is :planned(plan) { return plan }
-  is_certain = drafted is :ruled_out
+  is_certain = drafted.is_certain()
   fail refusals.over_limit(why_no_plan(is_after_failure, is_certain), is_certain)
 }
 

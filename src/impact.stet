@@ -178,7 +178,9 @@ fn compare_all(catalog: Catalog) -> Comparison {
 
 // ## The report
 
-data SlipView { from: TermName, to: TermName }
+data SlipView { from: TermName, to: TermName? }
+SlipView is Json { writes_null = true }
+
 data TargetView { course: Code, earliest: SlipView }
 
 data Delayed {
@@ -195,11 +197,11 @@ data Report { delayed: List<Delayed> = [], next: Int? = none }
 Report is Json { writes_null = true }
 
 fn slip_view(slip: Slip) -> SlipView {
-  SlipView { from: terms.name(slip.from), to: terms.name(slip.to) }
+  SlipView { from: terms.name(slip.from), to: slip.to.map(term => terms.name(term)) }
 }
 
 spec fn shows_slip(shown: SlipView, slip: Slip) -> Bool {
-  shown.from.term == slip.from and shown.to.term == slip.to
+  shown.from.term == slip.from and shown.to?.term == slip.to
 }
 
 spec fn shows_delay(shown: Delayed, student: Student, delay: Delay) -> Bool {
@@ -260,7 +262,7 @@ spec fn restores_some(better: Catalog, catalog: Catalog) -> Bool {
 }
 
 // The harm that mustn't happen: restoring some offerings, however many, would give a student a way
-// to reach a target sooner, and yet the report on all cancellations leaves them out.
+// to reach a target sooner, or at all, and yet the report on all cancellations leaves them out.
 pub proof fn nobody_held_back_is_missed(
   cohort: Cohort,
   comparison: Comparison,
@@ -268,15 +270,19 @@ pub proof fn nobody_held_back_is_missed(
   better: Catalog,
   way: Schedule,
   target: Code,
-  term: Term,
+  term: Term?,
 ) {
   require compares_all(comparison, cohort.catalog), restores_some(better, cohort.catalog)
   require cohort.transcripts.has(student.id), student.targets.has(target)
 
   spec own = cohort.transcripts[student.id].standing(cohort.current_term, student.all_limits())
 
-  require earliest.is_earliest(cohort.catalog, own, target, term)
-  require rules.is_possible(better, own, way), way.get(target) is some(sooner) and sooner < term
+  require rules.is_possible(better, own, way), way.has(target)
+  require if term is some(now) {
+    earliest.is_earliest(cohort.catalog, own, target, now) and way[target] < now
+  } else {
+    earliest.is_out_of_reach(cohort.catalog, own, target)
+  }
 
   claim if cohort.entry_for(comparison, student) returns entry { entry is not none }
 

@@ -1,18 +1,20 @@
 // How a change to the offerings would delay one student.
 import ./courses { Catalog, Code, Standing }
 import ./earliest
-import ./plans { Plan }
-import ./terms { Term, is_before }
+import ./plans { Draft, Plan }
+import ./terms { Term }
 
-pub data Slip { from: Term, to: Term }
+// `to` is none if there's no longer any way.
+pub data Slip { from: Term, to: Term? }
 
 pub data Delay {
-  finish: Slip?,                // If the student's plan would finish later.
-  targets: List<(Code, Slip)>,  // Each target whose earliest term would be later.
-  is_certain: Bool,             // It's false if either plan isn't known to be the shortest.
+  finish: Slip?,                // If the student's plan would finish later, or be lost.
+  targets: List<(Code, Slip)>,  // Each target whose earliest term would be later, or be lost.
+  is_certain: Bool,             // It's false if the search gave up on either side.
 }
 
-// The course's true earliest term moves later, from one end of the slip to the other.
+// The course's true earliest term moves later, from one end of the slip to the other, or the course
+// goes out of reach.
 pub spec fn is_put_back(
   before: Catalog,
   after: Catalog,
@@ -20,27 +22,39 @@ pub spec fn is_put_back(
   code: Code,
   moved: Slip,
 ) -> Bool {
-  moved.from < moved.to
-    and earliest.is_earliest(before, standing, code, moved.from)
-    and earliest.is_earliest(after, standing, code, moved.to)
+  earliest.is_earliest(before, standing, code, moved.from)
+    and if moved.to is some(to) {
+      moved.from < to and earliest.is_earliest(after, standing, code, to)
+    } else {
+      earliest.is_out_of_reach(after, standing, code)
+    }
 }
 
-spec fn ends_in(plan: Plan?, last: Term) -> Bool {
-  plan is some(Plan { schedule, .. })
+spec fn ends_in(drafted: Draft, last: Term) -> Bool {
+  drafted is :planned(Plan { schedule, .. })
     and (any _, term in schedule { term == last })
     and every _, term in schedule { term <= last }
 }
 
-// `found` has just the targets that are put back, and the plan's finish just if that's later. It's
-// none only if there's neither.
+spec fn ends_later(old_plan: Draft, new_plan: Draft, moved: Slip) -> Bool {
+  ends_in(old_plan, moved.from)
+    and if moved.to is some(to) {
+      moved.from < to and ends_in(new_plan, to)
+    } else {
+      new_plan is not :planned(_)
+    }
+}
+
+// `found` has just the targets that are put back, and the plan's finish just if that's later or
+// lost. It's none only if there's neither.
 pub spec fn is_delay(
   found: Delay?,
   before: Catalog,
   after: Catalog,
   standing: Standing,
   targets: [Code],
-  old_plan: Plan?,
-  new_plan: Plan?,
+  old_plan: Draft,
+  new_plan: Draft,
 ) -> Bool {
   (every code: Code {
     every moved: Slip {
@@ -49,8 +63,7 @@ pub spec fn is_delay(
     }
   })
     and (every moved: Slip {
-      (found is some(delay) and delay.finish == moved)
-        == (moved.from < moved.to and ends_in(old_plan, moved.from) and ends_in(new_plan, moved.to))
+      (found is some(delay) and delay.finish == moved) == ends_later(old_plan, new_plan, moved)
     })
     and if found is some(delay) {
       (delay.finish is not none or not delay.targets.is_empty())
@@ -58,8 +71,8 @@ pub spec fn is_delay(
     }
 }
 
-spec fn is_settled(plan: Plan?) -> Bool {
-  if plan is some(drafted) { drafted.is_shortest }
+spec fn is_settled(drafted: Draft) -> Bool {
+  drafted is :ruled_out or (drafted is :planned(plan) and plan.is_shortest)
 }
 
 // Returns none if the student wouldn't be delayed. Both plans are drafted just as the student's
@@ -71,24 +84,25 @@ pub fn between(before: Catalog, after: Catalog, standing: Standing, targets: [Co
     after,
     standing,
     targets,
-    plans.draft(before, standing, targets).plan(),
-    plans.draft(after, standing, targets).plan(),
+    plans.draft(before, standing, targets),
+    plans.draft(after, standing, targets),
   )
 
   first = earliest.within_reach(before, standing, targets)
   second = earliest.within_reach(after, standing, targets)
   later = targets.filter_map(code => (code, try slip(first.get(code), second.get(code))))
 
-  // A student whose limit allows no plan has only their earliest terms to lose.
-  old_plan = plans.draft(before, standing, targets).plan()
-  new_plan = plans.draft(after, standing, targets).plan()
-  finish = slip(old_plan?.finish(), new_plan?.finish())
+  // A student whose limits allow no plan has only their earliest terms to lose.
+  old_plan = plans.draft(before, standing, targets)
+  new_plan = plans.draft(after, standing, targets)
+  finish = slip(old_plan.plan()?.finish(), new_plan.plan()?.finish())
   if finish is none and later.is_empty() { return none }
 
-  is_certain = old_plan?.is_shortest != false and new_plan?.is_shortest != false
+  is_certain = old_plan.is_certain() and new_plan.is_certain()
   Delay { finish, targets: later, is_certain }
 }
 
 fn slip(from: Term?, to: Term?) -> Slip? {
-  if is_before(from, to) { Slip { from: try from, to: try to } } else { none }
+  had = try from
+  if to is some(term) and term <= had { none } else { Slip { from: had, to } }
 }

@@ -1,12 +1,12 @@
 import ./model
+import ./samples { fall_1, fall_groups, ten_falls }
 
 test "just those are delayed whom trying everything finds to be" {
   set_time_limit(120s)
-  var delayed = 0
+  is_limited = each(false, true)
+  var delayed = 0, lost = 0
   for seed in 0..2_000 {
-    model.Case { catalog, standing, targets } = model.random_case(seed)
-    if model.earliest(catalog, standing, catalog.keys()) is none { continue }
-
+    model.Case { catalog, standing, targets } = model.drawn_case(seed, is_limited)
     var after = copy catalog
     after["C{seed % 2}"].canceled.add(standing.next_term + seed % 3)
     slip_of = targets.map(
@@ -21,14 +21,48 @@ test "just those are delayed whom trying everything finds to be" {
     } else {
       expect found == Delay { finish, targets: later, is_certain: true }
       delayed += 1
+      if finish is some(Slip { to: none, .. }) { lost += 1 }
     }
   }
 
-  expect delayed > 100
+  expect delayed > 100 and (lost > 0) == is_limited
 }
 
 fn moved(before: Catalog, after: Catalog, term_in: fn(Catalog) -> Term?) -> Slip? {
   from = try term_in(before)
-  to = term_in(after) else panic("it's only a delay")
+  to = term_in(after)
   if from == to { none } else { Slip { from, to } }
+}
+
+test "a delay that rests on a search that gave up isn't certain" {
+  // Twenty pairs fill the ten falls, until just one pair runs in the last of them.
+  (catalog, standing) = (fall_groups(20, 2), ten_falls(5))
+  var after = copy catalog
+  for code, edit course in after {
+    if not code.starts_with("G0-") { course.canceled.add(fall_1 + 36) }
+  }
+
+  expect between(catalog, after, standing, catalog.keys())
+    == Delay { finish: Slip { from: fall_1 + 36, to: none }, targets: [], is_certain: false }
+
+  // With no plan on either side, there's only an earliest term to lose.
+  crowded = fall_groups(21, 2)
+  var later = copy crowded
+  expect between(crowded, later, standing, crowded.keys()) is none
+  later["G0-0"].canceled.add(fall_1)
+  expect between(crowded, later, standing, ["G0-0"])?.is_certain == true
+  expect between(crowded, later, standing, crowded.keys())
+    is some(Delay { finish: none, is_certain: false, .. })
+}
+
+test "an offering in a term off delays nobody, even if their plan isn't known to be the shortest" {
+  set_time_limit(120s)
+  for seed in 0..30 {
+    var case = model.random_degree(seed)
+    off = case.standing.next_term + 2 * (seed % 5)
+    case.standing.limits.overrides[:term(off)] = 0
+    var after = copy case.catalog
+    for _, edit course in after { course.canceled.add(off) }
+    expect between(case.catalog, after, case.standing, case.targets) is none
+  }
 }

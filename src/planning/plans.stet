@@ -25,6 +25,15 @@ pub fn Draft.plan(self) -> Plan? {
   if self is :planned(plan) { plan } else { none }
 }
 
+// It's false if the search gave up, with or without a plan.
+pub fn Draft.is_certain(self) -> Bool {
+  match self {
+    :planned(plan) => plan.is_shortest
+    :ruled_out => true
+    :undecided => false
+  }
+}
+
 pub fn draft(catalog: Catalog, standing: Standing, targets: [Code]) -> Draft {
   claim if result is :planned(plan) {
     rules.is_possible(catalog, standing, plan.schedule)

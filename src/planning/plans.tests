@@ -1,8 +1,9 @@
 import random
 import ./courses { Course }
-import ./limits { When }
 import ./model
-import ./samples { fall_1, fall_2, having_passed, limited_to, sciences, spring_1, spring_2 }
+import ./samples {
+  fall_1, fall_2, fall_groups, ten_falls, having_passed, limited_to, sciences, spring_1, spring_2,
+}
 import ./terms { Term }
 
 fn planned(catalog: Catalog, targets: [Code], limit: Int) -> Schedule? {
@@ -34,26 +35,6 @@ test "a group waits for a term with room for it" {
   standing = limited_to([(:season(:spring), 1), (:term(spring_2), 2)])
   expect draft(sciences(), standing, ["CHEM", "STATS"]).plan()?.schedule
     == taking([("ALGEBRA", fall_1), ("STATS", spring_1), ("CHEM", spring_2), ("LAB", spring_2)])
-}
-
-// They each run only in the fall, in groups of `size`.
-fn fall_groups(count: Int, size: Int) -> Catalog {
-  var catalog = Catalog()
-  for group in 0..count {
-    codes = List.filled_by(size, at => "G{group}-{at}")
-    for code in codes {
-      catalog[code] = Course { seasons: [:fall], together: codes.filter(other => other != code) }
-    }
-  }
-
-  catalog
-}
-
-// Someone who takes every fall off but the next ten, which each have this limit.
-fn ten_falls(limit: Int) -> Standing {
-  limited_to(
-    List.filled_by(10, year => (When.term(fall_1 + 4 * year), limit)) + [(:season(:fall), 0)]
-  )
 }
 
 test "targets that are each within reach may not fit together" {

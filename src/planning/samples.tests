@@ -31,3 +31,23 @@ pub fn having_passed(codes: [Code], limit: Int = max_load) -> Standing {
 pub fn limited_to(overrides: List<(When, Int)>) -> Standing {
   Standing { ..having_passed([]), limits: Limits { usual: 4, overrides: Map.of_pairs(overrides) } }
 }
+
+// Courses that run only in the fall, in groups of `size`.
+pub fn fall_groups(count: Int, size: Int) -> Catalog {
+  var catalog = Catalog()
+  for group in 0..count {
+    codes = List.filled_by(size, at => "G{group}-{at}")
+    for code in codes {
+      catalog[code] = Course { seasons: [:fall], together: codes.filter(other => other != code) }
+    }
+  }
+
+  catalog
+}
+
+// Someone who takes every fall off but the next ten, which each have this limit.
+pub fn ten_falls(limit: Int) -> Standing {
+  limited_to(
+    List.filled_by(10, year => (When.term(fall_1 + 4 * year), limit)) + [(:season(:fall), 0)]
+  )
+}
