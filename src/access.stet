@@ -205,6 +205,9 @@ Students is tables.Shared {
 pub type Targets {}
 Targets is tables.Shared { name = "target" }
 
+pub type StudentLimits {}
+StudentLimits is tables.Shared { name = "student_limit" }
+
 pub type Grades {}
 Grades is tables.Shared { name = "grade" }
 
@@ -218,6 +221,11 @@ pub fn students(files: StudentFiles) -> Writable<Students, Everyone> {
 pub fn targets(files: StudentFiles) -> Writable<Targets, Everyone> {
   id = files.only else return Targets.rows()
   Targets.rows().restrict_to("student_id = {id}")
+}
+
+pub fn limits(files: StudentFiles) -> Writable<StudentLimits, Everyone> {
+  id = files.only else return StudentLimits.rows()
+  StudentLimits.rows().restrict_to("student_id = {id}")
 }
 
 // These students' grades. Asking for someone else's gets 404, as if they didn't exist.

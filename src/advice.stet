@@ -39,6 +39,7 @@ spec fn is_about(question: Question, id: Int, asked: [CourseCode]) -> Bool {
     and (any students.find(_, _, who) returned student {
       who == id
         and question.standing.limits.usual == student.course_limit
+        and identical(question.standing.limits.overrides, student.limits.value)
         and if asked.is_empty() {
           question.targets == student.targets
         } else {

@@ -18,6 +18,18 @@ pub fn current_term(edit tx: Tx) -> Term {
     else fail error.conflict("the registrar hasn't set the current term", code: "no_current_term")
 }
 
+// This bounds how many cancellations a course has ahead of it, and how many limits a student has.
+const max_terms_ahead = 40
+
+pub fn must_be_upcoming(edit tx: Tx, term: Term) {
+  if not 1 <= term - current_term(edit tx) <= max_terms_ahead {
+    fail error.conflict(
+      "the term has to be one of the next {max_terms_ahead}",
+      code: "not_upcoming",
+    )
+  }
+}
+
 data Calendar is Json { current_term: TermName }
 
 fn show(_: SignedIn<Text>, edit tx: Tx) -> Calendar {

@@ -95,5 +95,16 @@ pub Migrations is db.Schema {
           primary key (course_code, term))
         """,
     ),
+    db.step(
+      "create_student_limit",
+      """
+        create table student_limit (
+          student_id bigint not null references student,
+          applies_to text not null,
+          term bigint check ((term is null) = (applies_to in ('winter', 'spring', 'summer', 'fall'))),
+          course_limit int not null check (course_limit between 0 and 20),
+          primary key (student_id, applies_to))
+        """,
+    ),
   ]
 }

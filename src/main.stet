@@ -61,6 +61,7 @@ claim never uses tables.Shared.rows except [
   access.grades_to_record,
   access.group_members,
   access.group_members_to_edit,
+  access.limits,
   access.new_students,
   access.own_cancellations,
   access.own_courses,

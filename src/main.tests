@@ -314,7 +314,8 @@ test "a student's goals are theirs and the staff's to see and set" {
     }
 
     expect is_refused(set_goals(ann.client, ann.id, 1, ["X"]), "unknown_course", ["X"])
-    expect ann.client.get(path).body == `{"id":3,"name":"ann","course_limit":3,"targets":["B"]}`
+    expect ann.client.get(path).body
+      == `{"id":3,"name":"ann","course_limit":3,"targets":["B"],"limits":{}}`
     expect ada.client.get("/students").int_at("items.size") == 2
     expect bo.client.get("/students").int_at("items.size") == 1
   })
@@ -856,6 +857,173 @@ test "the report on all cancellations is for the staff alone, once there's a cur
   })
 }
 
+// ## Limits by season and by term
+
+fn set_limit(client: TestClient, id: Int, when: Str, limit: Int) -> Reply {
+  client.put("/students/{id}/limits/{when}", json.object().put("course_limit", limit).finish())
+}
+
+fn Person.set_limit(self, when: Str, limit: Int) -> Reply { set_limit(@client, @id, when, limit) }
+
+fn Person.delete_limit(self, when: Str) -> Reply { @client.delete("/students/{@id}/limits/{when}") }
+
+fn Person.limits(self) -> Text { @client.get("/students/{@id}").json_at("limits") }
+
+// The terms of a plan that's known to be the shortest. `at` is where it is, such as "after.".
+fn shortest(reply: Reply, at: Str = "") -> Text {
+  expect reply.json_at("{at}is_shortest") == "true"
+  terms_at(reply, "{at}terms")
+}
+
+fn is_over_limit(reply: Reply) -> Bool {
+  reply.status() == 409
+    and reply.text_at("code") == "over_limit"
+    and reply.json_at("is_certain") == "true"
+}
+
+fn expect_summers_off(ann: Person, ada: TestClient) {
+  expect ann.limits() == "\{}" and ann.get("if-failed/CS1").json_at("is_delayed") == "false"
+  expect ann.set_limit("summer", 0).status() == 204
+  expect shortest(ann.get("plan")) == "2028-spring CS2; 2028-fall ALGO"
+  lost_year = ann.get("if-failed/CS1")
+  expect lost_year.json_at("is_delayed") == "true"
+    and lost_year.text_at("after.finishes") == "2029-fall"
+  expect not shortest(lost_year, "after.").contains("summer")
+
+  expect set_limit(ada, ann.id, "2028-summer", 1).status() == 204
+  caught_up = ann.get("if-failed/CS1")
+  expect caught_up.json_at("is_delayed") == "false"
+  expect shortest(caught_up, "after.") == "2028-spring CS1; 2028-summer CS2; 2028-fall ALGO"
+  expect set_goals(ann.client, ann.id, 4, ["ALGO"]).status() == 204
+  expect ann.limits() == `{"summer":0,"2028-summer":1}`
+  for status in [204, 404] { expect ann.delete_limit("2028-summer").status() == status }
+  expect ann.get("if-failed/CS1").body == lost_year.body
+}
+
+fn expect_term_off(bo: Person) {
+  expect bo.get("earliest/ALGO").text_at("term") == "2028-fall"
+  _ = bo.set_limit("2028-spring", 0)
+  expect bo.get("earliest/CS1").text_at("term") == "2028-summer"
+  expect bo.get("earliest/ALGO").text_at("term") == "2029-fall"
+  expect shortest(bo.get("plan")).ends_with("2029-fall ALGO")
+    and bo.get("plan").text_at("finishes") == "2029-fall"
+}
+
+fn expect_heavy_term(cy: Person) {
+  expect is_over_limit(cy.get("plan")) and cy.get("earliest/PHYS").text_at("term") == "2028-spring"
+  for (when, planned) in [("2029-spring", "2029-spring"), ("fall", "2028-fall")] {
+    _ = cy.set_limit(when, 2)
+    expect shortest(cy.get("plan")) == "{planned} LAB PHYS"
+    expect cy.get("earliest/PHYS").text_at("term") == "2028-spring"
+  }
+}
+
+const dig_out_of_reach: Str = `{"course":"DIG","status":"out_of_reach","term":null}`
+
+fn expect_one_summer(di: Person) {
+  _ = di.set_limit("summer", 0)
+  expect di.get("earliest/DIG").status() == 200 and di.get("earliest/DIG").body == dig_out_of_reach
+  expect is_over_limit(di.get("plan"))
+  _ = di.set_limit("2028-summer", 1)
+  expect shortest(di.get("plan")) == "2028-summer DIG"
+  expect di.get("earliest/REEF").text_at("term") == "2028-summer"
+  expect is_over_limit(di.get("plan?target=DIG&target=REEF"))
+  expect is_over_limit(di.get("if-failed/DIG"))
+  expect di.get("if-failed/DIG").text_at("error").starts_with("after that failure")
+}
+
+fn expect_limits_refused(ed: Person, other: Person, department: TestClient) {
+  for limit in [21, -1] { expect ed.set_limit("summer", limit).status() == 400 }
+  expect ed.set_limit("autumn", 1).status() == 404 and ed.delete_limit("autumn").status() == 404
+  for term in ["2027-fall", "2038-winter"] {
+    refusal = ed.set_limit(term, 1)
+    expect refusal.status() == 409 and refusal.text_at("code") == "not_upcoming"
+  }
+
+  expect ed.set_limit("2037-fall", 3).status() == 204
+  for (client, status) in [(other.client, 404), (department, 403), (anonymous(), 401)] {
+    expect set_limit(client, ed.id, "2037-fall", 1).status() == status
+    expect client.delete("/students/{ed.id}/limits/2037-fall").status() == status
+  }
+
+  expect ed.limits() == `{"2037-fall":3}`
+}
+
+test "students skip summers, take a term off and carry other loads" {
+  with_server(() => {
+    _ = set_term(registrar(), "2027-fall")
+    (college, ada) = (add_person("college", :department).client, add_person("ada", :adviser).client)
+    _ = put_course(college, "CS1", [:spring, :summer, :fall])
+    _ = put_course(college, "CS2", [:spring, :summer, :fall], [["CS1"]])
+    _ = put_course(college, "ALGO", [:fall], [["CS2"]])
+    for code in ["DIG", "REEF"] { _ = put_course(college, code, [:summer]) }
+    for code in ["PHYS", "LAB"] { _ = put_course(college, code, [:spring, :fall]) }
+    _ = put_group(college, "PHYS", ["PHYS", "LAB"])
+    (ann, bo, cy) = (
+      add_student("ann", 4, ["ALGO"]),
+      add_student("bo", 4, ["ALGO"]),
+      add_student("cy", 1, ["PHYS"]),
+    )
+    (di, ed, flo) =
+      (add_student("di", 4, ["DIG"]), add_student("ed", 4, ["DIG"]), add_student("flo", 4, ["DIG"]))
+    _ = grade(registrar(), ann.id, "CS1", "IP", "2027-fall")
+
+    expect_summers_off(ann, ada)
+    expect_term_off(bo)
+    expect_heavy_term(cy)
+    expect_one_summer(di)
+
+    _ = flo.set_limit("2028-summer", 0)
+    _ = cancel(college, "DIG", "2028-summer")
+    lost = ShownSlip { from: term_named("2028-summer"), to: none }
+    later = moved("2028-summer", "2029-summer")
+    for path in ["/courses/DIG/cancellations/2028-summer/delays", "/delays"] {
+      expect entries(ada.get(path)) == [
+        di.entry(lost, [SlippedTarget { course: "DIG", earliest: lost }]),
+        ed.entry(later, [SlippedTarget { course: "DIG", earliest: later }]),
+      ]
+      for at in ["finishes", "targets.0.earliest"] {
+        expect ada.get(path).json_at("delayed.0.{at}") == `{"from":"2028-summer","to":null}`
+      }
+    }
+
+    expect_limits_refused(ed, ann, college)
+
+    _ = set_term(registrar(), "2028-summer")
+    expect di.limits() == `{"summer":0}` and di.get("earliest/DIG").body == dig_out_of_reach
+    expect flo.limits() == "\{}" and all_delays(ada).is_empty()
+    retitled = `{"title":"Digging","seasons":["summer"],"prerequisites":[]}`
+    expect college.put("/courses/DIG", retitled).status() == 204
+    expect grade(registrar(), di.id, "REEF", "A", "2028-summer").status() == 204
+  })
+}
+
+test "a limit is replaced and listed, and a term's is hidden once the term has begun" {
+  with_server(() => {
+    (ann, bo) = (add_person("ann", :student), add_person("bo", :student))
+    expect ann.set_limit("2027-fall", 1).text_at("code") == "no_current_term"
+    for limit in [0, 20] { expect ann.set_limit("fall", limit).status() == 204 }
+    expect ann.limits() == `{"fall":20}`
+
+    _ = set_term(registrar(), "2027-spring")
+    for term in ["2028-winter", "2027-fall"] {
+      expect set_limit(registrar(), ann.id, term, 1).status() == 204
+    }
+
+    expect set_limit(registrar(), 999, "fall", 1).status() == 404
+    expect bo.delete_limit("fall").status() == 404
+    expect set_limit(bo.client, ann.id, "2027-spring", 1).status() == 404
+    listed = registrar().get("/students")
+    expect listed.json_at("items.0.limits") == `{"fall":20,"2027-fall":1,"2028-winter":1}`
+    expect listed.json_at("items.1.limits") == "\{}"
+
+    _ = set_term(registrar(), "2028-winter")
+    expect ann.limits() == `{"fall":20}` and ann.delete_limit("2027-fall").status() == 204
+    _ = set_term(registrar(), "2027-spring")
+    expect ann.limits() == `{"fall":20,"2028-winter":1}`
+  })
+}
+
 // ## The whole server
 
 fn is_all_reachable(catalog: Catalog) -> Bool {
@@ -1101,7 +1269,7 @@ test "what failing each course would do agrees with trying everything" {
   })
 }
 
-data ShownSlip is json.Json { from: TermName, to: TermName }
+data ShownSlip is json.Json { from: TermName, to: TermName? }
 data SlippedTarget is json.Json { course: Code, earliest: ShownSlip }
 
 data ShownDelay is json.Json {
@@ -1354,6 +1522,8 @@ test "a write that's undone leaves no row behind, unless it's the registrar's" {
     writes: List<(Text, Text?)> = [
       ("/students/{ann.id}", `{"course_limit":3,"targets":["LAB"]}`),
       ("/students/{ann.id}", `{"course_limit":3,"targets":[]}`),
+      ("/students/{ann.id}/limits/2027-fall", `{"course_limit":0}`),
+      ("/students/{ann.id}/limits/2027-fall", none),
       ("/courses/X", `{"title":"X","seasons":["fall"],"prerequisites":[["LAB"]]}`),
       ("/groups/G", `{"courses":["X","CALCULUS"]}`),
       ("/courses/X/cancellations/2027-fall", ""),
@@ -1393,6 +1563,8 @@ fn set_up_student(name: Str) -> Customer {
   department = add_person("science", :department).client
   for below in ["earliest/THESIS", "if-failed/THESIS"] { _ = student.get(below) }
   adviser = add_person("adviser", :adviser).client
+  for when in ["summer", "winter"] { _ = student.set_limit(when, 0) }
+  _ = student.delete_limit("winter")
 
   // The test copies these, to see that none of them changes a grade.
   _ = set_term(registrar(), "2027-spring")
@@ -1410,7 +1582,10 @@ fn set_up_student(name: Str) -> Customer {
   Customer {
     people: [student.client],
     staff: [registrar(), department, adviser],
-    never_changes: [([department, adviser], "select * from grade")],
+    never_changes: [
+      ([department, adviser], "select * from grade"),
+      ([department], "select * from student_limit"),
+    ],
     staff_only: [
       "/accounts/*",
       "PUT /calendar",

@@ -14,9 +14,6 @@ pub fn add_routes(edit router: http.Router<Text>) {
   router.change("DELETE /courses/:code/cancellations/:term", restore, key: :ignored)
 }
 
-// This bounds how many cancellations a course has ahead of it.
-const max_terms_ahead = 40
-
 // Fails unless the term is still to come, and is in one of the course's seasons.
 pub fn must_be_upcoming(edit tx: Tx, code: CourseCode, term: TermName) {
   course = error.found(catalogs.load(edit tx, [code]).get(code))
@@ -24,12 +21,7 @@ pub fn must_be_upcoming(edit tx: Tx, code: CourseCode, term: TermName) {
     fail error.conflict("the course doesn't run in that season", code: "not_offered")
   }
 
-  if not 1 <= term.term - calendar.current_term(edit tx) <= max_terms_ahead {
-    fail error.conflict(
-      "the term has to be one of the next {max_terms_ahead}",
-      code: "not_upcoming",
-    )
-  }
+  calendar.must_be_upcoming(edit tx, term.term)
 }
 
 fn cancel(department: Department, edit tx: Tx, code: CourseCode, term: TermName) {

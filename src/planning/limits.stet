@@ -1,11 +1,29 @@
 // How many courses a student may take in each term.
-import ./terms { Season, Term }
+import ./terms { Season, Term, TermName }
 
 // The highest course limit that a student can have.
 pub const max_load = 20
 
 // What a limit is for: a season of every year, or one term.
 pub type When = season(Season) | term(Term)
+
+pub When is Shown {
+  fn text(self) -> Text {
+    match self {
+      :season(season) => season.name
+      :term(term) => "{terms.name(term)}"
+    }
+  }
+}
+
+pub When is FromText {
+  misfit = "must be a season or a term, as in summer or 2028-summer"
+
+  fn read(text: Str) -> When? {
+    if Season.from_name(text) is some(season) { return :season(season) }
+    :term((try TermName.read(text)).term)
+  }
+}
 
 pub data Limits { usual: Int, overrides: Map<When, Int> = Map() }
 
