@@ -1024,6 +1024,26 @@ test "a limit is replaced and listed, and a term's is hidden once the term has b
   })
 }
 
+test "a student and an adviser can change the student's limits at once" {
+  with_server(() => {
+    _ = open_school()
+    (ann, ada) = (add_person("ann", :student), add_person("ada", :adviser).client)
+    statuses = simulate(only: [], () => tasks.map_index(4, i => {
+      reply = match i {
+        0 => ann.set_limit("summer", 0)
+        1 => set_limit(ada, ann.id, "summer", 1)
+        2 => set_limit(ada, ann.id, "2028-summer", 2)
+        else => set_goals(ann.client, ann.id, 3, ["LAB"])
+      }
+
+      reply.status()
+    }))
+
+    expect statuses == [204, 204, 204, 204]
+    expect ann.limits() is `{"summer":0,"2028-summer":2}` | `{"summer":1,"2028-summer":2}`
+  })
+}
+
 // ## The whole server
 
 fn is_all_reachable(catalog: Catalog) -> Bool {
@@ -1125,6 +1145,19 @@ fn enroll_at_random(edit rng: Rng, name: Str, codes: [Code], current_term: Term)
   Enrolled { person, targets, passed, standing }
 }
 
+// Each limit replaces another, and one more is set and deleted.
+fn Enrolled.limit_at_random(edit self, edit rng: Rng) {
+  @standing.limits.overrides = model.random_overrides(edit rng, @standing.next_term)
+  for when, limit in @standing.limits.overrides {
+    for sent in [rng.below(4), limit] { expect @person.set_limit("{when}", sent).status() == 204 }
+  }
+
+  spare = Season.all.first_where(season => not @standing.limits.overrides.has(:season(season)))
+    else return
+  _ = @person.set_limit(spare.name, 0)
+  expect @person.delete_limit(spare.name).status() == 204
+}
+
 fn Enrolled.best_finish(self, catalog: Catalog) -> Term? {
   model.soonest_finish(catalog, @standing, @targets)
 }
@@ -1143,6 +1176,8 @@ fn expect_earliest_terms(catalog: Catalog, student: Enrolled) {
         "passed"
       } else if student.standing.passed.has(code) {
         "in_progress"
+      } else if student.earliest(catalog, code) is none {
+        "out_of_reach"
       } else {
         "to_take"
       }
@@ -1174,7 +1209,8 @@ fn expect_plan(catalog: Catalog, student: Enrolled, reply: Reply, at: Str) -> Sc
   schedule
 }
 
-// Enters a random catalog, and enrolls a student with plain passes and two with any grades.
+// Enters a random catalog, and enrolls a student with plain passes and three with any grades. The
+// last of them has limits by season and by term.
 fn with_random_school(seed: Int, scene: fn(Catalog, [Enrolled])) {
   model.Case { catalog: wanted, standing, targets } = model.random_case(seed)
   with_server(() => {
@@ -1188,10 +1224,11 @@ fn with_random_school(seed: Int, scene: fn(Catalog, [Enrolled])) {
     var enrolled: List<Enrolled> = [
       Enrolled { person: ann, targets: targets.sorted(), passed: standing.passed, standing },
     ]
-    for name in ["bo", "cy"] {
+    for name in ["bo", "cy", "di"] {
       enrolled.push(enroll_at_random(edit rng, name, catalog.keys(), current_term))
     }
 
+    enrolled[3].limit_at_random(edit rng)
     scene(catalog, enrolled)
   })
 }
@@ -1204,7 +1241,7 @@ test "the server agrees with a planner that tries everything" {
       expect_earliest_terms(catalog, student)
       reply = student.person.get("plan")
       if student.best_finish(catalog) is none {
-        expect reply.status() == 409 and reply.text_at("code") == "over_limit"
+        expect is_over_limit(reply)
       } else {
         _ = expect_plan(catalog, student, reply, "")
       }
@@ -1232,7 +1269,7 @@ fn expect_failure(
 
   reply = student.person.get("if-failed/{code}")
   finish = retaking.best_finish(catalog) else {
-    expect reply.status() == 409 and reply.text_at("code") == "over_limit"
+    expect is_over_limit(reply)
     return
   }
 
@@ -1283,7 +1320,7 @@ fn slip(from: Term?, to: Term?) -> ShownSlip? {
   if from == to {
     none
   } else {
-    ShownSlip { from: terms.name(try from), to: terms.name(try to) }
+    ShownSlip { from: terms.name(try from), to: to.map(term => terms.name(term)) }
   }
 }
 
@@ -1615,9 +1652,10 @@ test "each route keeps students apart" {
 }
 
 // A plan has no names in it, so the test above couldn't tell whose it is. This one runs the server
-// with and without a pass, and fails if anyone else gets a different reply from any route. It tries
-// each word of the scene in each input, so a larger school would make it much slower.
-test "only a student and the staff can tell that the student has a grade" {
+// with and without a pass and a limit, and fails if anyone else gets a different reply from any
+// route. It tries each word of the scene in each input, so a larger school would make it much
+// slower.
+test "only a student and the staff can tell that the student has a grade or a limit" {
   set_time_limit(5m)
   two_worlds.run(with_server, worlds => {
     _ = set_term(registrar(), "2027-spring")
@@ -1625,12 +1663,16 @@ test "only a student and the staff can tell that the student has a grade" {
     _ = put_course(math, "A", [:fall])
     _ = cancel(math, "A", "2027-fall")
     (ann, bo) = (add_student("ann", 1, ["A"]), add_person("bo", :student))
-    _ = worlds.secretly(
-      owner: ann.client,
-      outsiders: [bo.client, math],
-      () => grade(registrar(), ann.id, "A", "B+"),
-    )
-    for outsider in [bo.client, math] { _ = outsider.delete("/courses/A") }
+    _ = worlds.secretly(owner: ann.client, outsiders: [bo.client, math], () => {
+      _ = ann.set_limit("2027-fall", 0)
+      grade(registrar(), ann.id, "A", "B+")
+    })
+
+    for outsider in [bo.client, math] {
+      _ = outsider.delete("/courses/A")
+      _ = outsider.delete("/students/{ann.id}/limits/2027-fall")
+    }
+
     worlds.also_get([
       "/students/{ann.id}/earliest/A",
       "/students/{ann.id}/plan?target=A",
