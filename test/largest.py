@@ -7,6 +7,7 @@ import json, os, shutil, subprocess, sys, time, urllib.error, urllib.request
 
 ADMIN = "the admin's token for this script"
 NOW = 2027 * 4 + 1  # The spring of 2027.
+SEASONS = ["winter", "spring", "summer", "fall"]
 LONG = "A-VERY-LONG-CODE"  # With four digits, it's as long as a code can be.
 
 if not shutil.which("psql"):
@@ -57,7 +58,7 @@ def staying_ready(work):
 def reset(prerequisites, seasons="{spring,fall}", prefix="C"):
     """Makes 10,000 courses, where `prerequisites` selects (course, choice, option) numbers."""
     sql(f"""
-        truncate course cascade;
+        truncate course, student_limit cascade;
         insert into course select '{prefix}' || n, 'science', repeat('t', 200), '{seasons}'
           from generate_series(0, 9999) n;
         insert into prerequisite select distinct '{prefix}' || n, choice, '{prefix}' || option
@@ -71,6 +72,33 @@ def course(prerequisites, seasons=("spring", "fall")):
 def set_goals(limit, numbers, prefix="C"):
     goals = {"course_limit": limit, "targets": [f"{prefix}{n}" for n in numbers]}
     call(ADMIN, "PUT", "/students/100", goals, 204)
+
+
+def set_limits(by_season, by_term, students="id = 100"):
+    """Gives students a limit for each season and each of the next 40 terms. Those two are SQL, and
+    may use the student's `id`, the `season` and, for a term, how far `ahead` it is."""
+    names = f"(array{SEASONS})"
+    sql(f"""
+        delete from student_limit where student_id in (select id from student where {students});
+        insert into student_limit select id, season, null, {by_season}
+          from student, unnest({names}) season where {students};
+        insert into student_limit select id, term / 4 || '-' || season, term, {by_term}
+          from student, generate_series(1, 40) ahead, lateral (select {NOW} + ahead) t (term),
+            lateral (select {names}[term % 4 + 1]) s (season) where {students}""")
+
+
+def planned_within_limits(id=100):
+    student, plan = call(ADMIN, "GET", f"/students/{id}"), call(ADMIN, "GET", f"/students/{id}/plan")
+    for term in plan["terms"]:
+        limits, name = student["limits"], term["term"]
+        assert len(term["courses"]) <= limits.get(name, limits[name.split("-")[1]])
+    return [code for term in plan["terms"] for code in term["courses"]]
+
+
+def refusal_is_certain(below="plan"):
+    refusal = call(ADMIN, "GET", f"/students/100/{below}", status=409)
+    assert refusal["code"] == "over_limit"
+    return refusal["is_certain"]
 
 
 def planned(limit):
@@ -104,7 +132,7 @@ def slip(old, new):
     """Returns None unless the new term is later."""
     def place(term):
         year, season = term.split("-")
-        return int(year), ["winter", "spring", "summer", "fall"].index(season)
+        return int(year), SEASONS.index(season)
     return {"from": old, "to": new} if place(old) < place(new) else None
 
 
@@ -160,6 +188,29 @@ def cuts(_):
     assert [each["id"] for each in listed] == [id for id in range(100, 20_100) if id % 100 in (7, 8)]
     assert {each["is_certain"] for each in listed if each["id"] in before} == {True, False}
     expect_as_planned(listed, before)
+
+
+def limited(_):
+    open_university()
+    print("Each of them has 44 limits, and is only here in the fall for the next ten years")
+    set_limits("case season when 'fall' then 0 else 3 end", "1 + (id / 100 + ahead) % 5", "true")
+    assert [len(each["limits"]) for each in call(ADMIN, "GET", "/students")["items"]] == [44] * 200
+    last = planned_within_limits()[-1]
+    call(ADMIN, "GET", f"/students/100/if-failed/{last}")
+
+    # C0 is everyone's first target in its department, and half of them have that term off.
+    sql(f"""update student_limit set course_limit = 0 where term = {NOW} + 2 and student_id % 200 = 0;
+        insert into cancellation values ('C0', {NOW} + 2)""")
+    assert delayed("C0", "2027-fall") == delayed_by_all() == list(range(100, 20_100, 200))
+
+    print("10,000 courses that only run in the fall, and have to fit in ten of them")
+    reset("""select 9800 + n / 49, n % 49, n from generate_series(0, 9799) n
+        union all select 9900 + n, 49, 9800 + n from generate_series(0, 99) n""", "{fall}")
+    set_goals(1, range(9900, 10_000))
+    set_limits("0", "20")
+    assert refusal_is_certain()
+    set_goals(1, [9900])
+    assert len(planned_within_limits()) == 100
 
 
 def austerity(_):
@@ -252,6 +303,44 @@ def fullest(science):
     assert len(call(science, "PUT", f"/courses/{LONG}0", course([[last]]), 409)["courses"]) == 10_000
     assert len(call(ADMIN, "GET", "/students")["items"][0]["targets"]) == 100
     assert len(call(ADMIN, "GET", "/students/100/grades")["grades"]) == 500
+
+
+def fullest_limited(science):
+    heavy(science)
+    print("That catalog, and a page of students with 100 targets, 500 grades and 44 limits each")
+    sql(f"""
+        delete from grade;
+        insert into target select id, '{LONG}' || n from student, generate_series(9900, 9999) n
+          where id between 101 and 1100;
+        insert into grade select id, '{LONG}' || n, {NOW}, 'IP' from student, generate_series(1000, 1499) n
+          where id <= 1100""")
+    first, last = f"{LONG}1500", f"{LONG}9999"
+
+    def ask_for_delays():
+        assert call(ADMIN, "GET", f"/courses/{first}/cancellations/2027-fall/delays")["next"] >= 100
+        return call(ADMIN, "GET", "/delays")["delayed"][0]
+
+    set_limits("case season when 'summer' then 0 else 20 end", "ahead % 3 * 10", "id <= 1100")
+    assert call(ADMIN, "GET", f"/students/100/earliest/{last}")["status"] == "to_take"
+    assert len(planned_within_limits()) == 8_500
+    assert call(ADMIN, "GET", f"/students/100/if-failed/{first}")["is_delayed"]
+    assert ask_for_delays()["id"] == 100
+
+    print("With every season off, the first groups only have the terms that have their own limits")
+    sql(f"delete from cancellation where term > {NOW} + 2")
+    set_limits("0", "20", "id <= 1100")
+    assert call(ADMIN, "GET", f"/students/100/earliest/{last}")["status"] == "out_of_reach"
+    assert refusal_is_certain()
+    assert call(ADMIN, "GET", "/delays")["delayed"] == []
+
+    print("Two groups both need the one summer that's open, with the whole catalog still to plan")
+    sql(f"""
+        update course set seasons = '{{summer}}' where substr(code, 17)::int between 1500 and 1539;
+        delete from prerequisite where substr(course_code, 17)::int between 1500 and 1539""")
+    set_limits("case season when 'summer' then 0 else 20 end",
+               "case when season <> 'summer' or ahead = 5 then 20 else 0 end", "id <= 1100")
+    assert refusal_is_certain()
+    assert call(ADMIN, "GET", "/delays")["next"] >= 100
 
 
 server = subprocess.Popen([os.environ["PROGRAM"]], env={**os.environ, "ADMIN_TOKEN": ADMIN})
