@@ -223,8 +223,10 @@ pub fn targets(files: StudentFiles) -> Writable<Targets, Everyone> {
   Targets.rows().restrict_to("student_id = {id}")
 }
 
-pub fn limits(files: StudentFiles) -> Writable<StudentLimits, Everyone> {
-  id = files.only else return StudentLimits.rows()
+pub fn limits(files: StudentFiles) -> Writable<StudentLimits, Everyone> { limits_of(files.only) }
+
+fn limits_of(only: Int?) -> Writable<StudentLimits, Everyone> {
+  id = only else return StudentLimits.rows()
   StudentLimits.rows().restrict_to("student_id = {id}")
 }
 

@@ -46,8 +46,15 @@ claim before access.grades_of(ids) inside http.run_route {
 // Only a registrar's request can change a grade.
 claim before access.grades_to_record inside http.run_route { access.caller_is_registrar() }
 
+// Whichever route reads or changes limits, it only reaches the caller's own, unless they're staff.
+claim before access.limits_of(only) inside http.run_route {
+  access.caller_is_staff()
+    or access.caller_is_registrar()
+    or (only is some(id) and access.caller_is_student(id))
+}
+
 // The rules above name functions, so they'd miss a new way to a table. Before you list one here,
-// give it such a rule if it can read or write grades, or put a course out of reach.
+// give it such a rule if it can read or write grades or limits, or put a course out of reach.
 claim never uses tables.Shared.rows except [
   access.accounts,
   access.calendar,
@@ -61,7 +68,7 @@ claim never uses tables.Shared.rows except [
   access.grades_to_record,
   access.group_members,
   access.group_members_to_edit,
-  access.limits,
+  access.limits_of,
   access.new_students,
   access.own_cancellations,
   access.own_courses,

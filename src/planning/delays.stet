@@ -95,11 +95,19 @@ pub fn between(before: Catalog, after: Catalog, standing: Standing, targets: [Co
   // A student whose limits allow no plan has only their earliest terms to lose.
   old_plan = plans.draft(before, standing, targets)
   new_plan = plans.draft(after, standing, targets)
-  finish = slip(old_plan.plan()?.finish(), new_plan.plan()?.finish())
+  finish = finish_slip(old_plan, new_plan)
   if finish is none and later.is_empty() { return none }
 
   is_certain = old_plan.is_certain() and new_plan.is_certain()
   Delay { finish, targets: later, is_certain }
+}
+
+fn finish_slip(old_plan: Draft, new_plan: Draft) -> Slip? {
+  claim every moved: Slip { (result == moved) == ends_later(old_plan, new_plan, moved) }
+
+  from = try old_plan.plan()?.finish()
+  plan = new_plan.plan() else return Slip { from, to: none }
+  slip(from, try plan.finish())
 }
 
 fn slip(from: Term?, to: Term?) -> Slip? {

@@ -47,12 +47,17 @@ pub fn Limits.in_term(self, term: Term) -> Int {
 // For the terms that have no limit of their own.
 pub fn Limits.in_season(self, season: Season) -> Int { @overrides.get(:season(season)) else @usual }
 
-// The first term from `start` on after which every year's limits are the same.
+// Returns `start`, or the term after the last that has its own limit if that's later. From then on,
+// every year is alike.
 pub fn Limits.regular_from(self, start: Term) -> Term {
   claim result >= start and every term: Term { term < result or not @overrides.has(:term(term)) }
 
   var first = start
   for when, _ in @overrides {
+    invariant first >= start and every term: Term {
+      term < first or not @overrides.has(:term(term)) or _rest.has(:term(term))
+    }
+
     if when is :term(term) { first = max(first, term + 1) }
   }
 
