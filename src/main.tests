@@ -1024,6 +1024,29 @@ test "a limit is replaced and listed, and a term's is hidden once the term has b
   })
 }
 
+test "a refusal isn't certain if the search gave up" {
+  set_time_limit(120s)
+  with_server(() => {
+    _ = set_term(registrar(), "2027-spring")
+    college = add_person("college", :department).client
+    for pair in 0..21 {
+      for code in ["A{pair}", "B{pair}"] { _ = put_course(college, code, [:fall]) }
+      _ = put_group(college, "G{pair}", ["A{pair}", "B{pair}"])
+    }
+
+    // Ten falls have seats for all 21 pairs, but each only has room for two.
+    ann = add_student("ann", 5, List.filled_by(21, pair => "A{pair}"))
+    _ = ann.set_limit("fall", 0)
+    for year in 2027..2037 { _ = ann.set_limit("{year}-fall", 5) }
+    refusal = ann.get("plan")
+    expect refusal.status() == 409 and refusal.text_at("code") == "over_limit"
+    expect refusal.json_at("is_certain") == "false"
+
+    _ = ann.delete_limit("fall")
+    expect ann.get("plan").text_at("finishes") == "2037-fall"
+  })
+}
+
 test "a student and an adviser can change the student's limits at once" {
   with_server(() => {
     _ = open_school()
