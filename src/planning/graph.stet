@@ -8,9 +8,9 @@ import ./terms { Season, Term, is_before }
 pub data Unit {
   codes: List<Code>,
   seasons: List<Season>,  // Those in which all of its courses run.
-  canceled: Set<Term>,
   // In order, the terms outside `seasons` that their own limit lets it into.
   openings: List<Term> = [],
+  canceled: Set<Term>,
   needs: List<Size> = [],  // Its own choices, as positions in `Graph.needs`.
   meets: List<Size> = [],  // The choices that it's an option for.
 }
@@ -29,7 +29,7 @@ pub const someday: Term = 1 << 40
 
 pub fn Unit.runs_in(self, term: Term) -> Bool {
   if @seasons.has(terms.season_of(term)) { return not @canceled.has(term) }
-  @openings.last() is some(last) and term <= last and @openings.has(term)
+  not @openings.is_empty() and @openings.has(term)
 }
 
 // Stops it from running in any term whose limit is under `room`.
