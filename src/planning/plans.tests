@@ -4,7 +4,7 @@ import ./model
 import ./samples {
   fall_1, fall_2, fall_groups, ten_falls, having_passed, limited_to, sciences, spring_1, spring_2,
 }
-import ./terms { Term }
+import ./terms { Season, Term }
 
 fn planned(catalog: Catalog, targets: [Code], limit: Int) -> Schedule? {
   draft(catalog, having_passed([], limit), targets).plan()?.schedule
@@ -50,6 +50,18 @@ test "a search that gives up doesn't rule a plan out, and seasons alone never ma
   expect draft(catalog, limited_to([(:season(:fall), 5)]), catalog.keys()).plan()?.finish()
     == fall_1 + 40
   expect draft(catalog, limited_to([(:season(:fall), 1)]), catalog.keys()) is :ruled_out
+}
+
+test "a student with no limits for single terms always gets a plan or a certain refusal" {
+  set_time_limit(120s)
+  for seed in 0..100 {
+    var case = model.random_degree(seed), rng = random.new(seed)
+    for season in [Season.spring, :fall] {
+      case.standing.limits.overrides[:season(season)] = rng.below(4)
+    }
+
+    expect draft(case.catalog, case.standing, case.targets) is not :undecided
+  }
 }
 
 test "a slower alternative is taken if it's less work" {
