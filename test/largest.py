@@ -309,7 +309,6 @@ def fullest_limited(science):
     heavy(science)
     print("That catalog, and a page of students with 100 targets, 500 grades and 44 limits each")
     sql(f"""
-        delete from grade;
         insert into target select id, '{LONG}' || n from student, generate_series(9900, 9999) n
           where id between 101 and 1100;
         insert into grade select id, '{LONG}' || n, {NOW}, 'IP' from student, generate_series(1000, 1499) n
