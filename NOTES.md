@@ -26,9 +26,9 @@ None.
   them all, so it may finish later.
 - A limit is never refused for what it does to a plan. A curriculum edit is judged for a new student
   with no terms off, and a grade can be recorded in a term off.
-- A term's own limit can be set for the next 40 terms. Once the term has begun, its limit isn't shown,
-  but it can still be deleted, and it counts again if the current term is moved back. A season's limit
-  can be set before there's a current term.
+- A term's own limit can be set for the next 40 terms. Once the term has begun, its limit isn't
+  shown, but it can still be deleted, and it counts again if the current term is moved back. A
+  season's limit can be set before there's a current term.
 - "Taken together" is mutual: nobody is planned into one course of a group without the others. A
   member that the student has passed isn't taken again.
 - D- or better, or P, meets a prerequisite, and a department can't ask for more. A pass stands,
