@@ -1,7 +1,10 @@
 # Notes
 
 ## Open questions about the spec
-None.
+- Should a department be able to retire a course that another still depends on? The ticket on
+  retiring doesn't say, and SPEC.md refuses an edit that makes a course impossible to reach. So for
+  now that's refused (rule 6), even if the other course is another department's, or is only in its
+  group. The other course has to be given an alternative or retired first, or the group undone.
 
 ## Rules that must always hold
 1. I'm never planned into a course in a term when it doesn't run.
@@ -11,13 +14,18 @@ None.
    off.
 5. My earliest term is true, given my terms off: there's a way to get there, and none that's sooner.
    I'm told that a course is out of reach only if there's no way at all.
-6. No curriculum edit leaves a course that a new student could never reach.
+6. No curriculum edit leaves a course that a new student could never reach. Retiring a course and
+   bringing one back are such edits. A retired course has left the curriculum, so it needn't be
+   within reach, and it's no way to another.
 7. Only the registrar changes my grades, and only I, advisers and the registrar see them.
 8. Across its pages, `GET /delays` lists every student whom the cancellations delay, singly or
    together, exactly once, and nobody else.
 9. The `to` terms that it gives for me are the ones that my own plan and earliest terms show.
 10. Only advisers and registrars can read it.
 11. Only I, advisers and registrars can see or change my limits.
+12. I'm never planned into a retired course.
+13. A course that I've passed still counts after it's retired.
+14. Only a course's own department can retire it or bring it back.
 
 ## Other rules that a user would notice
 - A student's limit in a term is that term's own, else its season's, else their `course_limit`,
@@ -58,9 +66,20 @@ None.
 - A plan that isn't known to be the shortest is drafted afresh each time, so a failure or a
   cancellation can make it end sooner.
 - Prerequisites may form a cycle, as long as an alternative leads into it.
-- A course with no seasons is unreachable, so a course can't be retired that way. It can only be
-  deleted while no other course, group, grade or target names it. Its department may learn from the
-  refusal that it has grades, but not whose they are, how many or which.
+- A course with no seasons is unreachable, so that's refused unless it's retired.
+- A course, retired or not, can only be deleted while no other course, group, grade or target names
+  it. Its department may learn from the refusal that it has grades, but not whose they are, how many
+  or which.
+- A course can be retired or brought back before there's a current term.
+- Retiring a course doesn't take it out of its group, so that's refused while the group has a course
+  that isn't retired. To retire a lecture and its lab, delete their group first.
+- A retired course can be saved with any seasons and prerequisites, and they're judged when it's
+  brought back. Its cancellations can still be restored, and the rest count again once it's back.
+- A retired course can be named as a prerequisite, beside an alternative that's within reach.
+- The refusal `retired` comes before `over_limit` and `not_planned`. If a plan is refused that way
+  already, `/if-failed` names the same courses, without the one that's supposed failed.
+- A student who has a retired target still to take has no plan to lose, so a cancellation only delays
+  them by their other targets' earliest terms.
 - A course belongs to the department that first entered its code. Only a registrar can edit a group
   that spans departments, and a course is in one group at most.
 - An `idempotency-key` header only counts when adding an account, setting the calendar or changing a
@@ -73,6 +92,6 @@ None.
 - A `course_limit` is 1 to 20, and starts at 4. A season's or a term's is 0 to 20. A student may set
   their own.
 - A group has 2 to 20 courses.
-- The catalog holds 10,000 courses, each naming up to 50 prerequisites. A student has up to 100
-  targets and 500 grades.
+- The catalog holds 10,000 courses, retired or not, each naming up to 50 prerequisites. A student has
+  up to 100 targets and 500 grades.
 - A course's code or a group's name is 1 to 20 capital letters, digits or hyphens.
