@@ -43,13 +43,13 @@ pub fn checked_edit(edit tx: Tx, write: fn(edit Tx) fails error.Error) {
 }
 
 fn keep_reachable(edit tx: Tx) {
-  // Someone who has passed nothing could take every course that was read.
+  // Someone who has passed nothing could take every course that was read, unless it's retired.
   claim if succeeds {
     any catalogs.all_codes returned codes {
       any catalogs.load(_, asked) returned catalog {
         asked == codes and any earliest.schedule returned found {
           rules.is_possible(catalog, new_student(), found)
-            and every code in codes { found.has(code) }
+            and every code in codes { found.has(code) or rules.is_retired(catalog, code) }
         }
       }
     }

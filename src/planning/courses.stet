@@ -13,6 +13,7 @@ pub data Course {
   canceled: Set<Term> = Set(),
   prerequisites: List<Choice> = [],
   together: List<Code> = [],  // The other courses of its group, each of which lists this one.
+  is_retired: Bool = false,
 }
 
 // It has every course that one of its courses names.
@@ -22,8 +23,12 @@ pub fn find(catalog: Catalog, code: Str) -> read Course {
   catalog.get(code) else panic("a catalog has every course that it's asked about")
 }
 
+// Whether it comes round in this season every year. A retired course only keeps its seasons as a
+// record.
+pub fn Course.recurs_in(self, season: Season) -> Bool { not @is_retired and @seasons.has(season) }
+
 pub fn Course.runs_in(self, term: Term) -> Bool {
-  @seasons.has(terms.season_of(term)) and not @canceled.has(term)
+  @recurs_in(terms.season_of(term)) and not @canceled.has(term)
 }
 
 // What a student will have passed when the first term that can still be planned begins, and how

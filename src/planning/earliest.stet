@@ -28,10 +28,12 @@ pub spec fn is_out_of_reach(catalog: Catalog, standing: Standing, code: Code) ->
 }
 
 // Returns the earliest term for each target that hasn't been passed, and for each course that could
-// lead to one. Fails if any of those can never be taken.
+// lead to one. Fails if any of those can never be taken, unless it's retired.
 pub fn schedule(catalog: Catalog, standing: Standing, targets: [Code]) -> Schedule {
   claim if succeeds {
-    rules.is_possible(catalog, standing, result) and rules.reaches(standing, result, targets)
+    rules.is_possible(catalog, standing, result) and every code in targets {
+      standing.passed.has(code) or result.has(code) or rules.is_retired(catalog, code)
+    }
   }
 
   claim if succeeds {
@@ -39,12 +41,13 @@ pub fn schedule(catalog: Catalog, standing: Standing, targets: [Code]) -> Schedu
   }
 
   found = propose(catalog, standing, targets)
-  if not found.stranded.is_empty() { fail Unreachable { codes: found.stranded.keys().sorted() } }
+  lost = found.stranded.keys().filter(code => not courses.find(catalog, code).is_retired)
+  if not lost.is_empty() { fail Unreachable { codes: lost.sorted() } }
   checked(catalog, standing, targets, found)
 }
 
-// The same, but it leaves out what can never be taken. Edits keep every course within a new
-// student's reach, so only terms off can put one out of it.
+// The same, but it leaves out whatever can never be taken. Edits keep every course that isn't
+// retired within a new student's reach, so only terms off can put one of those out of it.
 pub fn within_reach(catalog: Catalog, standing: Standing, targets: [Code]) -> Schedule {
   claim every code in targets {
     if result.get(code) is some(term) {

@@ -1,6 +1,8 @@
 import ./courses { Course }
 import ./model
-import ./samples { fall_1, fall_2, having_passed, limited_to, sciences, spring_1, spring_2 }
+import ./samples {
+  fall_1, fall_2, having_passed, limited_to, sciences, sciences_without, spring_1, spring_2,
+}
 import ./terms { Term }
 
 fn earliest(catalog: Catalog, passed: [Code], target: Code) -> Term? {
@@ -99,4 +101,37 @@ test "with terms off too, the earliest terms and what's out of reach agree with 
   }
 
   expect lost > 300
+}
+
+test "a retired course needn't be within reach, but what depends on it has to be" {
+  expect earliest(sciences_without(["STATS"]), [], "THESIS") == spring_2
+  expect earliest(sciences_without(["STATS"]), [], "STATS") is none
+  expect earliest(sciences_without(["STATS", "CALCULUS"]), [], "THESIS") fails e
+    and e.codes == ["THESIS"]
+  expect earliest(sciences_without(["LAB"]), [], "CHEM") fails e and e.codes == ["CHEM"]
+  expect earliest(sciences_without(["LAB"]), ["LAB"], "CHEM") == fall_1
+}
+
+test "with retired courses too, the earliest terms and what's lost agree with trying everything" {
+  set_time_limit(120s)
+  is_limited = each(false, true)
+  var refused = 0
+  for seed in 0..600 {
+    model.Case { catalog, standing, .. } = model.retired_case(seed, is_limited)
+    open = catalog.keys().filter(code => not standing.passed.has(code))
+    found = within_reach(catalog, standing, open)
+    for code in open {
+      expect found.get(code) == model.earliest(catalog, standing, [code])
+    }
+
+    lost = open.filter(code => not found.has(code) and not catalog[code].is_retired)
+    if lost.is_empty() {
+      expect schedule(catalog, standing, open) == found
+    } else {
+      expect schedule(catalog, standing, open) fails e and e.codes == lost
+      refused += 1
+    }
+  }
+
+  expect 100 < refused < 500
 }

@@ -72,11 +72,12 @@ fn Builder.unit_for(edit self, catalog: Catalog, standing: Standing, code: Str) 
 
   course = courses.find(catalog, code)
   var unit = Unit { codes: [code], seasons: course.seasons, canceled: course.canceled }
+  unit.seasons.retain(season => course.recurs_in(season))
   for other in course.together {
     if standing.passed.has(other) { continue }
     partner = courses.find(catalog, other)
     unit.codes.push(other)
-    unit.seasons.retain(season => partner.seasons.has(season))
+    unit.seasons.retain(season => partner.recurs_in(season))
     unit.canceled.add_all(partner.canceled)
   }
 

@@ -81,6 +81,16 @@ pub fn drawn_case(seed: Int, is_limited: Bool) -> Case {
   if is_limited { limited_case(seed) } else { random_case(seed) }
 }
 
+// The same, with one or two courses retired, whether or not others depend on them.
+pub fn retired_case(seed: Int, is_limited: Bool) -> Case {
+  var case = drawn_case(seed, is_limited), rng = random.new(3_000_000 + seed)
+  for code in some_of(edit rng, case.catalog.keys(), 1 + rng.below(2)) {
+    case.catalog[code].is_retired = true
+  }
+
+  case
+}
+
 fn limit_of(limits: Limits, term: Term) -> Int {
   var limit = limits.usual
   for when in [When.season(Season.all[term % 4]), :term(term)] {
@@ -104,6 +114,7 @@ fn bits(catalog: Catalog, codes: [Code]) -> Int {
 fn loads(catalog: Catalog, done: Int, term: Term, limit: Int) -> List<Int> {
   var sets: List<(Int, Int, Int)> = [(0, 0, 0)]  // Its courses, their count, and their partners.
   for at, course in catalog.values() {
+    if course.is_retired { continue }
     runs = course.seasons.has(Season.all[term % 4]) and not course.canceled.has(term)
     is_ready = course.prerequisites.all(choice => (bits(catalog, choice) & done) != 0)
     if not runs or not is_ready or (done & (1 << at)) != 0 { continue }

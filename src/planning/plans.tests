@@ -2,7 +2,8 @@ import random
 import ./courses { Course }
 import ./model
 import ./samples {
-  fall_1, fall_2, fall_groups, ten_falls, having_passed, limited_to, sciences, spring_1, spring_2,
+  fall_1, fall_2, fall_groups, ten_falls, having_passed, limited_to, sciences, sciences_without,
+  spring_1, spring_2,
 }
 import ./terms { Season, Term }
 
@@ -97,6 +98,37 @@ test "a plan is as short as trying everything can make it, and has nothing to sp
   }
 
   expect count > 1_000
+}
+
+test "a plan goes round a retired course, even in a term that has its own limit" {
+  standing = limited_to([(:season(:spring), 0), (:term(spring_1), 4)])
+  expect draft(sciences_without(["STATS"]), standing, ["THESIS"]).plan()?.schedule == taking([
+    ("ALGEBRA", fall_1),
+    ("CHEM", spring_1),
+    ("LAB", spring_1),
+    ("CALCULUS", fall_2),
+    ("THESIS", fall_2 + 4),
+  ])
+  expect draft(sciences_without(["STATS"]), standing, ["STATS"]) is :ruled_out
+}
+
+test "a plan has no retired course, and is as short as trying everything can make it" {
+  set_time_limit(120s)
+  is_limited = each(false, true)
+  var count = 0
+  for seed in 0..4_000 {
+    model.Case { catalog, standing, targets } = model.retired_case(seed, is_limited)
+    taught = targets.filter(code => not catalog[code].is_retired)
+    best = model.soonest_finish(catalog, standing, taught)
+    found = draft(catalog, standing, taught)
+    expect (found is :ruled_out) == (best is none) and found is not :undecided
+    plan = found.plan() else continue
+    if not plan.schedule.is_empty() { count += 1 }
+    expect plan.is_shortest and (plan.finish() else standing.next_term - 1) == best
+    expect plan.schedule.all((code, _) => not catalog[code].is_retired)
+  }
+
+  expect count > 400
 }
 
 // This guards the search's strength. It settles 174 of these, and runs out of steps on the rest.

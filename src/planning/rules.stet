@@ -10,6 +10,11 @@ import ./terms { Term }
 pub spec fn is_offered(course: Course, term: Term) -> Bool {
   (any season in course.seasons { Int(season) == term.floor_mod(4) })
     and not course.canceled.has(term)
+    and not course.is_retired
+}
+
+pub spec fn is_retired(catalog: Catalog, code: Code) -> Bool {
+  catalog.get(code) is some(course) and course.is_retired
 }
 
 pub spec fn is_done_before(standing: Standing, schedule: Schedule, code: Code, term: Term) -> Bool {

@@ -1,5 +1,7 @@
 import ./limits { When }
-import ./samples { fall_1, fall_2, having_passed, limited_to, sciences, spring_1, spring_2 }
+import ./samples {
+  fall_1, fall_2, having_passed, limited_to, sciences, sciences_without, spring_1, spring_2,
+}
 
 fn allows(passed: [Code], taken: List<(Code, Term)>) -> Bool {
   check_possible(sciences(), having_passed(passed), Map.of_pairs(taken))
@@ -18,6 +20,12 @@ test "a canceled offering can't be taken" {
     Map.of_pairs([("ART", Course { seasons: [:fall], canceled: Set.of([fall_1]) })])
   expect not check_possible(catalog, having_passed([]), Map.of_pairs([("ART", fall_1)]))
   expect check_possible(catalog, having_passed([]), Map.of_pairs([("ART", fall_2)]))
+}
+
+test "a retired course can't be taken, but a pass in it counts" {
+  catalog = sciences_without(["ALGEBRA"])
+  expect not check_possible(catalog, having_passed([]), Map.of_pairs([("ALGEBRA", fall_1)]))
+  expect check_possible(catalog, having_passed(["ALGEBRA"]), Map.of_pairs([("CALCULUS", fall_1)]))
 }
 
 test "nothing is taken in a term off" {

@@ -23,6 +23,12 @@ pub fn sciences() -> Catalog {
   ])
 }
 
+pub fn sciences_without(retired: [Code]) -> Catalog {
+  var catalog = sciences()
+  for code in retired { catalog[code].is_retired = true }
+  catalog
+}
+
 pub fn having_passed(codes: [Code], limit: Int = max_load) -> Standing {
   Standing { passed: Set.of(codes), next_term: fall_1, limits: Limits { usual: limit } }
 }

@@ -65,12 +65,14 @@ fn check_stranded(catalog: Catalog, standing: Standing, found: Reach, code: Code
     and check_held_back(catalog, standing, found, code, regular)
 }
 
-// Whether the rest of the group shares this season of the course's, and it's not a season off.
+// Whether all that's left of the group comes round in this season, and it's not a season off.
 fn group_recurs(catalog: Catalog, standing: Standing, course: Course, season: Season) -> Bool {
-  standing.limits.in_season(season) > 0 and course.together.all(code => {
-    standing.passed.has(code)
-      or (catalog.get(code) is some(partner) and partner.seasons.has(season))
-  })
+  course.recurs_in(season)
+    and standing.limits.in_season(season) > 0
+    and course.together.all(code => {
+      standing.passed.has(code)
+        or (catalog.get(code) is some(partner) and partner.recurs_in(season))
+    })
 }
 
 fn group_runs(catalog: Catalog, standing: Standing, course: Course, term: Term) -> Bool {
