@@ -53,20 +53,21 @@ pub fn must_exist(edit tx: Tx, code: CourseCode) {
   _ = error.found(tx.one<Text>("select code from {access.courses()} where code = {code}"))
 }
 
-data CourseRow is Row { code: Text, seasons: List<Season>, canceled: Set<Int> }
+data CourseRow is Row { code: Text, seasons: List<Season>, canceled: Set<Int>, is_retired: Bool }
 data ChoiceRow is Row { course_code: Text, options: Choice }
 
 // The courses that have these codes. For planning, `codes` has to have all that they name.
 pub fn load(edit tx: Tx, codes: [Code]) -> Catalog {
   rows = tx.all<CourseRow>("""
-    select code, seasons, array(
+    select code, seasons, is_retired, array(
       select cancellation.term from {access.cancellations()}
       where cancellation.course_code = course.code
         and cancellation.term > (select calendar.current_term from {access.calendar()})) as canceled
     from {access.courses()} where code = any({codes})
     """)
-  var catalog =
-    Map.of(rows, row => (row.code, Course { seasons: row.seasons, canceled: row.canceled }))
+  var catalog = Map.of(rows, row => {
+    (row.code, Course { seasons: row.seasons, canceled: row.canceled, is_retired: row.is_retired })
+  })
 
   choices = tx.all<ChoiceRow>("""
     select course_code, array_agg(option_code order by option_code collate "C") as options

@@ -1,4 +1,4 @@
-// Departments enter their courses: when they run, and what they need.
+// Departments enter their courses: when they run, what they need, and whether they're retired.
 import error
 import format
 import json { Json }
@@ -22,6 +22,8 @@ pub fn add_routes(edit router: http.Router<Text>) {
   router.query("GET /courses/:code", show_course)
   router.change("PUT /courses/:code", put_course, key: :ignored)
   router.change("DELETE /courses/:code", delete_course, key: :ignored)
+  router.change("PUT /courses/:code/retirement", retire, key: :ignored)
+  router.change("DELETE /courses/:code/retirement", bring_back, key: :ignored)
 }
 
 const max_courses = 10_000
@@ -75,7 +77,14 @@ spec fn new_student() -> Standing {
 
 // ## Reading
 
-data Listing is Json { code: Text, title: Text, department: Text, seasons: List<Season> }
+data Listing is Json {
+  code: Text,
+  title: Text,
+  department: Text,
+  seasons: List<Season>,
+  is_retired: Bool,
+}
+
 Listing is Row { keyed_by = ["code"] }
 
 fn list_courses(_: SignedIn<Text>, paging: owned.Wanted<500>) -> Page<Listing> {
@@ -153,7 +162,13 @@ fn save_listing(department: Department, edit tx: Tx, code: CourseCode, new: NewC
     fail error.conflict("the catalog can hold {max_courses} courses", code: "catalog_full")
   }
 
-  tx.insert(own, Listing { code, title: new.title, department: department.name, seasons })
+  tx.insert(own, Listing {
+    code,
+    title: new.title,
+    department: department.name,
+    seasons,
+    is_retired: false,
+  })
 }
 
 pub fn must_own(department: Department, edit tx: Tx, code: CourseCode) {
@@ -166,4 +181,28 @@ pub fn must_own(department: Department, edit tx: Tx, code: CourseCode) {
 fn delete_course(department: Department, edit tx: Tx, code: CourseCode) {
   must_own(department, edit tx, code)
   access.delete_course(department, edit tx, code)
+}
+
+// ## Retiring
+
+// It's checked, since the course may be the only way to another, or in a group with one.
+fn retire(department: Department, edit tx: Tx, code: CourseCode) {
+  claim if succeeds { keep_reachable returned _ }
+
+  must_own(department, edit tx, code)
+  checked_edit(edit tx, same => {
+    own = access.own_courses(department)
+    same.must_change("update {own} set is_retired = true where code = {code}")
+  })
+}
+
+// It's checked, since nothing has kept the course within reach while it was retired.
+fn bring_back(department: Department, edit tx: Tx, code: CourseCode) {
+  claim if succeeds { keep_reachable returned _ }
+
+  must_own(department, edit tx, code)
+  checked_edit(edit tx, same => {
+    own = access.own_courses(department)
+    same.must_change("update {own} set is_retired = false where code = {code} and is_retired")
+  })
 }

@@ -106,5 +106,9 @@ pub Migrations is db.Schema {
           primary key (student_id, applies_to))
         """,
     ),
+    db.step(
+      "add_course_is_retired",
+      "alter table course add column is_retired boolean not null default false",
+    ),
   ]
 }

@@ -166,7 +166,8 @@ test "a department enters, edits and deletes its own courses" {
     expect put_course(math, "C", [:fall, :spring, :fall], [["B", "A", "B"], ["B"]]).status() == 204
     expect art.get("/courses/C").body
       == `{"code":"C","title":"On C","department":"math",`
-        + `"seasons":["spring","fall"],"prerequisites":[["A","B"],["B"]],"taken_with":[],"canceled":[]}`
+        + `"seasons":["spring","fall"],"is_retired":false,`
+        + `"prerequisites":[["A","B"],["B"]],"taken_with":[],"canceled":[]}`
 
     for other in [art, registrar(), add_person("ann", :student).client] {
       expect put_course(other, "C", [:fall]).status() == 403
@@ -1067,6 +1068,127 @@ test "a student and an adviser can change the student's limits at once" {
   })
 }
 
+// ## Retired courses
+
+fn retire(client: TestClient, code: Str) -> Reply { client.put("/courses/{code}/retirement", "") }
+
+fn bring_back(client: TestClient, code: Str) -> Reply {
+  client.delete("/courses/{code}/retirement")
+}
+
+fn is_retired(code: Str) -> Bool {
+  json.decode<Bool>(registrar().get("/courses/{code}").json_at("is_retired"))
+}
+
+test "only its own department retires a course or brings it back, even before there's a term" {
+  with_server(() => {
+    math = add_person("math", :department).client
+    for code in ["A", "B"] { _ = put_course(math, code, [:fall]) }
+    expect retire(math, "A").status() == 204
+
+    others = Role.all.map(role => (add_person(role.name, role).client, 403)) + [(anonymous(), 401)]
+    for (other, status) in others {
+      for code in ["A", "B"] {
+        expect retire(other, code).status() == status and bring_back(other, code).status() == status
+      }
+    }
+
+    expect is_retired("A") and not is_retired("B")
+    expect bring_back(math, "B").status() == 404 and bring_back(math, "NOPE").status() == 404
+    expect bring_back(math, "A").status() == 204 and not is_retired("A")
+  })
+}
+
+test "a retired course keeps its details and its cancellations, and has no offering to cancel" {
+  with_server(() => {
+    science = open_school()
+    for term in ["2028-spring", "2029-spring"] { _ = cancel(science, "STATS", term) }
+    before = science.get("/courses/STATS").body
+    _ = retire(science, "STATS")
+    expect science.get("/courses/STATS").body
+      == before.replace(`"is_retired":false`, `"is_retired":true`)
+    for term in ["2027-spring", "2028-spring", "2030-spring"] {
+      expect cancel(science, "STATS", term).text_at("code") == "not_offered"
+    }
+
+    expect restore(science, "STATS", "2029-spring").status() == 204
+    _ = bring_back(science, "STATS")
+    expect add_person("ann", :student).get("earliest/STATS").text_at("term") == "2029-spring"
+  })
+}
+
+test "a course can't be retired while it's the only way to one that isn't" {
+  with_server(() => {
+    science = open_school()
+    expect is_refused(retire(science, "ALGEBRA"), "unreachable", ["CALCULUS", "STATS", "THESIS"])
+    expect retire(science, "STATS").status() == 204
+    expect is_refused(retire(science, "CALCULUS"), "unreachable", ["THESIS"])
+    expect not is_retired("ALGEBRA") and not is_retired("CALCULUS")
+
+    // Other edits go on, but none can count on it.
+    expect put_course(science, "ML", [:fall], [["STATS", "CHEM"]]).status() == 204
+    expect is_refused(put_course(science, "ML", [:fall], [["STATS"]]), "unreachable", ["ML"])
+    expect is_refused(put_group(science, "G", ["ML", "STATS"]), "unreachable", ["ML"])
+
+    for code in ["THESIS", "CALCULUS", "ALGEBRA"] { expect retire(science, code).status() == 204 }
+  })
+}
+
+test "a course is only brought back if a new student could reach it" {
+  with_server(() => {
+    science = open_school()
+    for code in ["THESIS", "CALCULUS", "STATS", "ALGEBRA"] { _ = retire(science, code) }
+    expect is_refused(bring_back(science, "STATS"), "unreachable", ["STATS"])
+    expect is_retired("STATS")
+    for code in ["ALGEBRA", "STATS"] { expect bring_back(science, code).status() == 204 }
+
+    expect put_course(science, "THESIS", []).status() == 204
+    expect is_refused(bring_back(science, "THESIS"), "unreachable", ["THESIS"])
+    expect science.delete("/courses/THESIS").status() == 204
+  })
+}
+
+test "a lab can't be retired while its lecture has to be taken with it" {
+  with_server(() => {
+    science = open_school()
+    expect is_refused(retire(science, "LAB"), "unreachable", ["CHEM", "THESIS"])
+    _ = science.delete("/groups/CHEM")
+    expect retire(science, "LAB").status() == 204
+    expect terms_at(add_student("ann", 4, ["CHEM"]).get("plan"), "terms") == "2027-fall CHEM"
+  })
+}
+
+test "two departments can't each take away one of a course's two ways in at once" {
+  is_by_editing = each(false, true)
+  with_server(() => {
+    (math, art) = (add_person("math", :department).client, add_person("art", :department).client)
+    _ = put_course(math, "A", [:fall])
+    _ = put_course(art, "B", [:fall])
+    _ = put_course(art, "C", [:fall], [["A", "B"]])
+    statuses = simulate(only: [], () => tasks.map_index(2, i => {
+      reply = if i == 0 {
+        retire(math, "A")
+      } else if is_by_editing {
+        put_course(art, "C", [:fall], [["A"]])
+      } else {
+        retire(art, "B")
+      }
+
+      reply.status()
+    }))
+
+    expect statuses.sorted() == [204, 409] and is_retired("A") == (statuses[0] == 204)
+  })
+}
+
+test "a course that was saved before any could be retired is still taught" {
+  stored: Sql = "insert into course values ('A', 'math', 'On A', array['fall'])"
+  test_db.run(main, database.Migrations.steps[..10], inserts: [stored], () => {
+    expect not is_retired("A")
+    expect retire(add_person("math", :department).client, "A").status() == 204 and is_retired("A")
+  })
+}
+
 // ## The whole server
 
 fn is_all_reachable(catalog: Catalog) -> Bool {
@@ -1589,6 +1711,8 @@ test "a write that's undone leaves no row behind, unless it's the registrar's" {
       ("/courses/X/cancellations/2027-fall", ""),
       ("/courses/X/cancellations/2027-fall", none),
       ("/groups/G", none),
+      ("/courses/X/retirement", ""),
+      ("/courses/X/retirement", none),
       ("/courses/X", none),
     ]
     for at, (path, body) in writes {
@@ -1632,6 +1756,8 @@ fn set_up_student(name: Str) -> Customer {
     _ = put_course(department, code, Season.all, [["LAB"], ["STATS"]])
   }
 
+  _ = retire(department, "Z")
+  _ = bring_back(department, "Z")
   _ = department.delete("/courses/Z")
   _ = put_group(department, "XY", ["X", "Y"])
   _ = department.delete("/groups/XY")

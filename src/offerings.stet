@@ -14,9 +14,13 @@ pub fn add_routes(edit router: http.Router<Text>) {
   router.change("DELETE /courses/:code/cancellations/:term", restore, key: :ignored)
 }
 
-// Fails unless the term is still to come, and is in one of the course's seasons.
+// Fails unless the term is still to come, and is in a season that the course still runs in.
 pub fn must_be_upcoming(edit tx: Tx, code: CourseCode, term: TermName) {
   course = error.found(catalogs.load(edit tx, [code]).get(code))
+  if course.is_retired {
+    fail error.conflict("the course is retired", code: "not_offered")
+  }
+
   if not course.seasons.has(terms.season_of(term.term)) {
     fail error.conflict("the course doesn't run in that season", code: "not_offered")
   }
