@@ -151,6 +151,25 @@ table why_no_plan(is_after_failure: Bool, is_certain: Bool) -> Literal {
   true  | false => "after that failure, the search gave up before it found a plan within the student's limits"
 }
 
+// The targets that are still to be taken, and never can be, whatever the student's limits.
+fn Question.retired_targets(self) -> List<Code> {
+  claim result.is_sorted() and every code: Code {
+    result.has(code)
+      == (@targets.has(code)
+        and rules.is_retired(@catalog, code)
+        and not @standing.passed.has(code))
+  }
+
+  @targets.filter(code => @is_retired(code) and not @standing.passed.has(code)).sorted()
+}
+
+fn Question.is_retired(self, target: Code) -> Bool { courses.find(@catalog, target).is_retired }
+
+fn refuse_retired(targets: [Code]) {
+  if targets.is_empty() { return }
+  fail refusals.about(error.conflict(code: "retired"), "these targets are retired", targets)
+}
+
 data TargetView { course: Code, earliest: TermName }
 data TermView { term: TermName, courses: List<Code> }
 
@@ -284,6 +303,7 @@ fn show_plan(files: StudentFiles, request: Request, id: Int, asked: Asked) -> Pl
 fn Question.plan(self) -> PlanView {
   claim if succeeds { shows_plan(result, self) }
 
+  refuse_retired(@retired_targets())
   @view(@draft())
 }
 
@@ -384,8 +404,16 @@ fn show_failure(
 fn if_failed(question: Question, code: Code) -> FailureView {
   claim if succeeds { shows_failure(result, question, code) }
 
+  refuse_retired(question.retired_targets())
+
+  // No plan has a retired course, so one can only be failed while it's in progress.
+  is_in_progress = question.transcript.in_progress.has(code)
+  if is_in_progress and question.targets.has(code) and question.is_retired(code) {
+    refuse_retired([code])
+  }
+
   before = question.draft()
-  standing = if question.transcript.in_progress.has(code) {
+  standing = if is_in_progress {
     failing.after_current(question.standing, code)
   } else {
     term = before.schedule.get(code) else fail error.conflict(

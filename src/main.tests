@@ -1080,6 +1080,118 @@ fn is_retired(code: Str) -> Bool {
   json.decode<Bool>(registrar().get("/courses/{code}").json_at("is_retired"))
 }
 
+fn needs_retired(reply: Reply, targets: List<Text>) -> Bool {
+  reply.status() == 409 and is_refused(reply, "retired", targets)
+}
+
+const by_pascal: Str = "2028-spring PASCAL; 2028-fall DATA"
+const by_python: Str = "2028-fall PYTHON; 2029-spring DATA"
+
+fn expect_pascal_retired(college: TestClient, ann: Person) {
+  expect not is_retired("PASCAL") and shortest(ann.get("plan")) == by_pascal
+  for _ in 0..2 { expect retire(college, "PASCAL").status() == 204 }
+  expect college.get("/courses").json_at("items.2")
+    == `{"code":"PASCAL","title":"On PASCAL","department":"college",`
+      + `"seasons":["spring","fall"],"is_retired":true}`
+  expect is_retired("PASCAL")
+    and college.get("/courses/PASCAL").json_at("seasons") == `["spring","fall"]`
+  expect shortest(ann.get("plan")) == by_python
+  expect ann.get("earliest/PASCAL").body
+    == `{"course":"PASCAL","status":"out_of_reach","term":null}`
+  expect all_delays(registrar()).is_empty()
+}
+
+fn expect_pascal_counts(bo: Person, cy: Person) {
+  expect shortest(bo.get("plan")) == "2028-spring DATA"
+  expect bo.get("earliest/PASCAL").text_at("status") == "passed"
+  expect grade(registrar(), bo.id, "PASCAL", "A", "2027-fall").status() == 204
+  expect shortest(cy.get("plan")) == "2028-spring DATA"
+  expect cy.get("plan").json_at("assumes_passing") == `["PASCAL"]`
+
+  expect needs_retired(cy.get("if-failed/PASCAL"), ["PASCAL"])
+  failed = cy.get("if-failed/PASCAL?target=DATA")
+  expect failed.json_at("is_delayed") == "true" and shortest(failed, "after.") == by_python
+}
+
+fn expect_latin_retired(college: TestClient, di: Person) {
+  expect retire(college, "LATIN").status() == 204
+  for below in ["plan", "if-failed/DATA"] { expect needs_retired(di.get(below), ["LATIN"]) }
+  expect needs_retired(di.get("plan?target=PASCAL&target=DATA&target=LATIN"), ["LATIN", "PASCAL"])
+  expect di.get("plan?target=DATA").text_at("finishes") == "2029-spring"
+  expect set_goals(di.client, di.id, 4, ["DATA", "LATIN"]).status() == 204
+}
+
+fn expect_python_canceled(college: TestClient, ann: Person, di: Person) {
+  for refusal in [
+    cancel(college, "PASCAL", "2028-spring"),
+    registrar().get("/courses/PASCAL/cancellations/2028-spring/delays"),
+  ] {
+    expect refusal.status() == 409 and refusal.text_at("code") == "not_offered"
+  }
+
+  expect cancel(college, "PYTHON", "2028-fall").status() == 204
+  earliest = moved("2029-spring", "2030-spring")
+  slipped = SlippedTarget { course: "DATA", earliest }
+  for path in ["/courses/PYTHON/cancellations/2028-fall/delays", "/delays"] {
+    expect all_pages(path) == [ann.entry(earliest, [slipped]), di.entry(none, [slipped])]
+  }
+}
+
+fn expect_pascal_brought_back(college: TestClient, ann: Person) {
+  retitled = `{"title":"Pascal","seasons":["spring","fall"],"prerequisites":[]}`
+  expect college.put("/courses/PASCAL", retitled).status() == 204 and is_retired("PASCAL")
+  art = add_person("art", :department).client
+  for (other, status) in [(art, 403), (registrar(), 403), (ann.client, 403), (anonymous(), 401)] {
+    expect retire(other, "DATA").status() == status
+    expect bring_back(other, "PASCAL").status() == status
+  }
+
+  expect retire(college, "NOPE").status() == 404
+  for status in [204, 404] { expect bring_back(college, "PASCAL").status() == status }
+  expect shortest(ann.get("plan")) == by_pascal and all_delays(registrar()).is_empty()
+}
+
+test "plans go round a retired course, and its grades stand" {
+  with_server(() => {
+    _ = set_term(registrar(), "2027-fall")
+    college = add_person("college", :department).client
+    _ = put_course(college, "PASCAL", [:spring, :fall])
+    _ = put_course(college, "PYTHON", [:fall])
+    _ = put_course(college, "DATA", [:spring, :fall], [["PASCAL", "PYTHON"]])
+    _ = put_course(college, "LATIN", [:spring])
+    (ann, bo) = (add_student("ann", 4, ["DATA"]), add_student("bo", 4, ["DATA"]))
+    (cy, di) = (add_student("cy", 4, ["DATA", "PASCAL"]), add_student("di", 4, ["DATA", "LATIN"]))
+    _ = grade(registrar(), bo.id, "PASCAL", "B", "2027-fall")
+    _ = grade(registrar(), cy.id, "PASCAL", "IP", "2027-fall")
+
+    expect_pascal_retired(college, ann)
+    expect_pascal_counts(bo, cy)
+    expect_latin_retired(college, di)
+    expect_python_canceled(college, ann, di)
+    expect_pascal_brought_back(college, ann)
+  })
+}
+
+test "a retired target is refused before anything else, unless it's been passed" {
+  with_server(() => {
+    science = open_school()
+    for code in ["THESIS", "STATS"] { _ = retire(science, code) }
+
+    // Her limit has no room for the lecture and its lab.
+    ann = add_student("ann", 1, ["CHEM", "STATS", "THESIS"])
+    _ = grade(registrar(), ann.id, "STATS", "IP")
+    for below in ["plan", "if-failed/STATS", "if-failed/CALCULUS"] {
+      expect needs_retired(ann.get(below), ["THESIS"])
+    }
+
+    expect grade(registrar(), ann.id, "THESIS", "P").status() == 204
+    expect is_over_limit(ann.get("plan")) and needs_retired(ann.get("if-failed/STATS"), ["STATS"])
+    expect ann.get("if-failed/THESIS?target=THESIS").text_at("code") == "not_planned"
+    _ = grade(registrar(), ann.id, "STATS", "F")
+    expect needs_retired(ann.get("plan"), ["STATS"])
+  })
+}
+
 test "only its own department retires a course or brings it back, even before there's a term" {
   with_server(() => {
     math = add_person("math", :department).client
