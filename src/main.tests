@@ -1305,7 +1305,8 @@ test "a course that was saved before any could be retired is still taught" {
 
 fn is_all_reachable(catalog: Catalog) -> Bool {
   new_student = Standing { passed: Set(), next_term: 8_000, limits: Limits { usual: 4 } }
-  model.earliest(catalog, new_student, catalog.keys()) is not none
+  taught = catalog.keys().filter(code => not catalog[code].is_retired)
+  model.earliest(catalog, new_student, taught) is not none
 }
 
 // Enters a random catalog an edit at a time, and expects just the edits that strand a course to be
@@ -1336,6 +1337,22 @@ fn enter(department: TestClient, wanted: Catalog) -> Catalog {
   }
 
   entered
+}
+
+// Tries to retire each of these in turn, and expects to be refused just if that strands another.
+fn try_retiring(department: TestClient, edit catalog: Catalog, codes: [Code]) {
+  for code in codes {
+    var edited = copy catalog
+    edited[code].is_retired = true
+    is_fine = is_all_reachable(edited)
+    expect retire(department, code).status() == if is_fine { 204 } else { 409 }
+    if is_fine { catalog = edited }
+  }
+}
+
+// Whether it has an offering in this term, even if that's canceled.
+fn has_offering(course: Course, term: Term) -> Bool {
+  not course.is_retired and course.seasons.has(Season.all[term % 4])
 }
 
 fn term_at(reply: Reply, path: Str) -> Int? { json.decode<TermName?>(reply.json_at(path))?.term }
@@ -1466,6 +1483,18 @@ fn expect_plan(catalog: Catalog, student: Enrolled, reply: Reply, at: Str) -> Sc
   schedule
 }
 
+fn expect_no_plan(catalog: Catalog, student: Enrolled, reply: Reply) {
+  retired = student.targets.filter(code => {
+    catalog[code].is_retired and not student.standing.passed.has(code)
+  })
+
+  expect if retired.is_empty() { is_over_limit(reply) } else { needs_retired(reply, retired) }
+}
+
+// The schools are numbered, and the later ones retire courses.
+const school_count = 70
+const first_to_retire = 40
+
 // Enters a random catalog, and enrolls a student with plain passes and three with any grades. The
 // last of them has limits by season and by term.
 fn with_random_school(seed: Int, scene: fn(Catalog, [Enrolled])) {
@@ -1473,7 +1502,8 @@ fn with_random_school(seed: Int, scene: fn(Catalog, [Enrolled])) {
   with_server(() => {
     current_term = standing.next_term - 1
     _ = set_term(registrar(), "{terms.name(current_term)}")
-    catalog = enter(add_person("science", :department).client, wanted)
+    science = add_person("science", :department).client
+    var catalog = enter(science, wanted)
     ann = add_student("ann", standing.limits.usual, targets)
     for code in standing.passed { _ = grade(registrar(), ann.id, code, "C", "1990-fall") }
 
@@ -1486,6 +1516,12 @@ fn with_random_school(seed: Int, scene: fn(Catalog, [Enrolled])) {
     }
 
     enrolled[3].limit_at_random(edit rng)
+    if seed >= first_to_retire {
+      // The courses that one student has credit for, and one more.
+      codes = enrolled[1].standing.passed.keys() + model.some_of(edit rng, catalog.keys(), 1)
+      try_retiring(science, edit catalog, codes)
+    }
+
     scene(catalog, enrolled)
   })
 }
@@ -1493,12 +1529,12 @@ fn with_random_school(seed: Int, scene: fn(Catalog, [Enrolled])) {
 // These three cover the way into the database and back, and the JSON, which the proofs don't.
 test "the server agrees with a planner that tries everything" {
   set_time_limit(120s)
-  with_random_school(each(0..40), (catalog, enrolled) => {
+  with_random_school(each(0..school_count), (catalog, enrolled) => {
     for student in enrolled {
       expect_earliest_terms(catalog, student)
       reply = student.person.get("plan")
       if student.best_finish(catalog) is none {
-        expect is_over_limit(reply)
+        expect_no_plan(catalog, student, reply)
       } else {
         _ = expect_plan(catalog, student, reply, "")
       }
@@ -1526,7 +1562,7 @@ fn expect_failure(
 
   reply = student.person.get("if-failed/{code}")
   finish = retaking.best_finish(catalog) else {
-    expect is_over_limit(reply)
+    expect_no_plan(catalog, retaking, reply)
     return
   }
 
@@ -1547,7 +1583,7 @@ fn expect_failure(
 
 test "what failing each course would do agrees with trying everything" {
   set_time_limit(120s)
-  with_random_school(each(0..40), (catalog, enrolled) => {
+  with_random_school(each(0..school_count), (catalog, enrolled) => {
     for student in enrolled.filter(student => student.best_finish(catalog) is not none) {
       plan = schedule_at(student.person.get("plan"), "terms")
       for code, _ in catalog {
@@ -1609,11 +1645,11 @@ fn reported_delays(code: Code, term: Term) -> List<ShownDelay> {
 
 test "whom each cancellation would delay agrees with trying everything" {
   set_time_limit(120s)
-  with_random_school(each(0..40), (catalog, enrolled) => {
+  with_random_school(each(0..school_count), (catalog, enrolled) => {
     next_term = enrolled[0].standing.next_term
     for code, course in catalog {
       for term in next_term..next_term + 5 {
-        if not course.seasons.has(Season.all[term % 4]) { continue }
+        if not has_offering(course, term) { continue }
         var running = copy catalog
         for member in course.together + [code] { _ = running[member].canceled.swap_remove(term) }
         var canceled = copy running
@@ -1627,13 +1663,13 @@ test "whom each cancellation would delay agrees with trying everything" {
 
 test "whoever is delayed by canceling a whole group is in one of its courses' reports" {
   set_time_limit(120s)
-  with_random_school(each(0..40), (catalog, enrolled) => {
+  with_random_school(each(0..school_count), (catalog, enrolled) => {
     science = add_person("science", :department).client
     group = catalog.keys().filter(code => not catalog[code].together.is_empty())
     next_term = enrolled[0].standing.next_term
     var saved = copy catalog
     for term in next_term..next_term + 4 {
-      offered = group.filter(code => catalog[code].seasons.has(Season.all[term % 4]))
+      offered = group.filter(code => has_offering(catalog[code], term))
       var running = copy saved
       for code in offered {
         expect cancel(science, code, "{terms.name(term)}").status() == 204
@@ -1652,7 +1688,7 @@ test "whoever is delayed by canceling a whole group is in one of its courses' re
 // Cancels some of the term's offerings, and restores any others. It does so in `saved` too.
 fn cut_at_random(edit rng: Rng, department: TestClient, edit saved: Catalog, term: Term) {
   for code, edit course in saved {
-    if not course.seasons.has(Season.all[term % 4]) { continue }
+    if not has_offering(course, term) { continue }
     if rng.below(2) == 0 {
       expect cancel(department, code, "{terms.name(term)}").status() == 204
       course.canceled.add(term)
@@ -1665,7 +1701,7 @@ fn cut_at_random(edit rng: Rng, department: TestClient, edit saved: Catalog, ter
 
 test "whatever is canceled or restored as terms pass, just those who are worse off are listed" {
   set_time_limit(120s)
-  seed = each(0..40)
+  seed = each(0..school_count)
   with_random_school(seed, (catalog, enrolled) => {
     science = add_person("science", :department).client
     var rng = random.new(1_000 + seed), saved = copy catalog, pupils = copy enrolled
@@ -1712,7 +1748,8 @@ fn edit_at_random(edit rng: Rng, department: TestClient, edit edited: Curriculum
   codes: List<Code> = ["A", "B", "C", "D"]
   code = codes[rng.below(codes.size)]
   name = "G{rng.below(2)}"
-  match rng.below(8) {
+  was_retired = edited.courses.get(code)?.is_retired == true
+  match rng.below(11) {
     0 => {
       was_there = edited.courses.swap_remove(code) is not none
       (department.delete("/courses/{code}"), was_there)
@@ -1725,8 +1762,20 @@ fn edit_at_random(edit rng: Rng, department: TestClient, edit edited: Curriculum
       edited.groups[name] = model.some_of(edit rng, codes, 2 + rng.below(2)).sorted()
       (put_group(department, name, edited.groups[name]), true)
     }
+    4 | 5 => {
+      if edit edited.courses.get(code) is some(course) { course.is_retired = true }
+      (retire(department, code), edited.courses.has(code))
+    }
+    6 => {
+      if edit edited.courses.get(code) is some(course) { course.is_retired = false }
+      (bring_back(department, code), was_retired)
+    }
     else => {
-      var course = Course { seasons: Season.all.filter(_ => rng.below(5) < 3) }
+      var course = Course {
+        seasons: Season.all.filter(_ => rng.below(5) < 3),
+        is_retired: was_retired,
+      }
+
       for _ in 0..rng.below(3) {
         course.prerequisites.push(model.some_of(edit rng, codes, 1 + rng.below(2)).sorted())
       }
@@ -1741,6 +1790,7 @@ data SavedCourse is json.Json {
   seasons: List<Season>,
   prerequisites: List<Choice>,
   taken_with: List<Code>,
+  is_retired: Bool,
 }
 
 fn saved_catalog() -> Catalog {
@@ -1748,16 +1798,16 @@ fn saved_catalog() -> Catalog {
   var catalog = Catalog()
   for at in 0..listed.int_at("items.size") {
     code = listed.text_at("items.{at}.code")
-    SavedCourse { seasons, prerequisites, taken_with } =
+    SavedCourse { seasons, prerequisites, taken_with, is_retired: retired } =
       json.decode<SavedCourse>(registrar().get("/courses/{code}").body)
-    catalog[code] = Course { seasons, prerequisites, together: taken_with }
+    catalog[code] = Course { seasons, prerequisites, together: taken_with, is_retired: retired }
   }
 
   catalog
 }
 
 // This has the deletions too, which the server doesn't check.
-test "an edit of any kind is accepted just if it leaves every course within reach" {
+test "an edit of any kind is accepted just if it leaves every course within reach or retired" {
   set_time_limit(120s)
   var rng = random.new(each(0..12))
   with_server(() => {
@@ -1768,7 +1818,7 @@ test "an edit of any kind is accepted just if it leaves every course within reac
       saved.courses[code] = Course { seasons: Season.all }
     }
 
-    for _ in 0..30 {
+    for _ in 0..45 {
       var edited = copy saved
       (reply, was_there) = edit_at_random(edit rng, science, edit edited)
       if was_there and edited.is_sound() {
