@@ -248,6 +248,10 @@ pub spec fn caller_is_registrar() -> Bool {
   any Registrar.admit(by, _, _) returned _ { by.role == Int(Role.registrar) }
 }
 
+pub spec fn caller_is_department(department: Department) -> Bool {
+  any Department.admit(_, _, _) returned own { own.name == department.name }
+}
+
 pub spec fn caller_is_staff() -> Bool {
   any all_files(by) returned _ {
     by.role == Int(Role.adviser) or by.role == Int(Role.registrar)

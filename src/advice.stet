@@ -239,6 +239,14 @@ spec fn shows_plan(view: PlanView, question: Question) -> Bool {
     }
 }
 
+// The harm that mustn't happen: a student is sent to a course that will never run again.
+pub proof fn no_plan_shows_a_retired_course(view: PlanView, question: Question) {
+  require shows_plan(view, question)
+  claim every each in view.terms {
+    every code in each.courses { not rules.is_retired(question.catalog, code) }
+  }
+}
+
 spec fn shows_finish(view: PlanView) -> Bool {
   if view.finishes is some(last) {
     (any each in view.terms { each.term.term == last.term })

@@ -38,6 +38,12 @@ claim before access.group_members_to_edit inside curriculum.checked_edit {
   curriculum.keep_reachable never called
 }
 
+// Whichever route saves a course, retires it or brings it back, it only reaches those of the
+// caller's own department.
+claim before access.own_courses(department) inside http.run_route {
+  access.caller_is_department(department)
+}
+
 // Whichever route reads a student's grades, its caller is that student or one of the staff.
 claim before access.grades_of(ids) inside http.run_route {
   access.caller_is_staff() or every id in ids { access.caller_is_student(id) }

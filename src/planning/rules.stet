@@ -66,6 +66,20 @@ pub spec fn is_within_limit(schedule: Schedule, limits: Limits) -> Bool {
   }
 }
 
+// The harm that mustn't happen: a student loses a way forward because courses that they've passed
+// are retired.
+pub proof fn a_pass_outlasts_retirement(before: Catalog, after: Catalog, standing: Standing) {
+  require every code, course in before {
+    after.get(code) is some(changed)
+      and identical(changed, Course { ..course, is_retired: changed.is_retired })
+      and (changed.is_retired == course.is_retired or standing.passed.has(code))
+  }
+
+  claim every way: Schedule {
+    if is_possible(before, standing, way) { is_possible(after, standing, way) }
+  }
+}
+
 // ## The checks
 
 pub fn check_possible(catalog: Catalog, standing: Standing, schedule: Schedule) -> Bool {
