@@ -213,6 +213,28 @@ def limited(_):
     assert len(planned_within_limits()) == 100
 
 
+def retired(science):
+    print("A chain of 5,000 pairs of courses, where either of a pair will do and the first is retired")
+    reset("select n, 0, n / 2 * 2 - k from generate_series(2, 9999) n, generate_series(1, 2) k")
+    sql("update course set is_retired = code <> 'C0' and substr(code, 2)::int % 2 = 0")
+    call(science, "PUT", "/courses/C0/retirement", status=204)
+    taught = [f"C{n}" for n in range(1, 10_000, 2)]
+    assert call(science, "PUT", "/courses/C1/retirement", status=409)["courses"] == sorted(taught[1:])
+    assert call(ADMIN, "GET", "/students/100/earliest/C9998")["status"] == "out_of_reach"
+    set_goals(4, [9999])
+    assert planned(4) == taught
+    assert call(ADMIN, "GET", "/students/100/if-failed/C1")["is_delayed"]
+
+    set_goals(4, range(9900, 10_000))
+    for below in ["plan", "if-failed/C1"]:
+        refusal = call(ADMIN, "GET", f"/students/100/{below}", status=409)
+        assert refusal["courses"] == [f"C{n}" for n in range(9900, 10_000, 2)]
+    sql(f"insert into cancellation values ('C1', {NOW} + 2)")
+    assert delayed("C1", "2027-fall") == delayed_by_all() == [100]
+    call(science, "DELETE", "/courses/C0/retirement", status=204)
+    assert delayed_by_all() == []
+
+
 def austerity(_):
     open_university()
     print("Every course is canceled in the fall, which delays them all")
@@ -303,6 +325,15 @@ def fullest(science):
     assert len(call(science, "PUT", f"/courses/{LONG}0", course([[last]]), 409)["courses"]) == 10_000
     assert len(call(ADMIN, "GET", "/students")["items"][0]["targets"]) == 100
     assert len(call(ADMIN, "GET", "/students/100/grades")["grades"]) == 500
+
+    print("The first course can't be retired until all of the others are")
+    assert len(call(science, "PUT", f"/courses/{LONG}0/retirement", status=409)["courses"]) == 9_999
+    sql(f"update course set is_retired = code <> '{LONG}0'")
+    call(science, "PUT", f"/courses/{LONG}0/retirement", status=204)
+    assert call(science, "DELETE", f"/courses/{last}/retirement", status=409)["courses"] == [last]
+    assert call(ADMIN, "GET", f"/students/100/earliest/{last}")["status"] == "out_of_reach"
+    assert len(call(ADMIN, "GET", "/students/100/plan", status=409)["courses"]) == 100
+    assert call(ADMIN, "GET", "/delays")["delayed"] == []
 
 
 def fullest_limited(science):
