@@ -47,3 +47,54 @@ or Z, and so on to T20. Ann's targets are T1 to T20, and her `course_limit` is 4
 7. **One department can stop another from retiring a course.** Physics enters a course that needs
    only Math's X. Math then gets 409 `unreachable` for retiring X, and nobody but Physics can edit
    that course. So plans go on sending students to X. This is the open question in NOTES.md.
+
+## 2027-01-07, a second review, at 1802250
+
+**No bug found.** I tried the built server over HTTP, where the first review hadn't looked:
+- 1,164 drawn schools of 14 to 24 courses, with tight limits and seasons that open for single terms.
+  About 30,000 plans, refusals and supposed failures agreed with a planner of my own that tries
+  everything, and 287 were too large for it. In 1,369 schools of 25 to 120 courses, every plan was
+  valid and had no course to spare.
+- 727 degrees followed term by term to their end, with real grades. Each real failure gave the plan
+  that `/if-failed` had foretold.
+- 22,000 drawn writes to the curriculum, grades, targets and limits, with the calendar moving both
+  ways and codes deleted and entered again. Each was accepted or refused as NOTES.md says, and read
+  back right.
+- 3,000 courses and 4,000 students entered through the routes on a fresh database, 600 callers at
+  once, and edits of 10,000 courses amid other writes, which took up to 1.8 s.
+- An upgrade from the build before retirements, a locked table, callers who hang up during an edit,
+  reused idempotency keys, and unknown fields and query names.
+
+### More gaps for the owner to decide
+These go on from the seven above, which are still open. The worst is first. Unless it says otherwise,
+the current term is 2027-fall, and a course runs in spring and fall and has no prerequisites.
+
+8. **A plan can leave a seat empty and put a course off, so that failing it costs a year.** ML needs
+   PROG, and CALC or STAT. DATA needs STAT. ML and DATA run only in spring, and are Ann's saved
+   targets. Her `course_limit` is 2. Her plan has STAT alone in 2028-spring, PROG in 2028-fall and both
+   targets in 2029-spring, and `/if-failed/PROG` moves her finish to 2030-spring. With
+   `?target=ML&target=DATA`, PROG takes the free seat in 2028-spring, and failing it delays nothing.
+   Both plans say `"is_shortest": true`, so there's no warning. Of 45,000 drawn plans on 4 to 10
+   courses, 149 passed over such a seat, and at least 36 of those left the whole term empty. NOTES.md
+   says that a plan "uses any term that a course runs in and the student's limits have room in". I
+   read that as "may use". If it means "does use", this is a bug.
+9. **Following a plan and passing can put the finish back two years.** Z runs only in fall. A1 to A20
+   each need P. T1 needs A1 or Z, and so on to T20. Ann's targets are P and T1 to T20, and her limit
+   is 4. Her plan begins with P, and finishes in 2031-spring with `"is_shortest": true`. Move to
+   2028-spring and give her an A in P. Her plan now finishes in 2033-spring, with
+   `"is_shortest": false`, though the rest of the old one still fits. With an F instead, it finishes
+   in 2031-spring. This is gap 1, but it takes away a plan that she already had. Two of the 727 drawn
+   degrees slipped that way, each by one term of teaching.
+10. **A plan that's called the shortest can have needless courses.** T1 needs A1 or Z, T2 needs A2 or
+    Z, and T3 needs A3 or Z. With those three targets and a limit of 4, the plan has A1, A2 and A3,
+    where Z alone would finish as soon. That's two more courses to pay for, with no warning.
+11. **Dropping a season hides a delay from advisers.** Ann's target is X. Cancel X in 2028-spring, and
+    `GET /delays` lists her. Then save X as running only in fall. She's just as late, and X still shows
+    2028-spring as `canceled`, but `GET /delays` lists nobody, and the report on that offering gets 409
+    `not_offered`.
+12. **A misspelled query name is ignored.** `/plan?targets=ML` or `?target[]=ML` gets 200 with the plan
+    for the saved targets. For a student who has none, that's an empty plan, just as if they had passed
+    ML. An unknown name in a course's body gets 400.
+13. **A student can undo a limit that an adviser set.** An adviser sets Ann's `course_limit` to 1, and
+    she sets it to 20 and gets 204. She can delete a term's limit too. That matters if limits are used
+    for probation.
