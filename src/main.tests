@@ -1301,6 +1301,33 @@ test "a course that was saved before any could be retired is still taught" {
   })
 }
 
+// ## Plans that waste nothing
+
+// Begins the fall of 2027, and returns a department that has these courses. They need no others,
+// and run in the spring and the fall.
+fn open_academy(codes: [Code]) -> TestClient {
+  _ = set_term(registrar(), "2027-fall")
+  academy = add_person("academy", :department).client
+  for code in codes { _ = put_course(academy, code, [:spring, :fall]) }
+  academy
+}
+
+test "a course takes an earlier seat that's empty, so failing it needn't cost a year" {
+  with_server(() => {
+    academy = open_academy(["CALC", "STAT", "PROG"])
+    _ = put_course(academy, "ML", [:spring], [["CALC", "STAT"], ["PROG"]])
+    _ = put_course(academy, "DATA", [:spring], [["STAT"]])
+    bo = add_student("bo", 2, ["ML", "DATA"])
+    for below in ["plan", "plan?target=DATA&target=ML", "plan?target=ML&target=DATA"] {
+      expect shortest(bo.get(below)) == "2028-spring PROG STAT; 2029-spring DATA ML"
+    }
+
+    failed = bo.get("if-failed/PROG")
+    expect failed.json_at("is_delayed") == "false"
+    expect shortest(failed, "after.") == "2028-fall PROG; 2029-spring DATA ML"
+  })
+}
+
 // ## The whole server
 
 fn is_all_reachable(catalog: Catalog) -> Bool {
