@@ -14,6 +14,7 @@ import ./planning/limits { Limits }
 import ./planning/model
 import ./planning/rules
 import ./planning/terms { Season, Term, TermName }
+import ./planning/waste
 
 with scenarios
 
@@ -1494,6 +1495,9 @@ fn expect_plan(catalog: Catalog, student: Enrolled, reply: Reply, at: Str) -> Sc
   expect rules.check_possible(catalog, standing, schedule)
   expect rules.check_reaches(standing, schedule, targets)
     and rules.check_limit(schedule, standing.limits)
+
+  case = model.Case { catalog, standing, targets }
+  expect waste.with_earlier_seat(case, schedule) is none
 
   finishes = term_at(reply, "{at}finishes")
   expect finishes == schedule.values().max()

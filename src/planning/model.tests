@@ -91,6 +91,35 @@ pub fn retired_case(seed: Int, is_limited: Bool) -> Case {
   case
 }
 
+// A few targets, whose alternatives are often each other's too. Some of those need others or are in
+// a group, and some students have limits by season and by term.
+pub fn branching_case(seed: Int) -> Case {
+  var rng = random.new(4_000_000 + seed), catalog = Catalog()
+  lower = 4 + rng.below(5)
+  codes = List.filled_by(lower + 2 + rng.below(3), at => "C{at}")
+  for at, code in codes {
+    var course = Course { seasons: [:fall, :spring] }
+    if rng.below(4) == 0 { course.seasons.remove(rng.below(2)) }
+    for _ in 0..if at < lower { rng.below(5) / 2 } else { 1 + rng.below(3) } {
+      named = if rng.below(4) == 0 { at } else { min(at, lower) }
+      choice = some_of(edit rng, codes[..named], 1 + rng.below(3))
+      if not choice.is_empty() { course.prerequisites.push(choice) }
+    }
+
+    catalog[code] = course
+  }
+
+  if rng.below(3) == 0 {
+    pair = some_of(edit rng, codes, 2)
+    for code in pair { catalog[code].together = pair.filter(other => other != code) }
+  }
+
+  var limits = Limits { usual: 1 + rng.below(4) }
+  if rng.below(4) == 0 { limits.overrides = random_overrides(edit rng, 8_003) }
+  passed = Set.of(some_of(edit rng, codes, rng.below(2)))
+  Case { catalog, standing: Standing { passed, next_term: 8_003, limits }, targets: codes[lower..] }
+}
+
 fn limit_of(limits: Limits, term: Term) -> Int {
   var limit = limits.usual
   for when in [When.season(Season.all[term % 4]), :term(term)] {

@@ -6,6 +6,7 @@ import ./samples {
   spring_1, spring_2,
 }
 import ./terms { Season, Term }
+import ./waste
 
 fn planned(catalog: Catalog, targets: [Code], limit: Int) -> Schedule? {
   draft(catalog, having_passed([], limit), targets).plan()?.schedule
@@ -98,6 +99,34 @@ test "a plan is as short as trying everything can make it, and has nothing to sp
   }
 
   expect count > 1_000
+}
+
+type Shape = limited | scarce | branching | degree
+
+// Calls `judge` with each drawn case of this shape that has a plan, and with that plan.
+fn each_plan(shape: Shape, judge: fn(model.Case, Schedule)) {
+  var count = 0
+  for seed in 0..if shape == :degree { 40 } else { 4_000 } {
+    case = match shape {
+      :limited => model.limited_case(seed)
+      :scarce => model.scarce_case(seed)
+      :branching => model.branching_case(seed)
+      :degree => model.random_degree(seed)
+    }
+
+    plan = draft(case.catalog, case.standing, case.targets).plan() else continue
+    judge(case, plan.schedule)
+    count += 1
+  }
+
+  expect count >= if shape == :degree { 40 } else { 1_000 }
+}
+
+test "no course of a plan could move to an earlier term" {
+  set_time_limit(120s)
+  each_plan(each(Shape.all), (case, schedule) => {
+    expect waste.with_earlier_seat(case, schedule) is none
+  })
 }
 
 test "a plan goes round a retired course, even in a term that has its own limit" {

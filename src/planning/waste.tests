@@ -1,0 +1,25 @@
+// Looks for waste in a plan, by trying every change that would show some. It knows nothing of how
+// plans are found, and judges each change by the checks that are proved.
+import ./courses { Code, Schedule }
+import ./model { Case }
+import ./rules
+
+fn is_valid(case: Case, schedule: Schedule) -> Bool {
+  rules.check_possible(case.catalog, case.standing, schedule)
+    and rules.check_reaches(case.standing, schedule, case.targets)
+    and rules.check_limit(schedule, case.standing.limits)
+}
+
+// Returns a valid plan that has one course, with what's left of its group, in an earlier term.
+pub fn with_earlier_seat(case: Case, schedule: Schedule) -> Schedule? {
+  for code, term in schedule {
+    group = case.catalog[code].together.filter(other => schedule.has(other)) + [code]
+    var changed = copy schedule
+    for earlier in case.standing.next_term..term {
+      for member in group { changed[member] = earlier }
+      if is_valid(case, changed) { return changed }
+    }
+  }
+
+  none
+}
