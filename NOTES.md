@@ -26,6 +26,9 @@
 12. I'm never planned into a retired course.
 13. A course that I've passed still counts after it's retired.
 14. Only a course's own department can retire it or bring it back.
+15. My plan never puts a course off while an earlier seat that it could take is empty: no course, with
+    what's left of its group, could move to an earlier term and leave the plan valid. That goes for
+    the plans in `/if-failed` too, and for those that the reports of delays compare.
 
 ## Other rules that a user would notice
 - A student's limit in a term is that term's own, else its season's, else their `course_limit`,
@@ -48,8 +51,7 @@
   future term. The current term can't be moved back past a grade.
 - Nothing can be planned, graded or canceled until the registrar has set the current term.
 - A plan aims to finish its last target soonest, so another target may come after its earliest term.
-  No course can be dropped from it, but another route may have fewer. It uses any term that a
-  course runs in and the student's limits have room in, including summer.
+  No course can be dropped from it, but another route may have fewer. Summer is a term like any other.
 - A group waits for a term with room for all that's left of it. If the limits allow no plan, or none
   after a supposed failure, the reply is 409 `over_limit`. Its `is_certain` is never false for a
   student who has no limits for single terms.

@@ -20,7 +20,8 @@ pub fn route(paths: Graph, soonest: Timing, start: Term, goal: Term) -> Timing {
 }
 
 // `due` comes from `route`, and each of its units has to fit in the terms that it runs in. Returns
-// none if one of them misses its last run.
+// none if one of them misses its last run. No unit passes over a seat that it could take. If `due`
+// is itself a plan, no unit is later than it was there.
 pub fn fill_terms(paths: Graph, due: Timing, start: Term, limits: Limits) -> Timing? {
   var timing = paths.nothing_taken(), readiness = Readiness(paths), term = start
   var ready = graph.in_order(due).filter(at => paths.units[at].needs.is_empty())

@@ -1,10 +1,11 @@
 // Drafts a plan that reaches a student's targets within their limit for each term.
 import ./courses { Catalog, Code, Schedule, Standing }
-import ./graph { Graph, Timing, someday }
+import ./graph { Graph, someday }
 import ./greedy
 import ./rules
 import ./search
-import ./terms { Term, is_before }
+import ./terms { Term }
+import ./tidy
 
 const search_steps = 2_000_000
 
@@ -63,13 +64,13 @@ fn propose(catalog: Catalog, standing: Standing, targets: [Code]) -> Draft {
   goal = paths.finish(soonest) else return :ruled_out
 
   // If a draft misses a course's last opening, the next puts such courses before all else.
-  drafted = greedy.fill_terms(paths, greedy.route(paths, soonest, start, goal), start, limits)
-    else greedy.fill_terms(paths, greedy.route(paths, soonest, start, someday), start, limits)
+  drafted = tidy.plan(paths, greedy.route(paths, soonest, start, goal), start, limits)
+    else tidy.plan(paths, greedy.route(paths, soonest, start, someday), start, limits)
     else (search.find_any(paths, start, limits, search_steps) catch _ { return :undecided })
   var timing = drafted else return :ruled_out
   is_shortest =
     paths.finish(timing) == goal or search.shorten(paths, edit timing, start, limits, search_steps)
-  :planned(Plan { schedule: paths.schedule(trimmed(paths, timing)), is_shortest })
+  :planned(Plan { schedule: paths.schedule(timing), is_shortest })
 }
 
 // For this student, a group doesn't run in a term that it doesn't fit in.
@@ -77,21 +78,4 @@ pub fn fitted(catalog: Catalog, standing: Standing, targets: [Code]) -> Graph {
   var paths = Graph(catalog, standing, targets)
   for edit unit in paths.units { unit.require_room(standing.limits, unit.codes.size) }
   paths
-}
-
-// Leaves out what the targets can do without. It goes from last to first, since dropping a unit
-// may free those before it.
-fn trimmed(paths: Graph, timing: Timing) -> Timing {
-  var kept = copy timing
-  for at in reverse graph.in_order(timing) {
-    is_relied_on = paths.units[at].meets.any(position => {
-      need = paths.needs[position]
-      kept[need.unit] is not none
-        and not need.options.any(other => other != at and is_before(kept[other], kept[need.unit]))
-    })
-
-    if not is_relied_on and not paths.targets.has(at) { kept[at] = none }
-  }
-
-  kept
 }

@@ -6,6 +6,7 @@ import ./greedy
 import ./limits { Limits }
 import ./seats
 import ./terms { Term, is_before }
+import ./tidy
 
 // Improves on `timing` a term at a time. Returns true if it then finishes as soon as any plan can.
 pub fn shorten(paths: Graph, edit timing: Timing, start: Term, limits: Limits, steps: Int) -> Bool {
@@ -16,7 +17,7 @@ pub fn shorten(paths: Graph, edit timing: Timing, start: Term, limits: Limits, s
     var taken = paths.nothing_taken()
     is_found = search.finish_from(paths, edit taken, start) catch _ { return false }
     if not is_found { return true }
-    timing = taken
+    timing = tidy.plan(paths, taken, start, limits) else panic("the search found a plan")
   }
 }
 
@@ -31,8 +32,7 @@ pub fn find_any(paths: Graph, start: Term, limits: Limits, steps: Int) -> Timing
   goal = paths.finish(rest) else panic("the search left only what can wait")
   var due = greedy.route(paths, rest, regular, goal)
   for at, term in taken { due[at] = term else due[at] }
-  greedy.fill_terms(paths, due, start, limits)
-    else panic("no opening that the search used is missed")
+  tidy.plan(paths, due, start, limits) else panic("no opening that the search used is missed")
 }
 
 type Search {
