@@ -1329,6 +1329,74 @@ test "a course takes an earlier seat that's empty, so failing it needn't cost a 
   })
 }
 
+// Such as A1 to A20.
+fn twenty(letter: Str) -> List<Code> { List.filled_by(20, at => "{letter}{at + 1}") }
+
+// Adds T1 to T20, if `letter` is T. T1 needs A1 or `hub`, T2 needs A2 or `hub`, and so on.
+fn add_spokes(academy: TestClient, letter: Str, hub: Str) {
+  for at, code in twenty(letter) {
+    expect put_course(academy, code, [:spring, :fall], [["A{at + 1}", hub]]).status() == 204
+  }
+}
+
+// Returns a department that has Z, A1 to A20, and T1 to T20.
+fn open_wheel() -> TestClient {
+  academy = open_academy(twenty("A") + ["Z"])
+  add_spokes(academy, "T", "Z")
+  academy
+}
+
+fn Person.plan_for(self, targets: [Code]) -> Reply {
+  @get("plan?{targets.map(code => "target={code}").join("&")}")
+}
+
+fn expect_hub_alone(plan: Reply, hub: Str) {
+  expect shortest(plan).starts_with("2028-spring {hub};")
+  expect plan.int_at("terms.size") == 6 and plan.text_at("finishes") == "2030-fall"
+  for at in 1..6 { expect plan.int_at("terms.{at}.courses.size") == 4 }
+}
+
+test "a plan takes one course where that would do for several" {
+  set_time_limit(120s)
+  with_server(() => {
+    academy = open_wheel()
+    ann = add_student("ann", 4, twenty("T"))
+    expect_hub_alone(ann.get("plan"), "Z")
+    expect_hub_alone(ann.plan_for(twenty("T").reversed()), "Z")
+    expect shortest(ann.plan_for(["T1", "T2", "T3"])) == "2028-spring Z; 2028-fall T1 T2 T3"
+
+    // This one comes before its alternatives, where Z comes after them.
+    _ = put_course(academy, "0", [:spring, :fall])
+    add_spokes(academy, "U", "0")
+    expect_hub_alone(ann.plan_for(twenty("U")), "0")
+
+    _ = cancel(academy, "Z", "2028-spring")
+    expect ann.get("plan").text_at("finishes") == "2031-spring"
+    for path in ["/courses/Z/cancellations/2028-spring/delays", "/delays"] {
+      expect all_pages(path).map(each => (each.id, each.finishes, each.targets.size))
+        == [(ann.id, some(moved("2030-fall", "2031-spring")), 0)]
+    }
+  })
+}
+
+test "passing a planned course doesn't send a student the long way round" {
+  set_time_limit(120s)
+  with_server(() => {
+    academy = open_wheel()
+    _ = put_course(academy, "P", [:spring, :fall])
+    _ = put_course(academy, "Z", [:fall])
+    for code in twenty("A") { _ = put_course(academy, code, [:spring, :fall], [["P"]]) }
+    ann = add_student("ann", 4, twenty("T") + ["P"])
+    expect terms_at(ann.get("plan"), "terms").starts_with("2028-spring P;")
+    expect ann.get("plan").text_at("finishes") == "2031-spring"
+
+    _ = set_term(registrar(), "2028-spring")
+    _ = grade(registrar(), ann.id, "P", "A", "2028-spring")
+    expect schedule_at(ann.get("plan"), "terms").get("Z") == term_named("2028-fall").term
+    expect ann.get("plan").text_at("finishes") == "2031-spring"
+  })
+}
+
 // ## The whole server
 
 fn is_all_reachable(catalog: Catalog) -> Bool {
