@@ -1566,6 +1566,7 @@ fn expect_plan(catalog: Catalog, student: Enrolled, reply: Reply, at: Str) -> Sc
 
   case = model.Case { catalog, standing, targets }
   expect waste.with_earlier_seat(case, schedule) is none
+  expect waste.with_one_for_several(case, schedule, most: schedule.size) is none
 
   finishes = term_at(reply, "{at}finishes")
   expect finishes == schedule.values().max()

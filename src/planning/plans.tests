@@ -129,6 +129,15 @@ test "no course of a plan could move to an earlier term" {
   })
 }
 
+test "no plan has several courses where one would do" {
+  set_time_limit(120s)
+  shape = each(Shape.all)
+  most = if shape == :degree { 2 } else { 12 }
+  each_plan(shape, (case, schedule) => {
+    expect waste.with_one_for_several(case, schedule, most) is none
+  })
+}
+
 test "a plan goes round a retired course, even in a term that has its own limit" {
   standing = limited_to([(:season(:spring), 0), (:term(spring_1), 4)])
   expect draft(sciences_without(["STATS"]), standing, ["THESIS"]).plan()?.schedule == taking([
