@@ -5,6 +5,9 @@
   retiring doesn't say, and SPEC.md refuses an edit that makes a course impossible to reach. So for
   now that's refused (rule 6), even if the other course is another department's, or is only in its
   group. The other course has to be given an alternative or retired first, or the group undone.
+- In rule 15, can the course that's put in be one of those that were taken out? Moving a target to a
+  later term may let it do without a prerequisite. For now a plan does that, unless it would then end
+  later, since finishing soonest comes first.
 
 ## Rules that must always hold
 1. I'm never planned into a course in a term when it doesn't run.
@@ -26,9 +29,11 @@
 12. I'm never planned into a retired course.
 13. A course that I've passed still counts after it's retired.
 14. Only a course's own department can retire it or bring it back.
-15. My plan never puts a course off while an earlier seat that it could take is empty: no course, with
-    what's left of its group, could move to an earlier term and leave the plan valid. That goes for
-    the plans in `/if-failed` too, and for those that the reports of delays compare.
+15. My plan of up to 100 courses never has several where one other would do: nobody could take two or
+    more out, put one in, leave the rest in their terms, and still have a valid plan.
+16. My plan never puts a course off while an earlier seat that it could take is empty: no course, with
+    what's left of its group, could move to an earlier term and leave the plan valid. This rule and
+    the last cover the plans in `/if-failed` too, and those that the reports of delays compare.
 
 ## Other rules that a user would notice
 - A student's limit in a term is that term's own, else its season's, else their `course_limit`,

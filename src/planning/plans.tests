@@ -3,7 +3,7 @@ import ./courses { Course }
 import ./model
 import ./samples {
   fall_1, fall_2, fall_groups, ten_falls, having_passed, limited_to, sciences, sciences_without,
-  spring_1, spring_2,
+  spring_1, spring_2, wheel,
 }
 import ./terms { Season, Term }
 import ./waste
@@ -136,6 +136,11 @@ test "no plan has several courses where one would do" {
   each_plan(shape, (case, schedule) => {
     expect waste.with_one_for_several(case, schedule, most) is none
   })
+}
+
+test "even a draft of 100 courses gives up several for one" {
+  (catalog, targets) = wheel(50)
+  expect planned(catalog, targets, each(1, 4, 20))?.size == 51
 }
 
 test "a plan goes round a retired course, even in a term that has its own limit" {

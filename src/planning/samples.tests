@@ -57,3 +57,16 @@ pub fn ten_falls(limit: Int) -> Standing {
     List.filled_by(10, year => (When.term(fall_1 + 4 * year), limit)) + [(:season(:fall), 0)]
   )
 }
+
+// Z, A1, A2 and so on need nothing. T1 needs A1 or Z, T2 needs A2 or Z, and so on. It returns the
+// Ts too.
+pub fn wheel(spokes: Int) -> (Catalog, List<Code>) {
+  var catalog = Catalog()
+  catalog["Z"] = Course { seasons: [:fall, :spring] }
+  for at in 1..=spokes {
+    catalog["A{at}"] = Course { seasons: [:fall, :spring] }
+    catalog["T{at}"] = Course { seasons: [:fall, :spring], prerequisites: [["A{at}", "Z"]] }
+  }
+
+  (catalog, catalog.keys().filter(code => code.starts_with("T")))
+}

@@ -2,15 +2,19 @@
 import ./graph { Graph, Timing }
 import ./greedy
 import ./limits { Limits }
+import ./swaps
 import ./terms { Term, is_before }
 
-// The same as `greedy.fill_terms`, but the plan has no waste. Dropping a course frees a seat, and
-// filling that may leave another course needless, so the two take turns until neither can.
+// The same as `greedy.fill_terms`, but the plan has no waste. Dropping or swapping courses frees
+// seats, and filling those may leave other courses needless, so it goes on until none is.
 pub fn plan(paths: Graph, due: Timing, start: Term, limits: Limits) -> Timing? {
   var timing = try greedy.fill_terms(paths, due, start, limits)
   loop {
-    fewer = trimmed(paths, timing)
-    if fewer == timing { return timing }
+    var fewer = trimmed(paths, timing)
+    if fewer == timing {
+      fewer = swaps.one_for_several(paths, timing, start, limits) else return timing
+    }
+
     timing = greedy.fill_terms(paths, fewer, start, limits) else panic("no unit is made later")
   }
 }
