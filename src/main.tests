@@ -1397,6 +1397,23 @@ test "passing a planned course doesn't send a student the long way round" {
   })
 }
 
+test "opening one more term doesn't lose a student's plan" {
+  set_time_limit(120s)
+  with_server(() => {
+    _ = open_wheel()
+    ed = add_student("ed", 4, twenty("T"))
+    for season in Season.all { _ = ed.set_limit(season.name, 0) }
+    for year in 2028..=2030 {
+      for season in ["spring", "fall"] { _ = ed.set_limit("{year}-{season}", 4) }
+    }
+
+    expect_hub_alone(ed.get("plan"), "Z")
+    expect ed.set_limit("2031-spring", 4).status() == 204
+    expect ed.get("plan").status() == 200
+    expect_hub_alone(ed.get("plan"), "Z")
+  })
+}
+
 // ## The whole server
 
 fn is_all_reachable(catalog: Catalog) -> Bool {
