@@ -225,3 +225,28 @@ pub fn random_degree(seed: Int) -> Case {
   limits = Limits { usual: 3 + rng.below(4) }
   Case { catalog, standing: Standing { passed: Set(), next_term: 8_003, limits }, targets }
 }
+
+// Ten to 29 targets, each of which needs a course of its own or one of a few that are shared. Some
+// of those run once a year, or need another first.
+pub fn hub_degree(seed: Int) -> Case {
+  var rng = random.new(5_000_000 + seed), catalog = Catalog()
+  for code in ["P", "Q"] { catalog[code] = Course { seasons: [:fall, :spring] } }
+  hubs = List.filled_by(1 + rng.below(3), at => "Z{at}")
+  for code in hubs {
+    var hub = Course { seasons: [:fall, :spring] }
+    if rng.below(2) == 0 { hub.seasons.remove(rng.below(2)) }
+    if rng.below(2) == 0 { hub.prerequisites.push(["Q"]) }
+    catalog[code] = hub
+  }
+
+  first: List<Choice> = if rng.below(2) == 0 { [["P"]] } else { [] }
+  targets = List.filled_by(10 + rng.below(20), at => "T{at}")
+  for at, code in targets {
+    catalog["A{at}"] = Course { seasons: [:fall, :spring], prerequisites: copy first }
+    choice = ["A{at}"] + some_of(edit rng, hubs, 1)
+    catalog[code] = Course { seasons: [:fall, :spring], prerequisites: [choice] }
+  }
+
+  limits = Limits { usual: 2 + rng.below(4) }
+  Case { catalog, standing: Standing { passed: Set(), next_term: 8_003, limits }, targets }
+}

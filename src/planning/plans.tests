@@ -206,3 +206,21 @@ test "with limits by season and by term, a whole degree's plan is nearly always 
 
   expect planned_count >= 102 and undecided <= 2
 }
+
+// The search may give up, so this can't hold of every degree. It guards the search's strength.
+test "a drawn degree is still planned in just the terms that its plan took, and with more room" {
+  set_time_limit(120s)
+  seed = each(0..40)
+  var case = if seed < 30 { model.hub_degree(seed) } else { model.random_degree(seed) }
+  start = case.standing.next_term
+  usual = case.standing.limits.usual
+  last = draft(case.catalog, case.standing, case.targets).plan()?.finish()
+    else panic("every year has room")
+  for season in Season.all { case.standing.limits.overrides[:season(season)] = 0 }
+  for term in start..last { case.standing.limits.overrides[:term(term)] = usual }
+
+  for (term, limit) in [(last, usual), (last + 2, usual), (start, usual + 1), (last + 4, usual)] {
+    case.standing.limits.overrides[:term(term)] = limit
+    expect draft(case.catalog, case.standing, case.targets) is :planned(_)
+  }
+}
