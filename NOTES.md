@@ -59,7 +59,8 @@
   No course can be dropped from it, but another route may have fewer. Summer is a term like any other.
 - A group waits for a term with room for all that's left of it. If the limits allow no plan, or none
   after a supposed failure, the reply is 409 `over_limit`. Its `is_certain` is never false for a
-  student who has no limits for single terms.
+  student who has no limits for single terms. It's rare for more room to turn a plan into such an
+  uncertain refusal, but it can.
 - A cancellation delays a student if their plan would finish later or be lost, or if any saved
   target's earliest term would be later or out of reach. Both sides use the student's own limits, and
   what's impossible on both isn't a delay. A student with no saved targets is never listed.

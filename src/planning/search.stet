@@ -24,7 +24,16 @@ pub fn shorten(paths: Graph, edit timing: Timing, start: Term, limits: Limits, s
 // Returns none if there's no plan, and fails if it runs out of steps before it knows.
 pub fn find_any(paths: Graph, start: Term, limits: Limits, steps: Int) -> Timing? {
   var search = Search { limits, goal: someday, work: Budget(steps) }, taken = paths.nothing_taken()
-  if not search.finish_from(paths, edit taken, start) { return none }
+  is_found = search.finish_from(paths, edit taken, start) catch _ {
+    // The budget may have gone on a route that's too long. One that the targets share is often
+    // shorter, so that gets a brief try.
+    search = Search { limits, goal: someday, work: Budget(steps / 8) }
+    search.served = targets_served(paths, start, edit search.work)
+    taken = paths.nothing_taken()
+    search.finish_from(paths, edit taken, start)
+  }
+
+  if not is_found { return none }
 
   // What the search placed goes first in each term, so filling in the rest can't make it later.
   regular = limits.regular_from(start)
@@ -39,6 +48,7 @@ type Search {
   limits: Limits,
   goal: Term,  // The last term that may be used.
   work: Budget,
+  served: List<Int>? = none,            // If given, units that serve more targets are tried first.
   seen: Map<List<Bool>, Term> = Map(),  // Sets of units, each with the soonest start tried from it.
 }
 
@@ -74,7 +84,8 @@ fn Search.finish_from(edit self, paths: Graph, edit taken: Timing, start: Term) 
 
   term = useful.filter_map(at => soonest[at]).min() else panic("a target is still to be taken")
   due = greedy.route(paths, soonest, start, @goal)
-  open = useful.filter(at => soonest[at] == term).sorted_by(at => due[at] else @goal + 1)
+  var open = useful.filter(at => soonest[at] == term).sorted_by(at => due[at] else @goal + 1)
+  if @served is some(counts) { open.sort_by(at => -counts[at]) }
 
   // allow(may-not-terminate): each call spends from the budget, and goes a unit deeper at most.
   @fill(paths, edit taken, term, open, 0, @limits.in_term(term))
@@ -111,6 +122,18 @@ fn Search.fill(
   }
 
   false
+}
+
+// How many targets each unit could lead to.
+fn targets_served(paths: Graph, start: Term, edit work: Budget) -> List<Int> {
+  work.spend(paths.targets.size * steps_to_time(paths))
+  soonest = paths.soonest(paths.nothing_taken(), start)
+  var served = List.filled(paths.units.size, 0)
+  for target in paths.targets {
+    for at in useful_units(paths, [target], soonest, start, someday) { served[at] += 1 }
+  }
+
+  served
 }
 
 // The units that are still to be taken, and could be on some route to `ends` by `goal`.
