@@ -1134,7 +1134,7 @@ fn expect_python_canceled(college: TestClient, ann: Person, di: Person) {
   earliest = moved("2029-spring", "2030-spring")
   slipped = SlippedTarget { course: "DATA", earliest }
   for path in ["/courses/PYTHON/cancellations/2028-fall/delays", "/delays"] {
-    expect all_pages(path) == [ann.entry(earliest, [slipped]), di.entry(none, [slipped])]
+    expect all_pages(path) == [ann.entry(earliest, [slipped]), di.entry(earliest, [slipped])]
   }
 }
 
@@ -1411,6 +1411,48 @@ test "opening one more term doesn't lose a student's plan" {
     expect ed.set_limit("2031-spring", 4).status() == 204
     expect ed.get("plan").status() == 200
     expect_hub_alone(ed.get("plan"), "Z")
+  })
+}
+
+test "a target that's out of reach anyway doesn't hide a delay to the others" {
+  with_server(() => {
+    academy = open_academy(["X", "Y", "OLD"])
+    _ = put_course(academy, "DIG", [:summer])
+    (cy, di) = (add_student("cy", 1, ["X", "Y", "OLD"]), add_student("di", 1, ["X", "Y", "DIG"]))
+    _ = di.set_limit("summer", 0)
+    _ = retire(academy, "OLD")
+    expect all_delays(registrar()).is_empty()
+
+    for code in ["X", "Y"] { _ = cancel(academy, code, "2028-fall") }
+    finishes = moved("2028-fall", "2029-spring")
+    for report in ["", "/courses/X/cancellations/2028-fall", "/courses/Y/cancellations/2028-fall"] {
+      expect all_pages("{report}/delays") == [cy.entry(finishes, []), di.entry(finishes, [])]
+    }
+
+    for student in [cy, di] {
+      expect student.plan_for(["X", "Y"]).text_at("finishes") == "2029-spring"
+    }
+
+    for below in ["plan", "if-failed/X"] {
+      expect needs_retired(cy.get(below), ["OLD"]) and is_over_limit(di.get(below))
+    }
+  })
+}
+
+test "nor does a target that has an earliest term, if the student's limits never have room for it" {
+  with_server(() => {
+    academy = open_academy(["X", "Y", "CHEM", "LAB"])
+    _ = put_group(academy, "CHEM", ["CHEM", "LAB"])
+    for code in ["DIG", "REEF"] { _ = put_course(academy, code, [:summer]) }
+    _ = put_course(academy, "FIELD", [:winter], [["DIG"], ["REEF"]])
+    (flo, gus) =
+      (add_student("flo", 1, ["X", "Y", "CHEM"]), add_student("gus", 1, ["X", "Y", "FIELD"]))
+    _ = gus.set_limit("summer", 0)
+    _ = gus.set_limit("2028-summer", 1)
+
+    for code in ["X", "Y"] { _ = cancel(academy, code, "2028-fall") }
+    finishes = moved("2028-fall", "2029-spring")
+    expect all_pages("/delays") == [flo.entry(finishes, []), gus.entry(finishes, [])]
   })
 }
 
