@@ -1777,7 +1777,8 @@ fn slip(from: Term?, to: Term?) -> ShownSlip? {
 }
 
 fn Enrolled.delay(self, running: Catalog, canceled: Catalog) -> ShownDelay? {
-  finishes = slip(@best_finish(running), @best_finish(canceled))
+  hopeful = Enrolled { ..self, targets: model.attainable(running, canceled, @standing, @targets) }
+  finishes = slip(hopeful.best_finish(running), hopeful.best_finish(canceled))
   targets = @targets.filter_map(course => SlippedTarget {
     course,
     earliest: try slip(@earliest(running, course), @earliest(canceled, course)),

@@ -75,18 +75,31 @@ spec fn is_settled(drafted: Draft) -> Bool {
   drafted is :ruled_out or (drafted is :planned(plan) and plan.is_shortest)
 }
 
+// It's still to be taken, and there's no way to it on either side.
+spec fn is_lost_anyway(before: Catalog, after: Catalog, standing: Standing, code: Code) -> Bool {
+  not standing.passed.has(code)
+    and earliest.is_out_of_reach(before, standing, code)
+    and earliest.is_out_of_reach(after, standing, code)
+}
+
 // Returns none if the student wouldn't be delayed. Both plans are drafted just as the student's
 // own would be, so this is the change that they would see.
 pub fn between(before: Catalog, after: Catalog, standing: Standing, targets: [Code]) -> Delay? {
-  claim is_delay(
-    result,
-    before,
-    after,
-    standing,
-    targets,
-    plans.draft(before, standing, targets),
-    plans.draft(after, standing, targets),
-  )
+  // The plans are for no target that's lost anyway, and for all of the rest if those had a plan.
+  spec rest = targets.filter(code => not is_lost_anyway(before, after, standing, code))
+  claim any kept: List<Code> {
+    (every code in kept { rest.has(code) })
+      and (kept == rest or plans.draft(before, standing, rest) is not :planned(_))
+      and is_delay(
+        result,
+        before,
+        after,
+        standing,
+        targets,
+        plans.draft(before, standing, kept),
+        plans.draft(after, standing, kept),
+      )
+  }
 
   first = earliest.within_reach(before, standing, targets)
   second = earliest.within_reach(after, standing, targets)

@@ -1,19 +1,28 @@
+import ./courses { Course }
 import ./model
 import ./samples { fall_1, fall_groups, ten_falls }
 
 test "just those are delayed whom trying everything finds to be" {
   set_time_limit(120s)
   is_limited = each(false, true)
-  var delayed = 0, lost = 0
-  for seed in 0..2_000 {
-    model.Case { catalog, standing, targets } = model.drawn_case(seed, is_limited)
+  var delayed = 0, lost = 0, unhidden = 0
+  for seed in 0..6_000 {
+    model.Case { catalog, standing, targets } = if seed < 2_000 {
+      model.drawn_case(seed, is_limited)
+    } else if seed < 4_000 or not is_limited {
+      model.retired_case(seed, is_limited)
+    } else {
+      model.scarce_case(seed)
+    }
+
     var after = copy catalog
     after["C{seed % 2}"].canceled.add(standing.next_term + seed % 3)
     slip_of = targets.map(
       code => (code, moved(catalog, after, each => model.earliest(each, standing, [code])))
     )
     later = slip_of.filter_map(((code, change)) => (code, try change))
-    finish = moved(catalog, after, each => model.soonest_finish(each, standing, targets))
+    kept = model.attainable(catalog, after, standing, targets)
+    finish = moved(catalog, after, each => model.soonest_finish(each, standing, kept))
 
     found = between(catalog, after, standing, targets)
     if finish is none and later.is_empty() {
@@ -22,10 +31,11 @@ test "just those are delayed whom trying everything finds to be" {
       expect found == Delay { finish, targets: later, is_certain: true }
       delayed += 1
       if finish is some(Slip { to: none, .. }) { lost += 1 }
+      if finish is not none and kept.size < targets.size { unhidden += 1 }
     }
   }
 
-  expect delayed > 100 and (lost > 0) == is_limited
+  expect delayed > 100 and unhidden > 50 and (lost > 0) == is_limited
 }
 
 fn moved(before: Catalog, after: Catalog, term_in: fn(Catalog) -> Term?) -> Slip? {
@@ -65,4 +75,30 @@ test "an offering in a term off delays nobody, even if their plan isn't known to
     for _, edit course in after { course.canceled.add(off) }
     expect between(case.catalog, after, case.standing, case.targets) is none
   }
+}
+
+test "a whole degree's delay is what the student gets by asking for their other targets" {
+  set_time_limit(120s)
+  var delayed = 0
+  for seed in 0..60 {
+    var case = model.random_degree(seed)
+    case.catalog["OLD"] = Course { seasons: [:fall], is_retired: true }
+    var after = copy case.catalog
+    for code in case.targets {
+      after[code].canceled.add(case.standing.next_term + 2 * (seed % 5))
+    }
+
+    // They may ask in any order.
+    asked = case.targets.reversed()
+    own = moved(
+      case.catalog,
+      after,
+      each => plans.draft(each, case.standing, asked).plan()?.finish(),
+    )
+    later = if own is some(slip) and terms.is_before(slip.from, slip.to) { own } else { none }
+    expect between(case.catalog, after, case.standing, case.targets + ["OLD"])?.finish == later
+    if later is not none { delayed += 1 }
+  }
+
+  expect delayed > 10
 }

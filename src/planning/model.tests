@@ -161,7 +161,16 @@ pub fn soonest_finish(catalog: Catalog, standing: Standing, targets: [Code]) -> 
   try_everything(catalog, standing, targets, term => limit_of(standing.limits, term))
 }
 
-// The same, for someone who may take any number of courses in a term that isn't off.
+// The targets that the student could reach in one catalog or the other, if each were their only
+// one.
+pub fn attainable(one: Catalog, other: Catalog, standing: Standing, targets: [Code]) -> List<Code> {
+  targets.filter(code => {
+    soonest_finish(one, standing, [code]) is not none
+      or soonest_finish(other, standing, [code]) is not none
+  })
+}
+
+// Like `soonest_finish`, for someone who may take any number of courses in a term that isn't off.
 pub fn earliest(catalog: Catalog, standing: Standing, targets: [Code]) -> Term? {
   try_everything(catalog, standing, targets, term => if limit_of(standing.limits, term) == 0 {
     0
