@@ -8,6 +8,10 @@
 - In rule 15, can the course that's put in be one of those that were taken out? Moving a target to a
   later term may let it do without a prerequisite. For now a plan does that, unless it would then end
   later, since finishing soonest comes first.
+- In rule 17, is a target out of reach if it has an earliest term, but no plan within the student's
+  limits could ever have it, as with a lecture and its lab at a limit of 1? The ticket says "for
+  whatever reason", so for now it's set aside too, unless the search gives up on it. Its earliest term
+  is still compared.
 
 ## Rules that must always hold
 1. I'm never planned into a course in a term when it doesn't run.
@@ -23,7 +27,8 @@
 7. Only the registrar changes my grades, and only I, advisers and the registrar see them.
 8. Across its pages, `GET /delays` lists every student whom the cancellations delay, singly or
    together, exactly once, and nobody else.
-9. The `to` terms that it gives for me are the ones that my own plan and earliest terms show.
+9. The `to` terms that it gives for me are the ones that my own earliest terms show, and my own plan
+   for the targets that aren't set aside (rule 17).
 10. Only advisers and registrars can read it.
 11. Only I, advisers and registrars can see or change my limits.
 12. I'm never planned into a retired course.
@@ -34,6 +39,7 @@
 16. My plan never puts a course off while an earlier seat that it could take is empty: no course, with
     what's left of its group, could move to an earlier term and leave the plan valid. This rule and
     the last cover the plans in `/if-failed` too, and those that the reports of delays compare.
+17. A target that I can't reach anyway never hides a delay to the rest of my plan.
 
 ## Other rules that a user would notice
 - A student's limit in a term is that term's own, else its season's, else their `course_limit`,
@@ -64,6 +70,8 @@
 - A cancellation delays a student if their plan would finish later or be lost, or if any saved
   target's earliest term would be later or out of reach. Both sides use the student's own limits, and
   what's impossible on both isn't a delay. A student with no saved targets is never listed.
+- If the targets that aren't set aside each fit in the student's limits but don't fit together, there's
+  no finish to lose, so a cancellation only delays the student by their targets' earliest terms.
 - If the search gives up on a student's plan without the cancellation, there's no finish to lose, so
   they're listed only for their targets' earliest terms, with `"is_certain": false`.
 - A report on one offering supposes that the rest of the course's group runs in that term. So a
@@ -86,8 +94,6 @@
 - A retired course can be named as a prerequisite, beside an alternative that's within reach.
 - The refusal `retired` comes before `over_limit` and `not_planned`. If a plan is refused that way
   already, `/if-failed` names the same courses, without the one that's supposed failed.
-- A student who has a retired target still to take has no plan to lose, so a cancellation only delays
-  them by their other targets' earliest terms.
 - A course belongs to the department that first entered its code. Only a registrar can edit a group
   that spans departments, and a course is in one group at most.
 - An `idempotency-key` header only counts when adding an account, setting the calendar or changing a

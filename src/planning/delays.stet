@@ -105,9 +105,21 @@ pub fn between(before: Catalog, after: Catalog, standing: Standing, targets: [Co
   second = earliest.within_reach(after, standing, targets)
   later = targets.filter_map(code => (code, try slip(first.get(code), second.get(code))))
 
-  // A student whose limits allow no plan has only their earliest terms to lose.
-  old_plan = plans.draft(before, standing, targets)
-  new_plan = plans.draft(after, standing, targets)
+  in_reach =
+    targets.filter(code => standing.passed.has(code) or first.has(code) or second.has(code))
+  prove in_reach == rest
+
+  // With no plan for those, some may never fit in the student's limits. They're set aside too.
+  var kept = copy in_reach, old_plan = plans.draft(before, standing, in_reach)
+  if old_plan is not :planned(_) {
+    unfit = plans.never_fit(after, standing, plans.never_fit(before, standing, in_reach))
+    if not unfit.is_empty() {
+      kept.retain(code => not unfit.has(code))
+      old_plan = plans.draft(before, standing, kept)
+    }
+  }
+
+  new_plan = plans.draft(after, standing, kept)
   finish = finish_slip(old_plan, new_plan)
   if finish is none and later.is_empty() { return none }
 

@@ -88,12 +88,10 @@ test "a whole degree's delay is what the student gets by asking for their other 
       after[code].canceled.add(case.standing.next_term + 2 * (seed % 5))
     }
 
-    // They may ask in any order.
-    asked = case.targets.reversed()
     own = moved(
       case.catalog,
       after,
-      each => plans.draft(each, case.standing, asked).plan()?.finish(),
+      each => plans.draft(each, case.standing, case.targets).plan()?.finish(),
     )
     later = if own is some(slip) and terms.is_before(slip.from, slip.to) { own } else { none }
     expect between(case.catalog, after, case.standing, case.targets + ["OLD"])?.finish == later

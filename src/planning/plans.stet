@@ -73,6 +73,27 @@ fn propose(catalog: Catalog, standing: Standing, targets: [Code]) -> Draft {
   :planned(Plan { schedule: paths.schedule(timing), is_shortest })
 }
 
+// The targets that no plan could reach, even if each were the only one. It leaves out any that the
+// search gives up on.
+pub fn never_fit(catalog: Catalog, standing: Standing, targets: [Code]) -> List<Code> {
+  Standing { next_term: start, limits, .. } = standing
+  var paths = fitted(catalog, standing, targets)
+  soonest = paths.soonest(paths.nothing_taken(), start)
+  unhurried = paths.soonest(paths.nothing_taken(), limits.regular_from(start))
+
+  // If a target can wait until every year is alike, there's always another year for it.
+  at_risk = paths.targets.filter(at => unhurried[at] is none)
+  var unfit = Set<Code>()
+  for at in at_risk {
+    paths.targets = [at]
+    if soonest[at] is none or search.rules_out(paths, start, limits, search_steps / at_risk.size) {
+      unfit.extend(paths.units[at].codes)
+    }
+  }
+
+  targets.filter(code => unfit.has(code))
+}
+
 // For this student, a group doesn't run in a term that it doesn't fit in.
 pub fn fitted(catalog: Catalog, standing: Standing, targets: [Code]) -> Graph {
   var paths = Graph(catalog, standing, targets)

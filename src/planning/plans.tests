@@ -224,3 +224,23 @@ test "a drawn degree is still planned in just the terms that its plan took, and 
     expect draft(case.catalog, case.standing, case.targets) is :planned(_)
   }
 }
+
+test "the targets that never fit are those whose own plans are ruled out, in a whole degree too" {
+  set_time_limit(120s)
+  var count = 0
+  for seed in 0..100 {
+    var case = model.random_degree(seed), rng = random.new(seed)
+    edit overrides = case.standing.limits.overrides
+    for season in Season.all { overrides[:season(season)] = 0 }
+    for ahead in 0..3 + rng.below(8) {
+      overrides[:term(case.standing.next_term + 2 * ahead)] = 1 + rng.below(2)
+    }
+
+    model.Case { catalog, standing, targets } = case
+    unfit = never_fit(catalog, standing, targets)
+    expect unfit == targets.filter(code => draft(catalog, standing, [code]) is :ruled_out)
+    count += unfit.size
+  }
+
+  expect count > 100
+}

@@ -44,6 +44,12 @@ pub fn find_any(paths: Graph, start: Term, limits: Limits, steps: Int) -> Timing
   tidy.plan(paths, due, start, limits) else panic("no opening that the search used is missed")
 }
 
+// Returns true if there's no plan, and false if there's one or it runs out of steps.
+pub fn rules_out(paths: Graph, start: Term, limits: Limits, steps: Int) -> Bool {
+  var search = Search { limits, goal: someday, work: Budget(steps) }, taken = paths.nothing_taken()
+  not (search.finish_from(paths, edit taken, start) catch _ { true })
+}
+
 type Search {
   limits: Limits,
   goal: Term,  // The last term that may be used.
