@@ -63,6 +63,7 @@
 - Nothing can be planned, graded or canceled until the registrar has set the current term.
 - A plan aims to finish its last target soonest, so another target may come after its earliest term.
   No course can be dropped from it, but another route may have fewer. Summer is a term like any other.
+- The order in which targets are asked for doesn't change a plan's terms.
 - A group waits for a term with room for all that's left of it. If the limits allow no plan, or none
   after a supposed failure, the reply is 409 `over_limit`. Its `is_certain` is never false for a
   student who has no limits for single terms. It's rare for more room to turn a plan into such an

@@ -138,7 +138,9 @@ spec fn is_valid(schedule: Schedule, question: Question) -> Bool {
 fn Question.draft(self, is_after_failure: Bool = false) -> Plan {
   claim if succeeds { is_valid(result.schedule, self) }
 
-  drafted = plans.draft(@catalog, @standing, @targets)
+  // Ties go by the targets' order. Saved ones are sorted, so this gives the plan that a report of
+  // delays has, whatever order they were asked for in.
+  drafted = plans.draft(@catalog, @standing, @targets.sorted())
   if drafted is :planned(plan) { return plan }
   is_certain = drafted.is_certain()
   fail refusals.over_limit(why_no_plan(is_after_failure, is_certain), is_certain)

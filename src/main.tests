@@ -1456,6 +1456,16 @@ test "nor does a target that has an earliest term, if the student's limits never
   })
 }
 
+test "the order in which targets are asked for doesn't change their plan" {
+  with_server(() => {
+    _ = open_academy(["X", "Y"])
+    cy = add_student("cy", 1, ["Y", "X"])
+    for reply in [cy.get("plan"), cy.plan_for(["X", "Y"]), cy.plan_for(["Y", "X"])] {
+      expect shortest(reply) == "2028-spring X; 2028-fall Y"
+    }
+  })
+}
+
 // ## The whole server
 
 fn is_all_reachable(catalog: Catalog) -> Bool {
