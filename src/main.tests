@@ -1466,6 +1466,31 @@ test "the order in which targets are asked for doesn't change their plan" {
   })
 }
 
+// ## Queries
+
+fn is_unknown(reply: Reply, name: Str) -> Bool {
+  reply.status() == 400
+    and reply.text_at("code") == "unknown_name"
+    and reply.text_at("field") == name
+}
+
+test "a misspelled query is refused, and not taken for no query" {
+  with_server(() => {
+    _ = open_academy(["PROG", "ML", "DATA"])
+    (bo, ada) = (add_student("bo", 2, ["PROG"]), add_person("ada", :adviser).client)
+    expect is_unknown(bo.get("plan?targets=ML"), "targets")
+    expect is_unknown(bo.get("if-failed/PROG?target=ML&targets=DATA"), "targets")
+    expect is_unknown(bo.get("plan?target[]=ML"), "target[]")
+    for path in ["/courses", "/students", "/delays", "/courses/ML/cancellations/2028-fall/delays"] {
+      expect is_unknown(ada.get("{path}?limt=1"), "limt")
+    }
+
+    expect bo.client.get("/delays?limt=1").status() == 403
+    expect anonymous().get("/delays?limt=1").status() == 401
+    expect bo.get("plan?target=ML").status() == 200
+  })
+}
+
 // ## The whole server
 
 fn is_all_reachable(catalog: Catalog) -> Bool {
