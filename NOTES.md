@@ -99,6 +99,8 @@
   that spans departments, and a course is in one group at most.
 - An `idempotency-key` header only counts when adding an account, setting the calendar or changing a
   grade. Any other write runs again if it's sent again, so a repeated DELETE gets 404.
+- A query's unknown name is refused before its values are judged, and before the student or the course
+  is looked up. A route that takes no query ignores one.
 - An offering can be canceled in the next 40 terms, and not in the current one.
 - An adviser sees every student.
 - Accounts aren't listed or closed. A new token shuts someone out, but any accounts that they added

@@ -15,6 +15,7 @@ import ./planning/limits { limit_in }
 import ./planning/plans { Plan }
 import ./planning/terms { Term, TermName, is_before }
 import ./planning/transcripts { Transcript }
+import ./queries { Only }
 import ./refusals
 import ./students { Targets }
 import ./planning/rules
@@ -293,7 +294,13 @@ fn Question.view(self, plan: Plan) -> PlanView {
   }
 }
 
-fn show_plan(files: StudentFiles, request: Request, id: Int, asked: Asked) -> PlanView {
+fn show_plan(
+  files: StudentFiles,
+  request: Request,
+  id: Int,
+  _: Only<Asked>,
+  asked: Asked,
+) -> PlanView {
   claim if succeeds {
     any load_question returned question {
       is_about(question, id, asked.target) and shows_plan(result, question)
@@ -389,6 +396,7 @@ fn show_failure(
   request: Request,
   id: Int,
   code: CourseCode,
+  _: Only<Asked>,
   asked: Asked,
 ) -> FailureView {
   claim if succeeds {

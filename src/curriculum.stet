@@ -15,6 +15,7 @@ import ./planning/earliest
 import ./planning/limits { Limits, max_load }
 import ./planning/rules
 import ./planning/terms { Season, TermName }
+import ./queries { Only }
 import ./refusals
 
 pub fn add_routes(edit router: http.Router<Text>) {
@@ -87,7 +88,9 @@ data Listing is Json {
 
 Listing is Row { keyed_by = ["code"] }
 
-fn list_courses(_: SignedIn<Text>, paging: owned.Wanted<500>) -> Page<Listing> {
+type Paging = owned.Wanted<500>
+
+fn list_courses(_: SignedIn<Text>, _: Only<Paging>, paging: Paging) -> Page<Listing> {
   db.page<Listing>(access.courses(), "code", paging.page())
 }
 

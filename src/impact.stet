@@ -14,6 +14,7 @@ import ./planning/earliest
 import ./planning/rules
 import ./planning/terms { Term, TermName }
 import ./planning/transcripts { Transcript }
+import ./queries { Only }
 import ./students { Student }
 
 pub fn add_routes(edit router: http.Router<Text>) {
@@ -338,6 +339,7 @@ fn show_delays(
   request: Request,
   code: CourseCode,
   term: TermName,
+  _: Only<Paging>,
   paging: Paging,
 ) -> Report {
   claim if succeeds {
@@ -359,7 +361,12 @@ fn show_delays(
 }
 
 // This also finds a student whom no one offering would help, since they've lost several.
-fn show_all_delays(staff: Staff<Text>, request: Request, paging: Paging) -> Report {
+fn show_all_delays(
+  staff: Staff<Text>,
+  request: Request,
+  _: Only<Paging>,
+  paging: Paging,
+) -> Report {
   claim if succeeds {
     any load_cohort returned cohort {
       (any catalogs.with_cancellations returned codes { is_cohort(cohort, codes, paging) })

@@ -11,6 +11,7 @@ import ./calendar
 import ./catalogs { CourseCode }
 import ./planning/courses { Code }
 import ./planning/limits { Limits, When, max_load }
+import ./queries { Only }
 
 pub fn add_routes(edit router: http.Router<Text>) {
   router.query("GET /students", list_students)
@@ -55,7 +56,14 @@ pub fn find(files: StudentFiles, edit tx: Tx, id: Int) -> Student {
   error.found(tx.find<Student>(visible(files), id))
 }
 
-fn list_students(files: StudentFiles, edit tx: Tx, paging: owned.Wanted<200>) -> Page<Student> {
+type Paging = owned.Wanted<200>
+
+fn list_students(
+  files: StudentFiles,
+  edit tx: Tx,
+  _: Only<Paging>,
+  paging: Paging,
+) -> Page<Student> {
   tx.page<Student>(visible(files), "id", paging.page())
 }
 
