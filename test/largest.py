@@ -231,8 +231,38 @@ def retired(science):
         assert refusal["courses"] == [f"C{n}" for n in range(9900, 10_000, 2)]
     sql(f"insert into cancellation values ('C1', {NOW} + 2)")
     assert delayed("C1", "2027-fall") == delayed_by_all() == [100]
+    assert entries("/delays")[0]["finishes"]["to"] == call(ADMIN, "GET", "/students/100/plan?" + "&".join(
+        f"target=C{n}" for n in range(9901, 10_000, 2)))["finishes"]
     call(science, "DELETE", "/courses/C0/retirement", status=204)
     assert delayed_by_all() == []
+
+
+def choices(_):
+    print("A plan of 100 courses, each of which has 49 alternatives that would do as well")
+    reset("select n, 0, n / 50 * 50 - k from generate_series(50, 4999) n, generate_series(1, 50) k")
+    set_goals(1, [4999])
+    plan = planned(1)
+    assert len(plan) == 100
+    assert call(ADMIN, "GET", f"/students/100/if-failed/{plan[0]}")["is_delayed"]
+    assert delayed(plan[0], "2027-fall") == []
+
+    print("50 targets with 50 alternatives each, where just the last would do for two of them")
+    reset("""select 9000 + n / 49, 0, 1000 + n from generate_series(0, 2449) n
+        union all select 9000 + n, 0, 8000 + n / 2 from generate_series(0, 49) n""")
+    set_goals(4, range(9000, 9050))
+    assert sorted(planned(4)) == [f"C{n}" for n in [*range(8000, 8025), *range(9000, 9050)]]
+    assert len(call(ADMIN, "GET", "/students/100/if-failed/C8000")["before"]["terms"]) == 19
+
+    print("100 targets that need 99 courses each, where all but one need more summers than are open")
+    reset("""select 9800 + n / 49, n % 49, n from generate_series(0, 9799) n
+        union all select 9900 + n, 49, 9800 + n from generate_series(0, 99) n""", "{summer}")
+    sql(f"""update course set seasons = '{{fall}}' where code = 'C9999';
+        delete from prerequisite where course_code = 'C9999';
+        insert into cancellation values ('C9999', {NOW} + 2)""")
+    set_goals(4, range(9900, 10_000))
+    set_limits("case season when 'summer' then 0 else 4 end", "4")
+    assert refusal_is_certain()
+    assert [each["finishes"] for each in entries("/delays")] == [{"from": "2027-fall", "to": "2028-fall"}]
 
 
 def austerity(_):

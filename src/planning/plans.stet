@@ -1,4 +1,5 @@
 // Drafts a plan that reaches a student's targets within their limit for each term.
+import ./budget { Budget }
 import ./courses { Catalog, Code, Schedule, Standing }
 import ./graph { Graph, someday }
 import ./greedy
@@ -77,21 +78,24 @@ fn propose(catalog: Catalog, standing: Standing, targets: [Code]) -> Draft {
 // search gives up on.
 pub fn never_fit(catalog: Catalog, standing: Standing, targets: [Code]) -> List<Code> {
   Standing { next_term: start, limits, .. } = standing
-  var paths = fitted(catalog, standing, targets)
-  soonest = paths.soonest(paths.nothing_taken(), start)
-  unhurried = paths.soonest(paths.nothing_taken(), limits.regular_from(start))
+  paths = fitted(catalog, standing, targets)
+  soonest = paths.schedule(paths.soonest(paths.nothing_taken(), start))
+  unhurried = paths.schedule(paths.soonest(paths.nothing_taken(), limits.regular_from(start)))
 
   // If a target can wait until every year is alike, there's always another year for it.
-  at_risk = paths.targets.filter(at => unhurried[at] is none)
-  var unfit = Set<Code>()
-  for at in at_risk {
-    paths.targets = [at]
-    if soonest[at] is none or search.rules_out(paths, start, limits, search_steps / at_risk.size) {
-      unfit.extend(paths.units[at].codes)
-    }
+  at_risk = targets.filter(code => not standing.passed.has(code) and not unhurried.has(code))
+  var unfit = at_risk.filter(code => not soonest.has(code))
+
+  // The rest share one search's steps, and reading their own parts of the catalog has a limit too.
+  unsettled = at_risk.filter(code => soonest.has(code))
+  var reading = Budget(search_steps / 4)
+  for code in unsettled {
+    own = fitted(catalog, standing, [code])
+    if search.rules_out(own, start, limits, search_steps / unsettled.size) { unfit.push(code) }
+    reading.spend(search.steps_to_time(own)) catch _ { break }
   }
 
-  targets.filter(code => unfit.has(code))
+  unfit
 }
 
 // For this student, a group doesn't run in a term that it doesn't fit in.

@@ -238,7 +238,8 @@ test "the targets that never fit are those whose own plans are ruled out, in a w
 
     model.Case { catalog, standing, targets } = case
     unfit = never_fit(catalog, standing, targets)
-    expect unfit == targets.filter(code => draft(catalog, standing, [code]) is :ruled_out)
+    expect unfit.sorted()
+      == targets.filter(code => draft(catalog, standing, [code]) is :ruled_out).sorted()
     count += unfit.size
   }
 

@@ -97,7 +97,7 @@ fn Search.finish_from(edit self, paths: Graph, edit taken: Timing, start: Term) 
   @fill(paths, edit taken, term, open, 0, @limits.in_term(term))
 }
 
-fn steps_to_time(paths: Graph) -> Int {
+pub fn steps_to_time(paths: Graph) -> Int {
   paths.units.size + paths.needs.sum(need => need.options.size)
 }
 
