@@ -1,10 +1,6 @@
 # Notes
 
 ## Open questions about the spec
-- Should a department be able to retire a course that another still depends on? The ticket on
-  retiring doesn't say, and SPEC.md refuses an edit that makes a course impossible to reach. So for
-  now that's refused (rule 6), even if the other course is another department's, or is only in its
-  group. The other course has to be given an alternative or retired first, or the group undone.
 - In rule 15, can the course that's put in be one of those that were taken out? Moving a target to a
   later term may let it do without a prerequisite. For now a plan does that, unless it would then end
   later, since finishing soonest comes first.
@@ -23,7 +19,8 @@
    I'm told that a course is out of reach only if there's no way at all.
 6. No curriculum edit leaves a course that a new student could never reach. Retiring a course and
    bringing one back are such edits. A retired course has left the curriculum, so it needn't be
-   within reach, and it's no way to another.
+   within reach, and it's no way to another. So a department may not retire a course that another
+   course or a group still depends on, whoever owns it.
 7. Only the registrar changes my grades, and only I, advisers and the registrar see them.
 8. Across its pages, `GET /delays` lists every student whom the cancellations delay, singly or
    together, exactly once, and nobody else.

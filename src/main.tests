@@ -1247,6 +1247,18 @@ test "a course can't be retired while it's the only way to one that isn't" {
   })
 }
 
+test "a course can't be retired while another department's course or group depends on it" {
+  with_server(() => {
+    (math, art) = (add_person("math", :department).client, add_person("art", :department).client)
+    for code in ["A", "B"] { _ = put_course(math, code, [:fall]) }
+    _ = put_course(art, "C", [:fall], [["A"]])
+    _ = put_course(art, "D", [:fall])
+    _ = put_group(registrar(), "G", ["B", "D"])
+    expect is_refused(retire(math, "A"), "unreachable", ["C"])
+    expect is_refused(retire(math, "B"), "unreachable", ["D"])
+  })
+}
+
 test "a course is only brought back if a new student could reach it" {
   with_server(() => {
     science = open_school()
@@ -1439,7 +1451,7 @@ test "a target that's out of reach anyway doesn't hide a delay to the others" {
   })
 }
 
-test "nor does a target that has an earliest term, if the student's limits never have room for it" {
+test "a target that the student's limits never have room for doesn't hide a delay to the others" {
   with_server(() => {
     academy = open_academy(["X", "Y", "CHEM", "LAB"])
     _ = put_group(academy, "CHEM", ["CHEM", "LAB"])
