@@ -1,5 +1,8 @@
 # Reviews
 
+The owner has since decided every gap below. Gaps 1 to 4, 8 to 10 and 12 were mended for the inputs
+given, and README.md says how far that goes. Gap 7 is now a rule, and the rest are accepted.
+
 ## 2027-01-07, at d863275
 
 **No bug found.** I tried the built server over HTTP:

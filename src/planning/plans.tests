@@ -174,7 +174,7 @@ test "a plan has no retired course, and is as short as trying everything can mak
   expect count > 400
 }
 
-// This guards the search's strength. It settles 174 of these, and runs out of steps on the rest.
+// This guards the search's strength. It settles 176 of these, and runs out of steps on the rest.
 test "a whole degree's plan is usually known to be the shortest" {
   set_time_limit(120s)
   settled = List.filled_by(200, seed => seed).count(seed => {
@@ -182,7 +182,7 @@ test "a whole degree's plan is usually known to be the shortest" {
     draft(catalog, standing, targets).plan()?.is_shortest == true
   })
 
-  expect settled >= 174
+  expect settled >= 176
 }
 
 // Only a few springs are open. It plans 102 of these, rules out 96, and gives up on 2.
