@@ -452,6 +452,7 @@ fn if_failed(question: Question, code: Code) -> FailureView {
     after: retry.view(after),
   }
 
+  // The reply's terms are the two schedules, so what's true of those is true of it.
   proof listed_as_scheduled(view.before.terms, before.schedule)
   proof listed_as_scheduled(view.after.terms, after.schedule)
   prove follows_failure(retry, question, view.before.terms, code, failed_in)

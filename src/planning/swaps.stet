@@ -77,6 +77,7 @@ fn Layout.new(
 // Units that the plan could do without, if the stand-in were taken by the term `last`.
 data Gap { out: List<Size>, last: Term }
 
+// Tries each spare unit as the first to go, and a second with it if that's only one course.
 fn Layout.swap_for(self, stand_in: Size, last: Term) -> Timing? {
   soonest = try @ready_from(stand_in, [])
   for first, term in @spare {
@@ -84,12 +85,15 @@ fn Layout.swap_for(self, stand_in: Size, last: Term) -> Timing? {
     could_take_seat = soonest <= term <= last
     out: List<Size> = if @timing[stand_in] is none { [first] } else { [first, stand_in] }
     gap = @gap(out, stand_in, may_spread: could_take_seat) else continue
-    if course_count(@paths, gap.out) > 1 { return @filled(gap, stand_in) else continue }
+    if course_count(@paths, gap.out) > 1 {
+      if @filled(gap, stand_in) is some(swapped) { return swapped }
+      continue
+    }
 
     for second, _ in @spare {
       if second == first { continue }
       wider = @gap([first, second], stand_in, may_spread: false) else continue
-      return @filled(wider, stand_in) else continue
+      if @filled(wider, stand_in) is some(swapped) { return swapped }
     }
   }
 
