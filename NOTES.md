@@ -1,14 +1,5 @@
 # Notes
 
-## Open questions about the spec
-- In rule 15, can the course that's put in be one of those that were taken out? Moving a target to a
-  later term may let it do without a prerequisite. For now a plan does that, unless it would then end
-  later, since finishing soonest comes first.
-- In rule 17, is a target out of reach if it has an earliest term, but no plan within the student's
-  limits could ever have it, as with a lecture and its lab at a limit of 1? The ticket says "for
-  whatever reason", so for now it's set aside too, unless the search gives up on it. Its earliest term
-  is still compared.
-
 ## Rules that must always hold
 1. I'm never planned into a course in a term when it doesn't run.
 2. I'm never planned into a course before I've met its prerequisites.
@@ -32,11 +23,13 @@
 13. A course that I've passed still counts after it's retired.
 14. Only a course's own department can retire it or bring it back.
 15. My plan of up to 100 courses never has several where one other would do: nobody could take two or
-    more out, put one in, leave the rest in their terms, and still have a valid plan.
+    more out, put one in, leave the rest in their terms, and still have a valid plan. The one
+    may be a planned course that moves, unless the plan would then end later.
 16. My plan never puts a course off while an earlier seat that it could take is empty: no course, with
     what's left of its group, could move to an earlier term and leave the plan valid. This rule and
     the last cover the plans in `/if-failed` too, and those that the reports of delays compare.
-17. A target that I can't reach anyway never hides a delay to the rest of my plan.
+17. A target that I can't reach anyway never hides a delay to the rest of my plan. That includes one
+    that could never fit in my limits, unless the search gives up on it.
 
 ## Other rules that a user would notice
 - A student's limit in a term is that term's own, else its season's, else their `course_limit`,
