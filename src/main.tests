@@ -6,7 +6,7 @@ import sql
 import tasks
 import server/access_test { Customer }
 import server/db { Schema }
-import server/scenarios { Reply, TestClient, anonymous, as_user, kill, start }
+import server/scenarios { Reply, TestClient, anonymous, kill, start }
 import server/test_db
 import server/two_worlds
 import ./planning/courses { Catalog, Choice, Code, Course, Schedule, Standing }
@@ -15,10 +15,15 @@ import ./planning/model
 import ./planning/rules
 import ./planning/terms { Season, Term, TermName }
 import ./planning/waste
+import ./scenes/requests {
+  Person, add_person, add_student, bring_back, cancel, grade, new_token, put_course, put_group,
+  registrar, restore, retire, set_goals, set_limit, set_term, with_token,
+}
+import ./scenes/schools { add_spokes, open_academy, open_college, open_school, open_wheel, twenty }
 
 with scenarios
 
-const admin_token: Str = "the admin's token for tests"
+pub const admin_token: Str = "the admin's token for tests"
 
 // The test database accepts any client, so its password is empty.
 with Keys, KeyChecks =
@@ -27,23 +32,6 @@ with Keys, KeyChecks =
 fn with_server(scene: fn()) { test_db.run(main, database.Migrations.steps, scene) }
 
 // ## Accounts
-
-fn with_token(name: Str, token: Str) -> TestClient {
-  as_user(name).with_header("authorization", "Bearer {token}")
-}
-
-fn registrar() -> TestClient { with_token("registrar", admin_token) }
-
-data Person { id: Int, client: TestClient }
-
-fn add_person(name: Str, role: Role) -> Person {
-  var body = json.object().put("name", name).put("role", role)
-  if role == :department { body = body.put("department", name) }
-  id = registrar().post("/accounts", body.finish()).int_at("id")
-  Person { id, client: with_token(name, new_token(registrar(), id).text_at("token")) }
-}
-
-fn new_token(client: TestClient, id: Int) -> Reply { client.post("/accounts/{id}/token", "") }
 
 test "only a registrar hands out tokens, and a new token ends the last one" {
   with_server(() => {
@@ -125,10 +113,6 @@ test "just a department's account names a department" {
 
 // ## The calendar
 
-fn set_term(client: TestClient, term: Str) -> Reply {
-  client.put("/calendar", json.object().put("current_term", term).finish())
-}
-
 test "the registrar sets the current term" {
   with_server(() => {
     ann = add_person("ann", :student).client
@@ -143,16 +127,6 @@ test "the registrar sets the current term" {
 }
 
 // ## The curriculum
-
-fn put_course(
-  client: TestClient,
-  code: Str,
-  seasons: List<Season>,
-  needs: List<Choice> = [],
-) -> Reply {
-  body = json.object().put("title", "On {code}").put("seasons", seasons).put("prerequisites", needs)
-  client.put("/courses/{code}", body.finish())
-}
 
 fn is_refused(reply: Reply, code: Str, named: List<Text>) -> Bool {
   reply.text_at("code") == code and reply.json_at("courses") == json.encode(named)
@@ -225,10 +199,6 @@ test "two departments can't each make half of a cycle at once" {
 
 // ## Groups
 
-fn put_group(client: TestClient, name: Str, codes: List<Text>) -> Reply {
-  client.put("/groups/{name}", json.object().put("courses", codes).finish())
-}
-
 test "a group has to stay reachable" {
   with_server(() => {
     chem = add_person("chem", :department).client
@@ -288,11 +258,6 @@ test "only a registrar edits a group that spans departments" {
 }
 
 // ## Students
-
-fn set_goals(client: TestClient, id: Int, limit: Int, targets: List<Text>) -> Reply {
-  body = json.object().put("course_limit", limit).put("targets", targets)
-  client.put("/students/{id}", body.finish())
-}
 
 test "a student's goals are theirs and the staff's to see and set" {
   with_server(() => {
@@ -370,10 +335,6 @@ test "a group, a course and a student's goals each take their limit and no more"
 
 // ## Grades
 
-fn grade(client: TestClient, id: Int, code: Str, letter: Str, term: Str = "2027-spring") -> Reply {
-  client.put("/students/{id}/grades/{term}/{code}", json.object().put("grade", letter).finish())
-}
-
 test "only the registrar records grades, and other students can't see them" {
   with_server(() => {
     _ = set_term(registrar(), "2027-spring")
@@ -442,22 +403,6 @@ test "no grade is in a future term, even if the calendar goes back at the same t
 }
 
 // ## Advice
-
-// Sets up a department's courses in the spring of 2027, and returns the department.
-fn open_school() -> TestClient {
-  _ = set_term(registrar(), "2027-spring")
-  science = add_person("science", :department).client
-  _ = put_course(science, "ALGEBRA", [:fall, :spring])
-  _ = put_course(science, "CALCULUS", [:fall], [["ALGEBRA"]])
-  _ = put_course(science, "STATS", [:spring], [["ALGEBRA"]])
-  _ = put_course(science, "CHEM", [:fall, :spring])
-  _ = put_course(science, "LAB", [:spring])
-  _ = put_group(science, "CHEM", ["CHEM", "LAB"])
-  _ = put_course(science, "THESIS", [:fall, :spring], [["CALCULUS", "STATS"], ["CHEM"]])
-  science
-}
-
-fn Person.get(self, below: Str) -> Reply { @client.get("/students/{@id}/{below}") }
 
 test "the earliest term follows a student's grades" {
   with_server(() => {
@@ -613,10 +558,6 @@ test "advice is for the student and the staff alone" {
 
 // ## Cancellations
 
-fn cancel(client: TestClient, code: Str, term: Str) -> Reply {
-  client.put("/courses/{code}/cancellations/{term}", "")
-}
-
 test "plans avoid a canceled offering until it's restored" {
   with_server(() => {
     science = open_school()
@@ -648,13 +589,6 @@ test "only an upcoming offering can be canceled" {
     expect cancel(science, "ALGEBRA", "2027-fall").status() == 204
     expect add_person("ann", :student).get("earliest/ALGEBRA").text_at("term") == "2028-spring"
   })
-}
-
-fn add_student(name: Str, limit: Int, targets: List<Text>, passed: List<Text> = []) -> Person {
-  student = add_person(name, :student)
-  _ = set_goals(student.client, student.id, limit, targets)
-  for code in passed { _ = grade(registrar(), student.id, code, "A") }
-  student
 }
 
 data Named is json.Json { name: Text }
@@ -731,16 +665,6 @@ test "a cancellation delays a student whose limit leaves no slack" {
   })
 }
 
-// Sets up the courses for the report on all cancellations, and returns their department.
-fn open_college() -> TestClient {
-  _ = set_term(registrar(), "2027-spring")
-  college = add_person("college", :department).client
-  for code in ["ALGO", "PROB", "HIST"] { _ = put_course(college, code, [:fall]) }
-  for code in ["ART", "WRIT"] { _ = put_course(college, code, [:spring, :fall]) }
-  _ = put_course(college, "ML", [:spring], [["ALGO"], ["PROB"]])
-  college
-}
-
 test "an adviser can find a student who loses a year to two cancellations" {
   with_server(() => {
     college = open_college()
@@ -757,10 +681,6 @@ test "an adviser can find a student who loses a year to two cancellations" {
     report = ada.get("/delays")
     expect report.status() == 200 and delayed_names(report) == ["ann"]
   })
-}
-
-fn restore(client: TestClient, code: Str, term: Str) -> Reply {
-  client.delete("/courses/{code}/cancellations/{term}")
 }
 
 fn term_named(name: Str) -> TermName { json.decode<TermName>(json.quote(name)) }
@@ -860,16 +780,6 @@ test "the report on all cancellations is for the staff alone, once there's a cur
 }
 
 // ## Limits by season and by term
-
-fn set_limit(client: TestClient, id: Int, when: Str, limit: Int) -> Reply {
-  client.put("/students/{id}/limits/{when}", json.object().put("course_limit", limit).finish())
-}
-
-fn Person.set_limit(self, when: Str, limit: Int) -> Reply { set_limit(@client, @id, when, limit) }
-
-fn Person.delete_limit(self, when: Str) -> Reply { @client.delete("/students/{@id}/limits/{when}") }
-
-fn Person.limits(self) -> Text { @client.get("/students/{@id}").json_at("limits") }
 
 // The terms of a plan that's known to be the shortest. `at` is where it is, such as "after.".
 fn shortest(reply: Reply, at: Str = "") -> Text {
@@ -1070,12 +980,6 @@ test "a student and an adviser can change the student's limits at once" {
 }
 
 // ## Retired courses
-
-fn retire(client: TestClient, code: Str) -> Reply { client.put("/courses/{code}/retirement", "") }
-
-fn bring_back(client: TestClient, code: Str) -> Reply {
-  client.delete("/courses/{code}/retirement")
-}
 
 fn is_retired(code: Str) -> Bool {
   json.decode<Bool>(registrar().get("/courses/{code}").json_at("is_retired"))
@@ -1316,15 +1220,6 @@ test "a course that was saved before any could be retired is still taught" {
 
 // ## Plans that waste nothing
 
-// Begins the fall of 2027, and returns a department that has these courses. They need no others,
-// and run in the spring and the fall.
-fn open_academy(codes: [Code]) -> TestClient {
-  _ = set_term(registrar(), "2027-fall")
-  academy = add_person("academy", :department).client
-  for code in codes { _ = put_course(academy, code, [:spring, :fall]) }
-  academy
-}
-
 test "a course takes an earlier seat that's empty, so failing it needn't cost a year" {
   with_server(() => {
     academy = open_academy(["CALC", "STAT", "PROG"])
@@ -1339,27 +1234,6 @@ test "a course takes an earlier seat that's empty, so failing it needn't cost a 
     expect failed.json_at("is_delayed") == "false"
     expect shortest(failed, "after.") == "2028-fall PROG; 2029-spring DATA ML"
   })
-}
-
-// Such as A1 to A20.
-fn twenty(letter: Str) -> List<Code> { List.filled_by(20, at => "{letter}{at + 1}") }
-
-// Adds T1 to T20, if `letter` is T. T1 needs A1 or `hub`, T2 needs A2 or `hub`, and so on.
-fn add_spokes(academy: TestClient, letter: Str, hub: Str) {
-  for at, code in twenty(letter) {
-    expect put_course(academy, code, [:spring, :fall], [["A{at + 1}", hub]]).status() == 204
-  }
-}
-
-// Returns a department that has Z, A1 to A20, and T1 to T20.
-fn open_wheel() -> TestClient {
-  academy = open_academy(twenty("A") + ["Z"])
-  add_spokes(academy, "T", "Z")
-  academy
-}
-
-fn Person.plan_for(self, targets: [Code]) -> Reply {
-  @get("plan?{targets.map(code => "target={code}").join("&")}")
 }
 
 fn expect_hub_alone(plan: Reply, hub: Str) {

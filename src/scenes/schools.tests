@@ -1,0 +1,54 @@
+// The catalogs that several scenes start from. Each function sets the current term, enters its
+// courses, and returns their department.
+import server/scenarios { TestClient }
+import ../planning/courses { Code }
+import ./requests { add_person, put_course, put_group, registrar, set_term }
+
+// In the spring of 2027: a thesis that needs one of two courses, and a lecture that has a lab.
+pub fn open_school() -> TestClient {
+  _ = set_term(registrar(), "2027-spring")
+  science = add_person("science", :department).client
+  _ = put_course(science, "ALGEBRA", [:fall, :spring])
+  _ = put_course(science, "CALCULUS", [:fall], [["ALGEBRA"]])
+  _ = put_course(science, "STATS", [:spring], [["ALGEBRA"]])
+  _ = put_course(science, "CHEM", [:fall, :spring])
+  _ = put_course(science, "LAB", [:spring])
+  _ = put_group(science, "CHEM", ["CHEM", "LAB"])
+  _ = put_course(science, "THESIS", [:fall, :spring], [["CALCULUS", "STATS"], ["CHEM"]])
+  science
+}
+
+// In the spring of 2027: ML needs two courses that only run in the fall, and the rest need nothing.
+pub fn open_college() -> TestClient {
+  _ = set_term(registrar(), "2027-spring")
+  college = add_person("college", :department).client
+  for code in ["ALGO", "PROB", "HIST"] { _ = put_course(college, code, [:fall]) }
+  for code in ["ART", "WRIT"] { _ = put_course(college, code, [:spring, :fall]) }
+  _ = put_course(college, "ML", [:spring], [["ALGO"], ["PROB"]])
+  college
+}
+
+// In the fall of 2027: these courses, which need no others, and run in the spring and the fall.
+pub fn open_academy(codes: [Code]) -> TestClient {
+  _ = set_term(registrar(), "2027-fall")
+  academy = add_person("academy", :department).client
+  for code in codes { _ = put_course(academy, code, [:spring, :fall]) }
+  academy
+}
+
+// Such as A1 to A20.
+pub fn twenty(letter: Str) -> List<Code> { List.filled_by(20, at => "{letter}{at + 1}") }
+
+// Adds T1 to T20, if `letter` is T. T1 needs A1 or `hub`, T2 needs A2 or `hub`, and so on.
+pub fn add_spokes(academy: TestClient, letter: Str, hub: Str) {
+  for at, code in twenty(letter) {
+    expect put_course(academy, code, [:spring, :fall], [["A{at + 1}", hub]]).status() == 204
+  }
+}
+
+// In the fall of 2027: Z, A1 to A20, and T1 to T20.
+pub fn open_wheel() -> TestClient {
+  academy = open_academy(twenty("A") + ["Z"])
+  add_spokes(academy, "T", "Z")
+  academy
+}
