@@ -1,12 +1,11 @@
 // These tests run the real server beside an empty database, on a simulated network and clock.
 import json
-import keys { FakeKeys }
 import random { Rng }
 import sql
 import tasks
 import server/access_test { Customer }
 import server/db { Schema }
-import server/scenarios { Reply, TestClient, anonymous, kill, start }
+import server/scenarios { Reply, TestClient, anonymous }
 import server/test_db
 import server/two_worlds
 import ./planning/courses { Catalog, Choice, Code, Course, Schedule, Standing }
@@ -16,114 +15,23 @@ import ./planning/rules
 import ./planning/terms { Season, Term, TermName }
 import ./planning/waste
 import ./scenes/requests {
-  Person, add_person, add_student, bring_back, cancel, grade, new_token, put_course, put_group,
-  registrar, restore, retire, set_goals, set_limit, set_term, with_token,
+  Person, add_person, add_student, bring_back, cancel, grade, put_course, put_group, registrar,
+  restore, retire, set_goals, set_limit, set_term,
 }
 import ./scenes/schools { add_spokes, open_academy, open_college, open_school, open_wheel, twenty }
 
-with scenarios
+with main
 
-pub const admin_token: Str = "the admin's token for tests"
+pub fn with_server(scene: fn()) { test_db.run(main, database.Migrations.steps, scene) }
 
-// The test database accepts any client, so its password is empty.
-with Keys, KeyChecks =
-  FakeKeys.with_keys([("DATABASE_URL", "".bytes), ("ADMIN_TOKEN", admin_token.bytes)])
-
-fn with_server(scene: fn()) { test_db.run(main, database.Migrations.steps, scene) }
-
-// ## Accounts
-
-test "only a registrar hands out tokens, and a new token ends the last one" {
-  with_server(() => {
-    for role in [Role.student, :department, :adviser] {
-      other = add_person(role.name, role)
-      expect new_token(other.client, other.id).status() == 403
-    }
-
-    rae = add_person("rae", :registrar)
-    expect new_token(anonymous(), rae.id).status() == 401
-    expect new_token(rae.client, 999).status() == 404
-    expect new_token(rae.client, rae.id).status() == 201
-    expect new_token(rae.client, rae.id).status() == 401
-  })
+// The database begins as the first `step_count` migrations left it, with these rows.
+pub fn with_old_database(step_count: Size, rows: Sql, scene: fn()) {
+  test_db.run(main, database.Migrations.steps[..step_count], inserts: [rows], scene)
 }
 
-test "the first registrar can't be issued a token, since that wouldn't end ADMIN_TOKEN" {
-  with_server(() => {
-    reply = new_token(add_person("rae", :registrar).client, 1)
-    expect reply.status() == 409 and reply.text_at("code") == "admin_token"
-  })
-}
-
-test "a token that's already stored for the first registrar doesn't sign in" {
-  stored: Sql = """
-    insert into account (name, role) values ('rae', 'registrar');
-    update account set token_hash = sha256(convert_to('the token of ' || name, 'utf8'))
-    """
-  test_db.run(main, database.Migrations.steps, inserts: [stored], () => {
-    expect with_token("rae", "the token of rae").get("/courses").status() == 200
-    expect with_token("admin", "the token of admin").get("/courses").status() == 401
-  })
-}
-
-// It has the first registrar, whose token is a setting, and an account of each role.
-test "however tokens are replaced, just the newest of each account's signs in" {
-  var rng = random.new(each(0..8))
-  with_server(() => {
-    var given: List<List<Text>> = [[admin_token]]  // Each account's tokens, from the oldest on.
-    for role in Role.all {
-      _ = add_person(role.name, role)
-      given.push([])
-    }
-
-    for step in 0..12 {
-      if rng.below(4) == 0 {
-        setting = "the admin's token since step {step}"
-        kill()
-        Keys.put("ADMIN_TOKEN", setting.bytes)
-        start([])
-        given[0].push(setting)
-      } else {
-        at = rng.below(given.size)
-        reply = new_token(with_token("admin", given[0][given[0].size - 1]), at + 1)
-        expect reply.status() == 201 or at == 0
-        if reply.status() == 201 { given[at].push(reply.text_at("token")) }
-      }
-
-      for tokens in given {
-        for token in tokens {
-          expect with_token("anyone", token).get("/courses").status()
-            == if token == tokens.last() { 200 } else { 401 }
-        }
-      }
-    }
-  })
-}
-
-test "just a department's account names a department" {
-  with_server(() => {
-    for body in [
-      `{"name":"a","role":"department"}`,
-      `{"name":"a","role":"student","department":"CS"}`,
-    ] {
-      expect registrar().post("/accounts", body).status() == 400
-    }
-  })
-}
-
-// ## The calendar
-
-test "the registrar sets the current term" {
-  with_server(() => {
-    ann = add_person("ann", :student).client
-    expect ann.get("/calendar").text_at("code") == "no_current_term"
-    expect set_term(ann, "2027-spring").status() == 403
-    expect set_term(registrar(), "2027-autumn").status() == 400
-    for term in ["2027-spring", "2027-fall"] {
-      expect set_term(registrar(), term).status() == 204
-      expect ann.get("/calendar").text_at("current_term") == term
-    }
-  })
+// The database already has these rows.
+pub fn with_rows(rows: Sql, scene: fn()) {
+  test_db.run(main, database.Migrations.steps, inserts: [rows], scene)
 }
 
 // ## The curriculum
@@ -1212,7 +1120,7 @@ test "two departments can't each take away one of a course's two ways in at once
 
 test "a course that was saved before any could be retired is still taught" {
   stored: Sql = "insert into course values ('A', 'math', 'On A', array['fall'])"
-  test_db.run(main, database.Migrations.steps[..10], inserts: [stored], () => {
+  with_old_database(10, stored, () => {
     expect not is_retired("A")
     expect retire(add_person("math", :department).client, "A").status() == 204 and is_retired("A")
   })
@@ -2015,15 +1923,6 @@ test "a write that's undone leaves no row behind, unless it's the registrar's" {
     }
 
     expect table_sizes() == before
-  })
-}
-
-test "a registrar's retry under the same idempotency key adds one account" {
-  with_server(() => {
-    keyed = registrar().with_header("idempotency-key", "ann")
-    for _ in 0..2 {
-      expect keyed.post("/accounts", `{"name":"ann","role":"student"}`).body == `{"id":2}`
-    }
   })
 }
 
