@@ -14,6 +14,9 @@ import ./planning/model
 import ./planning/rules
 import ./planning/terms { Season, Term, TermName }
 import ./planning/waste
+import ./scenes/replies {
+  ShownPlan, ShownTarget, is_over_limit, is_refused, needs_retired, plan_in, term_at, term_named,
+}
 import ./scenes/requests {
   Person, add_person, add_student, bring_back, cancel, grade, put_course, put_group, registrar,
   restore, retire, set_goals, set_limit, set_term,
@@ -35,10 +38,6 @@ pub fn with_rows(rows: Sql, scene: fn()) {
 }
 
 // ## The curriculum
-
-fn is_refused(reply: Reply, code: Str, named: List<Text>) -> Bool {
-  reply.text_at("code") == code and reply.json_at("courses") == json.encode(named)
-}
 
 test "a department enters, edits and deletes its own courses" {
   with_server(() => {
@@ -346,24 +345,16 @@ test "a failed retake counts, even if an earlier attempt was left in progress" {
     ann = add_person("ann", :student)
     _ = grade(registrar(), ann.id, "ALGEBRA", each("F", "W"), "2027-spring")
     _ = grade(registrar(), ann.id, "ALGEBRA", "IP", "2026-fall")
-    expect terms_at(ann.get("plan?target=CALCULUS"), "terms")
+    expect plan_in(ann.get("plan?target=CALCULUS")).outline()
       == "2027-fall ALGEBRA; 2028-fall CALCULUS"
     expect ann.get("earliest/ALGEBRA").text_at("status") == "to_take"
 
     // The other way round, it's a retake that's under way.
     _ = grade(registrar(), ann.id, "ALGEBRA", "F", "2026-fall")
     _ = grade(registrar(), ann.id, "ALGEBRA", "IP", "2027-spring")
-    expect terms_at(ann.get("plan?target=CALCULUS"), "terms") == "2027-fall CALCULUS"
+    expect plan_in(ann.get("plan?target=CALCULUS")).outline() == "2027-fall CALCULUS"
   })
 }
-
-// Such as "2027-fall A B; 2028-spring C".
-fn terms_at(reply: Reply, path: Str) -> Text {
-  listed = json.decode<List<PlannedTerm>>(reply.json_at(path))
-  listed.map(each => "{each.term} {each.courses.join(" ")}").join("; ")
-}
-
-data PlannedTerm is json.Json { term: Text, courses: List<Text> }
 
 test "a plan keeps to the student's limit" {
   with_server(() => {
@@ -373,9 +364,9 @@ test "a plan keeps to the student's limit" {
       == `{"targets":[],"terms":[],"finishes":null,"is_shortest":true,"assumes_passing":[]}`
 
     _ = set_goals(ann.client, ann.id, 3, ["THESIS"])
-    expect terms_at(ann.get("plan"), "terms")
+    expect plan_in(ann.get("plan")).outline()
       == "2027-fall ALGEBRA; 2028-spring CHEM LAB STATS; 2028-fall THESIS"
-    expect terms_at(ann.get("plan?target=CALCULUS&target=STATS"), "terms")
+    expect plan_in(ann.get("plan?target=CALCULUS&target=STATS")).outline()
       == "2027-fall ALGEBRA; 2028-spring STATS; 2028-fall CALCULUS"
     expect is_refused(ann.get("plan?target=MAGIC"), "unknown_course", ["MAGIC"])
 
@@ -393,7 +384,7 @@ test "a plan keeps to the student's limit" {
     // With the lab out of the way, the lecture fits on its own.
     _ = grade(registrar(), ann.id, "LAB", "IP")
     _ = grade(registrar(), ann.id, "STATS", "B")
-    expect terms_at(ann.get("plan"), "terms") == "2027-fall CHEM; 2028-spring THESIS"
+    expect plan_in(ann.get("plan")).outline() == "2027-fall CHEM; 2028-spring THESIS"
     expect ann.get("plan").json_at("assumes_passing") == `["LAB"]`
   })
 }
@@ -408,8 +399,8 @@ test "failing a course in progress" {
 
     reply = ann.get("if-failed/ALGEBRA")
     expect reply.text_at("failed_in") == "2027-spring" and reply.json_at("is_delayed") == "true"
-    expect terms_at(reply, "before.terms") == "2027-fall CALCULUS"
-    expect terms_at(reply, "after.terms") == "2027-fall ALGEBRA; 2028-fall CALCULUS"
+    expect plan_in(reply, "before").outline() == "2027-fall CALCULUS"
+    expect plan_in(reply, "after").outline() == "2027-fall ALGEBRA; 2028-fall CALCULUS"
     expect reply.json_at("after.assumes_passing") == `["ART"]`
     expect reply.json_at("postponed")
       == `[{"course":"ALGEBRA","from":"2027-spring","to":"2027-fall"},`
@@ -420,7 +411,7 @@ test "failing a course in progress" {
     expect ann.get("if-failed/ART?target=ART").json_at("is_delayed") == "true"
 
     // Nothing was recorded.
-    expect terms_at(ann.get("plan"), "terms") == "2027-fall CALCULUS"
+    expect plan_in(ann.get("plan")).outline() == "2027-fall CALCULUS"
     _ = grade(registrar(), ann.id, "ART", "A")
     for code in ["ART", "STATS"] {
       expect ann.get("if-failed/{code}").text_at("code") == "not_planned"
@@ -439,11 +430,11 @@ test "failing a planned course keeps what was passed until then" {
     // An alternative comes round before the retake does.
     stats = ann.get("if-failed/STATS")
     expect stats.text_at("failed_in") == "2028-spring" and stats.json_at("is_delayed") == "true"
-    expect terms_at(stats, "after.terms") == "2028-fall CALCULUS; 2029-spring THESIS"
+    expect plan_in(stats, "after").outline() == "2028-fall CALCULUS; 2029-spring THESIS"
     expect stats.text_at("after.targets.0.earliest") == "2029-spring"
 
     // The lecture is retaken without its lab.
-    expect terms_at(ann.get("if-failed/CHEM"), "after.terms")
+    expect plan_in(ann.get("if-failed/CHEM"), "after").outline()
       == "2028-fall CHEM; 2029-spring THESIS"
     expect ann.get("if-failed/LAB").json_at("is_delayed") == "false"
   })
@@ -473,7 +464,7 @@ test "plans avoid a canceled offering until it's restored" {
     path = "/courses/LAB/cancellations/2028-spring"
     for _ in 0..2 { expect cancel(science, "LAB", "2028-spring").status() == 204 }
     expect science.get("/courses/LAB").json_at("canceled") == `["2028-spring"]`
-    expect terms_at(ann.get("plan?target=CHEM"), "terms") == "2029-spring CHEM LAB"
+    expect plan_in(ann.get("plan?target=CHEM")).outline() == "2029-spring CHEM LAB"
     expect ann.get("earliest/THESIS").text_at("term") == "2029-fall"
 
     for other in [ann.client, add_person("art", :department).client] {
@@ -482,7 +473,7 @@ test "plans avoid a canceled offering until it's restored" {
     }
 
     expect science.delete(path).status() == 204 and science.delete(path).status() == 404
-    expect terms_at(ann.get("plan?target=CHEM"), "terms") == "2028-spring CHEM LAB"
+    expect plan_in(ann.get("plan?target=CHEM")).outline() == "2028-spring CHEM LAB"
   })
 }
 
@@ -591,8 +582,6 @@ test "an adviser can find a student who loses a year to two cancellations" {
   })
 }
 
-fn term_named(name: Str) -> TermName { json.decode<TermName>(json.quote(name)) }
-
 fn moved(from: Str, to: Str) -> ShownSlip {
   ShownSlip { from: term_named(from), to: term_named(to) }
 }
@@ -689,31 +678,20 @@ test "the report on all cancellations is for the staff alone, once there's a cur
 
 // ## Limits by season and by term
 
-// The terms of a plan that's known to be the shortest. `at` is where it is, such as "after.".
-fn shortest(reply: Reply, at: Str = "") -> Text {
-  expect reply.json_at("{at}is_shortest") == "true"
-  terms_at(reply, "{at}terms")
-}
-
-fn is_over_limit(reply: Reply) -> Bool {
-  reply.status() == 409
-    and reply.text_at("code") == "over_limit"
-    and reply.json_at("is_certain") == "true"
-}
-
 fn expect_summers_off(ann: Person, ada: TestClient) {
   expect ann.limits() == "\{}" and ann.get("if-failed/CS1").json_at("is_delayed") == "false"
   expect ann.set_limit("summer", 0).status() == 204
-  expect shortest(ann.get("plan")) == "2028-spring CS2; 2028-fall ALGO"
+  expect plan_in(ann.get("plan")).shortest() == "2028-spring CS2; 2028-fall ALGO"
   lost_year = ann.get("if-failed/CS1")
   expect lost_year.json_at("is_delayed") == "true"
     and lost_year.text_at("after.finishes") == "2029-fall"
-  expect not shortest(lost_year, "after.").contains("summer")
+  expect not plan_in(lost_year, "after").shortest().contains("summer")
 
   expect set_limit(ada, ann.id, "2028-summer", 1).status() == 204
   caught_up = ann.get("if-failed/CS1")
   expect caught_up.json_at("is_delayed") == "false"
-  expect shortest(caught_up, "after.") == "2028-spring CS1; 2028-summer CS2; 2028-fall ALGO"
+  expect plan_in(caught_up, "after").shortest()
+    == "2028-spring CS1; 2028-summer CS2; 2028-fall ALGO"
   expect set_goals(ann.client, ann.id, 4, ["ALGO"]).status() == 204
   expect ann.limits() == `{"summer":0,"2028-summer":1}`
   for status in [204, 404] { expect ann.delete_limit("2028-summer").status() == status }
@@ -725,7 +703,7 @@ fn expect_term_off(bo: Person) {
   _ = bo.set_limit("2028-spring", 0)
   expect bo.get("earliest/CS1").text_at("term") == "2028-summer"
   expect bo.get("earliest/ALGO").text_at("term") == "2029-fall"
-  expect shortest(bo.get("plan")).ends_with("2029-fall ALGO")
+  expect plan_in(bo.get("plan")).shortest().ends_with("2029-fall ALGO")
     and bo.get("plan").text_at("finishes") == "2029-fall"
 }
 
@@ -733,7 +711,7 @@ fn expect_heavy_term(cy: Person) {
   expect is_over_limit(cy.get("plan")) and cy.get("earliest/PHYS").text_at("term") == "2028-spring"
   for (when, planned) in [("2029-spring", "2029-spring"), ("fall", "2028-fall")] {
     _ = cy.set_limit(when, 2)
-    expect shortest(cy.get("plan")) == "{planned} LAB PHYS"
+    expect plan_in(cy.get("plan")).shortest() == "{planned} LAB PHYS"
     expect cy.get("earliest/PHYS").text_at("term") == "2028-spring"
   }
 }
@@ -745,7 +723,7 @@ fn expect_one_summer(di: Person) {
   expect di.get("earliest/DIG").status() == 200 and di.get("earliest/DIG").body == dig_out_of_reach
   expect is_over_limit(di.get("plan"))
   _ = di.set_limit("2028-summer", 1)
-  expect shortest(di.get("plan")) == "2028-summer DIG"
+  expect plan_in(di.get("plan")).shortest() == "2028-summer DIG"
   expect di.get("earliest/REEF").text_at("term") == "2028-summer"
   expect is_over_limit(di.get("plan?target=DIG&target=REEF"))
   expect is_over_limit(di.get("if-failed/DIG"))
@@ -893,37 +871,33 @@ fn is_retired(code: Str) -> Bool {
   json.decode<Bool>(registrar().get("/courses/{code}").json_at("is_retired"))
 }
 
-fn needs_retired(reply: Reply, targets: List<Text>) -> Bool {
-  reply.status() == 409 and is_refused(reply, "retired", targets)
-}
-
 const by_pascal: Str = "2028-spring PASCAL; 2028-fall DATA"
 const by_python: Str = "2028-fall PYTHON; 2029-spring DATA"
 
 fn expect_pascal_retired(college: TestClient, ann: Person) {
-  expect not is_retired("PASCAL") and shortest(ann.get("plan")) == by_pascal
+  expect not is_retired("PASCAL") and plan_in(ann.get("plan")).shortest() == by_pascal
   for _ in 0..2 { expect retire(college, "PASCAL").status() == 204 }
   expect college.get("/courses").json_at("items.2")
     == `{"code":"PASCAL","title":"On PASCAL","department":"college",`
       + `"seasons":["spring","fall"],"is_retired":true}`
   expect is_retired("PASCAL")
     and college.get("/courses/PASCAL").json_at("seasons") == `["spring","fall"]`
-  expect shortest(ann.get("plan")) == by_python
+  expect plan_in(ann.get("plan")).shortest() == by_python
   expect ann.get("earliest/PASCAL").body
     == `{"course":"PASCAL","status":"out_of_reach","term":null}`
   expect all_delays(registrar()).is_empty()
 }
 
 fn expect_pascal_counts(bo: Person, cy: Person) {
-  expect shortest(bo.get("plan")) == "2028-spring DATA"
+  expect plan_in(bo.get("plan")).shortest() == "2028-spring DATA"
   expect bo.get("earliest/PASCAL").text_at("status") == "passed"
   expect grade(registrar(), bo.id, "PASCAL", "A", "2027-fall").status() == 204
-  expect shortest(cy.get("plan")) == "2028-spring DATA"
+  expect plan_in(cy.get("plan")).shortest() == "2028-spring DATA"
   expect cy.get("plan").json_at("assumes_passing") == `["PASCAL"]`
 
   expect needs_retired(cy.get("if-failed/PASCAL"), ["PASCAL"])
   failed = cy.get("if-failed/PASCAL?target=DATA")
-  expect failed.json_at("is_delayed") == "true" and shortest(failed, "after.") == by_python
+  expect failed.json_at("is_delayed") == "true" and plan_in(failed, "after").shortest() == by_python
 }
 
 fn expect_latin_retired(college: TestClient, di: Person) {
@@ -961,7 +935,7 @@ fn expect_pascal_brought_back(college: TestClient, ann: Person) {
 
   expect retire(college, "NOPE").status() == 404
   for status in [204, 404] { expect bring_back(college, "PASCAL").status() == status }
-  expect shortest(ann.get("plan")) == by_pascal and all_delays(registrar()).is_empty()
+  expect plan_in(ann.get("plan")).shortest() == by_pascal and all_delays(registrar()).is_empty()
 }
 
 test "plans go round a retired course, and its grades stand" {
@@ -1091,7 +1065,7 @@ test "a lab can't be retired while its lecture has to be taken with it" {
     expect is_refused(retire(science, "LAB"), "unreachable", ["CHEM", "THESIS"])
     _ = science.delete("/groups/CHEM")
     expect retire(science, "LAB").status() == 204
-    expect terms_at(add_student("ann", 4, ["CHEM"]).get("plan"), "terms") == "2027-fall CHEM"
+    expect plan_in(add_student("ann", 4, ["CHEM"]).get("plan")).outline() == "2027-fall CHEM"
   })
 }
 
@@ -1135,17 +1109,17 @@ test "a course takes an earlier seat that's empty, so failing it needn't cost a 
     _ = put_course(academy, "DATA", [:spring], [["STAT"]])
     bo = add_student("bo", 2, ["ML", "DATA"])
     for below in ["plan", "plan?target=DATA&target=ML", "plan?target=ML&target=DATA"] {
-      expect shortest(bo.get(below)) == "2028-spring PROG STAT; 2029-spring DATA ML"
+      expect plan_in(bo.get(below)).shortest() == "2028-spring PROG STAT; 2029-spring DATA ML"
     }
 
     failed = bo.get("if-failed/PROG")
     expect failed.json_at("is_delayed") == "false"
-    expect shortest(failed, "after.") == "2028-fall PROG; 2029-spring DATA ML"
+    expect plan_in(failed, "after").shortest() == "2028-fall PROG; 2029-spring DATA ML"
   })
 }
 
 fn expect_hub_alone(plan: Reply, hub: Str) {
-  expect shortest(plan).starts_with("2028-spring {hub};")
+  expect plan_in(plan).shortest().starts_with("2028-spring {hub};")
   expect plan.int_at("terms.size") == 6 and plan.text_at("finishes") == "2030-fall"
   for at in 1..6 { expect plan.int_at("terms.{at}.courses.size") == 4 }
 }
@@ -1157,7 +1131,8 @@ test "a plan takes one course where that would do for several" {
     ann = add_student("ann", 4, twenty("T"))
     expect_hub_alone(ann.get("plan"), "Z")
     expect_hub_alone(ann.plan_for(twenty("T").reversed()), "Z")
-    expect shortest(ann.plan_for(["T1", "T2", "T3"])) == "2028-spring Z; 2028-fall T1 T2 T3"
+    expect plan_in(ann.plan_for(["T1", "T2", "T3"])).shortest()
+      == "2028-spring Z; 2028-fall T1 T2 T3"
 
     // This one comes before its alternatives, where Z comes after them.
     _ = put_course(academy, "0", [:spring, :fall])
@@ -1181,12 +1156,12 @@ test "passing a planned course doesn't send a student the long way round" {
     _ = put_course(academy, "Z", [:fall])
     for code in twenty("A") { _ = put_course(academy, code, [:spring, :fall], [["P"]]) }
     ann = add_student("ann", 4, twenty("T") + ["P"])
-    expect terms_at(ann.get("plan"), "terms").starts_with("2028-spring P;")
+    expect plan_in(ann.get("plan")).outline().starts_with("2028-spring P;")
     expect ann.get("plan").text_at("finishes") == "2031-spring"
 
     _ = set_term(registrar(), "2028-spring")
     _ = grade(registrar(), ann.id, "P", "A", "2028-spring")
-    expect schedule_at(ann.get("plan"), "terms").get("Z") == term_named("2028-fall").term
+    expect plan_in(ann.get("plan")).schedule().get("Z") == term_named("2028-fall").term
     expect ann.get("plan").text_at("finishes") == "2031-spring"
   })
 }
@@ -1255,7 +1230,7 @@ test "the order in which targets are asked for doesn't change their plan" {
     _ = open_academy(["X", "Y"])
     cy = add_student("cy", 1, ["Y", "X"])
     for reply in [cy.get("plan"), cy.plan_for(["X", "Y"]), cy.plan_for(["Y", "X"])] {
-      expect shortest(reply) == "2028-spring X; 2028-fall Y"
+      expect plan_in(reply).shortest() == "2028-spring X; 2028-fall Y"
     }
   })
 }
@@ -1388,20 +1363,6 @@ fn has_offering(course: Course, term: Term) -> Bool {
   not course.is_retired and course.seasons.has(Season.all[term % 4])
 }
 
-fn term_at(reply: Reply, path: Str) -> Int? { json.decode<TermName?>(reply.json_at(path))?.term }
-
-fn schedule_at(reply: Reply, path: Str) -> Schedule {
-  var schedule = Schedule()
-  for listed in json.decode<List<PlannedTerm>>(reply.json_at(path)) {
-    for code in listed.courses {
-      expect not schedule.has(code)
-      schedule[code] = term_named(listed.term).term
-    }
-  }
-
-  schedule
-}
-
 // A student, and what the server should make of their file.
 data Enrolled {
   person: Person,
@@ -1491,12 +1452,10 @@ fn expect_earliest_terms(catalog: Catalog, student: Enrolled) {
   }
 }
 
-data ShownTarget is json.Json { course: Code, earliest: TermName }
-
-// `at` is where the plan is in the reply, such as "after.". Returns its schedule.
-fn expect_plan(catalog: Catalog, student: Enrolled, reply: Reply, at: Str) -> Schedule {
+// Returns the plan's schedule.
+fn expect_plan(catalog: Catalog, student: Enrolled, plan: ShownPlan) -> Schedule {
   Enrolled { targets, passed, standing, .. } = student
-  schedule = schedule_at(reply, "{at}terms")
+  schedule = plan.schedule()
   expect rules.check_possible(catalog, standing, schedule)
   expect rules.check_reaches(standing, schedule, targets)
     and rules.check_limit(schedule, standing.limits)
@@ -1505,18 +1464,14 @@ fn expect_plan(catalog: Catalog, student: Enrolled, reply: Reply, at: Str) -> Sc
   expect waste.with_earlier_seat(case, schedule) is none
   expect waste.with_one_for_several(case, schedule, most: schedule.size) is none
 
-  finishes = term_at(reply, "{at}finishes")
-  expect finishes == schedule.values().max()
-  expect (finishes else standing.next_term - 1) == student.best_finish(catalog)
-  expect reply.json_at("{at}is_shortest") == "true"
-  expect reply.json_at("{at}assumes_passing")
-    == json.encode(standing.passed.difference(passed).keys().sorted())
-
-  shown = targets.filter_map(course => {
+  expect plan.finishes?.term == schedule.values().max()
+  expect (plan.finishes?.term else standing.next_term - 1) == student.best_finish(catalog)
+  expect plan.is_shortest
+  expect plan.assumes_passing == standing.passed.difference(passed).keys().sorted()
+  expect plan.targets == targets.filter_map(course => {
     ShownTarget { course, earliest: terms.name(try student.earliest(catalog, course)) }
   })
 
-  expect reply.json_at("{at}targets") == json.encode(shown)
   schedule
 }
 
@@ -1573,7 +1528,7 @@ test "the server agrees with a planner that tries everything" {
       if student.best_finish(catalog) is none {
         expect_no_plan(catalog, student, reply)
       } else {
-        _ = expect_plan(catalog, student, reply, "")
+        _ = expect_plan(catalog, student, plan_in(reply))
       }
     }
   })
@@ -1604,8 +1559,8 @@ fn expect_failure(
   }
 
   expect term_at(reply, "failed_in") == failed_in
-  expect expect_plan(catalog, student, reply, "before.") == before
-  after = expect_plan(catalog, retaking, reply, "after.")
+  expect expect_plan(catalog, student, plan_in(reply, "before")) == before
+  after = expect_plan(catalog, retaking, plan_in(reply, "after"))
   expect reply.json_at("is_delayed") == "{terms.is_before(student.best_finish(catalog), finish)}"
 
   var moves = List<ShownMove>()
@@ -1622,7 +1577,7 @@ test "what failing each course would do agrees with trying everything" {
   set_time_limit(120s)
   with_random_school(each(0..school_count), (catalog, enrolled) => {
     for student in enrolled.filter(student => student.best_finish(catalog) is not none) {
-      plan = schedule_at(student.person.get("plan"), "terms")
+      plan = plan_in(student.person.get("plan")).schedule()
       for code, _ in catalog {
         if student.standing.passed.has(code) and not student.passed.has(code) {
           expect_failure(catalog, student, plan, code, student.standing.next_term - 1)
