@@ -15,7 +15,8 @@ import ./planning/rules
 import ./planning/terms { Season, Term, TermName }
 import ./planning/waste
 import ./scenes/replies {
-  ShownPlan, ShownTarget, is_over_limit, is_refused, needs_retired, plan_in, term_at, term_named,
+  ShownDelay, ShownPlan, ShownSlip, ShownTarget, SlippedTarget, is_over_limit, is_refused, names,
+  needs_retired, page_in, plan_in, report, term_at, term_named,
 }
 import ./scenes/requests {
   Person, add_person, add_student, bring_back, cancel, grade, put_course, put_group, registrar,
@@ -490,12 +491,6 @@ test "only an upcoming offering can be canceled" {
   })
 }
 
-data Named is json.Json { name: Text }
-
-fn delayed_names(reply: Reply) -> List<Text> {
-  json.decode<List<Named>>(reply.json_at("delayed")).map(each => each.name)
-}
-
 test "an adviser sees whom a cancellation would delay" {
   with_server(() => {
     science = open_school()
@@ -506,28 +501,28 @@ test "an adviser sees whom a cancellation would delay" {
     _ = add_student("di", 3, ["THESIS"], passed: ["LAB"])
     _ = add_student("ed", 1, ["CHEM"])  // He has no plan, but does have an earliest term.
     path = "/courses/LAB/cancellations/2028-spring/delays"
-    report = ada.get(path)
-    expect delayed_names(report) == ["ann", "ed"] and report.json_at("next") == "null"
+    expect names(report(ada, path)) == ["ann", "ed"]
+    foretold = ada.get(path)
     slip = `{"from":"2028-fall","to":"2029-fall"}`
-    expect report.json_at("delayed.0")
+    expect foretold.json_at("delayed.0")
       == `{"id":4,"name":"ann","finishes":`
         + slip
         + `,"targets":[{"course":"THESIS","earliest":`
         + slip
         + `}],"is_certain":true}`
-    expect report.json_at("delayed.1.finishes") == "null"
-    expect delayed_names(ada.get("/courses/LAB/cancellations/2029-spring/delays")).is_empty()
+    expect foretold.json_at("delayed.1.finishes") == "null"
+    expect report(ada, "/courses/LAB/cancellations/2029-spring/delays").is_empty()
 
     // The report came true, and still says so.
     expect ann.get("plan").text_at("finishes") == "2028-fall"
     _ = cancel(science, "LAB", "2028-spring")
     expect ann.get("plan").text_at("finishes") == "2029-fall"
-    expect ada.get(path).body == report.body
+    expect ada.get(path).body == foretold.body
 
     first = ada.get("{path}?limit=2")
-    rest = ada.get("{path}?limit=2&after={first.int_at("next")}")
-    expect delayed_names(first) == ["ann"] and delayed_names(rest) == ["ed"]
-    expect rest.json_at("next") == "null"
+    rest = page_in(ada.get("{path}?limit=2&after={first.int_at("next")}"))
+    expect names(page_in(first).delayed) == ["ann"] and names(rest.delayed) == ["ed"]
+    expect rest.next is none
     expect ann.client.get(path).status() == 403 and science.get(path).status() == 403
     expect ada.get("/courses/LAB/cancellations/2028-fall/delays").text_at("code") == "not_offered"
   })
@@ -542,11 +537,9 @@ test "a student is still listed once a lecture and its lab are both canceled" {
     expect ann.get("plan").text_at("finishes") == "2029-fall"
     expect bo.get("plan").text_at("finishes") == "2028-fall"
 
-    lecture = registrar().get("/courses/CHEM/cancellations/2028-spring/delays")
-    expect delayed_names(lecture) == ["ann"]
-    expect lecture.json_at("delayed.0.finishes") == `{"from":"2028-fall","to":"2029-fall"}`
-    expect delayed_names(registrar().get("/courses/LAB/cancellations/2028-spring/delays"))
-      == ["ann"]
+    lecture = report(registrar(), "/courses/CHEM/cancellations/2028-spring/delays")
+    expect names(lecture) == ["ann"] and lecture[0].finishes == moved("2028-fall", "2029-fall")
+    expect names(report(registrar(), "/courses/LAB/cancellations/2028-spring/delays")) == ["ann"]
   })
 }
 
@@ -558,9 +551,9 @@ test "a cancellation delays a student whose limit leaves no slack" {
     _ = add_student("bo", 2, ["ART", "CALCULUS", "STATS"], passed: ["ALGEBRA"])
     _ = cancel(science, "ART", "2027-fall")
     _ = cancel(science, "CALCULUS", "2028-fall")
-    report = registrar().get("/courses/ART/cancellations/2028-fall/delays")
-    expect delayed_names(report) == ["ann"] and report.json_at("delayed.0.targets") == "[]"
-    expect report.json_at("delayed.0.finishes") == `{"from":"2028-fall","to":"2029-spring"}`
+    delayed = report(registrar(), "/courses/ART/cancellations/2028-fall/delays")
+    expect names(delayed) == ["ann"] and delayed[0].targets.is_empty()
+    expect delayed[0].finishes == moved("2028-fall", "2029-spring")
   })
 }
 
@@ -574,11 +567,10 @@ test "an adviser can find a student who loses a year to two cancellations" {
 
     // Restoring just one of them wouldn't help her.
     for code in ["ALGO", "PROB"] {
-      expect delayed_names(ada.get("/courses/{code}/cancellations/2027-fall/delays")).is_empty()
+      expect report(ada, "/courses/{code}/cancellations/2027-fall/delays").is_empty()
     }
 
-    report = ada.get("/delays")
-    expect report.status() == 200 and delayed_names(report) == ["ann"]
+    expect names(report(ada, "/delays")) == ["ann"]
   })
 }
 
@@ -587,22 +579,12 @@ fn moved(from: Str, to: Str) -> ShownSlip {
 }
 
 fn Person.entry(self, finishes: ShownSlip?, targets: List<SlippedTarget>) -> ShownDelay {
-  ShownDelay { id: @id, finishes, targets, is_certain: true }
+  ShownDelay { id: @id, name: @name, finishes, targets, is_certain: true }
 }
 
 fn Person.entry_for_ml(self, to: Str) -> ShownDelay {
   earliest = moved("2028-spring", to)
   @entry(earliest, [SlippedTarget { course: "ML", earliest }])
-}
-
-fn entries(page: Reply) -> List<ShownDelay> {
-  json.decode<List<ShownDelay>>(page.json_at("delayed"))
-}
-
-fn all_delays(client: TestClient) -> List<ShownDelay> {
-  page = client.get("/delays")
-  expect page.json_at("next") == "null"
-  entries(page)
 }
 
 test "the report on all cancellations compares nothing canceled with how things stand" {
@@ -618,22 +600,24 @@ test "the report on all cancellations compares nothing canceled with how things 
     expect ada.get("/delays").body == `{"delayed":[],"next":null}`
 
     _ = cancel(college, "ALGO", "2027-fall")
-    expect all_delays(ada) == [ann.entry_for_ml("2029-spring")]
+    expect report(ada, "/delays") == [ann.entry_for_ml("2029-spring")]
     expect ada.get("/delays").body == ada.get("/courses/ALGO/cancellations/2027-fall/delays").body
 
     _ = cancel(college, "PROB", "2027-fall")
-    expect all_delays(ada) == [ann.entry_for_ml("2029-spring"), bo.entry_for_ml("2029-spring")]
-    expect delayed_names(ada.get("/courses/ALGO/cancellations/2027-fall/delays")).is_empty()
-    expect delayed_names(ada.get("/courses/PROB/cancellations/2027-fall/delays")) == ["bo"]
+    expect report(ada, "/delays")
+      == [ann.entry_for_ml("2029-spring"), bo.entry_for_ml("2029-spring")]
+    expect report(ada, "/courses/ALGO/cancellations/2027-fall/delays").is_empty()
+    expect names(report(ada, "/courses/PROB/cancellations/2027-fall/delays")) == ["bo"]
 
     // Each is listed once, however many cancellations touch them.
     _ = cancel(college, "PROB", "2028-fall")
-    expect all_delays(ada) == [ann.entry_for_ml("2030-spring"), bo.entry_for_ml("2030-spring")]
+    expect report(ada, "/delays")
+      == [ann.entry_for_ml("2030-spring"), bo.entry_for_ml("2030-spring")]
     var after = 0
     for student in [ann, bo] {
-      page = ada.get("/delays?limit=1&after={after}")
-      expect entries(page) == [student.entry_for_ml("2030-spring")]
-      after = page.int_at("next")
+      page = page_in(ada.get("/delays?limit=1&after={after}"))
+      expect page.delayed == [student.entry_for_ml("2030-spring")]
+      after = page.next else panic("Cy is still to be checked")
     }
 
     // The last page checks Cy.
@@ -641,23 +625,23 @@ test "the report on all cancellations compares nothing canceled with how things 
 
     for code in ["ALGO", "PROB"] { _ = restore(college, code, "2027-fall") }
     _ = restore(college, "PROB", "2028-fall")
-    expect all_delays(ada).is_empty()
+    expect report(ada, "/delays").is_empty()
 
     // A target can be later while the plan isn't.
     _ = cancel(college, "ART", "2027-fall")
     art = SlippedTarget { course: "ART", earliest: moved("2027-fall", "2028-spring") }
-    expect all_delays(ada) == [di.entry(none, [art]), ed.entry(none, [art])]
+    expect report(ada, "/delays") == [di.entry(none, [art]), ed.entry(none, [art])]
 
     // And the other way round.
     _ = restore(college, "ART", "2027-fall")
     _ = cancel(college, "ART", "2028-spring")
     finishes = moved("2028-spring", "2028-fall")
-    expect all_delays(ada) == [di.entry(finishes, [])]
+    expect report(ada, "/delays") == [di.entry(finishes, [])]
     _ = cancel(college, "WRIT", "2028-spring")
-    expect all_delays(ada) == [di.entry(finishes, []), ed.entry(finishes, [])]
+    expect report(ada, "/delays") == [di.entry(finishes, []), ed.entry(finishes, [])]
 
     _ = set_term(registrar(), "2028-spring")
-    expect all_delays(ada).is_empty()
+    expect report(ada, "/delays").is_empty()
   })
 }
 
@@ -776,7 +760,7 @@ test "students skip summers, take a term off and carry other loads" {
     lost = ShownSlip { from: term_named("2028-summer"), to: none }
     later = moved("2028-summer", "2029-summer")
     for path in ["/courses/DIG/cancellations/2028-summer/delays", "/delays"] {
-      expect entries(ada.get(path)) == [
+      expect report(ada, path) == [
         di.entry(lost, [SlippedTarget { course: "DIG", earliest: lost }]),
         ed.entry(later, [SlippedTarget { course: "DIG", earliest: later }]),
       ]
@@ -789,7 +773,7 @@ test "students skip summers, take a term off and carry other loads" {
 
     _ = set_term(registrar(), "2028-summer")
     expect di.limits() == `{"summer":0}` and di.get("earliest/DIG").body == dig_out_of_reach
-    expect flo.limits() == "\{}" and all_delays(ada).is_empty()
+    expect flo.limits() == "\{}" and report(ada, "/delays").is_empty()
     retitled = `{"title":"Digging","seasons":["summer"],"prerequisites":[]}`
     expect college.put("/courses/DIG", retitled).status() == 204
     expect grade(registrar(), di.id, "REEF", "A", "2028-summer").status() == 204
@@ -885,7 +869,7 @@ fn expect_pascal_retired(college: TestClient, ann: Person) {
   expect plan_in(ann.get("plan")).shortest() == by_python
   expect ann.get("earliest/PASCAL").body
     == `{"course":"PASCAL","status":"out_of_reach","term":null}`
-  expect all_delays(registrar()).is_empty()
+  expect report(registrar(), "/delays").is_empty()
 }
 
 fn expect_pascal_counts(bo: Person, cy: Person) {
@@ -920,7 +904,8 @@ fn expect_python_canceled(college: TestClient, ann: Person, di: Person) {
   earliest = moved("2029-spring", "2030-spring")
   slipped = SlippedTarget { course: "DATA", earliest }
   for path in ["/courses/PYTHON/cancellations/2028-fall/delays", "/delays"] {
-    expect all_pages(path) == [ann.entry(earliest, [slipped]), di.entry(earliest, [slipped])]
+    expect report(registrar(), path)
+      == [ann.entry(earliest, [slipped]), di.entry(earliest, [slipped])]
   }
 }
 
@@ -935,7 +920,8 @@ fn expect_pascal_brought_back(college: TestClient, ann: Person) {
 
   expect retire(college, "NOPE").status() == 404
   for status in [204, 404] { expect bring_back(college, "PASCAL").status() == status }
-  expect plan_in(ann.get("plan")).shortest() == by_pascal and all_delays(registrar()).is_empty()
+  expect plan_in(ann.get("plan")).shortest() == by_pascal
+    and report(registrar(), "/delays").is_empty()
 }
 
 test "plans go round a retired course, and its grades stand" {
@@ -1142,7 +1128,7 @@ test "a plan takes one course where that would do for several" {
     _ = cancel(academy, "Z", "2028-spring")
     expect ann.get("plan").text_at("finishes") == "2031-spring"
     for path in ["/courses/Z/cancellations/2028-spring/delays", "/delays"] {
-      expect all_pages(path).map(each => (each.id, each.finishes, each.targets.size))
+      expect report(registrar(), path).map(each => (each.id, each.finishes, each.targets.size))
         == [(ann.id, some(moved("2030-fall", "2031-spring")), 0)]
     }
   })
@@ -1190,12 +1176,15 @@ test "a target that's out of reach anyway doesn't hide a delay to the others" {
     (cy, di) = (add_student("cy", 1, ["X", "Y", "OLD"]), add_student("di", 1, ["X", "Y", "DIG"]))
     _ = di.set_limit("summer", 0)
     _ = retire(academy, "OLD")
-    expect all_delays(registrar()).is_empty()
+    expect report(registrar(), "/delays").is_empty()
 
     for code in ["X", "Y"] { _ = cancel(academy, code, "2028-fall") }
     finishes = moved("2028-fall", "2029-spring")
-    for report in ["", "/courses/X/cancellations/2028-fall", "/courses/Y/cancellations/2028-fall"] {
-      expect all_pages("{report}/delays") == [cy.entry(finishes, []), di.entry(finishes, [])]
+    for offering in [
+      "", "/courses/X/cancellations/2028-fall", "/courses/Y/cancellations/2028-fall",
+    ] {
+      expect report(registrar(), "{offering}/delays")
+        == [cy.entry(finishes, []), di.entry(finishes, [])]
     }
 
     for student in [cy, di] {
@@ -1221,7 +1210,7 @@ test "a target that the student's limits never have room for doesn't hide a dela
 
     for code in ["X", "Y"] { _ = cancel(academy, code, "2028-fall") }
     finishes = moved("2028-fall", "2029-spring")
-    expect all_pages("/delays") == [flo.entry(finishes, []), gus.entry(finishes, [])]
+    expect report(registrar(), "/delays") == [flo.entry(finishes, []), gus.entry(finishes, [])]
   })
 }
 
@@ -1591,16 +1580,6 @@ test "what failing each course would do agrees with trying everything" {
   })
 }
 
-data ShownSlip is json.Json { from: TermName, to: TermName? }
-data SlippedTarget is json.Json { course: Code, earliest: ShownSlip }
-
-data ShownDelay is json.Json {
-  id: Int,
-  finishes: ShownSlip?,
-  targets: List<SlippedTarget>,
-  is_certain: Bool,
-}
-
 fn slip(from: Term?, to: Term?) -> ShownSlip? {
   if from == to {
     none
@@ -1618,22 +1597,11 @@ fn Enrolled.delay(self, running: Catalog, canceled: Catalog) -> ShownDelay? {
   })
 
   if finishes is none and targets.is_empty() { return none }
-  ShownDelay { id: @person.id, finishes, targets, is_certain: true }
-}
-
-// It checks two students at a time, so that a report may have several pages.
-fn all_pages(path: Str) -> List<ShownDelay> {
-  var delayed = List<ShownDelay>(), after = 0
-  loop {
-    page = registrar().get("{path}?limit=2&after={after}")
-    expect page.status() == 200
-    delayed.append(entries(page))
-    after = json.decode<Int?>(page.json_at("next")) else return delayed
-  }
+  ShownDelay { id: @person.id, name: @person.name, finishes, targets, is_certain: true }
 }
 
 fn reported_delays(code: Code, term: Term) -> List<ShownDelay> {
-  all_pages("/courses/{code}/cancellations/{terms.name(term)}/delays")
+  report(registrar(), "/courses/{code}/cancellations/{terms.name(term)}/delays")
 }
 
 test "whom each cancellation would delay agrees with trying everything" {
@@ -1708,7 +1676,8 @@ test "whatever is canceled or restored as terms pass, just those who are worse o
         cut_at_random(edit rng, science, edit saved, next_term + rng.below(5))
       }
 
-      expect all_pages("/delays") == pupils.filter_map(student => student.delay(running, saved))
+      expect report(registrar(), "/delays")
+        == pupils.filter_map(student => student.delay(running, saved))
     }
   })
 }

@@ -1,7 +1,7 @@
 // Reads the server's replies. These types are written apart from the server's own, so that a
 // change to its JSON fails a test.
 import json
-import server/scenarios { Reply }
+import server/scenarios { Reply, TestClient }
 import ../planning/courses { Code, Schedule }
 import ../planning/terms { TermName }
 
@@ -74,3 +74,45 @@ pub fn ShownPlan.schedule(self) -> Schedule {
 
   schedule
 }
+
+// ## Reports of delays
+
+pub data ShownSlip { from: TermName, to: TermName? }
+pub data SlippedTarget { course: Code, earliest: ShownSlip }
+
+pub data ShownDelay {
+  id: Int,
+  name: Text,
+  finishes: ShownSlip?,
+  targets: List<SlippedTarget>,
+  is_certain: Bool,
+}
+
+pub data ShownPage { delayed: List<ShownDelay>, next: Int? }
+
+ShownSlip is json.Json { writes_null = true }
+ShownDelay is json.Json { writes_null = true }
+ShownPage is json.Json { writes_null = true }
+
+pub fn page_in(reply: Reply) -> ShownPage {
+  expect reply.status() == 200
+  page = json.decode<ShownPage>(reply.body)
+  expect json.encode(page) == reply.body
+  page
+}
+
+// The whole report at this path. It has to fit on one page, and to be the same if it's read two
+// students at a time.
+pub fn report(client: TestClient, path: Str) -> List<ShownDelay> {
+  var paged = List<ShownDelay>(), after = 0
+  loop {
+    page = page_in(client.get("{path}?limit=2&after={after}"))
+    paged.extend(page.delayed)
+    after = page.next else break
+  }
+
+  expect page_in(client.get(path)) == ShownPage { delayed: paged, next: none }
+  paged
+}
+
+pub fn names(delayed: [ShownDelay]) -> List<Text> { delayed.map(each => each.name) }

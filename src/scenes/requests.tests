@@ -14,13 +14,13 @@ pub fn with_token(name: Str, token: Str) -> TestClient {
 
 pub fn registrar() -> TestClient { with_token("registrar", admin_token) }
 
-pub data Person { id: Int, client: TestClient }
+pub data Person { id: Int, name: Text, client: TestClient }
 
 pub fn add_person(name: Str, role: Role) -> Person {
   var body = json.object().put("name", name).put("role", role)
   if role == :department { body = body.put("department", name) }
   id = registrar().post("/accounts", body.finish()).int_at("id")
-  Person { id, client: with_token(name, new_token(registrar(), id).text_at("token")) }
+  Person { id, name, client: with_token(name, new_token(registrar(), id).text_at("token")) }
 }
 
 pub fn add_student(name: Str, limit: Int, targets: List<Text>, passed: List<Text> = []) -> Person {
