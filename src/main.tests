@@ -22,7 +22,9 @@ import ./scenes/requests {
   Person, add_person, add_student, bring_back, cancel, grade, put_course, put_group, registrar,
   restore, retire, set_goals, set_limit, set_term,
 }
-import ./scenes/schools { add_spokes, open_academy, open_college, open_school, open_wheel, twenty }
+import ./scenes/schools {
+  add_spokes, open_academy, open_college, open_institute, open_school, open_wheel, twenty,
+}
 
 with main
 
@@ -662,101 +664,112 @@ test "the report on all cancellations is for the staff alone, once there's a cur
 
 // ## Limits by season and by term
 
-fn expect_summers_off(ann: Person, ada: TestClient) {
-  expect ann.limits() == "\{}" and ann.get("if-failed/CS1").json_at("is_delayed") == "false"
-  expect ann.set_limit("summer", 0).status() == 204
-  expect plan_in(ann.get("plan")).shortest() == "2028-spring CS2; 2028-fall ALGO"
-  lost_year = ann.get("if-failed/CS1")
-  expect lost_year.json_at("is_delayed") == "true"
-    and lost_year.text_at("after.finishes") == "2029-fall"
-  expect not plan_in(lost_year, "after").shortest().contains("summer")
-
-  expect set_limit(ada, ann.id, "2028-summer", 1).status() == 204
-  caught_up = ann.get("if-failed/CS1")
-  expect caught_up.json_at("is_delayed") == "false"
-  expect plan_in(caught_up, "after").shortest()
-    == "2028-spring CS1; 2028-summer CS2; 2028-fall ALGO"
-  expect set_goals(ann.client, ann.id, 4, ["ALGO"]).status() == 204
-  expect ann.limits() == `{"summer":0,"2028-summer":1}`
-  for status in [204, 404] { expect ann.delete_limit("2028-summer").status() == status }
-  expect ann.get("if-failed/CS1").body == lost_year.body
-}
-
-fn expect_term_off(bo: Person) {
-  expect bo.get("earliest/ALGO").text_at("term") == "2028-fall"
-  _ = bo.set_limit("2028-spring", 0)
-  expect bo.get("earliest/CS1").text_at("term") == "2028-summer"
-  expect bo.get("earliest/ALGO").text_at("term") == "2029-fall"
-  expect plan_in(bo.get("plan")).shortest().ends_with("2029-fall ALGO")
-    and bo.get("plan").text_at("finishes") == "2029-fall"
-}
-
-fn expect_heavy_term(cy: Person) {
-  expect is_over_limit(cy.get("plan")) and cy.get("earliest/PHYS").text_at("term") == "2028-spring"
-  for (when, planned) in [("2029-spring", "2029-spring"), ("fall", "2028-fall")] {
-    _ = cy.set_limit(when, 2)
-    expect plan_in(cy.get("plan")).shortest() == "{planned} LAB PHYS"
-    expect cy.get("earliest/PHYS").text_at("term") == "2028-spring"
-  }
-}
-
-const dig_out_of_reach: Str = `{"course":"DIG","status":"out_of_reach","term":null}`
-
-fn expect_one_summer(di: Person) {
-  _ = di.set_limit("summer", 0)
-  expect di.get("earliest/DIG").status() == 200 and di.get("earliest/DIG").body == dig_out_of_reach
-  expect is_over_limit(di.get("plan"))
-  _ = di.set_limit("2028-summer", 1)
-  expect plan_in(di.get("plan")).shortest() == "2028-summer DIG"
-  expect di.get("earliest/REEF").text_at("term") == "2028-summer"
-  expect is_over_limit(di.get("plan?target=DIG&target=REEF"))
-  expect is_over_limit(di.get("if-failed/DIG"))
-  expect di.get("if-failed/DIG").text_at("error").starts_with("after that failure")
-}
-
-fn expect_limits_refused(ed: Person, other: Person, department: TestClient) {
-  for limit in [21, -1] { expect ed.set_limit("summer", limit).status() == 400 }
-  expect ed.set_limit("autumn", 1).status() == 404 and ed.delete_limit("autumn").status() == 404
-  for term in ["2027-fall", "2038-winter"] {
-    refusal = ed.set_limit(term, 1)
-    expect refusal.status() == 409 and refusal.text_at("code") == "not_upcoming"
-  }
-
-  expect ed.set_limit("2037-fall", 3).status() == 204
-  for (client, status) in [(other.client, 404), (department, 403), (anonymous(), 401)] {
-    expect set_limit(client, ed.id, "2037-fall", 1).status() == status
-    expect client.delete("/students/{ed.id}/limits/2037-fall").status() == status
-  }
-
-  expect ed.limits() == `{"2037-fall":3}`
-}
-
-test "students skip summers, take a term off and carry other loads" {
+test "a failure costs a year with summers off, unless one summer is opened" {
   with_server(() => {
-    _ = set_term(registrar(), "2027-fall")
-    (college, ada) = (add_person("college", :department).client, add_person("ada", :adviser).client)
-    _ = put_course(college, "CS1", [:spring, :summer, :fall])
-    _ = put_course(college, "CS2", [:spring, :summer, :fall], [["CS1"]])
-    _ = put_course(college, "ALGO", [:fall], [["CS2"]])
-    for code in ["DIG", "REEF"] { _ = put_course(college, code, [:summer]) }
-    for code in ["PHYS", "LAB"] { _ = put_course(college, code, [:spring, :fall]) }
-    _ = put_group(college, "PHYS", ["PHYS", "LAB"])
-    (ann, bo, cy) = (
-      add_student("ann", 4, ["ALGO"]),
-      add_student("bo", 4, ["ALGO"]),
-      add_student("cy", 1, ["PHYS"]),
-    )
+    _ = open_institute()
+    (ann, ada) = (add_student("ann", 4, ["ALGO"]), add_person("ada", :adviser).client)
+    _ = grade(registrar(), ann.id, "CS1", "IP", "2027-fall")
+    expect ann.get("if-failed/CS1").json_at("is_delayed") == "false"
+
+    expect ann.set_limit("summer", 0).status() == 204
+    expect plan_in(ann.get("plan")).shortest() == "2028-spring CS2; 2028-fall ALGO"
+    lost_year = ann.get("if-failed/CS1")
+    expect lost_year.json_at("is_delayed") == "true"
+      and lost_year.text_at("after.finishes") == "2029-fall"
+    expect not plan_in(lost_year, "after").shortest().contains("summer")
+
+    expect set_limit(ada, ann.id, "2028-summer", 1).status() == 204
+    caught_up = ann.get("if-failed/CS1")
+    expect caught_up.json_at("is_delayed") == "false"
+    expect plan_in(caught_up, "after").shortest()
+      == "2028-spring CS1; 2028-summer CS2; 2028-fall ALGO"
+
+    _ = ann.delete_limit("2028-summer")
+    expect ann.get("if-failed/CS1").body == lost_year.body
+  })
+}
+
+test "a student's limits outlast a change of their goals, until they're deleted" {
+  with_server(() => {
+    _ = open_institute()
+    (ann, ada) = (add_student("ann", 4, ["ALGO"]), add_person("ada", :adviser).client)
+    expect ann.limits() == "\{}"
+    _ = ann.set_limit("summer", 0)
+    _ = set_limit(ada, ann.id, "2028-summer", 1)
+    expect set_goals(ann.client, ann.id, 4, ["ALGO"]).status() == 204
+    expect ann.limits() == `{"summer":0,"2028-summer":1}`
+    for status in [204, 404] { expect ann.delete_limit("2028-summer").status() == status }
+  })
+}
+
+test "a term off puts back the earliest terms, and the plan with them" {
+  with_server(() => {
+    _ = open_institute()
+    bo = add_student("bo", 4, ["ALGO"])
+    expect bo.get("earliest/ALGO").text_at("term") == "2028-fall"
+    _ = bo.set_limit("2028-spring", 0)
+    expect bo.get("earliest/CS1").text_at("term") == "2028-summer"
+    expect bo.get("earliest/ALGO").text_at("term") == "2029-fall"
+    expect plan_in(bo.get("plan")).shortest().ends_with("2029-fall ALGO")
+      and bo.get("plan").text_at("finishes") == "2029-fall"
+  })
+}
+
+test "a group is planned in the first term with room for it, whatever its earliest term" {
+  with_server(() => {
+    _ = open_institute()
+    cy = add_student("cy", 1, ["PHYS"])
+    expect is_over_limit(cy.get("plan"))
+    expect cy.get("earliest/PHYS").text_at("term") == "2028-spring"
+    for (when, planned) in [("2029-spring", "2029-spring"), ("fall", "2028-fall")] {
+      _ = cy.set_limit(when, 2)
+      expect plan_in(cy.get("plan")).shortest() == "{planned} LAB PHYS"
+      expect cy.get("earliest/PHYS").text_at("term") == "2028-spring"
+    }
+  })
+}
+
+test "a summer course is out of reach with summers off, except while an open one is to come" {
+  with_server(() => {
+    institute = open_institute()
+    di = add_student("di", 4, ["DIG"])
+    out_of_reach = `{"course":"DIG","status":"out_of_reach","term":null}`
+    _ = di.set_limit("summer", 0)
+    expect di.get("earliest/DIG").status() == 200 and di.get("earliest/DIG").body == out_of_reach
+    _ = di.set_limit("2028-summer", 1)
+    expect di.get("earliest/REEF").text_at("term") == "2028-summer"
+
+    _ = cancel(institute, "DIG", "2028-summer")
+    _ = set_term(registrar(), "2028-summer")
+    expect di.limits() == `{"summer":0}` and di.get("earliest/DIG").body == out_of_reach
+  })
+}
+
+test "one summer's one seat has room for one course, and none for another or a retake" {
+  with_server(() => {
+    _ = open_institute()
+    di = add_student("di", 4, ["DIG"])
+    _ = di.set_limit("summer", 0)
+    expect is_over_limit(di.get("plan"))
+    _ = di.set_limit("2028-summer", 1)
+    expect plan_in(di.get("plan")).shortest() == "2028-summer DIG"
+    expect is_over_limit(di.get("plan?target=DIG&target=REEF"))
+    expect is_over_limit(di.get("if-failed/DIG"))
+    expect di.get("if-failed/DIG").text_at("error").starts_with("after that failure")
+  })
+}
+
+test "both reports use each student's own limits" {
+  with_server(() => {
+    (institute, ada) = (open_institute(), add_person("ada", :adviser).client)
+    _ = add_student("bo", 4, ["ALGO"]).set_limit("2028-spring", 0)  // He doesn't need the course.
     (di, ed, flo) =
       (add_student("di", 4, ["DIG"]), add_student("ed", 4, ["DIG"]), add_student("flo", 4, ["DIG"]))
-    _ = grade(registrar(), ann.id, "CS1", "IP", "2027-fall")
-
-    expect_summers_off(ann, ada)
-    expect_term_off(bo)
-    expect_heavy_term(cy)
-    expect_one_summer(di)
-
+    _ = di.set_limit("summer", 0)
+    _ = di.set_limit("2028-summer", 1)
     _ = flo.set_limit("2028-summer", 0)
-    _ = cancel(college, "DIG", "2028-summer")
+
+    _ = cancel(institute, "DIG", "2028-summer")
     lost = ShownSlip { from: term_named("2028-summer"), to: none }
     later = moved("2028-summer", "2029-summer")
     for path in ["/courses/DIG/cancellations/2028-summer/delays", "/delays"] {
@@ -769,13 +782,40 @@ test "students skip summers, take a term off and carry other loads" {
       }
     }
 
-    expect_limits_refused(ed, ann, college)
-
     _ = set_term(registrar(), "2028-summer")
-    expect di.limits() == `{"summer":0}` and di.get("earliest/DIG").body == dig_out_of_reach
     expect flo.limits() == "\{}" and report(ada, "/delays").is_empty()
+  })
+}
+
+test "a limit is 0 to 20, for a season or an upcoming term, and not for others to change" {
+  with_server(() => {
+    institute = open_institute()
+    (ann, ed) = (add_person("ann", :student), add_student("ed", 4, ["DIG"]))
+    for limit in [21, -1] { expect ed.set_limit("summer", limit).status() == 400 }
+    expect ed.set_limit("autumn", 1).status() == 404 and ed.delete_limit("autumn").status() == 404
+    for term in ["2027-fall", "2038-winter"] {
+      refusal = ed.set_limit(term, 1)
+      expect refusal.status() == 409 and refusal.text_at("code") == "not_upcoming"
+    }
+
+    expect ed.set_limit("2037-fall", 3).status() == 204
+    for (client, status) in [(ann.client, 404), (institute, 403), (anonymous(), 401)] {
+      expect set_limit(client, ed.id, "2037-fall", 1).status() == status
+      expect client.delete("/students/{ed.id}/limits/2037-fall").status() == status
+    }
+
+    expect ed.limits() == `{"2037-fall":3}`
+  })
+}
+
+test "a student's terms off don't stop an edit of their target, or a grade in such a term" {
+  with_server(() => {
+    institute = open_institute()
+    di = add_student("di", 4, ["DIG"])
+    _ = di.set_limit("summer", 0)
+    _ = set_term(registrar(), "2028-summer")
     retitled = `{"title":"Digging","seasons":["summer"],"prerequisites":[]}`
-    expect college.put("/courses/DIG", retitled).status() == 204
+    expect institute.put("/courses/DIG", retitled).status() == 204
     expect grade(registrar(), di.id, "REEF", "A", "2028-summer").status() == 204
   })
 }

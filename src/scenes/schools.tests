@@ -28,6 +28,20 @@ pub fn open_college() -> TestClient {
   college
 }
 
+// In the fall of 2027: a chain of three courses whose first two also run in the summer, two courses
+// that only run then, and a lecture that has a lab.
+pub fn open_institute() -> TestClient {
+  _ = set_term(registrar(), "2027-fall")
+  institute = add_person("institute", :department).client
+  _ = put_course(institute, "CS1", [:spring, :summer, :fall])
+  _ = put_course(institute, "CS2", [:spring, :summer, :fall], [["CS1"]])
+  _ = put_course(institute, "ALGO", [:fall], [["CS2"]])
+  for code in ["DIG", "REEF"] { _ = put_course(institute, code, [:summer]) }
+  for code in ["PHYS", "LAB"] { _ = put_course(institute, code, [:spring, :fall]) }
+  _ = put_group(institute, "PHYS", ["PHYS", "LAB"])
+  institute
+}
+
 // In the fall of 2027: these courses, which need no others, and run in the spring and the fall.
 pub fn open_academy(codes: [Code]) -> TestClient {
   _ = set_term(registrar(), "2027-fall")
