@@ -23,7 +23,8 @@ import ./scenes/requests {
   restore, retire, set_goals, set_limit, set_term,
 }
 import ./scenes/schools {
-  add_spokes, open_academy, open_college, open_institute, open_school, open_wheel, twenty,
+  add_spokes, open_academy, open_college, open_institute, open_polytechnic, open_school, open_wheel,
+  twenty,
 }
 
 with main
@@ -895,93 +896,109 @@ fn is_retired(code: Str) -> Bool {
   json.decode<Bool>(registrar().get("/courses/{code}").json_at("is_retired"))
 }
 
-const by_pascal: Str = "2028-spring PASCAL; 2028-fall DATA"
-const by_python: Str = "2028-fall PYTHON; 2029-spring DATA"
-
-fn expect_pascal_retired(college: TestClient, ann: Person) {
-  expect not is_retired("PASCAL") and plan_in(ann.get("plan")).shortest() == by_pascal
-  for _ in 0..2 { expect retire(college, "PASCAL").status() == 204 }
-  expect college.get("/courses").json_at("items.2")
-    == `{"code":"PASCAL","title":"On PASCAL","department":"college",`
-      + `"seasons":["spring","fall"],"is_retired":true}`
-  expect is_retired("PASCAL")
-    and college.get("/courses/PASCAL").json_at("seasons") == `["spring","fall"]`
-  expect plan_in(ann.get("plan")).shortest() == by_python
-  expect ann.get("earliest/PASCAL").body
-    == `{"course":"PASCAL","status":"out_of_reach","term":null}`
-  expect report(registrar(), "/delays").is_empty()
-}
-
-fn expect_pascal_counts(bo: Person, cy: Person) {
-  expect plan_in(bo.get("plan")).shortest() == "2028-spring DATA"
-  expect bo.get("earliest/PASCAL").text_at("status") == "passed"
-  expect grade(registrar(), bo.id, "PASCAL", "A", "2027-fall").status() == 204
-  expect plan_in(cy.get("plan")).shortest() == "2028-spring DATA"
-  expect cy.get("plan").json_at("assumes_passing") == `["PASCAL"]`
-
-  expect needs_retired(cy.get("if-failed/PASCAL"), ["PASCAL"])
-  failed = cy.get("if-failed/PASCAL?target=DATA")
-  expect failed.json_at("is_delayed") == "true" and plan_in(failed, "after").shortest() == by_python
-}
-
-fn expect_latin_retired(college: TestClient, di: Person) {
-  expect retire(college, "LATIN").status() == 204
-  for below in ["plan", "if-failed/DATA"] { expect needs_retired(di.get(below), ["LATIN"]) }
-  expect needs_retired(di.get("plan?target=PASCAL&target=DATA&target=LATIN"), ["LATIN", "PASCAL"])
-  expect di.get("plan?target=DATA").text_at("finishes") == "2029-spring"
-  expect set_goals(di.client, di.id, 4, ["DATA", "LATIN"]).status() == 204
-}
-
-fn expect_python_canceled(college: TestClient, ann: Person, di: Person) {
-  for refusal in [
-    cancel(college, "PASCAL", "2028-spring"),
-    registrar().get("/courses/PASCAL/cancellations/2028-spring/delays"),
-  ] {
-    expect refusal.status() == 409 and refusal.text_at("code") == "not_offered"
-  }
-
-  expect cancel(college, "PYTHON", "2028-fall").status() == 204
-  earliest = moved("2029-spring", "2030-spring")
-  slipped = SlippedTarget { course: "DATA", earliest }
-  for path in ["/courses/PYTHON/cancellations/2028-fall/delays", "/delays"] {
-    expect report(registrar(), path)
-      == [ann.entry(earliest, [slipped]), di.entry(earliest, [slipped])]
-  }
-}
-
-fn expect_pascal_brought_back(college: TestClient, ann: Person) {
-  retitled = `{"title":"Pascal","seasons":["spring","fall"],"prerequisites":[]}`
-  expect college.put("/courses/PASCAL", retitled).status() == 204 and is_retired("PASCAL")
-  art = add_person("art", :department).client
-  for (other, status) in [(art, 403), (registrar(), 403), (ann.client, 403), (anonymous(), 401)] {
-    expect retire(other, "DATA").status() == status
-    expect bring_back(other, "PASCAL").status() == status
-  }
-
-  expect retire(college, "NOPE").status() == 404
-  for status in [204, 404] { expect bring_back(college, "PASCAL").status() == status }
-  expect plan_in(ann.get("plan")).shortest() == by_pascal
-    and report(registrar(), "/delays").is_empty()
-}
-
-test "plans go round a retired course, and its grades stand" {
+test "a plan goes round a retired course, until it's brought back" {
   with_server(() => {
-    _ = set_term(registrar(), "2027-fall")
-    college = add_person("college", :department).client
-    _ = put_course(college, "PASCAL", [:spring, :fall])
-    _ = put_course(college, "PYTHON", [:fall])
-    _ = put_course(college, "DATA", [:spring, :fall], [["PASCAL", "PYTHON"]])
-    _ = put_course(college, "LATIN", [:spring])
-    (ann, bo) = (add_student("ann", 4, ["DATA"]), add_student("bo", 4, ["DATA"]))
-    (cy, di) = (add_student("cy", 4, ["DATA", "PASCAL"]), add_student("di", 4, ["DATA", "LATIN"]))
+    (polytechnic, ann) = (open_polytechnic(), add_student("ann", 4, ["DATA"]))
+    by_pascal = "2028-spring PASCAL; 2028-fall DATA"
+    expect not is_retired("PASCAL") and plan_in(ann.get("plan")).shortest() == by_pascal
+
+    for _ in 0..2 { expect retire(polytechnic, "PASCAL").status() == 204 }
+    expect plan_in(ann.get("plan")).shortest() == "2028-fall PYTHON; 2029-spring DATA"
+    expect ann.get("earliest/PASCAL").body
+      == `{"course":"PASCAL","status":"out_of_reach","term":null}`
+
+    for status in [204, 404] { expect bring_back(polytechnic, "PASCAL").status() == status }
+    expect plan_in(ann.get("plan")).shortest() == by_pascal
+  })
+}
+
+test "a retired course is still listed, and saving it doesn't bring it back" {
+  with_server(() => {
+    polytechnic = open_polytechnic()
+    _ = retire(polytechnic, "PASCAL")
+    expect polytechnic.get("/courses").json_at("items.2")
+      == `{"code":"PASCAL","title":"On PASCAL","department":"polytechnic",`
+        + `"seasons":["spring","fall"],"is_retired":true}`
+    expect is_retired("PASCAL")
+      and polytechnic.get("/courses/PASCAL").json_at("seasons") == `["spring","fall"]`
+
+    retitled = `{"title":"Pascal","seasons":["spring","fall"],"prerequisites":[]}`
+    expect polytechnic.put("/courses/PASCAL", retitled).status() == 204 and is_retired("PASCAL")
+  })
+}
+
+test "a pass or an IP in a retired course counts, but it can't be retaken" {
+  with_server(() => {
+    polytechnic = open_polytechnic()
+    (bo, cy) = (add_student("bo", 4, ["DATA"]), add_student("cy", 4, ["DATA", "PASCAL"]))
     _ = grade(registrar(), bo.id, "PASCAL", "B", "2027-fall")
     _ = grade(registrar(), cy.id, "PASCAL", "IP", "2027-fall")
+    _ = retire(polytechnic, "PASCAL")
 
-    expect_pascal_retired(college, ann)
-    expect_pascal_counts(bo, cy)
-    expect_latin_retired(college, di)
-    expect_python_canceled(college, ann, di)
-    expect_pascal_brought_back(college, ann)
+    expect plan_in(bo.get("plan")).shortest() == "2028-spring DATA"
+    expect bo.get("earliest/PASCAL").text_at("status") == "passed"
+    expect grade(registrar(), bo.id, "PASCAL", "A", "2027-fall").status() == 204
+    expect plan_in(cy.get("plan")).shortest() == "2028-spring DATA"
+    expect cy.get("plan").json_at("assumes_passing") == `["PASCAL"]`
+
+    expect needs_retired(cy.get("if-failed/PASCAL"), ["PASCAL"])
+    failed = cy.get("if-failed/PASCAL?target=DATA")
+    expect failed.json_at("is_delayed") == "true"
+    expect plan_in(failed, "after").shortest() == "2028-fall PYTHON; 2029-spring DATA"
+  })
+}
+
+test "a retired target can be saved, but a plan for it is refused" {
+  with_server(() => {
+    (polytechnic, di) = (open_polytechnic(), add_student("di", 4, ["DATA", "LATIN"]))
+    for code in ["PASCAL", "LATIN"] { expect retire(polytechnic, code).status() == 204 }
+    for below in ["plan", "if-failed/DATA"] { expect needs_retired(di.get(below), ["LATIN"]) }
+    expect needs_retired(di.plan_for(["PASCAL", "DATA", "LATIN"]), ["LATIN", "PASCAL"])
+    expect di.get("plan?target=DATA").text_at("finishes") == "2029-spring"
+    expect set_goals(di.client, di.id, 4, ["DATA", "LATIN"]).status() == 204
+  })
+}
+
+test "both reports have a retired course retired on both sides" {
+  with_server(() => {
+    polytechnic = open_polytechnic()
+    (ann, bo) = (add_student("ann", 4, ["DATA"]), add_student("bo", 4, ["DATA"]))
+    (cy, di) = (add_student("cy", 4, ["DATA", "PASCAL"]), add_student("di", 4, ["DATA", "LATIN"]))
+    _ = grade(registrar(), bo.id, "PASCAL", "A", "2027-fall")
+    _ = grade(registrar(), cy.id, "PASCAL", "IP", "2027-fall")
+    for code in ["PASCAL", "LATIN"] { _ = retire(polytechnic, code) }
+    expect report(registrar(), "/delays").is_empty()
+    for refusal in [
+      cancel(polytechnic, "PASCAL", "2028-spring"),
+      registrar().get("/courses/PASCAL/cancellations/2028-spring/delays"),
+    ] {
+      expect refusal.status() == 409 and refusal.text_at("code") == "not_offered"
+    }
+
+    expect cancel(polytechnic, "PYTHON", "2028-fall").status() == 204
+    earliest = moved("2029-spring", "2030-spring")
+    slipped = SlippedTarget { course: "DATA", earliest }
+    for path in ["/courses/PYTHON/cancellations/2028-fall/delays", "/delays"] {
+      expect report(registrar(), path)
+        == [ann.entry(earliest, [slipped]), di.entry(earliest, [slipped])]
+    }
+
+    _ = bring_back(polytechnic, "PASCAL")
+    expect report(registrar(), "/delays").is_empty()
+  })
+}
+
+test "nobody else retires a course that's in use, or brings one back" {
+  with_server(() => {
+    (polytechnic, ann) = (open_polytechnic(), add_student("ann", 4, ["DATA"]))
+    _ = retire(polytechnic, "PASCAL")
+    art = add_person("art", :department).client
+    for (other, status) in [(art, 403), (registrar(), 403), (ann.client, 403), (anonymous(), 401)] {
+      expect retire(other, "DATA").status() == status
+      expect bring_back(other, "PASCAL").status() == status
+    }
+
+    expect retire(polytechnic, "NOPE").status() == 404
   })
 }
 

@@ -42,6 +42,18 @@ pub fn open_institute() -> TestClient {
   institute
 }
 
+// In the fall of 2027: DATA needs PASCAL or PYTHON, of which PASCAL runs sooner. LATIN needs
+// nothing.
+pub fn open_polytechnic() -> TestClient {
+  _ = set_term(registrar(), "2027-fall")
+  polytechnic = add_person("polytechnic", :department).client
+  _ = put_course(polytechnic, "PASCAL", [:spring, :fall])
+  _ = put_course(polytechnic, "PYTHON", [:fall])
+  _ = put_course(polytechnic, "DATA", [:spring, :fall], [["PASCAL", "PYTHON"]])
+  _ = put_course(polytechnic, "LATIN", [:spring])
+  polytechnic
+}
+
 // In the fall of 2027: these courses, which need no others, and run in the spring and the fall.
 pub fn open_academy(codes: [Code]) -> TestClient {
   _ = set_term(registrar(), "2027-fall")
