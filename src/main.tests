@@ -9,14 +9,15 @@ import server/scenarios { Reply, TestClient, anonymous }
 import server/test_db
 import server/two_worlds
 import ./planning/courses { Catalog, Choice, Code, Course, Schedule, Standing }
-import ./planning/limits { Limits }
 import ./planning/model
-import ./planning/rules
 import ./planning/terms { Season, Term, TermName }
-import ./planning/waste
+import ./scenes/drawn_schools {
+  Enrolled, expect_no_plan, expect_plan, has_offering, is_all_reachable, school_count,
+  with_random_school,
+}
 import ./scenes/replies {
-  ShownDelay, ShownPlan, ShownSlip, ShownTarget, SlippedTarget, is_over_limit, is_refused, names,
-  needs_retired, page_in, plan_in, report, term_at, term_named,
+  ShownDelay, ShownSlip, SlippedTarget, is_over_limit, is_refused, names, needs_retired, page_in,
+  plan_in, report, term_at, term_named,
 }
 import ./scenes/requests {
   Person, add_person, add_student, bring_back, cancel, grade, put_course, put_group, registrar,
@@ -314,34 +315,6 @@ test "no grade is in a future term, even if the calendar goes back at the same t
 }
 
 // ## Advice
-
-test "the earliest term follows a student's grades" {
-  with_server(() => {
-    _ = open_school()
-    ann = add_person("ann", :student)
-    expect ann.get("earliest/THESIS").body
-      == `{"course":"THESIS","status":"to_take","term":"2028-fall"}`
-    expect ann.get("earliest/CHEM").text_at("term") == "2028-spring"
-    expect ann.get("earliest/MAGIC").status() == 404
-
-    for letter in ["A+", "D-", "P", "IP"] {
-      _ = grade(registrar(), ann.id, "ALGEBRA", letter)
-      expect ann.get("earliest/CALCULUS").text_at("term") == "2027-fall"
-    }
-
-    expect ann.get("earliest/ALGEBRA").text_at("status") == "in_progress"
-    for letter in ["F", "W"] {
-      _ = grade(registrar(), ann.id, "ALGEBRA", letter)
-      expect ann.get("earliest/CALCULUS").text_at("term") == "2028-fall"
-    }
-
-    // A pass stands, whatever became of a later attempt.
-    _ = grade(registrar(), ann.id, "ALGEBRA", "D", "2026-fall")
-    expect ann.get("earliest/ALGEBRA").body == `{"course":"ALGEBRA","status":"passed","term":null}`
-    _ = set_term(registrar(), "2027-fall")
-    expect ann.get("earliest/CALCULUS").text_at("term") == "2028-fall"
-  })
-}
 
 test "a failed retake counts, even if an earlier attempt was left in progress" {
   with_server(() => {
@@ -703,19 +676,6 @@ test "a student's limits outlast a change of their goals, until they're deleted"
   })
 }
 
-test "a term off puts back the earliest terms, and the plan with them" {
-  with_server(() => {
-    _ = open_institute()
-    bo = add_student("bo", 4, ["ALGO"])
-    expect bo.get("earliest/ALGO").text_at("term") == "2028-fall"
-    _ = bo.set_limit("2028-spring", 0)
-    expect bo.get("earliest/CS1").text_at("term") == "2028-summer"
-    expect bo.get("earliest/ALGO").text_at("term") == "2029-fall"
-    expect plan_in(bo.get("plan")).shortest().ends_with("2029-fall ALGO")
-      and bo.get("plan").text_at("finishes") == "2029-fall"
-  })
-}
-
 test "a group is planned in the first term with room for it, whatever its earliest term" {
   with_server(() => {
     _ = open_institute()
@@ -727,22 +687,6 @@ test "a group is planned in the first term with room for it, whatever its earlie
       expect plan_in(cy.get("plan")).shortest() == "{planned} LAB PHYS"
       expect cy.get("earliest/PHYS").text_at("term") == "2028-spring"
     }
-  })
-}
-
-test "a summer course is out of reach with summers off, except while an open one is to come" {
-  with_server(() => {
-    institute = open_institute()
-    di = add_student("di", 4, ["DIG"])
-    out_of_reach = `{"course":"DIG","status":"out_of_reach","term":null}`
-    _ = di.set_limit("summer", 0)
-    expect di.get("earliest/DIG").status() == 200 and di.get("earliest/DIG").body == out_of_reach
-    _ = di.set_limit("2028-summer", 1)
-    expect di.get("earliest/REEF").text_at("term") == "2028-summer"
-
-    _ = cancel(institute, "DIG", "2028-summer")
-    _ = set_term(registrar(), "2028-summer")
-    expect di.limits() == `{"summer":0}` and di.get("earliest/DIG").body == out_of_reach
   })
 }
 
@@ -1357,219 +1301,10 @@ test "a query is refused for its first unknown name, whatever else it has, and f
 
 // ## The whole server
 
-fn is_all_reachable(catalog: Catalog) -> Bool {
-  new_student = Standing { passed: Set(), next_term: 8_000, limits: Limits { usual: 4 } }
-  taught = catalog.keys().filter(code => not catalog[code].is_retired)
-  model.earliest(catalog, new_student, taught) is not none
-}
-
-// Enters a random catalog an edit at a time, and expects just the edits that strand a course to be
-// refused. Returns what was accepted.
-fn enter(department: TestClient, wanted: Catalog) -> Catalog {
-  var entered = Map.of(wanted.keys(), code => (code, Course { seasons: Season.all }))
-  for code, course in entered { _ = put_course(department, code, course.seasons) }
-
-  group = wanted.keys().filter(code => not wanted[code].together.is_empty())
-  if not group.is_empty() { expect put_group(department, "G", group).status() == 204 }
-  for code, course in wanted { entered[code].together = course.together }
-
-  for code, course in wanted {
-    var edited = copy entered
-    edited[code] = Course { ..course, canceled: Set() }
-    is_fine = is_all_reachable(edited)
-    reply = put_course(department, code, course.seasons, course.prerequisites)
-    expect reply.status() == if is_fine { 204 } else { 409 }
-    if is_fine { entered = edited }
-  }
-
-  for code, course in wanted {
-    for term in course.canceled {
-      runs = entered[code].seasons.has(Season.all[term % 4])
-      expect cancel(department, code, "{terms.name(term)}").status() == if runs { 204 } else { 409 }
-      entered[code].canceled.add(term)
-    }
-  }
-
-  entered
-}
-
-// Tries to retire each of these in turn, and expects to be refused just if that strands another.
-fn try_retiring(department: TestClient, edit catalog: Catalog, codes: [Code]) {
-  for code in codes {
-    var edited = copy catalog
-    edited[code].is_retired = true
-    is_fine = is_all_reachable(edited)
-    expect retire(department, code).status() == if is_fine { 204 } else { 409 }
-    if is_fine { catalog = edited }
-  }
-}
-
-// Whether it has an offering in this term, even if that's canceled.
-fn has_offering(course: Course, term: Term) -> Bool {
-  not course.is_retired and course.seasons.has(Season.all[term % 4])
-}
-
-// A student, and what the server should make of their file.
-data Enrolled {
-  person: Person,
-  targets: List<Code>,
-  passed: Set<Code>,   // In some attempt.
-  standing: Standing,  // This counts the courses in progress too.
-}
-
-const passing_letters: List<Text> = [
-  "A+", "A", "A-", "B+", "B", "B-", "C+", "C", "C-", "D+", "D", "D-", "P",
-]
-
-// Records a few attempts at some of the courses, in this term and the two before it. A grade may be
-// replaced or deleted.
-fn enroll_at_random(edit rng: Rng, name: Str, codes: [Code], current_term: Term) -> Enrolled {
-  limit = 1 + rng.below(3)
-  targets = model.some_of(edit rng, codes, 1 + rng.below(codes.size)).sorted()
-  person = add_student(name, limit, targets)
-
-  var letters = Map<(Code, Term), Text>()
-  for code in model.some_of(edit rng, codes, rng.below(4)) {
-    for _ in 0..1 + rng.below(3) {
-      term = current_term - rng.below(3)
-      kinds: List<Text> = ["F", "W", "IP", passing_letters[rng.below(passing_letters.size)]]
-      letter = kinds[rng.below(kinds.size)]
-      expect grade(registrar(), person.id, code, letter, "{terms.name(term)}").status() == 204
-      letters[(code, term)] = letter
-      if rng.below(8) > 0 { continue }
-      path = "/students/{person.id}/grades/{terms.name(term)}/{code}"
-      expect registrar().delete(path).status() == 204
-      _ = letters.swap_remove((code, term))
-    }
-  }
-
-  var passed = Set<Code>()
-  var standing = Standing {
-    passed: Set(),
-    next_term: current_term + 1,
-    limits: Limits { usual: limit },
-  }
-
-  for code in codes {
-    newest_first = [0, 1, 2].filter_map(ago => letters.get((code, current_term - ago)))
-    if newest_first.any(letter => passing_letters.has(letter)) { passed.add(code) }
-    if passed.has(code) or newest_first.first() == "IP" { standing.passed.add(code) }
-  }
-
-  Enrolled { person, targets, passed, standing }
-}
-
-// Each limit replaces another, and one more is set and deleted.
-fn Enrolled.limit_at_random(edit self, edit rng: Rng) {
-  @standing.limits.overrides = model.random_overrides(edit rng, @standing.next_term)
-  for when, limit in @standing.limits.overrides {
-    for sent in [rng.below(4), limit] { expect @person.set_limit("{when}", sent).status() == 204 }
-  }
-
-  spare = Season.all.first_where(season => not @standing.limits.overrides.has(:season(season)))
-    else return
-  _ = @person.set_limit(spare.name, 0)
-  expect @person.delete_limit(spare.name).status() == 204
-}
-
-fn Enrolled.best_finish(self, catalog: Catalog) -> Term? {
-  model.soonest_finish(catalog, @standing, @targets)
-}
-
-fn Enrolled.earliest(self, catalog: Catalog, code: Code) -> Term? {
-  if @standing.passed.has(code) { return none }
-  model.earliest(catalog, @standing, [code])
-}
-
-fn expect_earliest_terms(catalog: Catalog, student: Enrolled) {
-  for code, _ in catalog {
-    reply = student.person.get("earliest/{code}")
-    expect term_at(reply, "term") == student.earliest(catalog, code)
-    expect reply.text_at("status")
-      == if student.passed.has(code) {
-        "passed"
-      } else if student.standing.passed.has(code) {
-        "in_progress"
-      } else if student.earliest(catalog, code) is none {
-        "out_of_reach"
-      } else {
-        "to_take"
-      }
-  }
-}
-
-// Returns the plan's schedule.
-fn expect_plan(catalog: Catalog, student: Enrolled, plan: ShownPlan) -> Schedule {
-  Enrolled { targets, passed, standing, .. } = student
-  schedule = plan.schedule()
-  expect rules.check_possible(catalog, standing, schedule)
-  expect rules.check_reaches(standing, schedule, targets)
-    and rules.check_limit(schedule, standing.limits)
-
-  case = model.Case { catalog, standing, targets }
-  expect waste.with_earlier_seat(case, schedule) is none
-  expect waste.with_one_for_several(case, schedule, most: schedule.size) is none
-
-  expect plan.finishes?.term == schedule.values().max()
-  expect (plan.finishes?.term else standing.next_term - 1) == student.best_finish(catalog)
-  expect plan.is_shortest
-  expect plan.assumes_passing == standing.passed.difference(passed).keys().sorted()
-  expect plan.targets == targets.filter_map(course => {
-    ShownTarget { course, earliest: terms.name(try student.earliest(catalog, course)) }
-  })
-
-  schedule
-}
-
-fn expect_no_plan(catalog: Catalog, student: Enrolled, reply: Reply) {
-  retired = student.targets.filter(code => {
-    catalog[code].is_retired and not student.standing.passed.has(code)
-  })
-
-  expect if retired.is_empty() { is_over_limit(reply) } else { needs_retired(reply, retired) }
-}
-
-// The schools are numbered, and the later ones retire courses.
-const school_count = 70
-const first_to_retire = 40
-
-// Enters a random catalog, and enrolls a student with plain passes and three with any grades. The
-// last of them has limits by season and by term.
-fn with_random_school(seed: Int, scene: fn(Catalog, [Enrolled])) {
-  model.Case { catalog: wanted, standing, targets } = model.random_case(seed)
-  with_server(() => {
-    current_term = standing.next_term - 1
-    _ = set_term(registrar(), "{terms.name(current_term)}")
-    science = add_person("science", :department).client
-    var catalog = enter(science, wanted)
-    ann = add_student("ann", standing.limits.usual, targets)
-    for code in standing.passed { _ = grade(registrar(), ann.id, code, "C", "1990-fall") }
-
-    var rng = random.new(-1 - seed)
-    var enrolled: List<Enrolled> = [
-      Enrolled { person: ann, targets: targets.sorted(), passed: standing.passed, standing },
-    ]
-    for name in ["bo", "cy", "di"] {
-      enrolled.push(enroll_at_random(edit rng, name, catalog.keys(), current_term))
-    }
-
-    enrolled[3].limit_at_random(edit rng)
-    if seed >= first_to_retire {
-      // The courses that one student has credit for, and one more.
-      codes = enrolled[1].standing.passed.keys() + model.some_of(edit rng, catalog.keys(), 1)
-      try_retiring(science, edit catalog, codes)
-    }
-
-    scene(catalog, enrolled)
-  })
-}
-
-// These three cover the way into the database and back, and the JSON, which the proofs don't.
-test "the server agrees with a planner that tries everything" {
+test "each plan agrees with trying everything" {
   set_time_limit(120s)
   with_random_school(each(0..school_count), (catalog, enrolled) => {
     for student in enrolled {
-      expect_earliest_terms(catalog, student)
       reply = student.person.get("plan")
       if student.best_finish(catalog) is none {
         expect_no_plan(catalog, student, reply)
