@@ -60,6 +60,10 @@ pub fn bring_back(client: TestClient, code: Str) -> Reply {
   client.delete("/courses/{code}/retirement")
 }
 
+pub fn is_retired(code: Str) -> Bool {
+  json.decode<Bool>(registrar().get("/courses/{code}").json_at("is_retired"))
+}
+
 pub fn cancel(client: TestClient, code: Str, term: Str) -> Reply {
   client.put("/courses/{code}/cancellations/{term}", "")
 }
