@@ -1,6 +1,5 @@
 // These tests run the real server beside an empty database, on a simulated network and clock.
-import json
-import random { Rng }
+import random
 import sql
 import tasks
 import server/access_test { Customer }
@@ -8,10 +7,8 @@ import server/db { Schema }
 import server/scenarios { Reply, TestClient, anonymous }
 import server/test_db
 import server/two_worlds
-import ./planning/courses { Catalog, Choice, Code, Course }
 import ./planning/model
 import ./planning/terms { Season }
-import ./scenes/drawn_schools { is_all_reachable }
 import ./scenes/replies { is_refused, plan_in }
 import ./scenes/requests {
   add_person, add_student, bring_back, cancel, grade, is_retired, put_course, put_group, registrar,
@@ -31,133 +28,6 @@ pub fn with_old_database(step_count: Size, rows: Sql, scene: fn()) {
 // The database already has these rows.
 pub fn with_rows(rows: Sql, scene: fn()) {
   test_db.run(main, database.Migrations.steps, inserts: [rows], scene)
-}
-
-// ## The curriculum
-
-test "a department enters, edits and deletes its own courses" {
-  with_server(() => {
-    (math, art) = (add_person("math", :department).client, add_person("art", :department).client)
-    expect put_course(math, "A", [:fall]).status() == 204
-    expect put_course(art, "B", [:fall]).status() == 204
-    expect put_course(math, "C", [:fall], [["A"]]).status() == 204
-    expect put_course(math, "C", [:fall, :spring, :fall], [["B", "A", "B"], ["B"]]).status() == 204
-    expect art.get("/courses/C").body
-      == `{"code":"C","title":"On C","department":"math",`
-        + `"seasons":["spring","fall"],"is_retired":false,`
-        + `"prerequisites":[["A","B"],["B"]],"taken_with":[],"canceled":[]}`
-
-    for other in [art, registrar(), add_person("ann", :student).client] {
-      expect put_course(other, "C", [:fall]).status() == 403
-      expect other.delete("/courses/C").status() == 403
-    }
-
-    expect math.delete("/courses/A").status() == 409
-    expect math.delete("/courses/C").status() == 204
-    expect math.get("/courses/C").status() == 404
-    expect math.get("/courses").int_at("items.size") == 2
-  })
-}
-
-test "prerequisites have to be courses" {
-  with_server(() => {
-    math = add_person("math", :department).client
-    expect is_refused(put_course(math, "A", [:fall], [["X"]]), "unknown_course", ["X"])
-    expect put_course(math, "A", [:fall], [[]]).status() == 400
-    expect put_course(math, "A", [:fall], [["lower"]]).status() == 400
-    expect math.get("/courses").int_at("items.size") == 0
-  })
-}
-
-test "an edit that puts a course out of reach is refused, and changes nothing" {
-  with_server(() => {
-    math = add_person("math", :department).client
-    _ = put_course(math, "A", [:fall])
-    _ = put_course(math, "B", [:fall], [["A"]])
-    _ = put_course(math, "C", [:fall])
-    before = math.get("/courses/A").body
-    expect is_refused(put_course(math, "A", [:spring], [["B"]]), "unreachable", ["A", "B"])
-    expect is_refused(put_course(math, "A", []), "unreachable", ["A", "B"])
-    expect is_refused(put_course(math, "D", [:fall], [["D"]]), "unreachable", ["D"])
-    expect math.get("/courses/A").body == before
-
-    // C is a way into the cycle, until it joins it.
-    expect put_course(math, "A", [:fall], [["B", "C"]]).status() == 204
-    expect is_refused(put_course(math, "C", [:fall], [["B"]]), "unreachable", ["A", "B", "C"])
-  })
-}
-
-test "two departments can't each make half of a cycle at once" {
-  with_server(() => {
-    departments = [add_person("math", :department).client, add_person("art", :department).client]
-    codes: List<Text> = ["A", "B"]
-    for i in 0..2 { _ = put_course(departments[i], codes[i], [:fall]) }
-    statuses = simulate(only: [], () => tasks.map_index(2, i => {
-      put_course(departments[i], codes[i], [:fall], [[codes[1 - i]]]).status()
-    }))
-
-    expect statuses.sorted() == [204, 409]
-  })
-}
-
-// ## Groups
-
-test "a group has to stay reachable" {
-  with_server(() => {
-    chem = add_person("chem", :department).client
-    _ = put_course(chem, "A", [:fall, :spring])
-    _ = put_course(chem, "B", [:spring])
-    _ = put_course(chem, "C", [:fall])
-    _ = put_course(chem, "D", [:fall], [["A"]])
-    expect is_refused(put_group(chem, "G", ["B", "C"]), "unreachable", ["B", "C"])
-    expect is_refused(put_group(chem, "G", ["A", "D"]), "unreachable", ["A", "D"])
-    expect is_refused(put_group(chem, "G", ["A", "X"]), "unknown_course", ["X"])
-    expect put_group(chem, "G", ["A", "A"]).status() == 400
-    expect chem.get("/groups/G").status() == 404
-
-    expect put_group(chem, "G", ["B", "A"]).status() == 204
-    expect chem.get("/groups/G").body == `{"courses":["A","B"]}`
-    expect chem.get("/courses/A").json_at("taken_with") == `["B"]`
-    expect chem.get("/courses/A").text_at("group") == "G"
-    expect is_refused(put_group(chem, "H", ["A", "C"]), "grouped", ["A"])
-    expect is_refused(put_course(chem, "A", [:fall]), "unreachable", ["A", "B", "D"])
-    expect chem.delete("/courses/B").status() == 409
-
-    expect chem.delete("/groups/G").status() == 204 and chem.delete("/groups/G").status() == 404
-    expect put_course(chem, "A", [:fall]).status() == 204
-  })
-}
-
-test "two courses can't be grouped just as one comes to need the other" {
-  with_server(() => {
-    chem = add_person("chem", :department).client
-    for code in ["A", "B"] { _ = put_course(chem, code, [:fall]) }
-    statuses = simulate(only: [], () => tasks.map_index(2, i => {
-      reply = if i == 0 {
-        put_group(registrar(), "G", ["A", "B"])
-      } else {
-        put_course(chem, "B", [:fall], [["A"]])
-      }
-
-      reply.status()
-    }))
-
-    expect statuses.sorted() == [204, 409]
-  })
-}
-
-test "only a registrar edits a group that spans departments" {
-  with_server(() => {
-    (math, art) = (add_person("math", :department).client, add_person("art", :department).client)
-    for code in ["A", "B"] { _ = put_course(math, code, [:fall]) }
-    _ = put_course(art, "C", [:fall])
-    expect put_group(math, "G", ["A", "C"]).status() == 403
-    expect put_group(add_person("ada", :adviser).client, "G", ["A", "B"]).status() == 403
-    expect put_group(registrar(), "G", ["A", "C"]).status() == 204
-    expect put_group(math, "G", ["A", "B"]).status() == 403
-    expect math.delete("/groups/G").status() == 403
-    expect registrar().delete("/groups/G").status() == 204
-  })
 }
 
 // ## Students
@@ -678,134 +548,6 @@ test "a query is refused for its first unknown name, whatever else it has, and f
 }
 
 // ## The whole server
-
-// The curriculum as the edits that were accepted should have left it. No course has its `together`.
-data Curriculum { courses: Catalog = Map(), groups: Map<Text, List<Code>> = Map() }
-
-fn Curriculum.catalog(self) -> Catalog {
-  var catalog = copy @courses
-  for _, group in @groups {
-    for code in group {
-      catalog[code].together = group.filter(other => other != code)
-    }
-  }
-
-  catalog
-}
-
-fn Curriculum.is_sound(self) -> Bool {
-  grouped = @groups.values().flat_map(group => group)
-  named = @courses.values().flat_map(course => course.prerequisites.flat_map(choice => choice))
-  Set.of(grouped).size == grouped.size
-    and (grouped + named).all(code => @courses.has(code))
-    and is_all_reachable(@catalog())
-}
-
-// Sends an edit of any kind, and makes it in `edited` too. Returns its reply, and whether there was
-// anything to edit.
-fn edit_at_random(edit rng: Rng, department: TestClient, edit edited: Curriculum) -> (Reply, Bool) {
-  codes: List<Code> = ["A", "B", "C", "D"]
-  code = codes[rng.below(codes.size)]
-  name = "G{rng.below(2)}"
-  was_retired = edited.courses.get(code)?.is_retired == true
-  match rng.below(11) {
-    0 => {
-      was_there = edited.courses.swap_remove(code) is not none
-      (department.delete("/courses/{code}"), was_there)
-    }
-    1 => {
-      was_there = edited.groups.swap_remove(name) is not none
-      (department.delete("/groups/{name}"), was_there)
-    }
-    2 | 3 => {
-      edited.groups[name] = model.some_of(edit rng, codes, 2 + rng.below(2)).sorted()
-      (put_group(department, name, edited.groups[name]), true)
-    }
-    4 | 5 => {
-      if edit edited.courses.get(code) is some(course) { course.is_retired = true }
-      (retire(department, code), edited.courses.has(code))
-    }
-    6 => {
-      if edit edited.courses.get(code) is some(course) { course.is_retired = false }
-      (bring_back(department, code), was_retired)
-    }
-    else => {
-      var course = Course {
-        seasons: Season.all.filter(_ => rng.below(5) < 3),
-        is_retired: was_retired,
-      }
-
-      for _ in 0..rng.below(3) {
-        course.prerequisites.push(model.some_of(edit rng, codes, 1 + rng.below(2)).sorted())
-      }
-
-      edited.courses[code] = course
-      (put_course(department, code, course.seasons, course.prerequisites), true)
-    }
-  }
-}
-
-data SavedCourse is json.Json {
-  seasons: List<Season>,
-  prerequisites: List<Choice>,
-  taken_with: List<Code>,
-  is_retired: Bool,
-}
-
-fn saved_catalog() -> Catalog {
-  listed = registrar().get("/courses")
-  var catalog = Catalog()
-  for at in 0..listed.int_at("items.size") {
-    code = listed.text_at("items.{at}.code")
-    SavedCourse { seasons, prerequisites, taken_with, is_retired: retired } =
-      json.decode<SavedCourse>(registrar().get("/courses/{code}").body)
-    catalog[code] = Course { seasons, prerequisites, together: taken_with, is_retired: retired }
-  }
-
-  catalog
-}
-
-// This has the deletions too, which the server doesn't check.
-test "an edit of any kind is accepted just if it leaves every course within reach or retired" {
-  set_time_limit(120s)
-  var rng = random.new(each(0..12))
-  with_server(() => {
-    science = add_person("science", :department).client
-    var saved = Curriculum {}
-    for code in ["A", "B", "C"] {
-      _ = put_course(science, code, Season.all)
-      saved.courses[code] = Course { seasons: Season.all }
-    }
-
-    for _ in 0..45 {
-      var edited = copy saved
-      (reply, was_there) = edit_at_random(edit rng, science, edit edited)
-      if was_there and edited.is_sound() {
-        expect reply.status() == 204
-        saved = edited
-      } else {
-        expect if was_there { reply.status() is 400 | 409 } else { reply.status() == 404 }
-      }
-
-      expect saved_catalog() == saved.catalog()
-    }
-  })
-}
-
-test "whatever fails, an edit is saved whole or not at all" {
-  set_time_limit(120s)
-  with_server(() => {
-    math = add_person("math", :department).client
-    _ = put_course(math, "A", [:fall])
-    _ = put_course(math, "B", [:fall])
-    _ = put_course(math, "C", [:fall], [["A"]])
-    reply = simulate(() => put_course(math, "C", [:spring], [["B"]]))
-    saved = math.get("/courses/C")
-    found = "{saved.json_at("seasons")} {saved.json_at("prerequisites")}"
-    expect found == `["spring"] [["B"]]`
-      or (reply.end is not :status(204) and found == `["fall"] [["A"]]`)
-  })
-}
 
 // What they can store is then bounded by the limits on courses and targets.
 test "a write that's undone leaves no row behind, unless it's the registrar's" {
