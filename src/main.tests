@@ -6,8 +6,6 @@ import server/test_db
 
 pub fn with_server(scene: fn()) { test_db.run(main, database.Migrations.steps, scene) }
 
-// ## The whole server
-
 // The database already has these rows.
 pub fn with_rows(rows: Sql, scene: fn()) {
   test_db.run(main, database.Migrations.steps, inserts: [rows], scene)

@@ -9,7 +9,10 @@ import ../planning/model
 import ../planning/terms { Season }
 import ./drawn_schools { is_all_reachable }
 import ./replies { is_refused }
-import ./requests { add_person, bring_back, put_course, put_group, registrar, retire }
+import ./requests {
+  add_person, add_student, bring_back, cancel, put_course, put_group, registrar, retire, set_goals,
+}
+import ./schools { open_academy }
 
 with main
 
@@ -34,6 +37,38 @@ test "a department enters, edits and deletes its own courses" {
     expect math.delete("/courses/C").status() == 204
     expect math.get("/courses/C").status() == 404
     expect math.get("/courses").int_at("items.size") == 2
+  })
+}
+
+test "a deleted course's code is free for another department, and its cancellations go with it" {
+  with_server(() => {
+    (math, arts) = (open_academy(["X"]), add_person("arts", :department).client)
+    _ = cancel(math, "X", "2028-spring")
+    ann = add_student("ann", 4, ["X"])
+    expect math.delete("/courses/X").status() == 409
+    _ = set_goals(ann.client, ann.id, 4, [])
+    expect math.delete("/courses/X").status() == 204
+
+    expect put_course(arts, "X", [:spring, :fall]).status() == 204
+    entered = arts.get("/courses/X")
+    expect entered.text_at("department") == "arts" and entered.json_at("canceled") == "[]"
+    expect put_course(math, "X", [:spring, :fall]).status() == 403
+  })
+}
+
+test "a title is 1 to 200 letters, and prerequisites can't be left out" {
+  with_server(() => {
+    arts = add_person("arts", :department).client
+    for (letters, status) in [(200, 204), (201, 400), (0, 400)] {
+      body =
+        `{"title":"` + "é".repeat(letters) + `","seasons":["spring","fall"],"prerequisites":[]}`
+      expect arts.put("/courses/X", body).status() == status
+    }
+
+    expect arts.put("/courses/X", `{"title":"X","seasons":["fall"]}`).status() == 400
+    saved = arts.get("/courses/X")
+    expect saved.text_at("title") == "é".repeat(200)
+    expect saved.json_at("seasons") == `["spring","fall"]`
   })
 }
 

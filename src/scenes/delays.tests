@@ -223,6 +223,25 @@ test "both reports use each student's own limits" {
   })
 }
 
+test "a cancellation is kept while its season is dropped, and only counts once that's back" {
+  with_server(() => {
+    (math, ann) = (open_academy(["X"]), add_student("ann", 4, ["X"]))
+    _ = cancel(math, "X", "2028-spring")
+    earliest = moved("2028-spring", "2028-fall")
+    listed = ann.entry(earliest, [SlippedTarget { course: "X", earliest }])
+    expect report(registrar(), "/delays") == [listed]
+
+    expect put_course(math, "X", [:fall]).status() == 204
+    expect math.get("/courses/X").json_at("canceled") == `["2028-spring"]`
+    expect report(registrar(), "/delays").is_empty()
+    refusal = registrar().get("/courses/X/cancellations/2028-spring/delays")
+    expect refusal.status() == 409 and refusal.text_at("code") == "not_offered"
+
+    expect put_course(math, "X", [:spring, :fall]).status() == 204
+    expect report(registrar(), "/delays") == [listed]
+  })
+}
+
 test "both reports have a retired course retired on both sides" {
   with_server(() => {
     polytechnic = open_polytechnic()
@@ -307,6 +326,24 @@ test "a target that the student's limits never have room for doesn't hide a dela
     for code in ["X", "Y"] { _ = cancel(academy, code, "2028-fall") }
     finishes = moved("2028-fall", "2029-spring")
     expect report(registrar(), "/delays") == [flo.entry(finishes, []), gus.entry(finishes, [])]
+  })
+}
+
+test "targets that each fit but don't fit together have no finish to lose, only earliest terms" {
+  with_server(() => {
+    (arts, math) = (open_academy(["X"]), add_person("math", :department).client)
+    for code in ["DIG", "REEF"] { _ = put_course(math, code, [:summer]) }
+    (bo, cy) = (add_student("bo", 4, ["X"]), add_student("cy", 4, ["DIG", "REEF", "X"]))
+    _ = bo.set_limit("2028-spring", 0)
+    _ = cy.set_limit("summer", 0)
+    _ = cy.set_limit("2028-summer", 1)
+    expect is_over_limit(cy.get("plan"))
+
+    _ = cancel(arts, "X", "2028-spring")
+    slipped = SlippedTarget { course: "X", earliest: moved("2028-spring", "2028-fall") }
+    for path in ["/courses/X/cancellations/2028-spring/delays", "/delays"] {
+      expect report(registrar(), path) == [cy.entry(none, [slipped])]
+    }
   })
 }
 

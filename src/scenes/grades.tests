@@ -3,6 +3,7 @@ import tasks
 import server/test_db
 import ../main { with_server }
 import ./requests { add_person, grade, put_course, put_group, registrar, set_term }
+import ./schools { open_academy }
 
 with main
 
@@ -34,6 +35,18 @@ test "only the registrar records grades, and other students can't see them" {
 
     expect registrar().delete("{path}/2026-fall/A").status() == 204
     expect ada.get(path).int_at("grades.size") == 1
+  })
+}
+
+test "deleting a grade again under the same idempotency key gets the first reply" {
+  with_server(() => {
+    _ = open_academy(["X"])
+    ann = add_person("ann", :student)
+    expect grade(registrar(), ann.id, "X", "B", "2027-fall").status() == 204
+    for (key, status) in [("first", 204), ("first", 204), ("second", 404)] {
+      keyed = registrar().with_header("idempotency-key", key)
+      expect keyed.delete("/students/{ann.id}/grades/2027-fall/X").status() == status
+    }
   })
 }
 

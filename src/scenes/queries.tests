@@ -31,6 +31,22 @@ test "a misspelled query is refused, and not taken for no query" {
   })
 }
 
+test "an unknown name is refused before the student or the course is looked up" {
+  with_server(() => {
+    _ = open_academy(["X"])
+    (ann, bo) = (add_person("ann", :student), add_student("bo", 4, ["X"]))
+    ada = add_person("ada", :adviser).client
+    for (client, path) in [
+      (ada, "/students/999/plan"),
+      (bo.client, "/students/{ann.id}/plan"),
+      (bo.client, "/students/{bo.id}/if-failed/NOPE"),
+    ] {
+      expect client.get(path).status() == 404
+      expect is_unknown(client.get("{path}?targets=X"), "targets")
+    }
+  })
+}
+
 // Such as %74%61.
 fn escaped(name: Str) -> Text { name.bytes.map(byte => "%{Int(byte).hex(2)}").join("") }
 

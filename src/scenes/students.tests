@@ -6,7 +6,7 @@ import ./replies { is_refused }
 import ./requests {
   add_person, add_student, grade, put_course, registrar, set_goals, set_limit, set_term,
 }
-import ./schools { open_institute, open_school }
+import ./schools { open_academy, open_institute, open_school }
 
 with main
 
@@ -64,6 +64,31 @@ test "a limit is replaced and listed, and a term's is hidden once the term has b
     expect ann.limits() == `{"fall":20}` and ann.delete_limit("2027-fall").status() == 204
     _ = set_term(registrar(), "2027-spring")
     expect ann.limits() == `{"fall":20,"2028-winter":1}`
+  })
+}
+
+test "a term's limit counts again if the current term is moved back" {
+  with_server(() => {
+    _ = open_academy(["X"])
+    bo = add_student("bo", 4, ["X"])
+    _ = bo.set_limit("2028-spring", 0)
+    expect bo.get("plan").text_at("finishes") == "2028-fall"
+    _ = set_term(registrar(), "2028-fall")
+    expect bo.limits() == "\{}" and bo.get("plan").text_at("finishes") == "2029-spring"
+    _ = set_term(registrar(), "2027-fall")
+    expect bo.get("plan").text_at("finishes") == "2028-fall"
+  })
+}
+
+test "deleting a limit runs again, even under the same idempotency key" {
+  with_server(() => {
+    _ = set_term(registrar(), "2027-fall")
+    bo = add_person("bo", :student)
+    _ = bo.set_limit("2028-spring", 0)
+    keyed = bo.client.with_header("idempotency-key", "once")
+    for status in [204, 404] {
+      expect keyed.delete("/students/{bo.id}/limits/2028-spring").status() == status
+    }
   })
 }
 
