@@ -5,8 +5,10 @@ import ../planning/courses { Catalog, Code, Schedule, Standing }
 import ../planning/terms { Term, TermName }
 import ./drawn_schools { Enrolled, expect_no_plan, expect_plan, school_count, with_random_school }
 import ./replies { plan_in, term_at }
-import ./requests { add_person, add_student, grade, put_course, registrar, set_goals, set_limit }
-import ./schools { open_institute, open_school }
+import ./requests {
+  add_person, add_student, grade, put_course, registrar, retire, set_goals, set_limit,
+}
+import ./schools { limit_to_ten_falls, open_institute, open_pairs, open_school }
 
 with main
 
@@ -83,6 +85,24 @@ test "a failure costs a year with summers off, unless one summer is opened" {
 
     _ = ann.delete_limit("2028-summer")
     expect ann.get("if-failed/CS1").body == lost_year.body
+  })
+}
+
+test "a refusal says that it's for the failure, and that the search gave up" {
+  set_time_limit(120s)
+  with_server(() => {
+    college = open_pairs()
+    _ = put_course(college, "OLD", [:fall])
+    _ = put_course(college, "END", [:spring], [["A20", "OLD"]])
+    _ = retire(college, "OLD")
+
+    // She only needs the last pair if she fails the retired course.
+    ann = add_student("ann", 5, List.filled_by(20, pair => "A{pair}") + ["END"])
+    _ = grade(registrar(), ann.id, "OLD", "IP")
+    limit_to_ten_falls(ann)
+    expect ann.get("if-failed/OLD").body
+      == `{"error":"after that failure, the search gave up before it found a plan within the `
+        + `student's limits","code":"over_limit","is_certain":false}`
   })
 }
 

@@ -5,11 +5,12 @@ import ../planning/terms { Season }
 import ./drawn_schools { expect_no_plan, expect_plan, school_count, with_random_school }
 import ./replies { is_over_limit, is_refused, needs_retired, plan_in, term_named }
 import ./requests {
-  add_person, add_student, bring_back, grade, is_retired, put_course, put_group, registrar, retire,
-  set_goals, set_term,
+  add_person, add_student, bring_back, grade, is_retired, put_course, registrar, retire, set_goals,
+  set_term,
 }
 import ./schools {
-  add_spokes, open_academy, open_institute, open_polytechnic, open_school, open_wheel, twenty,
+  add_spokes, limit_to_ten_falls, open_academy, open_institute, open_pairs, open_polytechnic,
+  open_school, open_wheel, twenty,
 }
 
 with main
@@ -100,27 +101,22 @@ test "one summer's one seat has room for one course, and none for another or a r
     expect plan_in(di.get("plan")).shortest() == "2028-summer DIG"
     expect is_over_limit(di.get("plan?target=DIG&target=REEF"))
     expect is_over_limit(di.get("if-failed/DIG"))
-    expect di.get("if-failed/DIG").text_at("error").starts_with("after that failure")
+    expect di.get("if-failed/DIG").text_at("error")
+      == "after that failure, no plan reaches the targets within the student's limits"
   })
 }
 
 test "a refusal isn't certain if the search gave up" {
   set_time_limit(120s)
   with_server(() => {
-    _ = set_term(registrar(), "2027-spring")
-    college = add_person("college", :department).client
-    for pair in 0..21 {
-      for code in ["A{pair}", "B{pair}"] { _ = put_course(college, code, [:fall]) }
-      _ = put_group(college, "G{pair}", ["A{pair}", "B{pair}"])
-    }
-
-    // Ten falls have seats for all 21 pairs, but each only has room for two.
+    _ = open_pairs()
     ann = add_student("ann", 5, List.filled_by(21, pair => "A{pair}"))
-    _ = ann.set_limit("fall", 0)
-    for year in 2027..2037 { _ = ann.set_limit("{year}-fall", 5) }
+    limit_to_ten_falls(ann)
     refusal = ann.get("plan")
-    expect refusal.status() == 409 and refusal.text_at("code") == "over_limit"
-    expect refusal.json_at("is_certain") == "false"
+    expect refusal.status() == 409
+    expect refusal.body
+      == `{"error":"the search gave up before it found a plan within the student's limits",`
+        + `"code":"over_limit","is_certain":false}`
 
     _ = ann.delete_limit("fall")
     expect ann.get("plan").text_at("finishes") == "2037-fall"

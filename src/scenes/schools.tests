@@ -2,7 +2,7 @@
 // courses, and returns their department.
 import server/scenarios { TestClient }
 import ../planning/courses { Code }
-import ./requests { add_person, put_course, put_group, registrar, set_term }
+import ./requests { Person, add_person, put_course, put_group, registrar, set_term }
 
 // In the spring of 2027: a thesis that needs one of two courses, and a lecture that has a lab.
 pub fn open_school() -> TestClient {
@@ -52,6 +52,26 @@ pub fn open_polytechnic() -> TestClient {
   _ = put_course(polytechnic, "DATA", [:spring, :fall], [["PASCAL", "PYTHON"]])
   _ = put_course(polytechnic, "LATIN", [:spring])
   polytechnic
+}
+
+// In the spring of 2027: A0 and B0 to A20 and B20, which are taken in pairs and only run in the
+// fall.
+pub fn open_pairs() -> TestClient {
+  _ = set_term(registrar(), "2027-spring")
+  college = add_person("college", :department).client
+  for pair in 0..21 {
+    for code in ["A{pair}", "B{pair}"] { _ = put_course(college, code, [:fall]) }
+    _ = put_group(college, "G{pair}", ["A{pair}", "B{pair}"])
+  }
+
+  college
+}
+
+// Leaves the student just ten falls. They have seats for all 21 pairs, but each only has room for
+// two. The search can't tell, and so gives up.
+pub fn limit_to_ten_falls(student: Person) {
+  _ = student.set_limit("fall", 0)
+  for year in 2027..2037 { _ = student.set_limit("{year}-fall", 5) }
 }
 
 // In the fall of 2027: these courses, which need no others, and run in the spring and the fall.
