@@ -170,6 +170,9 @@ pub fn Graph.soonest(self, taken: Timing, start: Term) -> Timing {
   timing
 }
 
+// What a call of `soonest` counts for in a search's budget: a step for each unit and each option.
+pub fn Graph.cost_of_soonest(self) -> Int { @units.size + @needs.sum(need => need.options.size) }
+
 // The term of the last target, or none if one of them has no term. There has to be a target.
 pub fn Graph.finish(self, timing: Timing) -> Term? {
   if @targets.any(target => timing[target] is none) { return none }

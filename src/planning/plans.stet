@@ -10,6 +10,11 @@ import ./tidy
 
 const search_steps = 2_000_000
 
+// How much of the catalog `never_fit` may read in all, as it builds a graph for each target. Each
+// of those steps looks up a code by its text, and so is slower than a search's. With fewer of them,
+// reading doesn't take far longer than the searching that it's for.
+const reading_steps = search_steps / 4
+
 pub data Plan {
   schedule: Schedule,
   is_shortest: Bool,  // Whether it's known that no plan finishes sooner.
@@ -88,11 +93,13 @@ pub fn never_fit(catalog: Catalog, standing: Standing, targets: [Code]) -> List<
 
   // The rest share one search's steps, and reading their own parts of the catalog has a limit too.
   unsettled = at_risk.filter(code => soonest.has(code))
-  var reading = Budget(search_steps / 4)
+  var reading = Budget(reading_steps)
   for code in unsettled {
     own = fitted(catalog, standing, [code])
     if search.rules_out(own, start, limits, search_steps / unsettled.size) { unfit.push(code) }
-    reading.spend(search.steps_to_time(own)) catch _ { break }
+
+    // Building the graph visited each unit and each option, as `soonest` does.
+    reading.spend(own.cost_of_soonest()) catch _ { break }
   }
 
   unfit

@@ -10,7 +10,7 @@ type Window = List<Size>
 
 // `soonest` is for a student who has taken some units before `start`, and reaches each target by
 // `goal`. Returns false only if no plan within `limits` finishes by then.
-pub fn may_fit(
+pub fn may_fit_by(
   paths: Graph,
   soonest: Timing,
   start: Term,
@@ -18,8 +18,32 @@ pub fn may_fit(
   limits: Limits,
   edit work: Budget,
 ) -> Bool {
-  // With no deadline, only the terms before every year is alike can run out.
-  end = if goal == someday { limits.regular_from(start) - 1 } else { goal }
+  may_seat(paths, soonest, start, goal, goal, limits, edit work)
+}
+
+// Returns false only if there's no plan within `limits`, however late. Only the terms before every
+// year is alike can then run out.
+pub fn may_ever_fit(
+  paths: Graph,
+  soonest: Timing,
+  start: Term,
+  limits: Limits,
+  edit work: Budget,
+) -> Bool {
+  end = limits.regular_from(start) - 1
+  may_seat(paths, soonest, start, someday, end, limits, edit work)
+}
+
+// Whether the terms up to `end` have seats for what they'd need to hold, to finish by `goal`.
+fn may_seat(
+  paths: Graph,
+  soonest: Timing,
+  start: Term,
+  goal: Term,
+  end: Term,
+  limits: Limits,
+  edit work: Budget,
+) -> Bool {
   work.spend(paths.units.size * (end - start + 1))
   windows = unavoidable(paths, soonest, start, goal, end)
   chairs = List.filled_by(end - start + 1, ahead => limits.in_term(start + ahead))

@@ -4,7 +4,7 @@ import ./samples { fall_1, fall_2, having_passed }
 
 fn fits(paths: Graph, start: Term, goal: Term, limits: Limits) -> Bool {
   var work = Budget(100_000)
-  may_fit(paths, paths.soonest(paths.nothing_taken(), start), start, goal, limits, edit work)
+  may_fit_by(paths, paths.soonest(paths.nothing_taken(), start), start, goal, limits, edit work)
 }
 
 test "courses that only run in the fall compete for it, and so does a choice among them" {
