@@ -82,12 +82,12 @@ spec fn shows_earliest(reply: Earliest, question: Question, code: Code) -> Bool 
   reply.course == code and match reply.status {
     :passed => reply.term is none and question.transcript.passed.has(code)
     :in_progress => reply.term is none
-      and question.standing.passed.has(code)
+      and question.standing.credited.has(code)
       and not question.transcript.passed.has(code)
     :to_take => reply.term is some(name)
       and earliest.is_earliest(question.catalog, question.standing, code, name.term)
     :out_of_reach => reply.term is none
-      and not question.standing.passed.has(code)
+      and not question.standing.credited.has(code)
       and earliest.is_out_of_reach(question.catalog, question.standing, code)
   }
 }
@@ -113,7 +113,7 @@ fn show_earliest(files: StudentFiles, request: Request, id: Int, code: CourseCod
 fn Question.earliest(self, code: Code) -> Earliest {
   claim if @targets.has(code) { shows_earliest(result, self, code) }
 
-  if @standing.passed.has(code) {
+  if @standing.credited.has(code) {
     status: Status = if @transcript.passed.has(code) { :passed } else { :in_progress }
     return Earliest { course: code, status, term: none }
   }
@@ -160,10 +160,10 @@ fn Question.retired_targets(self) -> List<Code> {
     result.has(code)
       == (@targets.has(code)
         and rules.is_retired(@catalog, code)
-        and not @standing.passed.has(code))
+        and not @standing.credited.has(code))
   }
 
-  @targets.filter(code => @is_retired(code) and not @standing.passed.has(code)).sorted()
+  @targets.filter(code => @is_retired(code) and not @standing.credited.has(code)).sorted()
 }
 
 fn Question.is_retired(self, target: Code) -> Bool { courses.find(@catalog, target).is_retired }
@@ -238,7 +238,7 @@ spec fn shows_plan(view: PlanView, question: Question) -> Bool {
     and shows_targets(view.targets, question)
     and every code: Code {
       view.assumes_passing.has(code)
-        == (question.standing.passed.has(code) and not question.transcript.passed.has(code))
+        == (question.standing.credited.has(code) and not question.transcript.passed.has(code))
     }
 }
 
@@ -265,7 +265,7 @@ spec fn shows_targets(shown: [TargetView], question: Question) -> Bool {
       and earliest.is_earliest(question.catalog, question.standing, each.course, each.earliest.term)
   })
     and every code in question.targets {
-      question.standing.passed.has(code) or any each in shown { each.course == code }
+      question.standing.credited.has(code) or any each in shown { each.course == code }
     }
 }
 
@@ -290,7 +290,7 @@ fn Question.view(self, plan: Plan) -> PlanView {
     terms: terms_of(plan.schedule),
     finishes: plan.finish().map(term => terms.name(term)),
     is_shortest: plan.is_shortest,
-    assumes_passing: @standing.passed.difference(@transcript.passed).keys().sorted(),
+    assumes_passing: @standing.credited.difference(@transcript.passed).keys().sorted(),
   }
 }
 
@@ -367,9 +367,9 @@ spec fn follows_failure(
       is_listed(planned, code, failed_in)
     })
     and every other: Code {
-      retry.standing.passed.has(other)
+      retry.standing.credited.has(other)
         == (other != code
-          and (question.standing.passed.has(other)
+          and (question.standing.credited.has(other)
             or any each in planned { each.term.term <= failed_in and each.courses.has(other) }))
     }
 }

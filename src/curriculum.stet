@@ -62,7 +62,7 @@ fn keep_reachable(edit tx: Tx) {
   catalog = catalogs.load(edit tx, codes)
 
   // Seasons come round every year, so it makes no difference when the new student starts.
-  standing = Standing { passed: Set(), next_term: 0, limits: Limits { usual: max_load } }
+  standing = Standing { credited: Set(), next_term: 0, limits: Limits { usual: max_load } }
   _ = earliest.schedule(catalog, standing, codes) catch e {
     fail refusals.about(
       error.conflict(code: "unreachable"),
@@ -73,7 +73,7 @@ fn keep_reachable(edit tx: Tx) {
 }
 
 spec fn new_student() -> Standing {
-  Standing { passed: Set(), next_term: 0, limits: Limits { usual: max_load } }
+  Standing { credited: Set(), next_term: 0, limits: Limits { usual: max_load } }
 }
 
 // ## Reading

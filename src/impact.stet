@@ -149,7 +149,7 @@ pub proof fn passed_course_changes_nothing(
   term: Term,
   standing: Standing,
 ) {
-  require compares_one(comparison, catalog, code, term), standing.passed.has(code)
+  require compares_one(comparison, catalog, code, term), standing.credited.has(code)
   claim every way: Schedule {
     rules.is_possible(comparison.running, standing, way)
       == rules.is_possible(comparison.canceled, standing, way)
@@ -238,7 +238,7 @@ fn view(student: Student, delay: Delay) -> Delayed {
 // Returns none if the student wouldn't be delayed.
 fn Cohort.entry_for(self, comparison: Comparison, student: Student) -> Delayed? {
   spec own = @transcripts[student.id].standing(@current_term, student.all_limits())
-  claim if not (comparison.only_course is some(code) and own.passed.has(code))
+  claim if not (comparison.only_course is some(code) and own.credited.has(code))
       and delays.between(comparison.running, comparison.canceled, own, student.targets)
         is some(delay) {
     result is some(shown) and shows_delay(shown, student, delay)
@@ -247,7 +247,7 @@ fn Cohort.entry_for(self, comparison: Comparison, student: Student) -> Delayed? 
   }
 
   standing = @transcripts[student.id].standing(@current_term, student.all_limits())
-  if comparison.only_course is some(code) and standing.passed.has(code) { return none }
+  if comparison.only_course is some(code) and standing.credited.has(code) { return none }
   view(
     student,
     try delays.between(comparison.running, comparison.canceled, standing, student.targets),

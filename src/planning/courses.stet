@@ -31,9 +31,12 @@ pub fn Course.runs_in(self, term: Term) -> Bool {
   @recurs_in(terms.season_of(term)) and not @canceled.has(term)
 }
 
-// What a student will have passed when the first term that can still be planned begins, and how
-// much they may take from then on.
-pub data Standing { passed: Set<Code>, next_term: Term, limits: Limits }
+// Where a student will be when the first term that can still be planned begins.
+pub data Standing {
+  credited: Set<Code>,  // What they've passed, and what they're supposed to pass before then.
+  next_term: Term,
+  limits: Limits,
+}
 
 // The term in which each of some courses is taken.
 pub type Schedule = Map<Code, Term>

@@ -77,7 +77,7 @@ spec fn is_settled(drafted: Draft) -> Bool {
 
 // It's still to be taken, and there's no way to it on either side.
 spec fn is_lost_anyway(before: Catalog, after: Catalog, standing: Standing, code: Code) -> Bool {
-  not standing.passed.has(code)
+  not standing.credited.has(code)
     and earliest.is_out_of_reach(before, standing, code)
     and earliest.is_out_of_reach(after, standing, code)
 }
@@ -106,7 +106,7 @@ pub fn between(before: Catalog, after: Catalog, standing: Standing, targets: [Co
   later = targets.filter_map(code => (code, try slip(first.get(code), second.get(code))))
 
   in_reach =
-    targets.filter(code => standing.passed.has(code) or first.has(code) or second.has(code))
+    targets.filter(code => standing.credited.has(code) or first.has(code) or second.has(code))
   prove in_reach == rest
 
   // With no plan for those, some may never fit in the student's limits. They're set aside too.

@@ -32,7 +32,7 @@ pub spec fn is_out_of_reach(catalog: Catalog, standing: Standing, code: Code) ->
 pub fn schedule(catalog: Catalog, standing: Standing, targets: [Code]) -> Schedule {
   claim if succeeds {
     rules.is_possible(catalog, standing, result) and every code in targets {
-      standing.passed.has(code) or result.has(code) or rules.is_retired(catalog, code)
+      standing.credited.has(code) or result.has(code) or rules.is_retired(catalog, code)
     }
   }
 
@@ -51,9 +51,9 @@ pub fn schedule(catalog: Catalog, standing: Standing, targets: [Code]) -> Schedu
 pub fn within_reach(catalog: Catalog, standing: Standing, targets: [Code]) -> Schedule {
   claim every code in targets {
     if result.get(code) is some(term) {
-      not standing.passed.has(code) and is_earliest(catalog, standing, code, term)
+      not standing.credited.has(code) and is_earliest(catalog, standing, code, term)
     } else {
-      standing.passed.has(code) or is_out_of_reach(catalog, standing, code)
+      standing.credited.has(code) or is_out_of_reach(catalog, standing, code)
     }
   }
 
@@ -70,7 +70,7 @@ fn propose(catalog: Catalog, standing: Standing, targets: [Code]) -> Reach {
 fn checked(catalog: Catalog, standing: Standing, targets: [Code], take found: Reach) -> Schedule {
   is_right = rules.check_possible(catalog, standing, found.terms)
     and targets.all(
-      code => standing.passed.has(code) or found.terms.has(code) or found.stranded.has(code)
+      code => standing.credited.has(code) or found.terms.has(code) or found.stranded.has(code)
     )
     and soonest.check_unbeaten(catalog, standing, found)
   if not is_right { panic("the search for the earliest terms broke a rule") }

@@ -49,7 +49,7 @@ test "the earliest terms, and what can't be reached, agree with trying everythin
   var refused = 0
   for seed in 0..600 {
     model.Case { catalog, standing, .. } = model.random_case(seed)
-    open = catalog.keys().filter(code => not standing.passed.has(code))
+    open = catalog.keys().filter(code => not standing.credited.has(code))
     expected = open.map(code => model.earliest(catalog, standing, [code]))
     found = schedule(catalog, standing, open) catch e {
       for at, code in open { expect e.codes.has(code) == (expected[at] is none) }
@@ -89,7 +89,7 @@ test "with terms off too, the earliest terms and what's out of reach agree with 
   var lost = 0
   for seed in 0..1_500 {
     model.Case { catalog, standing, .. } = model.limited_case(seed)
-    open = catalog.keys().filter(code => not standing.passed.has(code))
+    open = catalog.keys().filter(code => not standing.credited.has(code))
     found = within_reach(catalog, standing, open)
     unlimited = within_reach(catalog, model.random_case(seed).standing, open)
     for code in open {
@@ -118,7 +118,7 @@ test "with retired courses too, the earliest terms and what's lost agree with tr
   var refused = 0
   for seed in 0..600 {
     model.Case { catalog, standing, .. } = model.retired_case(seed, is_limited)
-    open = catalog.keys().filter(code => not standing.passed.has(code))
+    open = catalog.keys().filter(code => not standing.credited.has(code))
     found = within_reach(catalog, standing, open)
     for code in open {
       expect found.get(code) == model.earliest(catalog, standing, [code])

@@ -3,8 +3,8 @@ import ./courses { Catalog, Code, Schedule, Standing }
 import ./limits { Limits }
 import ./terms { Season, Term, is_before }
 
-// What's taken in one go: a course, or those of a group that the student hasn't passed. It only
-// counts as running in a term that this student could take it in.
+// What's taken in one go: a course, or those of a group that the student has no credit for. It
+// only counts as running in a term that this student could take it in.
 pub data Unit {
   codes: List<Code>,
   seasons: List<Season>,  // Those in which all of its courses run.
@@ -15,7 +15,7 @@ pub data Unit {
   meets: List<Size> = [],  // The choices that it's an option for.
 }
 
-// A choice that nothing the student has passed meets. These are positions in `Graph.units`.
+// A choice that none of the student's credit meets. These are positions in `Graph.units`.
 pub data Need { unit: Size, options: List<Size> }
 
 pub data Graph { units: List<Unit> = [], needs: List<Need> = [], targets: List<Size> = [] }
@@ -74,7 +74,7 @@ fn Builder.unit_for(edit self, catalog: Catalog, standing: Standing, code: Str) 
   var unit = Unit { codes: [code], seasons: course.seasons, canceled: course.canceled }
   unit.seasons.retain(season => course.recurs_in(season))
   for other in course.together {
-    if standing.passed.has(other) { continue }
+    if standing.credited.has(other) { continue }
     partner = courses.find(catalog, other)
     unit.codes.push(other)
     unit.seasons.retain(season => partner.recurs_in(season))
@@ -92,7 +92,7 @@ fn Builder.unit_for(edit self, catalog: Catalog, standing: Standing, code: Str) 
 fn Builder.add_needs(edit self, catalog: Catalog, standing: Standing, unit: Size) {
   for code in copy @graph.units[unit].codes {
     for choice in courses.find(catalog, code).prerequisites {
-      if choice.any(option => standing.passed.has(option)) { continue }
+      if choice.any(option => standing.credited.has(option)) { continue }
 
       var options = List<Size>()
       for option in choice { options.push_unique(@unit_for(catalog, standing, option)) }
@@ -106,7 +106,7 @@ fn Builder.add_needs(edit self, catalog: Catalog, standing: Standing, unit: Size
 pub fn Graph.new(catalog: Catalog, standing: Standing, targets: [Code]) -> Graph {
   var builder = Builder {}
   for target in targets {
-    if standing.passed.has(target) { continue }
+    if standing.credited.has(target) { continue }
     unit = builder.unit_for(catalog, standing, target)
     builder.graph.targets.push(unit)
   }

@@ -36,10 +36,10 @@ pub fn random_case(seed: Int) -> Case {
     if group.has(code) { course.together = group.filter(other => other != code) }
   }
 
-  passed = Set.of(some_of(edit rng, codes, rng.below(3)))
+  credited = Set.of(some_of(edit rng, codes, rng.below(3)))
   targets = some_of(edit rng, codes, 1 + rng.below(codes.size))
   limits = Limits { usual: 1 + rng.below(3) }
-  Case { catalog, standing: Standing { passed, next_term, limits }, targets }
+  Case { catalog, standing: Standing { credited, next_term, limits }, targets }
 }
 
 // Some seasons are off or have another limit, and so do some of the next twelve terms.
@@ -116,8 +116,12 @@ pub fn branching_case(seed: Int) -> Case {
 
   var limits = Limits { usual: 1 + rng.below(4) }
   if rng.below(4) == 0 { limits.overrides = random_overrides(edit rng, 8_003) }
-  passed = Set.of(some_of(edit rng, codes, rng.below(2)))
-  Case { catalog, standing: Standing { passed, next_term: 8_003, limits }, targets: codes[lower..] }
+  credited = Set.of(some_of(edit rng, codes, rng.below(2)))
+  Case {
+    catalog,
+    standing: Standing { credited, next_term: 8_003, limits },
+    targets: codes[lower..],
+  }
 }
 
 fn limit_of(limits: Limits, term: Term) -> Int {
@@ -186,7 +190,7 @@ fn try_everything(
   room: fn(Term) -> Int,
 ) -> Term? {
   wanted = bits(catalog, targets)
-  var states = Set.of([bits(catalog, standing.passed.keys())])
+  var states = Set.of([bits(catalog, standing.credited.keys())])
 
   // Past all cancellations, and each term that has its own limit.
   var term = standing.next_term - 1, last_progress = standing.next_term + 8
@@ -232,7 +236,7 @@ pub fn random_degree(seed: Int) -> Case {
 
   targets = some_of(edit rng, codes, 30)
   limits = Limits { usual: 3 + rng.below(4) }
-  Case { catalog, standing: Standing { passed: Set(), next_term: 8_003, limits }, targets }
+  Case { catalog, standing: Standing { credited: Set(), next_term: 8_003, limits }, targets }
 }
 
 // Ten to 29 targets, each of which needs a course of its own or one of a few that are shared. Some
@@ -257,5 +261,5 @@ pub fn hub_degree(seed: Int) -> Case {
   }
 
   limits = Limits { usual: 2 + rng.below(4) }
-  Case { catalog, standing: Standing { passed: Set(), next_term: 8_003, limits }, targets }
+  Case { catalog, standing: Standing { credited: Set(), next_term: 8_003, limits }, targets }
 }

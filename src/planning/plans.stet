@@ -88,7 +88,7 @@ pub fn never_fit(catalog: Catalog, standing: Standing, targets: [Code]) -> List<
   unhurried = paths.schedule(paths.soonest(paths.nothing_taken(), limits.regular_from(start)))
 
   // If a target can wait until every year is alike, there's always another year for it.
-  at_risk = targets.filter(code => not standing.passed.has(code) and not unhurried.has(code))
+  at_risk = targets.filter(code => not standing.credited.has(code) and not unhurried.has(code))
   var unfit = at_risk.filter(code => not soonest.has(code))
 
   // The rest share one search's steps, and reading their own parts of the catalog has a limit too.

@@ -18,7 +18,7 @@ pub spec fn is_retired(catalog: Catalog, code: Code) -> Bool {
 }
 
 pub spec fn is_done_before(standing: Standing, schedule: Schedule, code: Code, term: Term) -> Bool {
-  standing.passed.has(code) or (schedule.get(code) is some(taken) and taken < term)
+  standing.credited.has(code) or (schedule.get(code) is some(taken) and taken < term)
 }
 
 pub spec fn prerequisites_met(
@@ -39,7 +39,7 @@ pub spec fn shares_term(
   term: Term,
 ) -> Bool {
   every partner in course.together {
-    standing.passed.has(partner) or schedule.get(partner) == term
+    standing.credited.has(partner) or schedule.get(partner) == term
   }
 }
 
@@ -48,7 +48,7 @@ pub spec fn is_possible(catalog: Catalog, standing: Standing, schedule: Schedule
   every code, term in schedule {
     catalog.get(code) is some(course)
       and term >= standing.next_term
-      and not standing.passed.has(code)
+      and not standing.credited.has(code)
       and limit_in(standing.limits, term) > 0
       and is_offered(course, term)
       and prerequisites_met(standing, schedule, course, term)
@@ -57,7 +57,7 @@ pub spec fn is_possible(catalog: Catalog, standing: Standing, schedule: Schedule
 }
 
 pub spec fn reaches(standing: Standing, schedule: Schedule, targets: [Code]) -> Bool {
-  every target in targets { standing.passed.has(target) or schedule.has(target) }
+  every target in targets { standing.credited.has(target) or schedule.has(target) }
 }
 
 pub spec fn is_within_limit(schedule: Schedule, limits: Limits) -> Bool {
@@ -72,7 +72,7 @@ pub proof fn a_pass_outlasts_retirement(before: Catalog, after: Catalog, standin
   require every code, course in before {
     after.get(code) is some(changed)
       and identical(changed, Course { ..course, is_retired: changed.is_retired })
-      and (changed.is_retired == course.is_retired or standing.passed.has(code))
+      and (changed.is_retired == course.is_retired or standing.credited.has(code))
   }
 
   claim every way: Schedule {
@@ -88,11 +88,11 @@ pub fn check_possible(catalog: Catalog, standing: Standing, schedule: Schedule) 
   schedule.all((code, term) => {
     course = catalog.get(code) else return false
     term >= standing.next_term
-      and not standing.passed.has(code)
+      and not standing.credited.has(code)
       and standing.limits.in_term(term) > 0
       and course.runs_in(term)
       and check_prerequisites(standing, schedule, course, term)
-      and course.together.all(other => standing.passed.has(other) or schedule.get(other) == term)
+      and course.together.all(other => standing.credited.has(other) or schedule.get(other) == term)
   })
 }
 
@@ -100,14 +100,14 @@ fn check_prerequisites(standing: Standing, schedule: Schedule, course: Course, t
   claim result == prerequisites_met(standing, schedule, course, term)
 
   course.prerequisites.all(choice => choice.any(code => {
-    standing.passed.has(code) or (schedule.get(code) is some(taken) and taken < term)
+    standing.credited.has(code) or (schedule.get(code) is some(taken) and taken < term)
   }))
 }
 
 pub fn check_reaches(standing: Standing, schedule: Schedule, targets: [Code]) -> Bool {
   claim result == reaches(standing, schedule, targets)
 
-  targets.all(target => standing.passed.has(target) or schedule.has(target))
+  targets.all(target => standing.credited.has(target) or schedule.has(target))
 }
 
 pub fn check_limit(schedule: Schedule, limits: Limits) -> Bool {

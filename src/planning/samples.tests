@@ -30,7 +30,7 @@ pub fn sciences_without(retired: [Code]) -> Catalog {
 }
 
 pub fn having_passed(codes: [Code], limit: Int = max_load) -> Standing {
-  Standing { passed: Set.of(codes), next_term: fall_1, limits: Limits { usual: limit } }
+  Standing { credited: Set.of(codes), next_term: fall_1, limits: Limits { usual: limit } }
 }
 
 // A new student, who may take 4 courses in any other term.

@@ -70,14 +70,14 @@ fn group_recurs(catalog: Catalog, standing: Standing, course: Course, season: Se
   course.recurs_in(season)
     and standing.limits.in_season(season) > 0
     and course.together.all(code => {
-      standing.passed.has(code)
+      standing.credited.has(code)
         or (catalog.get(code) is some(partner) and partner.recurs_in(season))
     })
 }
 
 fn group_runs(catalog: Catalog, standing: Standing, course: Course, term: Term) -> Bool {
   course.runs_in(term) and standing.limits.in_term(term) > 0 and course.together.all(code => {
-    standing.passed.has(code) or (catalog.get(code) is some(partner) and partner.runs_in(term))
+    standing.credited.has(code) or (catalog.get(code) is some(partner) and partner.runs_in(term))
   })
 }
 
@@ -89,7 +89,7 @@ fn group_may_be_ready(
   term: Term,
 ) -> Bool {
   may_be_ready(standing, found, course, term) and course.together.all(code => {
-    standing.passed.has(code)
+    standing.credited.has(code)
       or (catalog.get(code) is some(partner) and may_be_ready(standing, found, partner, term))
   })
 }
@@ -97,7 +97,7 @@ fn group_may_be_ready(
 // A course that `found` says nothing about could have been taken at any time.
 fn may_be_ready(standing: Standing, found: Reach, course: Course, term: Term) -> Bool {
   course.prerequisites.all(choice => choice.any(code => {
-    standing.passed.has(code)
+    standing.credited.has(code)
       or if found.terms.get(code) is some(taken) {
         taken < term
       } else {

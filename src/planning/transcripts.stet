@@ -11,12 +11,12 @@ pub data Transcript {
 // Plans begin with the next term, and suppose that the courses in progress will be passed.
 pub spec fn is_standing(standing: Standing, transcript: Transcript, current_term: Term) -> Bool {
   standing.next_term == current_term + 1 and every code: Code {
-    standing.passed.has(code) == (transcript.passed.has(code) or transcript.in_progress.has(code))
+    standing.credited.has(code) == (transcript.passed.has(code) or transcript.in_progress.has(code))
   }
 }
 
 pub fn Transcript.standing(self, current_term: Term, take limits: Limits) -> Standing {
   claim is_standing(result, self, current_term) and identical(result.limits, limits)
 
-  Standing { passed: @passed.union(@in_progress), next_term: current_term + 1, limits }
+  Standing { credited: @passed.union(@in_progress), next_term: current_term + 1, limits }
 }

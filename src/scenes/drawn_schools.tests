@@ -18,7 +18,7 @@ import ./requests {
 // ## The catalog
 
 pub fn is_all_reachable(catalog: Catalog) -> Bool {
-  new_student = Standing { passed: Set(), next_term: 8_000, limits: Limits { usual: 4 } }
+  new_student = Standing { credited: Set(), next_term: 8_000, limits: Limits { usual: 4 } }
   taught = catalog.keys().filter(code => not catalog[code].is_retired)
   model.earliest(catalog, new_student, taught) is not none
 }
@@ -107,7 +107,7 @@ fn enroll_at_random(edit rng: Rng, name: Str, codes: [Code], current_term: Term)
 
   var passed = Set<Code>()
   var standing = Standing {
-    passed: Set(),
+    credited: Set(),
     next_term: current_term + 1,
     limits: Limits { usual: limit },
   }
@@ -115,7 +115,7 @@ fn enroll_at_random(edit rng: Rng, name: Str, codes: [Code], current_term: Term)
   for code in codes {
     newest_first = [0, 1, 2].filter_map(ago => letters.get((code, current_term - ago)))
     if newest_first.any(letter => passing_letters.has(letter)) { passed.add(code) }
-    if passed.has(code) or newest_first.first() == "IP" { standing.passed.add(code) }
+    if passed.has(code) or newest_first.first() == "IP" { standing.credited.add(code) }
   }
 
   Enrolled { person, targets, passed, standing }
@@ -151,11 +151,11 @@ pub fn with_random_school(seed: Int, scene: fn(Catalog, [Enrolled])) {
     science = add_person("science", :department).client
     var catalog = enter(science, wanted)
     ann = add_student("ann", standing.limits.usual, targets)
-    for code in standing.passed { _ = grade(registrar(), ann.id, code, "C", "1990-fall") }
+    for code in standing.credited { _ = grade(registrar(), ann.id, code, "C", "1990-fall") }
 
     var rng = random.new(-1 - seed)
     var enrolled: List<Enrolled> = [
-      Enrolled { person: ann, targets: targets.sorted(), passed: standing.passed, standing },
+      Enrolled { person: ann, targets: targets.sorted(), passed: standing.credited, standing },
     ]
     for name in ["bo", "cy", "di"] {
       enrolled.push(enroll_at_random(edit rng, name, catalog.keys(), current_term))
@@ -164,7 +164,7 @@ pub fn with_random_school(seed: Int, scene: fn(Catalog, [Enrolled])) {
     enrolled[3].limit_at_random(edit rng)
     if seed >= first_to_retire {
       // The courses that one student has credit for, and one more.
-      codes = enrolled[1].standing.passed.keys() + model.some_of(edit rng, catalog.keys(), 1)
+      codes = enrolled[1].standing.credited.keys() + model.some_of(edit rng, catalog.keys(), 1)
       try_retiring(science, edit catalog, codes)
     }
 
@@ -179,7 +179,7 @@ pub fn Enrolled.best_finish(self, catalog: Catalog) -> Term? {
 }
 
 pub fn Enrolled.earliest(self, catalog: Catalog, code: Code) -> Term? {
-  if @standing.passed.has(code) { return none }
+  if @standing.credited.has(code) { return none }
   model.earliest(catalog, @standing, [code])
 }
 
@@ -198,7 +198,7 @@ pub fn expect_plan(catalog: Catalog, student: Enrolled, plan: ShownPlan) -> Sche
   expect plan.finishes?.term == schedule.values().max()
   expect (plan.finishes?.term else standing.next_term - 1) == student.best_finish(catalog)
   expect plan.is_shortest
-  expect plan.assumes_passing == standing.passed.difference(passed).keys().sorted()
+  expect plan.assumes_passing == standing.credited.difference(passed).keys().sorted()
   expect plan.targets == targets.filter_map(course => {
     ShownTarget { course, earliest: terms.name(try student.earliest(catalog, course)) }
   })
@@ -208,7 +208,7 @@ pub fn expect_plan(catalog: Catalog, student: Enrolled, plan: ShownPlan) -> Sche
 
 pub fn expect_no_plan(catalog: Catalog, student: Enrolled, reply: Reply) {
   retired = student.targets.filter(code => {
-    catalog[code].is_retired and not student.standing.passed.has(code)
+    catalog[code].is_retired and not student.standing.credited.has(code)
   })
 
   expect if retired.is_empty() { is_over_limit(reply) } else { needs_retired(reply, retired) }

@@ -81,7 +81,7 @@ test "each earliest term agrees with trying everything" {
 fn expected_status(catalog: Catalog, student: Enrolled, code: Code) -> Text {
   if student.passed.has(code) {
     "passed"
-  } else if student.standing.passed.has(code) {
+  } else if student.standing.credited.has(code) {
     "in_progress"
   } else if student.earliest(catalog, code) is none {
     "out_of_reach"

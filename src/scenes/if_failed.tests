@@ -118,12 +118,12 @@ fn expect_failure(
   code: Code,
   failed_in: Term,
 ) {
-  var passed = copy student.standing.passed
-  passed.extend(before.keys().filter(other => before[other] <= failed_in))
-  _ = passed.swap_remove(code)
+  var credited = copy student.standing.credited
+  credited.extend(before.keys().filter(other => before[other] <= failed_in))
+  _ = credited.swap_remove(code)
   retaking = Enrolled {
     ..student,
-    standing: Standing { ..student.standing, passed, next_term: failed_in + 1 },
+    standing: Standing { ..student.standing, credited, next_term: failed_in + 1 },
   }
 
   reply = student.person.get("if-failed/{code}")
@@ -153,7 +153,7 @@ test "what failing each course would do agrees with trying everything" {
     for student in enrolled.filter(student => student.best_finish(catalog) is not none) {
       plan = plan_in(student.person.get("plan")).schedule()
       for code, _ in catalog {
-        if student.standing.passed.has(code) and not student.passed.has(code) {
+        if student.standing.credited.has(code) and not student.passed.has(code) {
           expect_failure(catalog, student, plan, code, student.standing.next_term - 1)
         } else if plan.get(code) is some(term) {
           expect_failure(catalog, student, plan, code, term)
