@@ -50,7 +50,7 @@ fn keep_reachable(edit tx: Tx) {
   claim if succeeds {
     any catalogs.all_codes returned codes {
       any catalogs.load(_, asked) returned catalog {
-        asked == codes and any earliest.schedule returned found {
+        asked == codes and any earliest.must_reach_all returned found {
           rules.is_possible(catalog, new_student(), found)
             and every code in codes { found.has(code) or rules.is_retired(catalog, code) }
         }
@@ -63,7 +63,7 @@ fn keep_reachable(edit tx: Tx) {
 
   // Seasons come round every year, so it makes no difference when the new student starts.
   standing = Standing { credited: Set(), next_term: 0, limits: Limits { usual: max_load } }
-  _ = earliest.schedule(catalog, standing, codes) catch e {
+  _ = earliest.must_reach_all(catalog, standing, codes) catch e {
     fail refusals.about(
       error.conflict(code: "unreachable"),
       "a new student could never take these courses",

@@ -353,7 +353,7 @@ fn show_delays(
 
   // The planning comes after the snapshot, so that it doesn't hold a connection.
   cohort = db.snapshot(tx => {
-    offerings.must_be_upcoming(edit tx, code, term)
+    offerings.must_be_cancelable(edit tx, code, term)
     load_cohort(access.all_files(staff), edit tx, [code], paging)
   })
 

@@ -14,8 +14,8 @@ pub fn add_routes(edit router: http.Router<Text>) {
   router.change("DELETE /courses/:code/cancellations/:term", restore, key: :ignored)
 }
 
-// Fails unless the term is still to come, and is in a season that the course still runs in.
-pub fn must_be_upcoming(edit tx: Tx, code: CourseCode, term: TermName) {
+// Fails unless the course isn't retired and runs in the term's season, and the term is upcoming.
+pub fn must_be_cancelable(edit tx: Tx, code: CourseCode, term: TermName) {
   course = error.found(catalogs.load(edit tx, [code]).get(code))
   if course.is_retired {
     fail error.conflict("the course is retired", code: "not_offered")
@@ -30,7 +30,7 @@ pub fn must_be_upcoming(edit tx: Tx, code: CourseCode, term: TermName) {
 
 fn cancel(department: Department, edit tx: Tx, code: CourseCode, term: TermName) {
   curriculum.must_own(department, edit tx, code)
-  must_be_upcoming(edit tx, code, term)
+  must_be_cancelable(edit tx, code, term)
   tx.execute("""
     insert into {access.own_cancellations(department)} (course_code, term)
     values ({code}, {term.term}) on conflict (course_code, term) do nothing

@@ -1,9 +1,9 @@
 // The earliest term in which a student could take a course, if they had no limits but their terms
 // off.
 import ./courses { Catalog, Code, Schedule, Standing }
+import ./earliest_check { Reach }
 import ./graph { Graph }
 import ./rules
-import ./soonest { Reach }
 import ./terms { Term }
 
 pub data Unreachable { codes: List<Code> }
@@ -27,27 +27,9 @@ pub spec fn is_out_of_reach(catalog: Catalog, standing: Standing, code: Code) ->
   }
 }
 
-// Returns the earliest term for each target that hasn't been passed, and for each course that could
-// lead to one. Fails if any of those can never be taken, unless it's retired.
-pub fn schedule(catalog: Catalog, standing: Standing, targets: [Code]) -> Schedule {
-  claim if succeeds {
-    rules.is_possible(catalog, standing, result) and every code in targets {
-      standing.credited.has(code) or result.has(code) or rules.is_retired(catalog, code)
-    }
-  }
-
-  claim if succeeds {
-    soonest.is_unbeaten(catalog, standing, Reach { terms: result })
-  }
-
-  found = propose(catalog, standing, targets)
-  lost = found.stranded.keys().filter(code => not courses.find(catalog, code).is_retired)
-  if not lost.is_empty() { fail Unreachable { codes: lost.sorted() } }
-  checked(catalog, standing, targets, found)
-}
-
-// The same, but it leaves out whatever can never be taken. Edits keep every course that isn't
-// retired within a new student's reach, so only terms off can put one of those out of it.
+// Returns the earliest term for each target that's still to be taken, and for each course that
+// could lead to one. It leaves out any that the student has no way to, because of retired courses
+// or their terms off.
 pub fn within_reach(catalog: Catalog, standing: Standing, targets: [Code]) -> Schedule {
   claim every code in targets {
     if result.get(code) is some(term) {
@@ -58,6 +40,25 @@ pub fn within_reach(catalog: Catalog, standing: Standing, targets: [Code]) -> Sc
   }
 
   checked(catalog, standing, targets, propose(catalog, standing, targets))
+}
+
+// For checking an edit of the curriculum. It fails if a target, or a course that could lead to one,
+// can never be taken and isn't retired. Otherwise it returns a way to take them all.
+pub fn must_reach_all(catalog: Catalog, standing: Standing, targets: [Code]) -> Schedule {
+  claim if succeeds {
+    rules.is_possible(catalog, standing, result) and every code in targets {
+      standing.credited.has(code) or result.has(code) or rules.is_retired(catalog, code)
+    }
+  }
+
+  claim if succeeds {
+    earliest_check.is_unbeaten(catalog, standing, Reach { terms: result })
+  }
+
+  found = propose(catalog, standing, targets)
+  lost = found.stranded.keys().filter(code => not courses.find(catalog, code).is_retired)
+  if not lost.is_empty() { fail Unreachable { codes: lost.sorted() } }
+  checked(catalog, standing, targets, found)
 }
 
 fn propose(catalog: Catalog, standing: Standing, targets: [Code]) -> Reach {
@@ -72,7 +73,7 @@ fn checked(catalog: Catalog, standing: Standing, targets: [Code], take found: Re
     and targets.all(
       code => standing.credited.has(code) or found.terms.has(code) or found.stranded.has(code)
     )
-    and soonest.check_unbeaten(catalog, standing, found)
+    and earliest_check.check_unbeaten(catalog, standing, found)
   if not is_right { panic("the search for the earliest terms broke a rule") }
   found.terms
 }

@@ -6,7 +6,7 @@ import ./samples {
 import ./terms { Term }
 
 fn earliest(catalog: Catalog, passed: [Code], target: Code) -> Term? {
-  schedule(catalog, having_passed(passed), [target]).get(target)
+  must_reach_all(catalog, having_passed(passed), [target]).get(target)
 }
 
 test "the sooner alternative is used" {
@@ -51,7 +51,7 @@ test "the earliest terms, and what can't be reached, agree with trying everythin
     model.Case { catalog, standing, .. } = model.random_case(seed)
     open = catalog.keys().filter(code => not standing.credited.has(code))
     expected = open.map(code => model.earliest(catalog, standing, [code]))
-    found = schedule(catalog, standing, open) catch e {
+    found = must_reach_all(catalog, standing, open) catch e {
       for at, code in open { expect e.codes.has(code) == (expected[at] is none) }
       refused += 1
       continue
@@ -59,7 +59,7 @@ test "the earliest terms, and what can't be reached, agree with trying everythin
 
     for at, code in open {
       expect found.get(code) == expected[at]
-      expect schedule(catalog, standing, [code]).get(code) == expected[at]
+      expect must_reach_all(catalog, standing, [code]).get(code) == expected[at]
     }
   }
 
@@ -126,9 +126,9 @@ test "with retired courses too, the earliest terms and what's lost agree with tr
 
     lost = open.filter(code => not found.has(code) and not catalog[code].is_retired)
     if lost.is_empty() {
-      expect schedule(catalog, standing, open) == found
+      expect must_reach_all(catalog, standing, open) == found
     } else {
-      expect schedule(catalog, standing, open) fails e and e.codes == lost
+      expect must_reach_all(catalog, standing, open) fails e and e.codes == lost
       refused += 1
     }
   }

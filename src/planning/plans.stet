@@ -1,12 +1,12 @@
 // Drafts a plan that reaches a student's targets within their limit for each term.
 import ./budget { Budget }
 import ./courses { Catalog, Code, Schedule, Standing }
+import ./filling
 import ./graph { Graph, someday }
 import ./greedy
 import ./rules
 import ./search
 import ./terms { Term }
-import ./tidy
 
 const search_steps = 2_000_000
 
@@ -70,8 +70,8 @@ fn propose(catalog: Catalog, standing: Standing, targets: [Code]) -> Draft {
   goal = paths.finish(soonest) else return :ruled_out
 
   // If a draft misses a course's last opening, the next puts such courses before all else.
-  drafted = tidy.plan(paths, greedy.route(paths, soonest, start, goal), start, limits)
-    else tidy.plan(paths, greedy.route(paths, soonest, start, someday), start, limits)
+  drafted = filling.without_waste(paths, greedy.route(paths, soonest, start, goal), start, limits)
+    else filling.without_waste(paths, greedy.route(paths, soonest, start, someday), start, limits)
     else (search.find_any(paths, start, limits, search_steps) catch _ { return :undecided })
   var timing = drafted else return :ruled_out
   is_shortest =

@@ -2,12 +2,12 @@
 // Both are NP-hard, so each backtracks only for as long as its budget lasts.
 import ./backtracking { Next }
 import ./budget { Budget }
+import ./filling
 import ./graph { Graph, Need, Timing, someday }
 import ./greedy
 import ./limits { Limits }
 import ./seats
 import ./terms { Term, is_before }
-import ./tidy
 
 // ## A shorter plan
 
@@ -23,7 +23,8 @@ pub fn shorten(paths: Graph, edit timing: Timing, start: Term, limits: Limits, s
     }
 
     sooner = found else return true
-    timing = tidy.plan(paths, sooner, start, limits) else panic("the search found a plan")
+    timing =
+      filling.without_waste(paths, sooner, start, limits) else panic("the search found a plan")
   }
 }
 
@@ -67,7 +68,8 @@ pub fn find_any(paths: Graph, start: Term, limits: Limits, steps: Int) -> Timing
   goal = paths.finish(rest) else panic("the search left only what can wait")
   var due = greedy.route(paths, rest, regular, goal)
   for at, term in taken { due[at] = term else due[at] }
-  tidy.plan(paths, due, start, limits) else panic("no opening that the search used is missed")
+  filling.without_waste(paths, due, start, limits)
+    else panic("no opening that the search used is missed")
 }
 
 // Returns true if there's no plan, and false if there's one or it runs out of steps.

@@ -1,5 +1,5 @@
-// How to tell, in one pass over a schedule, that no other has any of its courses sooner, or has a
-// course that's said to be out of reach.
+// Checks the earliest terms that `Graph.soonest` finds. It tells, in one pass over a schedule, that
+// no other has any of its courses sooner, or has a course that's said to be out of reach.
 import ./courses { Catalog, Code, Course, Schedule, Standing }
 import ./rules
 import ./terms { Season, Term }

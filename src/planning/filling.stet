@@ -1,13 +1,15 @@
-// Takes the waste out of a draft: courses that it doesn't need, and seats that it passes over.
+// Fills the terms with a route's courses, and leaves no waste: no course that the plan doesn't
+// need, and no seat that it passes over.
 import ./graph { Graph, Timing }
 import ./greedy
 import ./limits { Limits }
 import ./swaps
 import ./terms { Term, is_before }
 
-// The same as `greedy.fill_terms`, but the plan has no waste. Dropping or swapping courses frees
-// seats, and filling those may leave other courses needless, so it goes on until none is.
-pub fn plan(paths: Graph, due: Timing, start: Term, limits: Limits) -> Timing? {
+// Makes a plan from the units in `due`, or returns none if one of them misses its last run.
+// Dropping or swapping courses frees seats, and filling those may leave other courses needless, so
+// it goes on until none is.
+pub fn without_waste(paths: Graph, due: Timing, start: Term, limits: Limits) -> Timing? {
   var timing = try greedy.fill_terms(paths, due, start, limits)
   loop {
     var fewer = trimmed(paths, timing)
