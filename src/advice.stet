@@ -136,22 +136,17 @@ spec fn is_valid(schedule: Schedule, question: Question) -> Bool {
     and rules.is_within_limit(schedule, question.standing.limits)
 }
 
-fn Question.draft(self, is_after_failure: Bool = false) -> Plan {
+// It isn't certain if the search gave up.
+data NoPlan { is_certain: Bool }
+
+fn Question.draft(self) -> Plan {
   claim if succeeds { is_valid(result.schedule, self) }
 
   // Ties go by the targets' order. Saved ones are sorted, so this gives the plan that a report of
   // delays has, whatever order they were asked for in.
   drafted = plans.draft(@catalog, @standing, @targets.sorted())
   if drafted is :planned(plan) { return plan }
-  is_certain = drafted.is_certain()
-  fail refusals.over_limit(why_no_plan(is_after_failure, is_certain), is_certain)
-}
-
-table why_no_plan(is_after_failure: Bool, is_certain: Bool) -> Literal {
-  false | true  => "no plan reaches the targets within the student's limits"
-  false | false => "the search gave up before it found a plan within the student's limits"
-  true  | true  => "after that failure, no plan reaches the targets within the student's limits"
-  true  | false => "after that failure, the search gave up before it found a plan within the student's limits"
+  fail NoPlan { is_certain: drafted.is_certain() }
 }
 
 // The targets that are still to be taken, and never can be, whatever the student's limits.
@@ -321,7 +316,8 @@ fn Question.plan(self) -> PlanView {
   claim if succeeds { shows_plan(result, self) }
 
   refuse_retired(@retired_targets())
-  @view(@draft())
+  plan = @draft() catch e { fail refusals.over_limit(e.is_certain) }
+  @view(plan)
 }
 
 // ## Failing a course
@@ -430,7 +426,7 @@ fn if_failed(question: Question, code: Code) -> FailureView {
     refuse_retired([code])
   }
 
-  before = question.draft()
+  before = question.draft() catch e { fail refusals.over_limit(e.is_certain) }
   standing = if is_in_progress {
     failing.after_current(question.standing, code)
   } else {
@@ -443,7 +439,7 @@ fn if_failed(question: Question, code: Code) -> FailureView {
 
   failed_in = standing.next_term - 1
   retry = Question { ..question, standing }
-  after = retry.draft(is_after_failure: true)
+  after = retry.draft() catch e { fail refusals.over_limit_after_failure(e.is_certain) }
   view = FailureView {
     failed_in: terms.name(failed_in),
     is_delayed: is_before(before.finish() else failed_in, after.finish()),
