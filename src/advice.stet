@@ -149,19 +149,19 @@ fn Question.draft(self) -> Plan {
   fail NoPlan { is_certain: drafted.is_certain() }
 }
 
-// The targets that are still to be taken, and never can be, whatever the student's limits.
-fn Question.retired_targets(self) -> List<Code> {
+// The targets that a student with this standing still has to take and never can, whatever their
+// limits.
+fn Question.retired_targets(self, standing: Standing) -> List<Code> {
   claim result.is_sorted() and every code: Code {
     result.has(code)
       == (@targets.has(code)
         and rules.is_retired(@catalog, code)
-        and not @standing.credited.has(code))
+        and not standing.credited.has(code))
   }
 
-  @targets.filter(code => @is_retired(code) and not @standing.credited.has(code)).sorted()
+  retired = @targets.filter(code => courses.find(@catalog, code).is_retired)
+  retired.filter(code => not standing.credited.has(code)).sorted()
 }
-
-fn Question.is_retired(self, target: Code) -> Bool { courses.find(@catalog, target).is_retired }
 
 fn refuse_retired(targets: [Code]) {
   if targets.is_empty() { return }
@@ -315,7 +315,7 @@ fn show_plan(
 fn Question.plan(self) -> PlanView {
   claim if succeeds { shows_plan(result, self) }
 
-  refuse_retired(@retired_targets())
+  refuse_retired(@retired_targets(@standing))
   plan = @draft() catch e { fail refusals.over_limit(e.is_certain) }
   @view(plan)
 }
@@ -418,16 +418,9 @@ fn show_failure(
 fn if_failed(question: Question, code: Code) -> FailureView {
   claim if succeeds { shows_failure(result, question, code) }
 
-  refuse_retired(question.retired_targets())
-
-  // No plan has a retired course, so one can only be failed while it's in progress.
-  is_in_progress = question.transcript.in_progress.has(code)
-  if is_in_progress and question.targets.has(code) and question.is_retired(code) {
-    refuse_retired([code])
-  }
-
+  refuse_retired(retired_on_either_side(question, code))
   before = question.draft() catch e { fail refusals.over_limit(e.is_certain) }
-  standing = if is_in_progress {
+  standing = if question.transcript.in_progress.has(code) {
     failing.after_current(question.standing, code)
   } else {
     term = before.schedule.get(code) else fail error.conflict(
@@ -454,6 +447,15 @@ fn if_failed(question: Question, code: Code) -> FailureView {
   prove follows_failure(retry, question, view.before.terms, code, failed_in)
   prove view.is_delayed == runs_past(view.after.terms, view.before.terms)
   view
+}
+
+// The retired targets of the plan before the failure, or if it has none, of the plan after it. No
+// plan has a retired course, so the two only differ if the failed course is in progress. Neither
+// has to be drafted, so this refusal can come before any for the student's limits.
+fn retired_on_either_side(question: Question, failed: Code) -> List<Code> {
+  before = question.retired_targets(question.standing)
+  if not before.is_empty() or not question.transcript.in_progress.has(failed) { return before }
+  question.retired_targets(failing.after_current(question.standing, failed))
 }
 
 proof fn listed_as_scheduled(listed: [TermView], schedule: Schedule) {
