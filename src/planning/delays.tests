@@ -1,3 +1,4 @@
+import ./cases { Case }
 import ./courses { Course }
 import ./model
 import ./samples { fall_1, fall_groups, ten_falls }
@@ -7,12 +8,12 @@ test "just those are delayed whom trying everything finds to be" {
   is_limited = each(false, true)
   var delayed = 0, lost = 0, unhidden = 0
   for seed in 0..6_000 {
-    model.Case { catalog, standing, targets } = if seed < 2_000 {
-      model.drawn_case(seed, is_limited)
+    Case { catalog, standing, targets } = if seed < 2_000 {
+      cases.drawn_case(seed, is_limited)
     } else if seed < 4_000 or not is_limited {
-      model.retired_case(seed, is_limited)
+      cases.retired_case(seed, is_limited)
     } else {
-      model.scarce_case(seed)
+      cases.scarce_case(seed)
     }
 
     var after = copy catalog
@@ -68,7 +69,7 @@ test "a delay that rests on a search that gave up isn't certain" {
 test "an offering in a term off delays nobody, even if their plan isn't known to be the shortest" {
   set_time_limit(120s)
   for seed in 0..30 {
-    var case = model.random_degree(seed)
+    var case = cases.random_degree(seed)
     off = case.standing.next_term + 2 * (seed % 5)
     case.standing.limits.overrides[:term(off)] = 0
     var after = copy case.catalog
@@ -81,7 +82,7 @@ test "a whole degree's delay is what the student gets by asking for their other 
   set_time_limit(120s)
   var delayed = 0
   for seed in 0..60 {
-    var case = model.random_degree(seed)
+    var case = cases.random_degree(seed)
     case.catalog["OLD"] = Course { seasons: [:fall], is_retired: true }
     var after = copy case.catalog
     for code in case.targets {

@@ -1,3 +1,4 @@
+import ./cases { Case }
 import ./courses { Course }
 import ./model
 import ./samples {
@@ -48,7 +49,7 @@ test "the earliest terms, and what can't be reached, agree with trying everythin
   set_time_limit(120s)
   var refused = 0
   for seed in 0..600 {
-    model.Case { catalog, standing, .. } = model.random_case(seed)
+    Case { catalog, standing, .. } = cases.random_case(seed)
     open = catalog.keys().filter(code => not standing.credited.has(code))
     expected = open.map(code => model.earliest(catalog, standing, [code]))
     found = must_reach_all(catalog, standing, open) catch e {
@@ -88,10 +89,10 @@ test "with terms off too, the earliest terms and what's out of reach agree with 
   set_time_limit(120s)
   var lost = 0
   for seed in 0..1_500 {
-    model.Case { catalog, standing, .. } = model.limited_case(seed)
+    Case { catalog, standing, .. } = cases.limited_case(seed)
     open = catalog.keys().filter(code => not standing.credited.has(code))
     found = within_reach(catalog, standing, open)
-    unlimited = within_reach(catalog, model.random_case(seed).standing, open)
+    unlimited = within_reach(catalog, cases.random_case(seed).standing, open)
     for code in open {
       expected = model.earliest(catalog, standing, [code])
       expect found.get(code) == expected
@@ -117,7 +118,7 @@ test "with retired courses too, the earliest terms and what's lost agree with tr
   is_limited = each(false, true)
   var refused = 0
   for seed in 0..600 {
-    model.Case { catalog, standing, .. } = model.retired_case(seed, is_limited)
+    Case { catalog, standing, .. } = cases.retired_case(seed, is_limited)
     open = catalog.keys().filter(code => not standing.credited.has(code))
     found = within_reach(catalog, standing, open)
     for code in open {

@@ -1,4 +1,5 @@
 import random
+import ./cases { Case }
 import ./courses { Course }
 import ./model
 import ./samples {
@@ -57,7 +58,7 @@ test "a search that gives up doesn't rule a plan out, and seasons alone never ma
 test "a student with no limits for single terms always gets a plan or a certain refusal" {
   set_time_limit(120s)
   for seed in 0..100 {
-    var case = model.random_degree(seed), rng = random.new(seed)
+    var case = cases.random_degree(seed), rng = random.new(seed)
     for season in [Season.spring, :fall] {
       case.standing.limits.overrides[:season(season)] = rng.below(4)
     }
@@ -82,7 +83,7 @@ test "a plan is as short as trying everything can make it, and has nothing to sp
   is_limited = each(false, true)
   var count = 0
   for seed in 0..6_000 {
-    model.Case { catalog, standing, targets } = model.drawn_case(seed, is_limited)
+    Case { catalog, standing, targets } = cases.drawn_case(seed, is_limited)
     best = model.soonest_finish(catalog, standing, targets)
     found = draft(catalog, standing, targets)
     expect (found is :ruled_out) == (best is none) and found is not :undecided
@@ -104,14 +105,14 @@ test "a plan is as short as trying everything can make it, and has nothing to sp
 type Shape = limited | scarce | branching | degree
 
 // Calls `judge` with each drawn case of this shape that has a plan, and with that plan.
-fn each_plan(shape: Shape, judge: fn(model.Case, Schedule)) {
+fn each_plan(shape: Shape, judge: fn(Case, Schedule)) {
   var count = 0
   for seed in 0..if shape == :degree { 40 } else { 4_000 } {
     case = match shape {
-      :limited => model.limited_case(seed)
-      :scarce => model.scarce_case(seed)
-      :branching => model.branching_case(seed)
-      :degree => model.random_degree(seed)
+      :limited => cases.limited_case(seed)
+      :scarce => cases.scarce_case(seed)
+      :branching => cases.branching_case(seed)
+      :degree => cases.random_degree(seed)
     }
 
     plan = draft(case.catalog, case.standing, case.targets).plan() else continue
@@ -160,7 +161,7 @@ test "a plan has no retired course, and is as short as trying everything can mak
   is_limited = each(false, true)
   var count = 0
   for seed in 0..4_000 {
-    model.Case { catalog, standing, targets } = model.retired_case(seed, is_limited)
+    Case { catalog, standing, targets } = cases.retired_case(seed, is_limited)
     taught = targets.filter(code => not catalog[code].is_retired)
     best = model.soonest_finish(catalog, standing, taught)
     found = draft(catalog, standing, taught)
@@ -178,7 +179,7 @@ test "a plan has no retired course, and is as short as trying everything can mak
 test "a whole degree's plan is usually known to be the shortest" {
   set_time_limit(120s)
   settled = List.filled_by(200, seed => seed).count(seed => {
-    model.Case { catalog, standing, targets } = model.random_degree(seed)
+    Case { catalog, standing, targets } = cases.random_degree(seed)
     draft(catalog, standing, targets).plan()?.is_shortest == true
   })
 
@@ -190,7 +191,7 @@ test "with limits by season and by term, a whole degree's plan is nearly always 
   set_time_limit(120s)
   var planned_count = 0, undecided = 0
   for seed in 0..200 {
-    var case = model.random_degree(seed), rng = random.new(seed)
+    var case = cases.random_degree(seed), rng = random.new(seed)
     edit overrides = case.standing.limits.overrides
     overrides[:season(:spring)] = 0
     for year in 0..2 + rng.below(4) {
@@ -211,7 +212,7 @@ test "with limits by season and by term, a whole degree's plan is nearly always 
 test "a drawn degree is still planned in just the terms that its plan took, and with more room" {
   set_time_limit(120s)
   seed = each(0..40)
-  var case = if seed < 30 { model.hub_degree(seed) } else { model.random_degree(seed) }
+  var case = if seed < 30 { cases.hub_degree(seed) } else { cases.random_degree(seed) }
   start = case.standing.next_term
   usual = case.standing.limits.usual
   last = draft(case.catalog, case.standing, case.targets).plan()?.finish()
@@ -229,14 +230,14 @@ test "the targets that never fit are those whose own plans are ruled out, in a w
   set_time_limit(120s)
   var count = 0
   for seed in 0..100 {
-    var case = model.random_degree(seed), rng = random.new(seed)
+    var case = cases.random_degree(seed), rng = random.new(seed)
     edit overrides = case.standing.limits.overrides
     for season in Season.all { overrides[:season(season)] = 0 }
     for ahead in 0..3 + rng.below(8) {
       overrides[:term(case.standing.next_term + 2 * ahead)] = 1 + rng.below(2)
     }
 
-    model.Case { catalog, standing, targets } = case
+    Case { catalog, standing, targets } = case
     unfit = never_fit(catalog, standing, targets)
     expect unfit.sorted()
       == targets.filter(code => draft(catalog, standing, [code]) is :ruled_out).sorted()

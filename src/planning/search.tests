@@ -1,7 +1,7 @@
+import ./cases { Case }
 import ./courses { Standing }
 import ./model
 import ./plans
-import ./rules
 
 // A small case never uses up the real budget, so this gives the search less and less.
 test "a search that runs out of steps keeps a valid plan, and doesn't call it the shortest" {
@@ -9,7 +9,8 @@ test "a search that runs out of steps keeps a valid plan, and doesn't call it th
   var beaten = 0
   is_limited = each(false, true)
   for seed in 0..3_000 {
-    model.Case { catalog, standing, targets } = model.drawn_case(seed, is_limited)
+    case = cases.drawn_case(seed, is_limited)
+    Case { catalog, standing, targets } = case
     limits = standing.limits
     paths = plans.fitted(catalog, standing, targets)
     if paths.targets.is_empty() { continue }
@@ -23,10 +24,7 @@ test "a search that runs out of steps keeps a valid plan, and doesn't call it th
     for steps in [1_000, 300, 100, 30, 0] {
       var timing = copy first_draft
       is_shortest = shorten(paths, edit timing, start, limits, steps)
-      schedule = paths.schedule(timing)
-      expect rules.check_possible(catalog, standing, schedule)
-      expect rules.check_reaches(standing, schedule, targets)
-        and rules.check_limit(schedule, limits)
+      expect case.is_valid_plan(paths.schedule(timing))
       if paths.finish(timing) == best { continue }
       expect not is_shortest
       beaten += 1
@@ -41,7 +39,8 @@ test "the search for any plan finds one just if there is one, unless it runs out
   set_time_limit(120s)
   var found = 0, crowded_out = 0, gave_up = 0
   for seed in 0..20_000 {
-    model.Case { catalog, standing, targets } = model.scarce_case(seed)
+    case = cases.scarce_case(seed)
+    Case { catalog, standing, targets } = case
     Standing { next_term: start, limits, .. } = standing
     paths = plans.fitted(catalog, standing, targets)
     if paths.targets.is_empty()
@@ -60,10 +59,7 @@ test "the search for any plan finds one just if there is one, unless it runs out
       }
 
       expect (timing is none) == (best is none)
-      schedule = paths.schedule(timing else continue)
-      expect rules.check_possible(catalog, standing, schedule)
-      expect rules.check_reaches(standing, schedule, targets)
-        and rules.check_limit(schedule, limits)
+      expect case.is_valid_plan(paths.schedule(timing else continue))
     }
 
     if best is none { crowded_out += 1 } else { found += 1 }

@@ -1,3 +1,4 @@
+import ./cases { Case }
 import ./courses { Catalog, Code, Course }
 import ./model
 import ./samples { fall_1, fall_2, having_passed }
@@ -22,7 +23,7 @@ test "a deadline that can be met is never ruled out" {
   set_time_limit(120s)
   is_limited = each(false, true)
   for seed in 0..3_000 {
-    model.Case { catalog, standing, targets } = model.drawn_case(seed, is_limited)
+    Case { catalog, standing, targets } = cases.drawn_case(seed, is_limited)
     best = model.soonest_finish(catalog, standing, targets) else continue
     expect fits(Graph(catalog, standing, targets), standing.next_term, best, standing.limits)
   }

@@ -1,14 +1,7 @@
 // Looks for waste in a plan, by trying every change that would show some. It knows nothing of how
 // plans are found, and judges each change by the checks that are proved.
+import ./cases { Case }
 import ./courses { Code, Schedule }
-import ./model { Case }
-import ./rules
-
-fn is_valid(case: Case, schedule: Schedule) -> Bool {
-  rules.check_possible(case.catalog, case.standing, schedule)
-    and rules.check_reaches(case.standing, schedule, case.targets)
-    and rules.check_limit(schedule, case.standing.limits)
-}
 
 // Returns a valid plan that has one course, with what's left of its group, in an earlier term.
 pub fn with_earlier_seat(case: Case, schedule: Schedule) -> Schedule? {
@@ -17,7 +10,7 @@ pub fn with_earlier_seat(case: Case, schedule: Schedule) -> Schedule? {
     var changed = copy schedule
     for earlier in case.standing.next_term..term {
       for member in group { changed[member] = earlier }
-      if is_valid(case, changed) { return changed }
+      if case.is_valid_plan(changed) { return changed }
     }
   }
 
@@ -41,7 +34,7 @@ pub fn with_one_for_several(case: Case, schedule: Schedule, most: Int) -> Schedu
       for term in case.standing.next_term..=finish {
         if not course.runs_in(term) { continue }
         changed[code] = term
-        if changed.size < schedule.size and is_valid(case, changed) { return changed }
+        if changed.size < schedule.size and case.is_valid_plan(changed) { return changed }
       }
     }
   }

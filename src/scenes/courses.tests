@@ -4,8 +4,8 @@ import random { Rng }
 import tasks
 import server/scenarios { Reply, TestClient }
 import ../main { with_server }
+import ../planning/cases
 import ../planning/courses { Catalog, Choice, Code, Course }
-import ../planning/model
 import ../planning/terms { Season }
 import ./drawn_schools { is_all_reachable }
 import ./replies { is_refused }
@@ -169,7 +169,7 @@ fn edit_at_random(edit rng: Rng, department: TestClient, edit edited: Curriculum
       (department.delete("/groups/{name}"), was_there)
     }
     2 | 3 => {
-      edited.groups[name] = model.some_of(edit rng, codes, 2 + rng.below(2)).sorted()
+      edited.groups[name] = cases.some_of(edit rng, codes, 2 + rng.below(2)).sorted()
       (put_group(department, name, edited.groups[name]), true)
     }
     4 | 5 => {
@@ -187,7 +187,7 @@ fn edit_at_random(edit rng: Rng, department: TestClient, edit edited: Curriculum
       }
 
       for _ in 0..rng.below(3) {
-        course.prerequisites.push(model.some_of(edit rng, codes, 1 + rng.below(2)).sorted())
+        course.prerequisites.push(cases.some_of(edit rng, codes, 1 + rng.below(2)).sorted())
       }
 
       edited.courses[code] = course

@@ -3,10 +3,10 @@
 import random { Rng }
 import server/scenarios { Reply, TestClient }
 import ../main { with_server }
+import ../planning/cases { Case }
 import ../planning/courses { Catalog, Code, Course, Schedule, Standing }
 import ../planning/limits { Limits }
 import ../planning/model
-import ../planning/rules
 import ../planning/terms { Season, Term }
 import ../planning/waste
 import ./replies { ShownPlan, ShownTarget, is_over_limit, needs_retired }
@@ -87,11 +87,11 @@ const passing_letters: List<Text> = [
 // replaced or deleted.
 fn enroll_at_random(edit rng: Rng, name: Str, codes: [Code], current_term: Term) -> Enrolled {
   limit = 1 + rng.below(3)
-  targets = model.some_of(edit rng, codes, 1 + rng.below(codes.size)).sorted()
+  targets = cases.some_of(edit rng, codes, 1 + rng.below(codes.size)).sorted()
   person = add_student(name, limit, targets)
 
   var letters = Map<(Code, Term), Text>()
-  for code in model.some_of(edit rng, codes, rng.below(4)) {
+  for code in cases.some_of(edit rng, codes, rng.below(4)) {
     for _ in 0..1 + rng.below(3) {
       term = current_term - rng.below(3)
       kinds: List<Text> = ["F", "W", "IP", passing_letters[rng.below(passing_letters.size)]]
@@ -123,7 +123,7 @@ fn enroll_at_random(edit rng: Rng, name: Str, codes: [Code], current_term: Term)
 
 // Each limit replaces another, and one more is set and deleted.
 fn Enrolled.limit_at_random(edit self, edit rng: Rng) {
-  @standing.limits.overrides = model.random_overrides(edit rng, @standing.next_term)
+  @standing.limits.overrides = cases.random_overrides(edit rng, @standing.next_term)
   for when, limit in @standing.limits.overrides {
     for sent in [rng.below(4), limit] { expect @person.set_limit("{when}", sent).status() == 204 }
   }
@@ -144,7 +144,7 @@ const first_to_retire = 40
 // Enters a random catalog, and enrolls a student with plain passes and three with any grades. The
 // last of them has limits by season and by term.
 pub fn with_random_school(seed: Int, scene: fn(Catalog, [Enrolled])) {
-  model.Case { catalog: wanted, standing, targets } = model.random_case(seed)
+  Case { catalog: wanted, standing, targets } = cases.random_case(seed)
   with_server(() => {
     current_term = standing.next_term - 1
     _ = set_term(registrar(), "{terms.name(current_term)}")
@@ -164,7 +164,7 @@ pub fn with_random_school(seed: Int, scene: fn(Catalog, [Enrolled])) {
     enrolled[3].limit_at_random(edit rng)
     if seed >= first_to_retire {
       // The courses that one student has credit for, and one more.
-      codes = enrolled[1].standing.credited.keys() + model.some_of(edit rng, catalog.keys(), 1)
+      codes = enrolled[1].standing.credited.keys() + cases.some_of(edit rng, catalog.keys(), 1)
       try_retiring(science, edit catalog, codes)
     }
 
@@ -187,11 +187,8 @@ pub fn Enrolled.earliest(self, catalog: Catalog, code: Code) -> Term? {
 pub fn expect_plan(catalog: Catalog, student: Enrolled, plan: ShownPlan) -> Schedule {
   Enrolled { targets, passed, standing, .. } = student
   schedule = plan.schedule()
-  expect rules.check_possible(catalog, standing, schedule)
-  expect rules.check_reaches(standing, schedule, targets)
-    and rules.check_limit(schedule, standing.limits)
-
-  case = model.Case { catalog, standing, targets }
+  case = Case { catalog, standing, targets }
+  expect case.is_valid_plan(schedule)
   expect waste.with_earlier_seat(case, schedule) is none
   expect waste.with_one_for_several(case, schedule, most: schedule.size) is none
 

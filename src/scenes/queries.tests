@@ -2,7 +2,7 @@
 import random
 import server/scenarios { Reply, TestClient, anonymous }
 import ../main { with_server }
-import ../planning/model
+import ../planning/cases
 import ./requests { add_person, add_student }
 import ./schools { open_academy }
 
@@ -73,9 +73,9 @@ test "a query is refused for its first unknown name, whatever else it has, and f
     ]
     for (path, taken, forbidden) in routes {
       for _ in 0..25 {
-        sent = model.some_of(edit rng, names, rng.below(3))
-          + model.some_of(edit rng, taken.map(each => each.0), rng.below(2))
-        in_order = model.some_of(edit rng, Set.of(sent).keys(), sent.size)
+        sent = cases.some_of(edit rng, names, rng.below(3))
+          + cases.some_of(edit rng, taken.map(each => each.0), rng.below(2))
+        in_order = cases.some_of(edit rng, Set.of(sent).keys(), sent.size)
         unknown = in_order.first_where(name => not taken.any(each => each.0 == name))
         query = in_order.map(name => {
           value = taken.first_where(each => each.0 == name)?.1 else "1"
