@@ -14,14 +14,39 @@ pub fn Case.is_valid_plan(self, schedule: Schedule) -> Bool {
     and rules.check_limit(schedule, @standing.limits)
 }
 
+// The two kinds of degree are too large for the slow planner.
+pub type Shape =
+  | plain
+  | limited
+  | scarce
+  | retired
+  | retired_and_limited
+  | branching
+  | degree
+  | hub_degree
+
+pub fn Shape.draw(self, seed: Int) -> Case {
+  match self {
+    :plain => plain_case(seed)
+    :limited => limited_case(seed)
+    :scarce => scarce_case(seed)
+    :retired => with_retired(plain_case(seed), seed)
+    :retired_and_limited => with_retired(limited_case(seed), seed)
+    :branching => branching_case(seed)
+    :degree => random_degree(seed)
+    :hub_degree => hub_degree(seed)
+  }
+}
+
 pub fn some_of(edit rng: Rng, codes: [Code], count: Int) -> List<Code> {
   var shuffled = copy codes
   rng.shuffle(edit shuffled)
   shuffled.first_items(count)
 }
 
-// Most prerequisites are earlier courses, but some make cycles.
-pub fn random_case(seed: Int) -> Case {
+// Two to eight courses, and a student with one limit for every term. Most prerequisites are earlier
+// courses, but some make cycles.
+fn plain_case(seed: Int) -> Case {
   var rng = random.new(seed), catalog = Catalog()
   codes = List.filled_by(2 + rng.below(7), at => "C{at}")
   next_term = 8_000 + rng.below(4)
@@ -62,16 +87,16 @@ pub fn random_overrides(edit rng: Rng, next_term: Term) -> Map<When, Int> {
   overrides
 }
 
-// The same case as `random_case` draws, for a student who has limits by season and by term.
-pub fn limited_case(seed: Int) -> Case {
-  var case = random_case(seed), rng = random.new(1_000_000 + seed)
+// The same case as `plain_case` draws, for a student who has limits by season and by term.
+fn limited_case(seed: Int) -> Case {
+  var case = plain_case(seed), rng = random.new(1_000_000 + seed)
   case.standing.limits.overrides = random_overrides(edit rng, case.standing.next_term)
   case
 }
 
 // Most seasons are off, so courses compete for a few terms that have small limits of their own.
-pub fn scarce_case(seed: Int) -> Case {
-  var case = random_case(seed), rng = random.new(2_000_000 + seed)
+fn scarce_case(seed: Int) -> Case {
+  var case = plain_case(seed), rng = random.new(2_000_000 + seed)
   edit overrides = case.standing.limits.overrides
   for season in Season.all {
     if rng.below(4) > 0 { overrides[:season(season)] = 0 }
@@ -84,13 +109,9 @@ pub fn scarce_case(seed: Int) -> Case {
   case
 }
 
-pub fn drawn_case(seed: Int, is_limited: Bool) -> Case {
-  if is_limited { limited_case(seed) } else { random_case(seed) }
-}
-
-// The same, with one or two courses retired, whether or not others depend on them.
-pub fn retired_case(seed: Int, is_limited: Bool) -> Case {
-  var case = drawn_case(seed, is_limited), rng = random.new(3_000_000 + seed)
+// Retires one or two courses, whether or not others depend on them.
+fn with_retired(take drawn: Case, seed: Int) -> Case {
+  var case = drawn, rng = random.new(3_000_000 + seed)
   for code in some_of(edit rng, case.catalog.keys(), 1 + rng.below(2)) {
     case.catalog[code].is_retired = true
   }
@@ -100,7 +121,7 @@ pub fn retired_case(seed: Int, is_limited: Bool) -> Case {
 
 // A few targets, whose alternatives are often each other's too. Some of those need others or are in
 // a group, and some students have limits by season and by term.
-pub fn branching_case(seed: Int) -> Case {
+fn branching_case(seed: Int) -> Case {
   var rng = random.new(4_000_000 + seed), catalog = Catalog()
   lower = 4 + rng.below(5)
   codes = List.filled_by(lower + 2 + rng.below(3), at => "C{at}")
@@ -132,7 +153,7 @@ pub fn branching_case(seed: Int) -> Case {
 }
 
 // A degree: 30 targets among 80 courses in four levels, which run in the fall, the spring or both.
-pub fn random_degree(seed: Int) -> Case {
+fn random_degree(seed: Int) -> Case {
   var rng = random.new(seed), catalog = Catalog()
   codes = List.filled_by(80, at => "C{at}")
   for at, code in codes {
@@ -159,7 +180,7 @@ pub fn random_degree(seed: Int) -> Case {
 
 // Ten to 29 targets, each of which needs a course of its own or one of a few that are shared. Some
 // of those run once a year, or need another first.
-pub fn hub_degree(seed: Int) -> Case {
+fn hub_degree(seed: Int) -> Case {
   var rng = random.new(5_000_000 + seed), catalog = Catalog()
   for code in ["P", "Q"] { catalog[code] = Course { seasons: [:fall, :spring] } }
   hubs = List.filled_by(1 + rng.below(3), at => "Z{at}")

@@ -1,21 +1,14 @@
-import ./cases { Case }
+import ./cases { Case, Shape }
 import ./courses { Course }
 import ./model
 import ./samples { fall_1, fall_groups, ten_falls }
 
 test "just those are delayed whom trying everything finds to be" {
   set_time_limit(120s)
-  is_limited = each(false, true)
+  shape = each(Shape.plain, :retired, :limited, :retired_and_limited, :scarce)
   var delayed = 0, lost = 0, unhidden = 0
   for seed in 0..6_000 {
-    Case { catalog, standing, targets } = if seed < 2_000 {
-      cases.drawn_case(seed, is_limited)
-    } else if seed < 4_000 or not is_limited {
-      cases.retired_case(seed, is_limited)
-    } else {
-      cases.scarce_case(seed)
-    }
-
+    Case { catalog, standing, targets } = shape.draw(seed)
     var after = copy catalog
     after["C{seed % 2}"].canceled.add(standing.next_term + seed % 3)
     slip_of = targets.map(
@@ -36,7 +29,10 @@ test "just those are delayed whom trying everything finds to be" {
     }
   }
 
-  expect delayed > 100 and unhidden > 50 and (lost > 0) == is_limited
+  expect delayed > 100 and unhidden > 50
+
+  // A plan can only be lost for good by a student whose terms can run out.
+  expect (lost > 0) == (shape is :limited | :retired_and_limited | :scarce)
 }
 
 fn moved(before: Catalog, after: Catalog, term_in: fn(Catalog) -> Term?) -> Slip? {
@@ -69,7 +65,7 @@ test "a delay that rests on a search that gave up isn't certain" {
 test "an offering in a term off delays nobody, even if their plan isn't known to be the shortest" {
   set_time_limit(120s)
   for seed in 0..30 {
-    var case = cases.random_degree(seed)
+    var case = Shape.degree.draw(seed)
     off = case.standing.next_term + 2 * (seed % 5)
     case.standing.limits.overrides[:term(off)] = 0
     var after = copy case.catalog
@@ -82,7 +78,7 @@ test "a whole degree's delay is what the student gets by asking for their other 
   set_time_limit(120s)
   var delayed = 0
   for seed in 0..60 {
-    var case = cases.random_degree(seed)
+    var case = Shape.degree.draw(seed)
     case.catalog["OLD"] = Course { seasons: [:fall], is_retired: true }
     var after = copy case.catalog
     for code in case.targets {

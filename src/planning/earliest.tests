@@ -1,4 +1,4 @@
-import ./cases { Case }
+import ./cases { Case, Shape }
 import ./courses { Course }
 import ./model
 import ./samples {
@@ -49,7 +49,7 @@ test "the earliest terms, and what can't be reached, agree with trying everythin
   set_time_limit(120s)
   var refused = 0
   for seed in 0..600 {
-    Case { catalog, standing, .. } = cases.random_case(seed)
+    Case { catalog, standing, .. } = Shape.plain.draw(seed)
     open = catalog.keys().filter(code => not standing.credited.has(code))
     expected = open.map(code => model.earliest(catalog, standing, [code]))
     found = must_reach_all(catalog, standing, open) catch e {
@@ -89,10 +89,10 @@ test "with terms off too, the earliest terms and what's out of reach agree with 
   set_time_limit(120s)
   var lost = 0
   for seed in 0..1_500 {
-    Case { catalog, standing, .. } = cases.limited_case(seed)
+    Case { catalog, standing, .. } = Shape.limited.draw(seed)
     open = catalog.keys().filter(code => not standing.credited.has(code))
     found = within_reach(catalog, standing, open)
-    unlimited = within_reach(catalog, cases.random_case(seed).standing, open)
+    unlimited = within_reach(catalog, Shape.plain.draw(seed).standing, open)
     for code in open {
       expected = model.earliest(catalog, standing, [code])
       expect found.get(code) == expected
@@ -115,10 +115,10 @@ test "a retired course needn't be within reach, but what depends on it has to be
 
 test "with retired courses too, the earliest terms and what's lost agree with trying everything" {
   set_time_limit(120s)
-  is_limited = each(false, true)
+  shape = each(Shape.retired, :retired_and_limited)
   var refused = 0
   for seed in 0..600 {
-    Case { catalog, standing, .. } = cases.retired_case(seed, is_limited)
+    Case { catalog, standing, .. } = shape.draw(seed)
     open = catalog.keys().filter(code => not standing.credited.has(code))
     found = within_reach(catalog, standing, open)
     for code in open {

@@ -1,5 +1,5 @@
 import random
-import ./cases { Case }
+import ./cases { Case, Shape }
 import ./courses { Course }
 import ./model
 import ./samples {
@@ -58,7 +58,7 @@ test "a search that gives up doesn't rule a plan out, and seasons alone never ma
 test "a student with no limits for single terms always gets a plan or a certain refusal" {
   set_time_limit(120s)
   for seed in 0..100 {
-    var case = cases.random_degree(seed), rng = random.new(seed)
+    var case = Shape.degree.draw(seed), rng = random.new(seed)
     for season in [Season.spring, :fall] {
       case.standing.limits.overrides[:season(season)] = rng.below(4)
     }
@@ -80,10 +80,10 @@ test "a slower alternative is taken if it's less work" {
 
 test "a plan is as short as trying everything can make it, and has nothing to spare" {
   set_time_limit(120s)
-  is_limited = each(false, true)
+  shape = each(Shape.plain, :limited)
   var count = 0
   for seed in 0..6_000 {
-    Case { catalog, standing, targets } = cases.drawn_case(seed, is_limited)
+    Case { catalog, standing, targets } = shape.draw(seed)
     best = model.soonest_finish(catalog, standing, targets)
     found = draft(catalog, standing, targets)
     expect (found is :ruled_out) == (best is none) and found is not :undecided
@@ -102,19 +102,13 @@ test "a plan is as short as trying everything can make it, and has nothing to sp
   expect count > 1_000
 }
 
-type Shape = limited | scarce | branching | degree
+const shapes_for_waste: List<Shape> = [:limited, :scarce, :branching, :degree]
 
 // Calls `judge` with each drawn case of this shape that has a plan, and with that plan.
 fn each_plan(shape: Shape, judge: fn(Case, Schedule)) {
   var count = 0
   for seed in 0..if shape == :degree { 40 } else { 4_000 } {
-    case = match shape {
-      :limited => cases.limited_case(seed)
-      :scarce => cases.scarce_case(seed)
-      :branching => cases.branching_case(seed)
-      :degree => cases.random_degree(seed)
-    }
-
+    case = shape.draw(seed)
     plan = draft(case.catalog, case.standing, case.targets).plan() else continue
     judge(case, plan.schedule)
     count += 1
@@ -125,14 +119,14 @@ fn each_plan(shape: Shape, judge: fn(Case, Schedule)) {
 
 test "no course of a plan could move to an earlier term" {
   set_time_limit(120s)
-  each_plan(each(Shape.all), (case, schedule) => {
+  each_plan(each(shapes_for_waste), (case, schedule) => {
     expect waste.with_earlier_seat(case, schedule) is none
   })
 }
 
 test "no plan has several courses where one would do" {
   set_time_limit(120s)
-  shape = each(Shape.all)
+  shape = each(shapes_for_waste)
   most = if shape == :degree { 2 } else { 12 }
   each_plan(shape, (case, schedule) => {
     expect waste.with_one_for_several(case, schedule, most) is none
@@ -158,10 +152,10 @@ test "a plan goes round a retired course, even in a term that has its own limit"
 
 test "a plan has no retired course, and is as short as trying everything can make it" {
   set_time_limit(120s)
-  is_limited = each(false, true)
+  shape = each(Shape.retired, :retired_and_limited)
   var count = 0
   for seed in 0..4_000 {
-    Case { catalog, standing, targets } = cases.retired_case(seed, is_limited)
+    Case { catalog, standing, targets } = shape.draw(seed)
     taught = targets.filter(code => not catalog[code].is_retired)
     best = model.soonest_finish(catalog, standing, taught)
     found = draft(catalog, standing, taught)
@@ -179,7 +173,7 @@ test "a plan has no retired course, and is as short as trying everything can mak
 test "a whole degree's plan is usually known to be the shortest" {
   set_time_limit(120s)
   settled = List.filled_by(200, seed => seed).count(seed => {
-    Case { catalog, standing, targets } = cases.random_degree(seed)
+    Case { catalog, standing, targets } = Shape.degree.draw(seed)
     draft(catalog, standing, targets).plan()?.is_shortest == true
   })
 
@@ -191,7 +185,7 @@ test "with limits by season and by term, a whole degree's plan is nearly always 
   set_time_limit(120s)
   var planned_count = 0, undecided = 0
   for seed in 0..200 {
-    var case = cases.random_degree(seed), rng = random.new(seed)
+    var case = Shape.degree.draw(seed), rng = random.new(seed)
     edit overrides = case.standing.limits.overrides
     overrides[:season(:spring)] = 0
     for year in 0..2 + rng.below(4) {
@@ -212,7 +206,7 @@ test "with limits by season and by term, a whole degree's plan is nearly always 
 test "a drawn degree is still planned in just the terms that its plan took, and with more room" {
   set_time_limit(120s)
   seed = each(0..40)
-  var case = if seed < 30 { cases.hub_degree(seed) } else { cases.random_degree(seed) }
+  var case = each(Shape.hub_degree, :degree).draw(seed)
   start = case.standing.next_term
   usual = case.standing.limits.usual
   last = draft(case.catalog, case.standing, case.targets).plan()?.finish()
@@ -230,7 +224,7 @@ test "the targets that never fit are those whose own plans are ruled out, in a w
   set_time_limit(120s)
   var count = 0
   for seed in 0..100 {
-    var case = cases.random_degree(seed), rng = random.new(seed)
+    var case = Shape.degree.draw(seed), rng = random.new(seed)
     edit overrides = case.standing.limits.overrides
     for season in Season.all { overrides[:season(season)] = 0 }
     for ahead in 0..3 + rng.below(8) {

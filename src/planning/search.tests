@@ -1,4 +1,4 @@
-import ./cases { Case }
+import ./cases { Case, Shape }
 import ./courses { Standing }
 import ./model
 import ./plans
@@ -7,9 +7,9 @@ import ./plans
 test "a search that runs out of steps keeps a valid plan, and doesn't call it the shortest" {
   set_time_limit(120s)
   var beaten = 0
-  is_limited = each(false, true)
+  shape = each(Shape.plain, :limited)
   for seed in 0..3_000 {
-    case = cases.drawn_case(seed, is_limited)
+    case = shape.draw(seed)
     Case { catalog, standing, targets } = case
     limits = standing.limits
     paths = plans.fitted(catalog, standing, targets)
@@ -39,7 +39,7 @@ test "the search for any plan finds one just if there is one, unless it runs out
   set_time_limit(120s)
   var found = 0, crowded_out = 0, gave_up = 0
   for seed in 0..20_000 {
-    case = cases.scarce_case(seed)
+    case = Shape.scarce.draw(seed)
     Case { catalog, standing, targets } = case
     Standing { next_term: start, limits, .. } = standing
     paths = plans.fitted(catalog, standing, targets)

@@ -1,4 +1,4 @@
-import ./cases { Case }
+import ./cases { Case, Shape }
 import ./courses { Catalog, Code, Course }
 import ./model
 import ./samples { fall_1, fall_2, having_passed }
@@ -21,9 +21,9 @@ test "courses that only run in the fall compete for it, and so does a choice amo
 
 test "a deadline that can be met is never ruled out" {
   set_time_limit(120s)
-  is_limited = each(false, true)
+  shape = each(Shape.plain, :limited)
   for seed in 0..3_000 {
-    Case { catalog, standing, targets } = cases.drawn_case(seed, is_limited)
+    Case { catalog, standing, targets } = shape.draw(seed)
     best = model.soonest_finish(catalog, standing, targets) else continue
     expect fits(Graph(catalog, standing, targets), standing.next_term, best, standing.limits)
   }

@@ -3,7 +3,7 @@
 import random { Rng }
 import server/scenarios { Reply, TestClient }
 import ../main { with_server }
-import ../planning/cases { Case }
+import ../planning/cases { Case, Shape }
 import ../planning/courses { Catalog, Code, Course, Schedule, Standing }
 import ../planning/limits { Limits }
 import ../planning/model
@@ -144,7 +144,7 @@ const first_to_retire = 40
 // Enters a random catalog, and enrolls a student with plain passes and three with any grades. The
 // last of them has limits by season and by term.
 pub fn with_random_school(seed: Int, scene: fn(Catalog, [Enrolled])) {
-  Case { catalog: wanted, standing, targets } = cases.random_case(seed)
+  Case { catalog: wanted, standing, targets } = Shape.plain.draw(seed)
   with_server(() => {
     current_term = standing.next_term - 1
     _ = set_term(registrar(), "{terms.name(current_term)}")
