@@ -1,5 +1,6 @@
 import ./cases { Case, Shape }
 import ./courses { Course }
+import ./limits { Limits }
 import ./model
 import ./samples {
   fall_1, fall_2, having_passed, limited_to, sciences, sciences_without, spring_1, spring_2,
@@ -45,28 +46,6 @@ test "a group can't be reached if it shares no season, or needs one of its own" 
   expect earliest(catalog, [], "CHEM") fails e and e.codes == ["CHEM", "LAB"]
 }
 
-test "the earliest terms, and what can't be reached, agree with trying everything" {
-  set_time_limit(120s)
-  var refused = 0
-  for seed in 0..600 {
-    Case { catalog, standing, .. } = Shape.plain.draw(seed)
-    open = catalog.keys().filter(code => not standing.credited.has(code))
-    expected = open.map(code => model.earliest(catalog, standing, [code]))
-    found = must_reach_all(catalog, standing, open) catch e {
-      for at, code in open { expect e.codes.has(code) == (expected[at] is none) }
-      refused += 1
-      continue
-    }
-
-    for at, code in open {
-      expect found.get(code) == expected[at]
-      expect must_reach_all(catalog, standing, [code]).get(code) == expected[at]
-    }
-  }
-
-  expect 100 < refused < 400
-}
-
 test "terms off are skipped, and other limits are ignored" {
   expect within_reach(sciences(), limited_to([(:term(spring_1), 0)]), ["CHEM"]).get("CHEM")
     == spring_2
@@ -85,25 +64,6 @@ test "a course is out of reach if its last opening comes before it's ready" {
   ])
 }
 
-test "with terms off too, the earliest terms and what's out of reach agree with trying everything" {
-  set_time_limit(120s)
-  var lost = 0
-  for seed in 0..1_500 {
-    Case { catalog, standing, .. } = Shape.limited.draw(seed)
-    open = catalog.keys().filter(code => not standing.credited.has(code))
-    found = within_reach(catalog, standing, open)
-    unlimited = within_reach(catalog, Shape.plain.draw(seed).standing, open)
-    for code in open {
-      expected = model.earliest(catalog, standing, [code])
-      expect found.get(code) == expected
-      expect within_reach(catalog, standing, [code]).get(code) == expected
-      if expected is none and unlimited.has(code) { lost += 1 }
-    }
-  }
-
-  expect lost > 300
-}
-
 test "a retired course needn't be within reach, but what depends on it has to be" {
   expect earliest(sciences_without(["STATS"]), [], "THESIS") == spring_2
   expect earliest(sciences_without(["STATS"]), [], "STATS") is none
@@ -113,26 +73,37 @@ test "a retired course needn't be within reach, but what depends on it has to be
   expect earliest(sciences_without(["LAB"]), ["LAB"], "CHEM") == fall_1
 }
 
-test "with retired courses too, the earliest terms and what's lost agree with trying everything" {
+test "the earliest terms, and what's out of reach, agree with trying everything" {
   set_time_limit(120s)
-  shape = each(Shape.retired, :retired_and_limited)
-  var refused = 0
-  for seed in 0..600 {
+  shape = each(Shape.plain, :limited, :retired, :retired_and_limited)
+  var refused = 0, lost_to_terms_off = 0
+  for seed in 0..1_500 {
     Case { catalog, standing, .. } = shape.draw(seed)
     open = catalog.keys().filter(code => not standing.credited.has(code))
     found = within_reach(catalog, standing, open)
     for code in open {
-      expect found.get(code) == model.earliest(catalog, standing, [code])
+      expected = model.earliest(catalog, standing, [code])
+      expect found.get(code) == expected
+      expect within_reach(catalog, standing, [code]).get(code) == expected
     }
 
     lost = open.filter(code => not found.has(code) and not catalog[code].is_retired)
     if lost.is_empty() {
       expect must_reach_all(catalog, standing, open) == found
+      for code in open {
+        expect must_reach_all(catalog, standing, [code]).get(code) == found.get(code)
+      }
     } else {
       expect must_reach_all(catalog, standing, open) fails e and e.codes == lost
       refused += 1
     }
+
+    always_in = Standing { ..standing, limits: Limits { usual: standing.limits.usual } }
+    unlimited = within_reach(catalog, always_in, open)
+    lost_to_terms_off += lost.count(code => unlimited.has(code))
   }
 
-  expect 100 < refused < 500
+  // The drawn cases have plenty of each outcome.
+  expect 250 < refused < if shape == :plain { 1_000 } else { 1_250 }
+  if shape == :limited { expect lost_to_terms_off > 300 }
 }

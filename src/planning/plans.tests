@@ -78,24 +78,26 @@ test "a slower alternative is taken if it's less work" {
   expect planned(catalog, ["END"], 3)?.get("WIDE") == spring_1
 }
 
-test "a plan is as short as trying everything can make it, and has nothing to spare" {
+test "a plan is as short as trying everything can make it, with no course retired or to spare" {
   set_time_limit(120s)
-  shape = each(Shape.plain, :limited)
+  shape = each(Shape.plain, :limited, :retired, :retired_and_limited)
   var count = 0
   for seed in 0..6_000 {
     Case { catalog, standing, targets } = shape.draw(seed)
-    best = model.soonest_finish(catalog, standing, targets)
-    found = draft(catalog, standing, targets)
+    taught = targets.filter(code => not catalog[code].is_retired)
+    best = model.soonest_finish(catalog, standing, taught)
+    found = draft(catalog, standing, taught)
     expect (found is :ruled_out) == (best is none) and found is not :undecided
     plan = found.plan() else continue
-    count += 1
+    if not plan.schedule.is_empty() { count += 1 }
     expect plan.is_shortest and (plan.finish() else standing.next_term - 1) == best
 
     for code, _ in plan.schedule {
+      expect not catalog[code].is_retired
       var fewer = copy plan.schedule
       fewer.retain((other, _) => other != code and not catalog[code].together.has(other))
       expect not rules.check_possible(catalog, standing, fewer)
-        or not rules.check_reaches(standing, fewer, targets)
+        or not rules.check_reaches(standing, fewer, taught)
     }
   }
 
@@ -148,25 +150,6 @@ test "a plan goes round a retired course, even in a term that has its own limit"
     ("THESIS", fall_2 + 4),
   ])
   expect draft(sciences_without(["STATS"]), standing, ["STATS"]) is :ruled_out
-}
-
-test "a plan has no retired course, and is as short as trying everything can make it" {
-  set_time_limit(120s)
-  shape = each(Shape.retired, :retired_and_limited)
-  var count = 0
-  for seed in 0..4_000 {
-    Case { catalog, standing, targets } = shape.draw(seed)
-    taught = targets.filter(code => not catalog[code].is_retired)
-    best = model.soonest_finish(catalog, standing, taught)
-    found = draft(catalog, standing, taught)
-    expect (found is :ruled_out) == (best is none) and found is not :undecided
-    plan = found.plan() else continue
-    if not plan.schedule.is_empty() { count += 1 }
-    expect plan.is_shortest and (plan.finish() else standing.next_term - 1) == best
-    expect plan.schedule.all((code, _) => not catalog[code].is_retired)
-  }
-
-  expect count > 400
 }
 
 // This guards the search's strength. It settles 176 of these, and runs out of steps on the rest.
