@@ -85,14 +85,7 @@ def set_limits(by_season, by_term, students="id = 100"):
         insert into student_limit select id, term / 4 || '-' || season, term, {by_term}
           from student, generate_series(1, 40) ahead, lateral (select {NOW} + ahead) t (term),
             lateral (select {names}[term % 4 + 1]) s (season) where {students}""")
-
-
-def planned_within_limits(id=100):
-    student, plan = call(ADMIN, "GET", f"/students/{id}"), call(ADMIN, "GET", f"/students/{id}/plan")
-    for term in plan["terms"]:
-        limits, name = student["limits"], term["term"]
-        assert len(term["courses"]) <= limits.get(name, limits[name.split("-")[1]])
-    return [code for term in plan["terms"] for code in term["courses"]]
+    assert len(call(ADMIN, "GET", "/students/100")["limits"]) == 44
 
 
 def refusal_is_certain(below="plan"):
@@ -101,9 +94,13 @@ def refusal_is_certain(below="plan"):
     return refusal["is_certain"]
 
 
-def planned(limit):
+def planned(usual_limit):
+    """Returns the courses of student 100's plan, which has to keep to their limit in each term."""
+    limits = call(ADMIN, "GET", "/students/100")["limits"]
     plan = call(ADMIN, "GET", "/students/100/plan")
-    assert all(len(term["courses"]) <= limit for term in plan["terms"])
+    for term in plan["terms"]:
+        season = term["term"].split("-")[1]
+        assert len(term["courses"]) <= limits.get(term["term"], limits.get(season, usual_limit))
     return [code for term in plan["terms"] for code in term["courses"]]
 
 
@@ -157,6 +154,28 @@ def open_university():
         from student, generate_series(0, 24) k""")
 
 
+def open_wide_catalog(seasons):
+    """C9900 to C9999 each need 99 courses of their own, and C0 to C9799 need nothing."""
+    reset("""select 9800 + n / 49, n % 49, n from generate_series(0, 9799) n
+        union all select 9900 + n, 49, 9800 + n from generate_series(0, 99) n""", seasons)
+
+
+def open_grouped_catalog(seasons="{spring,fall}", prefix="C"):
+    """500 groups of 20 courses, where each course needs the 50 that come before its group."""
+    reset("""select n, k, n / 20 * 20 - 1 - k from generate_series(20, 9999) n, generate_series(0, 49) k
+        where n / 20 * 20 - 1 - k >= 0""", seasons, prefix)
+    sql(f"insert into group_member select '{prefix}' || n, 'G' || n / 20 from generate_series(0, 9999) n")
+
+
+def fill_files():
+    """Gives a whole page of students 100 targets and 500 grades each. Student 100 has targets already."""
+    sql(f"""
+        insert into target select id, '{LONG}' || n from student, generate_series(9900, 9999) n
+          where id between 101 and 1100;
+        insert into grade select id, '{LONG}' || n, {NOW}, 'IP' from student, generate_series(1000, 1499) n
+          where id <= 1100""")
+
+
 def university(science):
     open_university()
 
@@ -195,7 +214,7 @@ def limited(_):
     print("Each of them has 44 limits, and is only here in the fall for the next ten years")
     set_limits("case season when 'fall' then 0 else 3 end", "1 + (id / 100 + ahead) % 5", "true")
     assert [len(each["limits"]) for each in call(ADMIN, "GET", "/students")["items"]] == [44] * 200
-    last = planned_within_limits()[-1]
+    last = planned(4)[-1]
     call(ADMIN, "GET", f"/students/100/if-failed/{last}")
 
     # C0 is everyone's first target in its department, and half of them have that term off.
@@ -204,13 +223,12 @@ def limited(_):
     assert delayed("C0", "2027-fall") == delayed_by_all() == list(range(100, 20_100, 200))
 
     print("10,000 courses that only run in the fall, and have to fit in ten of them")
-    reset("""select 9800 + n / 49, n % 49, n from generate_series(0, 9799) n
-        union all select 9900 + n, 49, 9800 + n from generate_series(0, 99) n""", "{fall}")
+    open_wide_catalog("{fall}")
     set_goals(1, range(9900, 10_000))
     set_limits("0", "20")
     assert refusal_is_certain()
     set_goals(1, [9900])
-    assert len(planned_within_limits()) == 100
+    assert len(planned(1)) == 100
 
 
 def retired(science):
@@ -254,8 +272,7 @@ def choices(_):
     assert len(call(ADMIN, "GET", "/students/100/if-failed/C8000")["before"]["terms"]) == 19
 
     print("100 targets that need 99 courses each, where all but one need more summers than are open")
-    reset("""select 9800 + n / 49, n % 49, n from generate_series(0, 9799) n
-        union all select 9900 + n, 49, 9800 + n from generate_series(0, 99) n""", "{summer}")
+    open_wide_catalog("{summer}")
     sql(f"""update course set seasons = '{{fall}}' where code = 'C9999';
         delete from prerequisite where course_code = 'C9999';
         insert into cancellation values ('C9999', {NOW} + 2)""")
@@ -297,8 +314,7 @@ def tangle(science):
 
 def crowd(science):
     print("9,800 courses that are all ready at once, and are taken one a year")
-    reset("""select 9800 + n / 49, n % 49, n from generate_series(0, 9799) n
-        union all select 9900 + n, 49, 9800 + n from generate_series(0, 99) n""", "{fall}")
+    open_wide_catalog("{fall}")
     set_goals(1, range(9900, 10_000))
     assert len(planned(1)) == 10_000
     assert call(ADMIN, "GET", "/students/100/if-failed/C0")["is_delayed"]
@@ -309,9 +325,7 @@ def crowd(science):
 
 def groups(science):
     print("500 groups of 20 courses that each name 50 others")
-    reset("""select n, k, n / 20 * 20 - 1 - k from generate_series(20, 9999) n, generate_series(0, 49) k
-        where n / 20 * 20 - 1 - k >= 0""")
-    sql("insert into group_member select 'C' || n, 'G' || n / 20 from generate_series(0, 9999) n")
+    open_grouped_catalog()
     call(science, "PUT", "/groups/G0", {"courses": [f"C{n}" for n in range(20)]}, 204)
     set_goals(20, [9999])
     assert len(planned(20)) == 10_000
@@ -323,11 +337,8 @@ def groups(science):
 
 def heavy(science):
     print("10,000 courses with the longest codes, 50 choices each, and 40 offerings canceled")
-    reset("""select n, k, n / 20 * 20 - 1 - k from generate_series(20, 9999) n, generate_series(0, 49) k
-        where n / 20 * 20 - 1 - k >= 0""", "{winter,spring,summer,fall}", LONG)
-    sql(f"""
-        insert into group_member select '{LONG}' || n, 'G' || n / 20 from generate_series(0, 9999) n;
-        insert into cancellation select code, {NOW} + k from course, generate_series(1, 40) k""")
+    open_grouped_catalog("{winter,spring,summer,fall}", LONG)
+    sql(f"insert into cancellation select code, {NOW} + k from course, generate_series(1, 40) k")
     set_goals(20, range(9900, 10_000), LONG)
     assert delayed(f"{LONG}0", "2027-fall") == [100]
     assert delayed_by_all() == [100]
@@ -336,11 +347,7 @@ def heavy(science):
 def fullest(science):
     heavy(science)
     print("That catalog, and a whole page of students who have 100 targets and 500 grades each")
-    sql(f"""
-        insert into target select id, '{LONG}' || n from student, generate_series(9900, 9999) n
-          where id between 101 and 1100;
-        insert into grade select id, '{LONG}' || n, {NOW}, 'IP' from student, generate_series(1000, 1499) n
-          where id <= 1100""")
+    fill_files()
 
     # Every route that plans has to answer, with all of the limits reached at once.
     first, last = f"{LONG}1500", f"{LONG}9999"
@@ -369,11 +376,7 @@ def fullest(science):
 def fullest_limited(science):
     heavy(science)
     print("That catalog, and a page of students with 100 targets, 500 grades and 44 limits each")
-    sql(f"""
-        insert into target select id, '{LONG}' || n from student, generate_series(9900, 9999) n
-          where id between 101 and 1100;
-        insert into grade select id, '{LONG}' || n, {NOW}, 'IP' from student, generate_series(1000, 1499) n
-          where id <= 1100""")
+    fill_files()
     first, last = f"{LONG}1500", f"{LONG}9999"
 
     def ask_for_delays():
@@ -382,7 +385,7 @@ def fullest_limited(science):
 
     set_limits("case season when 'summer' then 0 else 20 end", "ahead % 3 * 10", "id <= 1100")
     assert call(ADMIN, "GET", f"/students/100/earliest/{last}")["status"] == "to_take"
-    assert len(planned_within_limits()) == 8_500
+    assert len(planned(20)) == 8_500
     assert call(ADMIN, "GET", f"/students/100/if-failed/{first}")["is_delayed"]
     assert ask_for_delays()["id"] == 100
 
