@@ -1,7 +1,9 @@
 #!/usr/bin/env python3
 """Runs the built server on the largest data that its limits allow.
 
-Its arguments name the shapes of data to try, which the scripts beside it and in slow/ pass."""
+Its arguments name the cases to try, each for the limit that it reaches. With none, it tries
+most_students. The scripts beside it each pass one, so that they run side by side, and
+slow/densest.sh passes those that take minutes."""
 from concurrent.futures import ThreadPoolExecutor
 import json, os, shutil, subprocess, sys, time, urllib.error, urllib.request
 
@@ -14,6 +16,8 @@ if not shutil.which("psql"):
     open(os.environ["SKIP_FILE"], "w").write("psql is needed to load the data")
     sys.exit(0)
 
+
+# Calling the server and its database
 
 def sql(statements):
     command = ["psql", "-q", "-v", "ON_ERROR_STOP=1", os.environ["DATABASE_URL"]]
@@ -55,6 +59,8 @@ def staying_ready(work):
         return running.result()
 
 
+# Loading the data
+
 def reset(prerequisites, seasons="{spring,fall}", prefix="C"):
     """Makes 10,000 courses, where `prerequisites` selects (course, choice, option) numbers."""
     sql(f"""
@@ -87,6 +93,39 @@ def set_limits(by_season, by_term, students="id = 100"):
             lateral (select {names}[term % 4 + 1]) s (season) where {students}""")
     assert len(call(ADMIN, "GET", "/students/100")["limits"]) == 44
 
+
+def open_university():
+    print("100 departments of 100 courses, and 20,000 students with 25 targets each")
+    reset("""select n, choice, n / 100 * 100 + abs(hashint4(n * 7 + choice * 3 + k)) % (n % 100 / 25 * 25)
+        from generate_series(0, 9999) n, generate_series(0, 1) choice, generate_series(0, 1) k
+        where n % 100 >= 25""")
+    sql("""insert into target select id, 'C' || (id % 100 * 100 + k * 4)
+        from student, generate_series(0, 24) k""")
+
+
+def open_wide_catalog(seasons):
+    """C9900 to C9999 each need 99 courses of their own, and C0 to C9799 need nothing."""
+    reset("""select 9800 + n / 49, n % 49, n from generate_series(0, 9799) n
+        union all select 9900 + n, 49, 9800 + n from generate_series(0, 99) n""", seasons)
+
+
+def open_grouped_catalog(seasons="{spring,fall}", prefix="C"):
+    """500 groups of 20 courses, where each course needs the 50 that come before its group."""
+    reset("""select n, k, n / 20 * 20 - 1 - k from generate_series(20, 9999) n, generate_series(0, 49) k
+        where n / 20 * 20 - 1 - k >= 0""", seasons, prefix)
+    sql(f"insert into group_member select '{prefix}' || n, 'G' || n / 20 from generate_series(0, 9999) n")
+
+
+def fill_files():
+    """Gives a whole page of students 100 targets and 500 grades each. Student 100 has targets already."""
+    sql(f"""
+        insert into target select id, '{LONG}' || n from student, generate_series(9900, 9999) n
+          where id between 101 and 1100;
+        insert into grade select id, '{LONG}' || n, {NOW}, 'IP' from student, generate_series(1000, 1499) n
+          where id <= 1100""")
+
+
+# Reading the answers
 
 def refusal_is_certain(below="plan"):
     refusal = call(ADMIN, "GET", f"/students/100/{below}", status=409)
@@ -145,38 +184,9 @@ def expect_as_planned(listed, before):
         assert [each for each in listed if each["id"] == id] == ([entry] if finishes or targets else []), id
 
 
-def open_university():
-    print("100 departments of 100 courses, and 20,000 students with 25 targets each")
-    reset("""select n, choice, n / 100 * 100 + abs(hashint4(n * 7 + choice * 3 + k)) % (n % 100 / 25 * 25)
-        from generate_series(0, 9999) n, generate_series(0, 1) choice, generate_series(0, 1) k
-        where n % 100 >= 25""")
-    sql("""insert into target select id, 'C' || (id % 100 * 100 + k * 4)
-        from student, generate_series(0, 24) k""")
+# The cases. Each is given the token of the department that owns every course.
 
-
-def open_wide_catalog(seasons):
-    """C9900 to C9999 each need 99 courses of their own, and C0 to C9799 need nothing."""
-    reset("""select 9800 + n / 49, n % 49, n from generate_series(0, 9799) n
-        union all select 9900 + n, 49, 9800 + n from generate_series(0, 99) n""", seasons)
-
-
-def open_grouped_catalog(seasons="{spring,fall}", prefix="C"):
-    """500 groups of 20 courses, where each course needs the 50 that come before its group."""
-    reset("""select n, k, n / 20 * 20 - 1 - k from generate_series(20, 9999) n, generate_series(0, 49) k
-        where n / 20 * 20 - 1 - k >= 0""", seasons, prefix)
-    sql(f"insert into group_member select '{prefix}' || n, 'G' || n / 20 from generate_series(0, 9999) n")
-
-
-def fill_files():
-    """Gives a whole page of students 100 targets and 500 grades each. Student 100 has targets already."""
-    sql(f"""
-        insert into target select id, '{LONG}' || n from student, generate_series(9900, 9999) n
-          where id between 101 and 1100;
-        insert into grade select id, '{LONG}' || n, {NOW}, 'IP' from student, generate_series(1000, 1499) n
-          where id <= 1100""")
-
-
-def university(science):
+def most_students(science):
     open_university()
 
     # Each edit reads the whole catalog, so these all conflict, and have to take turns.
@@ -193,7 +203,7 @@ def university(science):
     assert delayed("C0", "2027-fall") == list(range(100, 20_100, 100))
 
 
-def cuts(_):
+def most_students_some_delayed(_):
     open_university()
     print("Two departments cancel their first courses, which delays all 400 of their students")
     assert delayed_by_all() == []
@@ -209,7 +219,18 @@ def cuts(_):
     expect_as_planned(listed, before)
 
 
-def limited(_):
+def most_students_all_delayed(_):
+    open_university()
+    print("Every course is canceled in the fall, which delays them all")
+    sql(f"insert into cancellation select code, {NOW} + 2 from course")
+
+    # Every page would take ten minutes, so this reads the first, and those of the last 1,200.
+    page = call(ADMIN, "GET", "/delays")
+    assert [each["id"] for each in page["delayed"]] == list(range(100, page["next"] + 1))
+    assert delayed_by_all(after=18_899) == list(range(18_900, 20_100))
+
+
+def most_term_limits(_):
     open_university()
     print("Each of them has 44 limits, and is only here in the fall for the next ten years")
     set_limits("case season when 'fall' then 0 else 3 end", "1 + (id / 100 + ahead) % 5", "true")
@@ -231,7 +252,7 @@ def limited(_):
     assert len(planned(1)) == 100
 
 
-def retired(science):
+def most_courses_half_retired(science):
     print("A chain of 5,000 pairs of courses, where either of a pair will do and the first is retired")
     reset("select n, 0, n / 2 * 2 - k from generate_series(2, 9999) n, generate_series(1, 2) k")
     sql("update course set is_retired = code <> 'C0' and substr(code, 2)::int % 2 = 0")
@@ -255,7 +276,7 @@ def retired(science):
     assert delayed_by_all() == []
 
 
-def choices(_):
+def most_swaps(_):
     print("A plan of 100 courses, each of which has 49 alternatives that would do as well")
     reset("select n, 0, n / 50 * 50 - k from generate_series(50, 4999) n, generate_series(1, 50) k")
     set_goals(1, [4999])
@@ -271,6 +292,8 @@ def choices(_):
     assert sorted(planned(4)) == [f"C{n}" for n in [*range(8000, 8025), *range(9000, 9050)]]
     assert len(call(ADMIN, "GET", "/students/100/if-failed/C8000")["before"]["terms"]) == 19
 
+
+def most_targets_set_aside(_):
     print("100 targets that need 99 courses each, where all but one need more summers than are open")
     open_wide_catalog("{summer}")
     sql(f"""update course set seasons = '{{fall}}' where code = 'C9999';
@@ -282,18 +305,7 @@ def choices(_):
     assert [each["finishes"] for each in entries("/delays")] == [{"from": "2027-fall", "to": "2028-fall"}]
 
 
-def austerity(_):
-    open_university()
-    print("Every course is canceled in the fall, which delays them all")
-    sql(f"insert into cancellation select code, {NOW} + 2 from course")
-
-    # Every page would take ten minutes, so this reads the first, and those of the last 1,200.
-    page = call(ADMIN, "GET", "/delays")
-    assert [each["id"] for each in page["delayed"]] == list(range(100, page["next"] + 1))
-    assert delayed_by_all(after=18_899) == list(range(18_900, 20_100))
-
-
-def tangle(science):
+def most_prerequisites(science):
     print("A chain of 10,000 courses that each name 50 others, with 9 years of offerings canceled")
     reset("""select n, k / 2, n - 1 - k from generate_series(1, 9999) n, generate_series(0, 49) k
         where n - 1 - k >= 0""")
@@ -312,7 +324,7 @@ def tangle(science):
     assert delayed_by_all() == [100]
 
 
-def crowd(science):
+def longest_plan(_):
     print("9,800 courses that are all ready at once, and are taken one a year")
     open_wide_catalog("{fall}")
     set_goals(1, range(9900, 10_000))
@@ -323,7 +335,7 @@ def crowd(science):
     assert staying_ready(delayed_by_all) == [100]
 
 
-def groups(science):
+def largest_groups(science):
     print("500 groups of 20 courses that each name 50 others")
     open_grouped_catalog()
     call(science, "PUT", "/groups/G0", {"courses": [f"C{n}" for n in range(20)]}, 204)
@@ -335,7 +347,7 @@ def groups(science):
     assert delayed_by_all() == [100]
 
 
-def heavy(science):
+def largest_catalog(_):
     print("10,000 courses with the longest codes, 50 choices each, and 40 offerings canceled")
     open_grouped_catalog("{winter,spring,summer,fall}", LONG)
     sql(f"insert into cancellation select code, {NOW} + k from course, generate_series(1, 40) k")
@@ -344,8 +356,8 @@ def heavy(science):
     assert delayed_by_all() == [100]
 
 
-def fullest(science):
-    heavy(science)
+def largest_files(science):
+    largest_catalog(science)
     print("That catalog, and a whole page of students who have 100 targets and 500 grades each")
     fill_files()
 
@@ -373,8 +385,8 @@ def fullest(science):
     assert call(ADMIN, "GET", "/delays")["delayed"] == []
 
 
-def fullest_limited(science):
-    heavy(science)
+def every_limit_at_once(science):
+    largest_catalog(science)
     print("That catalog, and a page of students with 100 targets, 500 grades and 44 limits each")
     fill_files()
     first, last = f"{LONG}1500", f"{LONG}9999"
@@ -416,8 +428,8 @@ try:
     sql("""
         insert into account (id, name, role) select n, 'n', 'student' from generate_series(100, 20099) n;
         insert into student (id, name) select id, name from account where role = 'student'""")
-    for shape in sys.argv[1:] or ["university"]:
-        globals()[shape](token)
+    for case in sys.argv[1:] or ["most_students"]:
+        globals()[case](token)
 finally:
     server.terminate()
     server.wait()

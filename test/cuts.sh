@@ -1,4 +1,0 @@
-#!/bin/sh
-# Many cancellations at a large university. It's a script of its own so that it runs alongside.
-set -e
-exec python3 "$(dirname "$0")/largest.py" cuts
