@@ -100,7 +100,7 @@ fn add_routes(edit router: http.Router<Text>) {
   students.add_routes(edit router)
 
   // These plan. That usually takes milliseconds. With every limit reached it takes seconds, and up
-  // to 370 MB for a page of delays, so run slow/densest.sh if you raise one or keep more in memory.
+  // to 380 MB for a page of delays, so run slow/densest.sh if you raise one or keep more in memory.
   router.with(http.Options { cpu: 5s, memory: 512 << 20 }, group => {
     advice.add_routes(edit group)
     curriculum.add_routes(edit group)

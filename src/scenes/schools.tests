@@ -1,5 +1,5 @@
-// The catalogs that several scenes start from. Each function sets the current term, enters its
-// courses, and returns their department.
+// The catalogs that several scenes start from. Each `open_` function sets the current term, enters
+// its courses, and returns their department.
 import server/scenarios { TestClient }
 import ../planning/courses { Code }
 import ./requests { Person, add_person, put_course, put_group, registrar, set_term }
